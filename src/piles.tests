@@ -1,0 +1,75 @@
+import random
+import ./samples
+
+// From 16 candidates up, a ranking can be long.
+type CandidateCount = Int where 1 <= it <= 40
+
+fn piles_of(candidate_count: Size, ballots: [List<Candidate>]) -> Piles {
+  var piles = Piles.new(candidate_count)
+  for ballot in ballots { piles.add(ballot) }
+  piles
+}
+
+fn Piles.words_of(self, key: u64) -> List<u64> {
+  if is_long(key) { @ranking_at(place_of(key)).list() } else { [key] }
+}
+
+// Expects one pile for each different ballot, where a search will find it.
+fn Piles.check_holds(self, ballots: [List<Candidate>]) {
+  var expected = Map<List<u64>, Int>(), found = Map<List<u64>, Int>()
+  var votes = List<Size>.filled(@candidate_count, 0)
+  for ballot in ballots {
+    var words = List<u64>()
+    @packing.pack(ballot, edit words)
+    expected.increment(words)
+    votes[ballot[0]] += 1
+  }
+
+  for at, slot in @slots {
+    if slot == vacant { continue }
+    expect not found.has(@words_of(slot.key))
+    found[@words_of(slot.key)] = slot.ballots
+    var probe = home(@slots, slot.key)
+    while probe != at {
+      expect @slots[probe] != vacant
+      probe = following(@slots, probe)
+    }
+  }
+
+  expect found == expected
+  expect @size == expected.size and 2 * @size <= @slots.size
+  expect @first_preferences() == votes
+}
+
+test "identical rankings share a pile, and only a long one takes room in the side array" {
+  long = samples.everyone(20)
+  piles = piles_of(20, [[1, 0], long, [1, 0], [1], long])
+  expect piles.size == 3
+  expect piles.long_rankings.size == 2
+}
+
+test "the piles hold the ballots that were added" (
+  candidate_count: CandidateCount,
+  ballot_count: u8,
+  seed: u32,
+) {
+  ballots = samples.ballots(candidate_count, ballot_count, seed)
+  piles_of(candidate_count, ballots).check_holds(ballots)
+}
+
+// Searches for two long rankings whose keys have the same part of a hash.
+fn colliding_rankings() -> List<List<Candidate>> {
+  var rng = random.new(1), seen = Map<u64, List<Candidate>>()
+  loop {
+    ballot = rng.sample(samples.everyone(16), 16)
+    var piles = Piles.new(16)
+    piles.packing.pack(ballot, edit piles.long_rankings)
+    earlier = seen.get_or_insert(piles.key_at(0), ballot)
+    if earlier != ballot { return [earlier, ballot] }
+  }
+}
+
+test "long rankings with the same hash stay apart" {
+  ballots = colliding_rankings().repeat(2)
+  piles_of(16, ballots).check_holds(ballots)
+}

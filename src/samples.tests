@@ -1,0 +1,23 @@
+// Made-up ballots for the tests.
+import random
+import ./ranking { Candidate }
+
+pub fn everyone(candidate_count: Size) -> List<Candidate> {
+  List.filled_by(candidate_count, i => i)
+}
+
+// Each ballot follows one of a few slates, with a swap or two, and may stop early. So many of them
+// agree, or will once a candidate has dropped out.
+pub fn ballots(candidate_count: Size, ballot_count: Size, seed: Int) -> List<List<Candidate>> {
+  var rng = random.new(seed)
+  slates = List.filled_by(rng.between(1, 6), _ => {
+    rng.sample(everyone(candidate_count), candidate_count)
+  })
+
+  List.filled_by(ballot_count, _ => {
+    var ballot = copy slates[rng.below(slates.size)]
+    for _ in 0..rng.below(3) { ballot.swap(rng.below(ballot.size), rng.below(ballot.size)) }
+    if rng.chance(0.5) { ballot.truncate(1 + rng.below(ballot.size)) }
+    ballot
+  })
+}
