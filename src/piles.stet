@@ -25,6 +25,9 @@ pub type Piles {
   long_rankings: List<u64>,
 }
 
+// Where a candidate's ballots went: to each of the others, or out of the count.
+pub data Transfers { received: List<Size>, exhausted: Size }
+
 pub fn Piles.new(candidate_count: Size) -> Piles {
   require candidate_count > 0
 
@@ -60,6 +63,55 @@ pub fn Piles.first_preferences(self) -> List<Size> {
   votes
 }
 
+// Takes a candidate out of every ranking. The piles that had the candidate are rehashed, and merge
+// with any whose remaining preferences agree. A pile with no preferences left is dropped.
+pub fn Piles.strike(edit self, candidate: Candidate) -> Transfers {
+  require candidate < @candidate_count
+
+  var transfers = Transfers { received: List.filled(@candidate_count, 0), exhausted: 0 }
+  var affected = List<Slot>()
+
+  // The sweep begins at a vacant slot, so it meets each run of full slots from the run's start.
+  var at = @slots.find(vacant) else panic("the table is never full"), run_has_gap = false
+  for _ in 1..@slots.size {
+    at = following(@slots, at)
+    slot = @slots[at]
+    if slot.key == ranking.empty {
+      run_has_gap = false
+      continue
+    }
+
+    was_first = @first_preference(slot.key) == candidate
+    if @strike_from(slot.key, candidate) is some(key) {
+      @slots[at] = vacant
+      @size -= 1
+      run_has_gap = true
+      if was_first { transfers.add(@first_preference(key), slot.ballots) }
+      if key != ranking.empty { affected.push(Slot { key, ballots: slot.ballots }) }
+    } else if run_has_gap {
+      // A search would stop at the gap, so this pile moves as near to its home as it can.
+      @slots[at] = vacant
+      settle(edit @slots, slot)
+    }
+  }
+
+  for pile in affected { @merge(pile) }
+  @shrink()
+  transfers
+}
+
+// Returns the key of the ranking without the candidate, or none if the candidate wasn't in it. A
+// long ranking is edited where it is, since it can only get shorter.
+inline fn Piles.strike_from(edit self, key: u64, candidate: Candidate) -> u64? {
+  if not is_long(key) { return @packing.without(key, candidate) }
+  place = place_of(key)
+  if @packing.strike(edit @long_rankings[place..], candidate) { @key_at(place) } else { none }
+}
+
+inline fn Transfers.add(edit self, next_preference: Candidate?, ballots: Size) {
+  if next_preference is some(next) { @received[next] += ballots } else { @exhausted += ballots }
+}
+
 inline fn Piles.first_preference(self, key: u64) -> Candidate? {
   @packing.first(if is_long(key) { @long_rankings[place_of(key)] } else { key })
 }
@@ -85,6 +137,13 @@ inline fn Piles.is_same_ranking(self, key: u64, other: u64) -> Bool {
   if not is_long(key) { return key == other }
   key >> place_bits == other >> place_bits
     and @ranking_at(place_of(key)) == @ranking_at(place_of(other))
+}
+
+// A sweep visits every slot, so the table shrinks as its piles merge.
+fn Piles.shrink(edit self) {
+  var slot_count = @slots.size
+  while slot_count > min_slots and @size <= slot_count / 4 { slot_count /= 2 }
+  if slot_count < @slots.size { @resize(slot_count) }
 }
 
 fn Piles.resize(edit self, slot_count: Size) {

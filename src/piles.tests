@@ -73,3 +73,39 @@ test "long rankings with the same hash stay apart" {
   ballots = colliding_rankings().repeat(2)
   piles_of(16, ballots).check_holds(ballots)
 }
+
+test "piles merge when their remaining preferences agree" {
+  var piles = piles_of(3, [[0, 1], [2, 0, 1], [0, 2, 1], [2, 1], [2], [2]])
+  expect piles.strike(2) == Transfers { received: [1, 1, 0], exhausted: 2 }
+  piles.check_holds([[0, 1], [0, 1], [0, 1], [1]])
+}
+
+test "a long ranking that becomes short joins a short one's pile" {
+  thirteen = samples.everyone(13)
+  twelve = thirteen[..12].list()
+  var piles = piles_of(16, [thirteen, twelve])
+  _ = piles.strike(12)
+  piles.check_holds([twelve, twelve])
+}
+
+test "striking every candidate in turn agrees with crossing names off each ballot" (
+  candidate_count: CandidateCount,
+  ballot_count: u8,
+  seed: u32,
+) {
+  var ballots = samples.ballots(candidate_count, ballot_count, seed), rng = random.new(seed)
+  var piles = piles_of(candidate_count, ballots)
+  for struck in rng.sample(samples.everyone(candidate_count), candidate_count) {
+    moving = ballots.filter(ballot => ballot[0] == struck)
+    expect piles.strike(struck) == Transfers {
+      received: List.filled_by(candidate_count, to => moving.count(ballot => ballot.get(1) == to)),
+      exhausted: moving.count(ballot => ballot.size == 1),
+    }
+
+    for edit ballot in ballots { ballot.retain(candidate => candidate != struck) }
+    ballots.retain(ballot => not ballot.is_empty())
+    piles.check_holds(ballots)
+  }
+
+  expect piles.slots.size == min_slots
+}
