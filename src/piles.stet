@@ -20,6 +20,7 @@ const vacant = Slot { key: ranking.empty, ballots: 0 }
 pub type Piles {
   pub readonly candidate_count: Size,
   pub readonly size: Size,
+  pub readonly added: Size,  // how many ballots were ever added
   packing: Packing,
   slots: List<Slot>,  // its size is a power of two
   long_rankings: List<u64>,
@@ -34,6 +35,7 @@ pub fn Piles.new(candidate_count: Size) -> Piles {
   Piles {
     candidate_count,
     size: 0,
+    added: 0,
     packing: Packing.new(candidate_count),
     slots: List.filled(min_slots, vacant),
     long_rankings: [],
@@ -43,6 +45,8 @@ pub fn Piles.new(candidate_count: Size) -> Piles {
 // Adds one ballot. No candidate may be in it twice.
 pub fn Piles.add(edit self, preferences: [Candidate]) {
   require not preferences.is_empty()
+
+  @added += 1
 
   // The ranking is packed at the end of the side array, and stays if it's both long and new.
   place = @long_rankings.size

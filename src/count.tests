@@ -1,0 +1,101 @@
+import random
+import ./model
+import ./samples
+import ./ties { Method }
+
+type CandidateCount = Int where 1 <= it <= 30
+
+fn count_of(ballots: [List<Candidate>], rule: TieRule) -> Count {
+  var piles = Piles.new(rule.lot.size)
+  for ballot in ballots { piles.add(ballot) }
+  run(piles, rule)
+}
+
+fn Count.outcome(self) -> model.Outcome {
+  rounds = List.filled_by(@tallies.size, at => {
+    var round = model.Round {
+      votes: @tallies[at].votes.map(n => Int(n)),
+      exhausted: @tallies[at].exhausted,
+      different_rankings: @pile_counts[at],
+    }
+
+    if @eliminations.get(at) is some(elimination) {
+      round.eliminated = elimination.weakest.candidate
+      round.received = elimination.transfers.received.map(n => Int(n))
+      round.newly_exhausted = elimination.transfers.exhausted
+    }
+
+    round
+  })
+
+  model.Outcome { rounds, winner: @winner().map(winner => Int(winner)) }
+}
+
+fn drawn_rule(method: Method, candidate_count: Size, seed: Int) -> TieRule {
+  var rng = random.stream(seed, 1)
+  TieRule { method, lot: rng.sample(samples.everyone(candidate_count), candidate_count) }
+}
+
+test "transfers can overturn the first round's lead" {
+  var ballots = List<List<Candidate>>()
+  ballots.grow_by(4, [0])
+  ballots.grow_by(3, [1, 2])
+  ballots.grow_by(2, [2, 1])
+  result = count_of(ballots, TieRule { method: :lot, lot: [0, 1, 2] })
+  expect result.tallies.map(tally => tally.votes) == [[4, 3, 2], [4, 5, 0]]
+  expect result.pile_counts == [3, 2]
+  expect result.winner() == 1
+}
+
+test "a dead heat goes to the higher in the lot" {
+  expect count_of([[0], [1]], TieRule { method: :backwards, lot: [0, 1] }).winner() == 0
+  expect count_of([[0], [1]], TieRule { method: :backwards, lot: [1, 0] }).winner() == 1
+}
+
+test "nobody wins without a vote" {
+  expect count_of([], TieRule { method: :lot, lot: [0] }).winner() is none
+}
+
+test "every round equals a count done one ballot at a time" (
+  candidate_count: CandidateCount,
+  ballot_count: u8,
+  method: Method,
+  seed: u32,
+) {
+  ballots = samples.ballots(candidate_count, ballot_count, seed)
+  rule = drawn_rule(method, candidate_count, seed)
+  expect count_of(ballots, rule).outcome() == model.count(ballots, method.name, rule.lot)
+}
+
+// With a few short ballots for each candidate, most rounds have a tie.
+test "close elections equal a count done one ballot at a time" {
+  method = each(Method.all)
+  for seed in 0..100 {
+    var rng = random.new(seed)
+    ballots = List.filled_by(24, _ => rng.sample(samples.everyone(8), 1 + rng.below(4)))
+    rule = drawn_rule(method, 8, seed)
+    expect count_of(ballots, rule).outcome() == model.count(ballots, method.name, rule.lot)
+  }
+}
+
+// Renumbering the candidates changes every key, and so where each pile is in the table.
+test "the order of the table and of the ballots makes no difference" (
+  candidate_count: CandidateCount,
+  ballot_count: u8,
+  method: Method,
+  seed: u32,
+) {
+  var rng = random.stream(seed, 2)
+  ballots = samples.ballots(candidate_count, ballot_count, seed)
+  rule = drawn_rule(method, candidate_count, seed)
+  numbers = rng.sample(samples.everyone(candidate_count), candidate_count)
+  reordered = count_of(
+    rng.sample(ballots, ballots.size).map(ballot => ballot.map(each => numbers[each])),
+    TieRule { method, lot: rule.lot.map(each => numbers[each]) },
+  )
+
+  original = count_of(ballots, rule)
+  expect reordered.eliminations.map(each => each.weakest.candidate)
+    == original.eliminations.map(each => numbers[each.weakest.candidate])
+  expect reordered.winner() == original.winner().map(winner => numbers[winner])
+}
