@@ -1,0 +1,103 @@
+// Reads what was declared before the vote: the candidates, the tie rule and the lot.
+//
+//     candidate: Ann Lee
+//     candidate: Bo Chen
+//     ties: backwards
+//     lot: Bo Chen > Ann Lee
+import unicode
+import ./ranking { Candidate }
+import ./ties { Method, TieRule }
+
+pub type Election { pub readonly names: List<Text>, pub readonly rule: TieRule }
+  // Every candidate is in the lot, so every tie can be settled.
+  claim @names.size > 0
+  claim every candidate in 0..@names.size { @rule.lot.has(candidate) }
+
+// A mistake in a file. There's no line number if the mistake is that a line is missing.
+pub data Mistake { line: Int? = none, message: Text }
+
+// What has been read so far. The lot is kept as text, since it may come before the candidates.
+type Draft {
+  names: List<Text> = [],
+  name_keys: Set<Text> = Set(),
+  method: Method? = none,
+  lot: (Int, Text)? = none,
+}
+
+pub fn parse(text: Str) -> Election {
+  var draft = Draft {}
+  for index, line in text.trim_prefix("\u{feff}").lines() {
+    if not line.is_blank() and not line.trim().starts_with("#") { draft.read(index + 1, line) }
+  }
+
+  names = take draft.names
+  if names.is_empty() { fail Mistake { message: "there's no \"candidate:\" line" } }
+  method = draft.method else fail Mistake { message: "there's no \"ties:\" line" }
+  (line, order) = draft.lot else fail Mistake { message: "there's no \"lot:\" line" }
+  lot = parse_lot(line, order, names)
+  Election { names, rule: TieRule { method, lot } }
+}
+
+fn Draft.read(edit self, line: Int, text: Str) {
+  (key, rest) = text.cut(':')
+  value = (rest else "").trim()
+  match key.trim() {
+    "candidate" => @add_candidate(line, value)
+    "ties" => {
+      if @method is not none {
+        fail Mistake { line, message: "the tie rule is declared twice" }
+      }
+
+      @method = Method.from_name(value)
+        else fail Mistake { line, message: "the tie rule has to be backwards, forwards or lot" }
+    }
+    "lot" => {
+      if @lot is not none { fail Mistake { line, message: "the lot is declared twice" } }
+      @lot = (line, copy value)
+    }
+    else => fail Mistake { line, message: "expected \"candidate:\", \"ties:\" or \"lot:\"" }
+  }
+}
+
+fn Draft.add_candidate(edit self, line: Int, name: Str) {
+  key = unicode.name_key(name)
+  if key.is_empty() { fail Mistake { line, message: "the candidate has no name" } }
+  if name.chars.any(c => c is '>' | '=' | '\t' or c.is_unsafe_to_print()) {
+    fail Mistake { line, message: "a name can't have >, = or a control character in it" }
+  }
+
+  if not @name_keys.add(key) {
+    fail Mistake { line, message: "\"{name}\" is declared twice" }
+  }
+
+  @names.push(name)
+}
+
+fn parse_lot(line: Int, text: Str, names: [Text]) -> List<Candidate> {
+  claim if succeeds {
+    every candidate in 0..names.size { result.has(candidate) }
+  }
+
+  var lot = List<Candidate>()
+  for part in text.split('>') {
+    name = part.trim()
+    candidate = names.find_where(declared => declared == name) else fail unknown_name(line, name)
+    if lot.has(candidate) {
+      fail Mistake { line, message: "\"{name}\" is in the lot twice" }
+    }
+
+    lot.push(candidate)
+  }
+
+  for candidate, name in names {
+    if not lot.has(candidate) {
+      fail Mistake { line, message: "\"{name}\" isn't in the lot" }
+    }
+  }
+
+  lot
+}
+
+pub fn unknown_name(line: Int, name: [u8]) -> Mistake {
+  Mistake { line, message: "\"{name.utf8_lossy()}\" isn't a candidate" }
+}
