@@ -12,11 +12,14 @@ pub data Count { tallies: List<Tally>, pile_counts: List<Size>, eliminations: Li
 // There's no winner only if no ballot was active to begin with.
 pub fn Count.winner(self) -> Candidate? { (try @tallies.last()).winner() }
 
-pub fn run(take piles: Piles, rule: TieRule) -> Count {
+// The withdrawn leave before the first round, so their votes never count in a tie.
+pub fn run(take piles: Piles, rule: TieRule, withdrawn: [Candidate] = []) -> Count {
   claim result.tallies.size == result.eliminations.size + 1
   claim every round in result.tallies { round.votes.sum() + round.exhausted == (old piles).added }
 
   var tally = Tally.new(piles.added, piles.first_preferences())
+  for leaver in withdrawn { tally.remove(leaver, piles.strike(leaver)) }
+
   var tallies = List<Tally>(), pile_counts = List<Size>(), eliminations = List<Elimination>()
   loop {
     tallies.push(tally)

@@ -5,10 +5,10 @@ import ./ties { Method }
 
 type CandidateCount = Int where 1 <= it <= 30
 
-fn count_of(ballots: [List<Candidate>], rule: TieRule) -> Count {
+fn count_of(ballots: [List<Candidate>], rule: TieRule, withdrawn: [Candidate] = []) -> Count {
   var piles = Piles.new(rule.lot.size)
   for ballot in ballots { piles.add(ballot) }
-  run(piles, rule)
+  run(piles, rule, withdrawn)
 }
 
 fn Count.outcome(self) -> model.Outcome {
@@ -98,4 +98,24 @@ test "the order of the table and of the ballots makes no difference" (
   expect reordered.eliminations.map(each => each.weakest.candidate)
     == original.eliminations.map(each => numbers[each.weakest.candidate])
   expect reordered.winner() == original.winner().map(winner => numbers[winner])
+}
+
+test "a recount equals a count of the ballots with the withdrawn crossed out" (
+  candidate_count: CandidateCount,
+  ballot_count: u8,
+  method: Method,
+  leavers: List<u8>,
+  seed: u32,
+) {
+  ballots = samples.ballots(candidate_count, ballot_count, seed)
+  rule = drawn_rule(method, candidate_count, seed)
+  withdrawn = Set.of(leavers.map(n => Candidate(Int(n) % candidate_count))).keys()
+  crossed_out = ballots.map(ballot => ballot.filter(each => not withdrawn.has(each)))
+  expect count_of(ballots, rule, withdrawn).outcome()
+    == model.count(crossed_out, method.name, rule.lot, withdrawn)
+}
+
+test "the last candidate standing isn't elected without a vote" {
+  result = count_of([[0], [0]], TieRule { method: :lot, lot: [0, 1] }, [0])
+  expect result.winner() is none and result.tallies.map(tally => tally.exhausted) == [2]
 }

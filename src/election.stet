@@ -38,6 +38,10 @@ pub fn parse(text: Str) -> Election {
   Election { names, rule: TieRule { method, lot } }
 }
 
+pub fn Election.find(self, name: Str) -> Candidate? {
+  try @names.find_where(declared => declared == name)
+}
+
 fn Draft.read(edit self, line: Int, text: Str) {
   (key, rest) = text.cut(':')
   value = (rest else "").trim()

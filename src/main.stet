@@ -1,4 +1,4 @@
-// pilecount ELECTION BALLOTS
+// pilecount [--withdraw NAME]... ELECTION BALLOTS
 //
 // Counts a ranked-choice election, and prints every round's votes and transfers.
 import cli
@@ -7,18 +7,23 @@ import system
 import ./ballots { BallotBox }
 import ./count
 import ./election { Election, Mistake }
+import ./ranking { Candidate }
 import ./report
 
 // Counts a ranked-choice election, and prints every round's votes and transfers.
 data Options {
   election: cli.File,       // the declared candidates, tie rule and lot
   ballots: cli.FileOrDash,  // a line such as "Ann > Bo" for each ballot, or - for standard input
+  withdraw: List<Text>,     // count as if this candidate hadn't stood
 }
 
-Options is cli.Cli { election as "ELECTION", ballots as "BALLOTS" }
+Options is cli.Cli {
+  election as "ELECTION", ballots as "BALLOTS", withdraw as "-w --withdraw NAME"
+}
 
 table Trouble | exit_code: u8 {
   bad_input   | 1
+  bad_option  | 2
   unreadable  | 2
   output_lost | 3
 }
@@ -41,6 +46,21 @@ fn read_election(file: cli.File) -> Election {
   }
 }
 
+// Returns the named candidates once each, in the order that they were declared.
+fn find_withdrawn(declared: Election, names: [Text]) -> List<Candidate> {
+  var withdrawn = List<Candidate>()
+  for name in names {
+    candidate = declared.find(name) else fail Failure {
+      trouble: :bad_option,
+      message: "--withdraw: \"{name}\" isn't a candidate",
+    }
+
+    withdrawn.push_unique(candidate)
+  }
+
+  withdrawn.sorted()
+}
+
 fn read_ballots(file: cli.FileOrDash, names: [Text]) -> BallotBox {
   var box = BallotBox.new(names)
   io.reader_or_stdin(file.path()).each_line(line => box.add(line)) catch e {
@@ -56,9 +76,10 @@ fn read_ballots(file: cli.FileOrDash, names: [Text]) -> BallotBox {
 // Nothing is printed until the count has finished and passed its checks.
 fn run(options: Options) {
   declared = read_election(options.election)
+  withdrawn = find_withdrawn(declared, options.withdraw)
   box = read_ballots(options.ballots, declared.names)
-  var text = report.heading(declared, box)
-  text.add(report.rounds(declared.names, count.run(box.piles, declared.rule)))
+  var text = report.heading(declared, box, withdrawn)
+  text.add(report.rounds(declared.names, count.run(box.piles, declared.rule, withdrawn)))
   io.with_stdout(print => print(text)) catch e {
     fail Failure { trouble: :output_lost, message: "the output is incomplete: {e}" }
   }

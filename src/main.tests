@@ -66,3 +66,24 @@ test "a reader that goes away ends the tool with 141" with scenarios {
     expect process.wait_for_exit(1m) == 141
   })
 }
+
+test "withdrawn candidates leave before the first round" with scenarios {
+  with_tool(() => {
+    printed =
+      run_command("election ballots -w 'Di Okoro' --withdraw 'Bo Chen' -w 'Di Okoro'").stdout
+    expect printed.cut_text("Okoro > Bo Chen\n").1 == """
+      Withdrawn: Bo Chen
+      Withdrawn: Di Okoro
+
+      Round 1: 18 active ballots in 3 piles, 10 to win
+        Ann Lee       8
+        Cy Diaz      10
+        (exhausted)   2
+        (valid)      20
+
+      Elected: Cy Diaz
+
+      """
+    expect run_command("election ballots -w Bo") == refusal(2, `--withdraw: "Bo" isn't a candidate`)
+  })
+}

@@ -12,8 +12,8 @@ pub data Round {
 pub data Outcome { rounds: List<Round>, winner: Int? }
 
 // The method is named as in an election file, and the lot has every candidate.
-pub fn count(ballots: [List<Size>], method: Str, lot: [Size]) -> Outcome {
-  var standing = lot.list(), rounds = List<Round>()
+pub fn count(ballots: [List<Size>], method: Str, lot: [Size], withdrawn: [Size] = []) -> Outcome {
+  var standing = lot.filter(candidate => not withdrawn.has(candidate)), rounds = List<Round>()
   loop {
     var votes = List.filled(lot.size, 0), exhausted = 0, rankings = Set<List<Size>>()
     for ballot in ballots {

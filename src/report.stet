@@ -8,7 +8,7 @@ import ./ranking { Candidate }
 import ./tally { Tally }
 import ./ties { Weakest }
 
-pub fn heading(election: Election, box: BallotBox) -> Text {
+pub fn heading(election: Election, box: BallotBox, withdrawn: [Candidate]) -> Text {
   var text = "Ballots: {box.cast.with_commas()} cast, {box.piles.added.with_commas()} valid\n"
   for flaw in Flaw.all {
     Rejected { ballots, first_line } = box.rejected.get(flaw) else continue
@@ -16,7 +16,9 @@ pub fn heading(election: Election, box: BallotBox) -> Text {
   }
 
   lot = election.rule.lot.map(candidate => election.names[candidate]).join(" > ")
-  text + "Ties: {election.rule.method.name}\nLot: {lot}\n"
+  text.add("Ties: {election.rule.method.name}\nLot: {lot}\n")
+  for leaver in withdrawn { text.add("Withdrawn: {election.names[leaver]}\n") }
+  text
 }
 
 pub fn rounds(names: [Text], count: Count) -> Text {
@@ -28,7 +30,7 @@ pub fn rounds(names: [Text], count: Count) -> Text {
     text.add(votes_table(names, tally))
     if count.eliminations.get(at) is some(Elimination { weakest, transfers }) {
       text.add(tie_line(names, weakest))
-      text.add(departure("Eliminated", names, weakest.candidate, transfers))
+      text.add(elimination(names, weakest.candidate, transfers))
     }
   }
 
@@ -55,14 +57,14 @@ fn tie_line(names: [Text], weakest: Weakest) -> Text {
   "Tied: {weakest.tied.map(candidate => names[candidate]).join(" = ")}, settled by {how}\n"
 }
 
-fn departure(label: Str, names: [Text], leaver: Candidate, transfers: Transfers) -> Text {
+fn elimination(names: [Text], leaver: Candidate, transfers: Transfers) -> Text {
   var rows = List<(Text, Int)>()
   for candidate, ballots in transfers.received {
     if ballots > 0 { rows.push(("to {names[candidate]}", ballots)) }
   }
 
   if transfers.exhausted > 0 { rows.push(("(exhausted)", transfers.exhausted)) }
-  "{label}: {names[leaver]}\n{figures(rows)}"
+  "Eliminated: {names[leaver]}\n{figures(rows)}"
 }
 
 // The empty first column indents the table.
