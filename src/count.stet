@@ -1,4 +1,5 @@
 // The count: it eliminates the weakest candidate in each round, until one has a majority.
+import parallel
 import ./piles { Piles, Transfers }
 import ./ranking { Candidate }
 import ./tally { Tally }
@@ -8,6 +9,8 @@ pub data Elimination { weakest: Weakest, transfers: Transfers }
 
 // The first two lists have an item for each round, and every round but the last has an elimination.
 pub data Count { tallies: List<Tally>, pile_counts: List<Size>, eliminations: List<Elimination> }
+
+pub data Recount { without: Candidate, winner: Candidate? }
 
 // There's no winner only if no ballot was active to begin with.
 pub fn Count.winner(self) -> Candidate? { (try @tallies.last()).winner() }
@@ -34,4 +37,13 @@ pub fn run(take piles: Piles, rule: TieRule, withdrawn: [Candidate] = []) -> Cou
   // The tally has only followed the transfers, so this would notice a pile that had gone astray.
   if piles.first_preferences() != tally.votes { panic("the piles don't match the last round") }
   Count { tallies, pile_counts, eliminations }
+}
+
+// Returns who would win if each of the other candidates withdrew too. Every recount starts from a
+// copy of the piles, so no ballot is read or packed again.
+pub fn recount_each(piles: Piles, rule: TieRule, withdrawn: [Candidate]) -> List<Recount> {
+  standing = rule.lot.filter(candidate => not withdrawn.has(candidate)).sorted()
+  parallel.map(standing, without => {
+    Recount { without, winner: run(piles, rule, withdrawn + [without]).winner() }
+  })
 }

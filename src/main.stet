@@ -1,4 +1,4 @@
-// pilecount [--withdraw NAME]... ELECTION BALLOTS
+// pilecount [--withdraw NAME]... [--each-withdrawn] ELECTION BALLOTS
 //
 // Counts a ranked-choice election, and prints every round's votes and transfers.
 import cli
@@ -15,6 +15,7 @@ data Options {
   election: cli.File,       // the declared candidates, tie rule and lot
   ballots: cli.FileOrDash,  // a line such as "Ann > Bo" for each ballot, or - for standard input
   withdraw: List<Text>,     // count as if this candidate hadn't stood
+  each_withdrawn: Bool,     // also recount without each candidate in turn, and list who would win
 }
 
 Options is cli.Cli {
@@ -80,6 +81,11 @@ fn run(options: Options) {
   box = read_ballots(options.ballots, declared.names)
   var text = report.heading(declared, box, withdrawn)
   text.add(report.rounds(declared.names, count.run(box.piles, declared.rule, withdrawn)))
+  if options.each_withdrawn {
+    recounts = count.recount_each(box.piles, declared.rule, withdrawn)
+    text.add(report.recounts(declared.names, recounts))
+  }
+
   io.with_stdout(print => print(text)) catch e {
     fail Failure { trouble: :output_lost, message: "the output is incomplete: {e}" }
   }

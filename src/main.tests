@@ -87,3 +87,25 @@ test "withdrawn candidates leave before the first round" with scenarios {
     expect run_command("election ballots -w Bo") == refusal(2, `--withdraw: "Bo" isn't a candidate`)
   })
 }
+
+test "--each-withdrawn lists who would win without each candidate" with scenarios {
+  with_tool(() => {
+    expect run_command("election ballots --each-withdrawn").stdout == example_report + """
+
+      If withdrawn  Elected
+      Ann Lee       Bo Chen
+      Bo Chen       Cy Diaz
+      Cy Diaz       Bo Chen
+      Di Okoro      Bo Chen
+
+      """
+    printed = run_command("election - --each-withdrawn -w 'Bo Chen'", input: "Ann Lee").stdout
+    expect printed.ends_with("""
+      If withdrawn  Elected
+      Ann Lee       (nobody)
+      Cy Diaz       Ann Lee
+      Di Okoro      Ann Lee
+
+      """)
+  })
+}

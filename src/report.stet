@@ -1,7 +1,7 @@
 // Puts a count into words.
 import unicode
 import ./ballots { BallotBox, Flaw, Rejected }
-import ./count { Count, Elimination }
+import ./count { Count, Elimination, Recount }
 import ./election { Election }
 import ./piles { Transfers }
 import ./ranking { Candidate }
@@ -35,6 +35,16 @@ pub fn rounds(names: [Text], count: Count) -> Text {
   }
 
   text + "\n{verdict(names, count)}\n"
+}
+
+pub fn recounts(names: [Text], results: [Recount]) -> Text {
+  var rows: List<List<Text>> = [["If withdrawn", "Elected"]]
+  for recount in results {
+    winner = if recount.winner is some(candidate) { names[candidate] } else { "(nobody)" }
+    rows.push([names[recount.without], winner])
+  }
+
+  "\n" + unicode.format_table(rows, [])
 }
 
 fn verdict(names: [Text], count: Count) -> Text {
