@@ -13,6 +13,10 @@ const place_mask: u64 = (1 << place_bits) - 1
 
 const min_slots = 8
 
+// A large table isn't in the cache, so loops start fetching what they'll need this many items
+// later.
+const prefetch_distance = 32
+
 type Slot { key: u64, ballots: Size }
 
 const vacant = Slot { key: ranking.empty, ballots: 0 }
@@ -79,6 +83,7 @@ pub fn Piles.strike(edit self, candidate: Candidate) -> Transfers {
   var at = @slots.find(vacant) else panic("the table is never full"), run_has_gap = false
   for _ in 1..@slots.size {
     at = following(@slots, at)
+    @prefetch_ranking(@slots[(at + prefetch_distance) & (@slots.size - 1)].key)
     slot = @slots[at]
     if slot.key == ranking.empty {
       run_has_gap = false
@@ -99,7 +104,14 @@ pub fn Piles.strike(edit self, candidate: Candidate) -> Transfers {
     }
   }
 
-  for pile in affected { @merge(pile) }
+  for i, pile in affected {
+    if affected.get(i + prefetch_distance) is some(later) {
+      @slots.prefetch(home(@slots, later.key))
+    }
+
+    @merge(pile)
+  }
+
   @shrink()
   transfers
 }
@@ -167,6 +179,10 @@ inline fn settle(edit slots: [Slot], pile: Slot) {
 }
 
 fn Piles.ranking_at(self, place: Int) -> [u64] { ranking.leading(@long_rankings[place..]) }
+
+inline fn Piles.prefetch_ranking(self, key: u64) {
+  @long_rankings.prefetch(if is_long(key) { place_of(key) } else { 0 })
+}
 
 // Returns the key of the ranking at a place in the side array, whether it's long or short.
 inline fn Piles.key_at(self, place: Int) -> u64 {
