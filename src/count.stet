@@ -20,11 +20,40 @@ pub fn run(take piles: Piles, rule: TieRule, withdrawn: [Candidate] = []) -> Cou
   claim result.tallies.size == result.eliminations.size + 1
   claim every round in result.tallies { round.votes.sum() + round.exhausted == (old piles).added }
 
+  // A round without a majority eliminates someone who has the fewest votes in it.
+  claim every at, elimination in result.eliminations {
+    is_fair(result.tallies[at], elimination.weakest.candidate, rule.lot)
+      and is_out(result.tallies[at + 1], elimination.weakest.candidate)
+  }
+
+  // It stops only when someone has a majority, or no ballot is active.
+  claim result.tallies.last() is some(last)
+    and (last.votes.sum() == 0 or any votes in last.votes { 2 * votes > last.votes.sum() })
+
+  // The withdrawn are out of every round.
+  claim every round in result.tallies {
+    every leaver in withdrawn { is_out(round, leaver) }
+  }
+
   var tally = Tally.new(piles.added, piles.first_preferences())
-  for leaver in withdrawn { tally.remove(leaver, piles.strike(leaver)) }
+  for at, leaver in withdrawn {
+    invariant every earlier in withdrawn[..at] { is_out(tally, earlier) }
+
+    tally.remove(leaver, piles.strike(leaver))
+  }
 
   var tallies = List<Tally>(), pile_counts = List<Size>(), eliminations = List<Elimination>()
   loop {
+    invariant tallies.size == eliminations.size
+    invariant every round in tallies + [tally] {
+      every leaver in withdrawn { is_out(round, leaver) }
+    }
+
+    invariant every at, elimination in eliminations {
+      is_fair(tallies[at], elimination.weakest.candidate, rule.lot)
+        and is_out(tallies.get(at + 1) else tally, elimination.weakest.candidate)
+    }
+
     tallies.push(tally)
     pile_counts.push(piles.size)
     if tally.winner() is not none or tally.active() == 0 { break }
@@ -37,6 +66,18 @@ pub fn run(take piles: Piles, rule: TieRule, withdrawn: [Candidate] = []) -> Cou
   // The tally has only followed the transfers, so this would notice a pile that had gone astray.
   if piles.first_preferences() != tally.votes { panic("the piles don't match the last round") }
   Count { tallies, pile_counts, eliminations }
+}
+
+spec fn is_out(round: Tally, candidate: Candidate) -> Bool {
+  round.standing.get(candidate) == false
+}
+
+spec fn is_fair(round: Tally, loser: Candidate, candidates: [Candidate]) -> Bool {
+  round.standing.get(loser) == true and every rival in candidates {
+    if round.standing.get(rival) == true {
+      round.votes[loser] <= round.votes[rival] and 2 * round.votes[rival] <= round.votes.sum()
+    }
+  }
 }
 
 // Returns who would win if each of the other candidates withdrew too. Every recount starts from a
