@@ -13,7 +13,16 @@ pub data Count { tallies: List<Tally>, pile_counts: List<Size>, eliminations: Li
 pub data Recount { without: Candidate, winner: Candidate? }
 
 // There's no winner only if no ballot was active to begin with.
-pub fn Count.winner(self) -> Candidate? { (try @tallies.last()).winner() }
+pub fn Count.winner(self) -> Candidate? {
+  claim if @tallies.last() is some(last) {
+    match result {
+      some(winner) => last.standing[winner] and 2 * last.votes[winner] > last.votes.sum()
+      none => every votes in last.votes { 2 * votes <= last.votes.sum() }
+    }
+  }
+
+  (try @tallies.last()).winner()
+}
 
 // The withdrawn leave before the first round, so their votes never count in a tie.
 pub fn run(take piles: Piles, rule: TieRule, withdrawn: [Candidate] = []) -> Count {

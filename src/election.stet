@@ -9,8 +9,9 @@ import ./ranking { Candidate }
 import ./ties { Method, TieRule }
 
 pub type Election { pub readonly names: List<Text>, pub readonly rule: TieRule }
-  // Every candidate is in the lot, so every tie can be settled.
   claim @names.size > 0
+
+  // Every candidate is in the lot, so every tie can be settled.
   claim every candidate in 0..@names.size { @rule.lot.has(candidate) }
 
 // A mistake in a file. There's no line number if the mistake is that a line is missing.
