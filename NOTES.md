@@ -14,3 +14,13 @@ SPEC.md leaves these to the union's own rules. Each has the answer that the prog
 4. Ties follow the rule declared beforehand, and never depend on the order of the table or of the ballots.
 5. A recount with a candidate withdrawn equals a count of the same ballots with that name crossed out.
 6. Ballots whose remaining preferences agree are in one pile, and no others are in it.
+
+## Other rules
+- The count stops at the first majority, even if several candidates are still standing.
+- Candidates go out one at a time, even those with no votes. A dead heat between the last two is settled like any other tie.
+- A ballot with two flaws is reported under the first. A name that isn't a candidate's stops the count even on a ballot that's invalid anyway.
+- Whether a ballot is valid doesn't depend on who has withdrawn. One that ranks only withdrawn candidates is valid, and is exhausted from the first round.
+- If no ballot is active in the first round, nobody is elected, even a sole candidate, and the exit code is 0.
+- Two declared names can't differ only in case, or in how an accent is encoded.
+- Candidates are listed in the order that they were declared, and those in a tie in the lot's order.
+- Nothing is printed unless the whole count has succeeded.
