@@ -3,11 +3,9 @@
 
 Everything that it prints is compared with a count that moves one ballot at a time.
 """
-import os
 import random
-import re
-import subprocess
-import time
+
+import by_hand
 
 BALLOT_COUNT = 500_000
 NAMES = [f"{first} {last}" for first in ["Ann", "Bo", "Christopher", "Zoë"]
@@ -30,67 +28,9 @@ def make_ballots():
         yield ballot
 
 
-def count(ballots, withdrawn):
-    """Returns the report's rows of figures and its decisions, each as a label and a value."""
-    held = {name: [] for name in NAMES if name not in withdrawn}
-    history = {name: [] for name in held}
-
-    def deal(some_ballots):
-        for ballot in some_ballots:
-            for name in ballot:
-                if name in held:
-                    held[name].append(ballot)
-                    break
-
-    deal(ballots)
-    lines = []
-    while True:
-        votes = {name: len(pile) for name, pile in held.items()}
-        active = sum(votes.values())
-        lines += [*votes.items(), ("(exhausted)", len(ballots) - active), ("(valid)", len(ballots))]
-        for name, n in votes.items():
-            if 2 * n > active:
-                return lines + [("Elected", name)]
-            history[name].insert(0, n)
-
-        loser = min(held, key=lambda name: (history[name], -NAMES.index(name)))
-        deal(held.pop(loser))
-        moves = [(f"to {name}", len(pile) - votes[name]) for name, pile in held.items()]
-        moves.append(("(exhausted)", votes[loser] - sum(n for _, n in moves)))
-        lines += [("Eliminated", loser), *(move for move in moves if move[1] > 0)]
-
-
-def run(*options):
-    start = time.monotonic()
-    command = [os.environ["PROGRAM"], "election.txt", "ballots.txt", *options]
-    printed = subprocess.run(command, check=True, stdout=subprocess.PIPE, encoding="utf-8").stdout
-    print(f"{time.monotonic() - start:.2f} s", *options)
-    return printed
-
-
-def figures_in(printed):
-    lines = []
-    for line in printed.splitlines():
-        if row := re.fullmatch(r"  (.+?) +([\d,]+)", line):
-            lines.append((row[1], int(row[2].replace(",", ""))))
-        elif decision := re.fullmatch(r"(Eliminated|Elected): (.+)", line):
-            lines.append(decision.groups())
-    return lines
-
-
 ballots = list(make_ballots())
-with open("election.txt", "w", encoding="utf-8") as file:
-    file.writelines(f"candidate: {name}\n" for name in NAMES)
-    file.write(f"ties: backwards\nlot: {' > '.join(NAMES)}\n")
-with open("ballots.txt", "w", encoding="utf-8") as file:
-    file.writelines(" > ".join(ballot) + "\n" for ballot in ballots)
-
-printed = run()
-expected = count(ballots, [])
-assert figures_in(printed) == expected
-assert f" in {len(set(map(tuple, ballots))):,} piles," in printed.split("Round 2")[0]
-
-winner = expected[-1][1]
-recount = count(ballots, [winner])
-assert figures_in(run("--withdraw", winner)) == recount
-assert re.search(f"^{winner}  +{recount[-1][1]}$", run("--each-withdrawn"), re.MULTILINE)
+by_hand.write_files(NAMES, map(" > ".join, ballots))
+winner = by_hand.check_count(NAMES, ballots, by_hand.run())
+recount = by_hand.count(NAMES, ballots, [winner])
+assert by_hand.figures_in(by_hand.run("--withdraw", winner)) == recount
+by_hand.check_recounts(NAMES, ballots, by_hand.run("--each-withdrawn"))
