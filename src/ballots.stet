@@ -1,7 +1,11 @@
 // Reads the ballots, which are lines such as `Ann Lee > Bo Chen`, and piles up the valid ones.
+//
+// The file is cut into stretches of whole lines. Any core can read one into a Batch, and the
+// batches go into the BallotBox in the file's order.
+import ./bundle { Bundle }
 import ./election
 import ./piles { Piles }
-import ./ranking { Candidate }
+import ./ranking { Candidate, Packing }
 
 // Why a ballot is invalid.
 pub table Flaw | description: Str {
@@ -12,53 +16,107 @@ pub table Flaw | description: Str {
 
 pub data Rejected { ballots: Size, first_line: Size }
 
-pub type BallotBox {
-  pub readonly cast: Size,
-  pub readonly rejected: Map<Flaw, Rejected>,
-  pub readonly piles: Piles,
-  candidates: Map<List<u8>, Candidate>,
-  last_ranked_on: List<Size>,    // for each candidate, the latest line with that name
-  preferences: List<Candidate>,  // the current line's, kept here to save an allocation
-}
+// The candidates, as the ballots name them.
+pub type Roll { candidates: Map<List<u8>, Candidate>, packing: Packing }
 
-pub fn BallotBox.new(names: [Text]) -> BallotBox {
+pub fn Roll.new(names: [Text]) -> Roll {
   require not names.is_empty()
 
   var candidates = Map<List<u8>, Candidate>()
   for candidate, name in names { candidates[name.bytes] = candidate }
-  BallotBox {
-    cast: 0,
-    rejected: Map(),
-    piles: Piles.new(names.size),
-    candidates,
-    last_ranked_on: List.filled(names.size, 0),
-    preferences: [],
-  }
+  Roll { candidates, packing: Packing.new(names.size) }
 }
 
-// Takes the file's next line. It fails if the line has a name that isn't a candidate's.
-pub fn BallotBox.add(edit self, line: [u8]) {
-  @cast += 1
-  if @read_preferences(line) is some(flaw) {
-    @rejected.get_or_insert(flaw, Rejected { ballots: 0, first_line: @cast }).ballots += 1
+pub type BallotBox {
+  pub readonly cast: Size,
+  pub readonly rejected: Map<Flaw, Rejected>,
+  pub readonly piles: Piles,
+}
+
+pub fn BallotBox.new(roll: Roll) -> BallotBox {
+  BallotBox { cast: 0, rejected: Map(), piles: Piles.new(roll.candidates.size) }
+}
+
+// Takes the file's next lines. It fails if one has a name that isn't a candidate's.
+pub fn BallotBox.add(edit self, batch: Batch) {
+  if batch.unknown is some(UnknownName { line, name }) {
+    fail election.unknown_name(@cast + line, name)
+  }
+
+  var accounted_for = batch.valid.ballots
+  for flaw, Rejected { ballots, first_line } in batch.rejected {
+    first = Rejected { ballots: 0, first_line: @cast + first_line }
+    @rejected.get_or_insert(flaw, first).ballots += ballots
+    accounted_for += ballots
+  }
+
+  if accounted_for != batch.cast { panic("the valid and rejected ballots don't add up") }
+  @cast += batch.cast
+  @piles.add(batch.valid)
+}
+
+type UnknownName { line: Size, name: List<u8> }
+
+// The ballots on some consecutive lines, which are numbered from 1.
+pub type Batch {
+  cast: Size = 0,
+  rejected: Map<Flaw, Rejected> = Map(),
+  valid: Bundle = Bundle.new(),
+  unknown: UnknownName? = none,  // the first, after which the batch is incomplete
+}
+
+// Fills a batch.
+pub type Clerk {
+  batch: Batch,
+  last_ranked_on: List<Size>,    // for each candidate, the latest line with that name
+  preferences: List<Candidate>,  // the current line's, kept here to save an allocation
+}
+
+pub fn Clerk.new(roll: Roll) -> Clerk {
+  Clerk { batch: Batch {}, last_ranked_on: List.filled(roll.candidates.size, 0), preferences: [] }
+}
+
+pub fn Clerk.finish(take self) -> Batch { take @batch }
+
+// Takes whole lines, each with its line feed.
+pub fn Clerk.add_lines(edit self, roll: Roll, lines: [u8]) {
+  require lines.ends_with("\n")
+
+  for line in lines[..lines.size - 1].split('\n') { @add_line(roll, line) }
+}
+
+pub fn Clerk.add_line(edit self, roll: Roll, line: [u8]) {
+  @batch.cast += 1
+  @read_line(roll, line, @batch.cast)
+}
+
+fn Clerk.read_line(edit self, roll: Roll, line: [u8], number: Size) {
+  if @batch.unknown is not none { return }
+  found = @read_preferences(roll, line, number) catch unknown {
+    @batch.unknown = unknown
+    return
+  }
+
+  if found is some(flaw) {
+    @batch.rejected.get_or_insert(flaw, Rejected { ballots: 0, first_line: number }).ballots += 1
   } else {
-    @piles.add(@preferences)
+    @batch.valid.add(roll.packing, @preferences)
   }
 }
 
 // Returns the ballot's first flaw, if it has one. It reads on past a flaw, so that an unknown name
 // always stops the count.
-fn BallotBox.read_preferences(edit self, line: [u8]) -> Flaw? {
+fn Clerk.read_preferences(edit self, roll: Roll, line: [u8], number: Size) -> Flaw? {
   @preferences.clear()
   var flaw: Flaw? = none
   for rank in line.split('>') {
     name = rank.trim()
-    if @candidates.get(name) is some(candidate) {
-      if @last_ranked_on[candidate] == @cast { flaw = flaw else Flaw.repeated }
-      @last_ranked_on[candidate] = @cast
+    if roll.candidates.get(name) is some(candidate) {
+      if @last_ranked_on[candidate] == number { flaw = flaw else Flaw.repeated }
+      @last_ranked_on[candidate] = number
       @preferences.push(candidate)
     } else if not name.is_empty() {
-      @require_known_names(name)
+      roll.require_known_names(name, number)
       flaw = flaw else Flaw.equal_ranks
     }
   }
@@ -67,8 +125,8 @@ fn BallotBox.read_preferences(edit self, line: [u8]) -> Flaw? {
 }
 
 // Accepts a rank that several candidates share, such as `Ann Lee = Bo Chen`.
-fn BallotBox.require_known_names(self, rank: [u8]) {
+fn Roll.require_known_names(self, rank: [u8], line: Size) {
   for part in rank.split('=') {
-    if not @candidates.has(part.trim()) { fail election.unknown_name(@cast, part.trim()) }
+    if not @candidates.has(part.trim()) { fail UnknownName { line, name: part.trim() } }
   }
 }

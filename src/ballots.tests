@@ -1,15 +1,27 @@
 import ./election { Mistake }
 
+fn sample_roll() -> Roll { Roll.new(["Ann", "Ann Lee", "Zoë"]) }
+
+fn batch_of(roll: Roll, lines: [u8]) -> Batch {
+  var clerk = Clerk.new(roll)
+  clerk.add_lines(roll, lines)
+  clerk.finish()
+}
+
+// Each line is a batch.
 fn box_of(lines: [Str]) -> BallotBox {
-  var box = BallotBox.new(["Ann", "Ann Lee", "Zoë"])
-  for line in lines { box.add(line) }
+  roll = sample_roll()
+  var box = BallotBox.new(roll)
+  for line in lines { box.add(batch_of(roll, "{line}\n")) }
   box
 }
 
 test "spaces around a name and skipped ranks make no difference" {
   box = box_of(["Ann Lee > Zoë", "Ann Lee>Zoë", "\tAnn Lee  >  Zoë ", "> Ann Lee > > Zoë >"])
-  expect box.preferences == [1, 2]
-  expect box.piles.size == 1 and box.piles.first_preferences() == [0, 4, 0]
+  var piles = copy box.piles
+  expect piles.size == 1 and piles.first_preferences() == [0, 4, 0]
+  expect piles.strike(1).received == [0, 0, 4]
+  expect piles.strike(2).exhausted == 4
 }
 
 test "invalid ballots are set aside, and counted by their first flaw" {
@@ -30,6 +42,7 @@ test "an unknown name stops the count, even on an invalid ballot" {
 type Token = ann | lee | zoe | space | then | equal | byte(u8)
 
 test "any line is valid, rejected or a mistake" (lines: List<List<Token>>) {
+  roll = sample_roll()
   var box = box_of([])
   for tokens in lines {
     var line = List<u8>()
@@ -45,8 +58,10 @@ test "any line is valid, rejected or a mistake" (lines: List<List<Token>>) {
       }
     }
 
-    box.add(line) catch e {
-      expect e.line == box.cast
+    var clerk = Clerk.new(roll)
+    clerk.add_line(roll, line)
+    box.add(clerk.finish()) catch e {
+      expect e.line == box.cast + 1
       return
     }
 

@@ -6,9 +6,7 @@ import ./ties { Method }
 type CandidateCount = Int where 1 <= it <= 30
 
 fn count_of(ballots: [List<Candidate>], rule: TieRule, withdrawn: [Candidate] = []) -> Count {
-  var piles = Piles.new(rule.lot.size)
-  for ballot in ballots { piles.add(ballot) }
-  run(piles, rule, withdrawn)
+  run(samples.piles_of(rule.lot.size, ballots), rule, withdrawn)
 }
 
 fn Count.outcome(self) -> model.Outcome {
@@ -123,9 +121,7 @@ test "the last candidate standing isn't elected without a vote" {
 test "recounts from the same piles don't disturb each other" (method: Method, seed: u32) {
   ballots = samples.ballots(17, 30, seed)
   rule = drawn_rule(method, 17, seed)
-  var piles = Piles.new(17)
-  for ballot in ballots { piles.add(ballot) }
-  recounts = recount_each(piles, rule, [16])
+  recounts = recount_each(samples.piles_of(17, ballots), rule, [16])
   expect recounts.map(recount => recount.without) == samples.everyone(16)
   for Recount { without, winner } in recounts {
     expect winner == model.count(ballots, method.name, rule.lot, [16, without]).winner

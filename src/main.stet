@@ -4,10 +4,11 @@
 import cli
 import io
 import system
-import ./ballots { BallotBox }
+import ./ballots { BallotBox, Roll }
 import ./count
 import ./election { Election, Mistake }
 import ./ranking { Candidate }
+import ./reading
 import ./report
 
 // Counts a ranked-choice election, and prints every round's votes and transfers.
@@ -63,15 +64,12 @@ fn find_withdrawn(declared: Election, names: [Text]) -> List<Candidate> {
 }
 
 fn read_ballots(file: cli.FileOrDash, names: [Text]) -> BallotBox {
-  var box = BallotBox.new(names)
-  io.reader_or_stdin(file.path()).each_line(line => box.add(line)) catch e {
+  reading.read_ballots(file.path(), Roll.new(names)) catch e {
     fail match e {
       Mistake(mistake) => mistake_in(file.text(), mistake)
       io.Error(error) => unreadable(error)
     }
   }
-
-  box
 }
 
 // Nothing is printed until the count has finished and passed its checks.

@@ -1,17 +1,11 @@
 import random
-import ./samples
+import ./samples { piles_of }
 
 // From 16 candidates up, a ranking can be long.
 type CandidateCount = Int where 1 <= it <= 40
 
-fn piles_of(candidate_count: Size, ballots: [List<Candidate>]) -> Piles {
-  var piles = Piles.new(candidate_count)
-  for ballot in ballots { piles.add(ballot) }
-  piles
-}
-
 fn Piles.words_of(self, key: u64) -> List<u64> {
-  if is_long(key) { @ranking_at(place_of(key)).list() } else { [key] }
+  if is_long(key) { ranking_of(@long_rankings, key).list() } else { [key] }
 }
 
 // Expects one pile for each different ballot, where a search will find it.
@@ -62,9 +56,9 @@ fn colliding_rankings() -> List<List<Candidate>> {
   var rng = random.new(1), seen = Map<u64, List<Candidate>>()
   loop {
     ballot = rng.sample(samples.everyone(16), 16)
-    var piles = Piles.new(16)
-    piles.packing.pack(ballot, edit piles.long_rankings)
-    earlier = seen.get_or_insert(piles.key_at(0), ballot)
+    var words = List<u64>()
+    Packing.new(16).pack(ballot, edit words)
+    earlier = seen.get_or_insert(bundle.key_at(words, 0), ballot)
     if earlier != ballot { return [earlier, ballot] }
   }
 }

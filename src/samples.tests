@@ -1,6 +1,8 @@
 // Made-up ballots for the tests.
 import random
-import ./ranking { Candidate }
+import ./bundle { Bundle }
+import ./piles { Piles }
+import ./ranking { Candidate, Packing }
 
 pub fn everyone(candidate_count: Size) -> List<Candidate> {
   List.filled_by(candidate_count, i => i)
@@ -20,4 +22,15 @@ pub fn ballots(candidate_count: Size, ballot_count: Size, seed: Int) -> List<Lis
     if rng.chance(0.5) { ballot.truncate(1 + rng.below(ballot.size)) }
     ballot
   })
+}
+
+pub fn piles_of(candidate_count: Size, rankings: [List<Candidate>]) -> Piles {
+  var piles = Piles.new(candidate_count)
+  for some_rankings in rankings.chunks(50) {
+    var more = Bundle.new()
+    for preferences in some_rankings { more.add(Packing.new(candidate_count), preferences) }
+    piles.add(more)
+  }
+
+  piles
 }

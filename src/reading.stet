@@ -1,0 +1,158 @@
+// Reads the ballots file on all cores, a stretch of whole lines at a time.
+import cores
+import io
+import streams
+import system
+import ./ballots { BallotBox, Batch, Clerk, Roll }
+
+// How much is given to a core at a time, from a file and from a stream.
+const stretch_bytes = 4 << 20
+const stream_bytes = 1 << 20
+
+// How much of a stretch is read at a time. It stays in the core's cache while it's parsed.
+const buffer_bytes = 1 << 16
+
+// How much is read at a time to find the end of one line.
+const peek_bytes = 4096
+
+const byte_order_mark = "\u{feff}"
+
+// Reads standard input if there's no path.
+pub fn read_ballots(path: Path?, roll: Roll) -> BallotBox {
+  file = if path is some(named) {
+    io.open(named)
+  } else {
+    io.open_stdin() else return read_stream(io.stdin(), roll, stream_bytes)
+  }
+
+  // A small file is read to its end, as those in /proc aren't the size that they say.
+  stat = file.stat()
+  if stat.kind is :file and stat.size > stretch_bytes {
+    read_file(file, stat.size, roll, stretch_bytes)
+  } else {
+    read_stream(file.into_reader(), roll, stream_bytes)
+  }
+}
+
+// Each core reads its own stretches. Anything that's appended meanwhile is left out.
+fn read_file(file: io.File, size: Size, roll: Roll, step: Size) -> BallotBox {
+  cores.fold(
+    List.filled_by(size.ceil_div(step), i => i * step),
+    :in_order,
+    BallotBox.new(roll),
+    from => {
+      stretch = Stretch { from, to: min(from + step, size), size, may_have_mark: true }
+      stretch.read(roll, buffer_bytes, (at, edit into) => {
+        if file.read_at(at, edit into) < into.size { fail file.error(:busy) }
+      })
+    },
+    (edit box, take batch) => box.add(batch),
+  )
+}
+
+type Stream { reader: io.Reader, lines: streams.LineReader }
+type Piece { lines: List<u8>, is_first: Bool }
+
+fn Stream.next(edit self) -> Piece? {
+  is_first = @lines.at == 0
+  has_more = @lines.next(() => @reader.next()) catch streams.LineTooLong(_) {
+    panic("lines have no limit")
+  }
+
+  if has_more { Piece { lines: @lines.take_line_with_ending(), is_first } } else { none }
+}
+
+fn Piece.read(self, roll: Roll) -> Batch {
+  stretch = Stretch { from: 0, to: @lines.size, size: @lines.size, may_have_mark: @is_first }
+  stretch.read(roll, min(@lines.size, buffer_bytes), (at, edit into) => {
+    into.copy_from(@lines[at..at + into.size])
+  })
+}
+
+// The cores take turns to read from the stream.
+fn read_stream(take reader: io.Reader, roll: Roll, step: Size) -> BallotBox {
+  var stream = Stream { reader, lines: streams.LineReader.new_batching(system.no_limit, step) }
+  var box = BallotBox.new(roll)
+
+  // A short input takes less time to read than the cores do to start.
+  while stream.lines.at < step {
+    piece = stream.next() else return box
+    box.add(piece.read(roll))
+  }
+
+  (full_box, _) = cores.fold_stream(
+    stream,
+    Stream.next,
+    :in_order,
+    box,
+    piece => piece.read(roll),
+    (edit so_far, take batch) => so_far.add(batch),
+  )
+
+  full_box
+}
+
+// The lines that begin at the offsets in `from..to`, in an input of `size` bytes. The last of them
+// may end much later.
+data Stretch { from: Size, to: Size, size: Size, may_have_mark: Bool }
+
+// `fill` has to fill a slice with the input's bytes at an offset.
+fn Stretch.read<E>(self, roll: Roll, room: Size, fill: fn(Int, edit [u8]) fails E) -> Batch {
+  require room > 0
+
+  var clerk = Clerk.new(roll), buffer = List.filled(room, u8(0))
+  var at = @first_line(edit buffer, fill)
+  while at < @to {
+    edit text = buffer[..min(room, @to - at)]
+    fill(at, edit text)
+    has_mark = at == 0 and @may_have_mark
+
+    // A line that's cut off is read again, from its start.
+    if not has_mark and text.find_last('\n') is some(last) {
+      clerk.add_lines(roll, text[..last + 1])
+      at += last + 1
+    } else {
+      line = @line_at(at, edit buffer, fill)
+      clerk.add_line(
+        roll,
+        if has_mark { line.strip_prefix(byte_order_mark) else line } else { line },
+      )
+      at += line.size + 1
+    }
+  }
+
+  clerk.finish()
+}
+
+// Returns where the first line begins, or `to` if none does.
+fn Stretch.first_line<E>(self, edit buffer: [u8], fill: fn(Int, edit [u8]) fails E) -> Int {
+  if @from == 0 { return 0 }
+  var at = @from - 1
+  while at < @to {
+    edit text = buffer.first_items(min(peek_bytes, @to - at))
+    fill(at, edit text)
+    if text.find('\n') is some(end) { return at + end + 1 }
+    at += text.size
+  }
+
+  @to
+}
+
+// Returns the line that begins at an offset, however long it is, without its line feed.
+fn Stretch.line_at<E>(
+  self,
+  at: Int,
+  edit buffer: [u8],
+  fill: fn(Int, edit [u8]) fails E,
+) -> List<u8> {
+  var line = List<u8>()
+  while at + line.size < @size {
+    edit text = buffer.first_items(min(peek_bytes, @size - at - line.size))
+    fill(at + line.size, edit text)
+    (part, rest) = text.cut('\n')
+    line.extend(part)
+    if rest is not none { break }
+  }
+
+  line
+}

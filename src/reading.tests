@@ -1,0 +1,84 @@
+import system { FakeDisk }
+import ./election { Mistake }
+
+with Fs, Disk, FileInfo, FileControl = FakeDisk.new()
+
+type Step = Int where 1 <= it <= 40
+type Part = ann | bo | then | equal | line_feed | return_and_line_feed | spaces | mark
+
+fn text_of(parts: [Part]) -> Text {
+  parts
+    .map(part => {
+      word: Text = match part {
+        :ann => "Ann > "
+        :bo => "Bo\n"
+        :then => ">"
+        :equal => "Ann = Bo >"
+        :line_feed => "\n"
+        :return_and_line_feed => "\r\n"
+        :spaces => " ".repeat(50)
+        :mark => byte_order_mark
+      }
+
+      word
+    })
+    .join("")
+}
+
+fn sample_roll() -> Roll { Roll.new(["Ann", "Bo"]) }
+
+fn outcome<E>(read: fn() -> BallotBox fails E | Mistake) -> Text {
+  box = read() catch Mistake(mistake) { return "{mistake.line else 0}: {mistake.message}" }
+  rejected = ballots.Flaw.all.map(flaw => box.rejected.get(flaw).map(each => "{each}") else "")
+  "{box.cast} {rejected} {box.piles.size} {box.piles.first_preferences()}"
+}
+
+// The plain way to read the file.
+fn line_by_line(path: Path, roll: Roll) -> BallotBox {
+  var clerk = Clerk.new(roll), box = BallotBox.new(roll)
+  io.reader(path).each_line(line => clerk.add_line(roll, line))
+  box.add(clerk.finish())
+  box
+}
+
+fn check_cuts(text: Str, step: Step) {
+  roll = sample_roll()
+  io.save("ballots", text)
+  expected = outcome(() => line_by_line("ballots", roll))
+  expect outcome(() => read_file(io.open("ballots"), text.size, roll, step)) == expected
+  expect outcome(() => read_stream(io.reader("ballots"), roll, step)) == expected
+}
+
+test "where the input is cut makes no difference" (parts: List<Part>, step: Step) {
+  check_cuts(text_of(parts), step)
+  check_cuts(text_of(parts.filter(part => part != :mark)), step)
+}
+
+test "a byte-order mark is dropped only at the start, and the last line needs no line feed" {
+  step = each(1, 2, 3, 4, 7, 40)
+  for text in ["", "\u{feff}", "\u{feff}Bo\n\nAnn > Bo", "Bo\n\u{feff}Bo\n", "Bo\r\n\r"] {
+    check_cuts(text, step)
+  }
+}
+
+test "a line may be longer than the buffer, and than a stretch" {
+  text = "Bo\nAnn >{" ".repeat(2 * buffer_bytes)}Bo\nAnn\n"
+  io.save("ballots", text)
+  box = read_file(io.open("ballots"), text.size, sample_roll(), each(50_000, stretch_bytes))
+  expect box.cast == 3 and box.piles.size == 3 and box.piles.first_preferences() == [2, 1]
+}
+
+test "a file that gets shorter while it's read isn't counted" {
+  io.save("ballots", "Ann\nBo\n")
+  expect read_file(io.open("ballots"), 11, sample_roll(), 4) fails io.Error { reason: :busy, .. }
+}
+
+test "the first unknown name is reported, whichever core finishes first" {
+  text = "Ann\nBo\nBo\nAl\nAnn\nCy\nDi\n"
+  io.save("ballots", text)
+  file = io.open("ballots")
+  simulate(() => {
+    found = outcome(() => read_file(file, text.size, sample_roll(), 4)) catch io.Error(_) { return }
+    expect found == `4: "Al" isn't a candidate`
+  })
+}
