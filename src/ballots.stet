@@ -2,10 +2,13 @@
 //
 // The file is cut into stretches of whole lines. Any core can read one into a Batch, and the
 // batches go into the BallotBox in the file's order.
+import chip { VectorWidth }
 import ./bundle { Bundle }
 import ./election
 import ./piles { Piles }
 import ./ranking { Candidate, Packing }
+import ./separators { ends_line, room, window }
+import ./spellings { Odd, Spellings }
 
 // Why a ballot is invalid.
 pub table Flaw | description: Str {
@@ -17,14 +20,25 @@ pub table Flaw | description: Str {
 pub data Rejected { ballots: Size, first_line: Size }
 
 // The candidates, as the ballots name them.
-pub type Roll { candidates: Map<List<u8>, Candidate>, packing: Packing }
+pub type Roll {
+  candidates: Map<List<u8>, Candidate>,
+  packing: Packing,
+  spellings: Spellings?,
+  width: VectorWidth,
+}
 
-pub fn Roll.new(names: [Text]) -> Roll {
+pub fn Roll.new(names: [Text], width: VectorWidth) -> Roll {
   require not names.is_empty()
 
   var candidates = Map<List<u8>, Candidate>()
   for candidate, name in names { candidates[name.bytes] = candidate }
-  Roll { candidates, packing: Packing.new(names.size) }
+  has_codes = names.size <= spellings.most_candidates
+  Roll {
+    candidates,
+    packing: Packing.new(names.size),
+    spellings: if has_codes { Spellings.new(names) } else { none },
+    width,
+  }
 }
 
 pub type BallotBox {
@@ -65,24 +79,92 @@ pub type Batch {
   unknown: UnknownName? = none,  // the first, after which the batch is incomplete
 }
 
+fn Batch.reject(edit self, flaw: Flaw, line: Size) {
+  @rejected.get_or_insert(flaw, Rejected { ballots: 0, first_line: line }).ballots += 1
+}
+
 // Fills a batch.
 pub type Clerk {
   batch: Batch,
   last_ranked_on: List<Size>,    // for each candidate, the latest line with that name
   preferences: List<Candidate>,  // the current line's, kept here to save an allocation
+  sizes: List<u8>,
+  codes: List<u8>,
+  line_ends: List<u16>,
+  odd_ranks: List<Odd>,
 }
 
 pub fn Clerk.new(roll: Roll) -> Clerk {
-  Clerk { batch: Batch {}, last_ranked_on: List.filled(roll.candidates.size, 0), preferences: [] }
+  Clerk {
+    batch: Batch {},
+    last_ranked_on: List.filled(roll.candidates.size, 0),
+    preferences: [],
+    odd_ranks: [],
+    codes: List.filled(room, 0),
+    sizes: List.filled(room, 0),
+    line_ends: List.filled(room, 0),
+  }
 }
 
 pub fn Clerk.finish(take self) -> Batch { take @batch }
 
-// Takes whole lines, each with its line feed.
-pub fn Clerk.add_lines(edit self, roll: Roll, lines: [u8]) {
-  require lines.ends_with("\n")
+// Takes the whole lines in the first `size` bytes of a buffer.
+pub simd fn Clerk.add_lines(edit self, roll: Roll, text: [u8], size: Size) {
+  require size <= window, text.size >= room, text[size - 1] == '\n'
 
-  for line in lines[..lines.size - 1].split('\n') { @add_line(roll, line) }
+  table = roll.spellings else {
+    for line in text[..size - 1].split('\n') { @add_line(roll, line) }
+    return
+  }
+
+  @odd_ranks.clear()
+  rank_count = separators.measure_ranks(text, size, roll.width, edit @sizes)
+  table.encode(text, @sizes[..rank_count], edit @codes[..rank_count], edit @odd_ranks)
+  line_count = separators.find_line_ends(@codes, rank_count, edit @line_ends)
+  var start = 0
+  for line in 0..line_count {
+    count = Int(@line_ends[line]) + 1 - start
+    if are_different_candidates(@codes, start, count) {
+      @batch.valid.add_bytes(roll.packing, @codes, start, count, 1)
+    } else {
+      @read_doubtful(roll, text, start, count, @batch.cast + line + 1)
+    }
+
+    start += count
+  }
+
+  @batch.cast += line_count
+}
+
+// Reads a line whose codes may not make a valid ballot. If any rank is odd, it goes back to the
+// text.
+fn Clerk.read_doubtful(edit self, roll: Roll, text: [u8], start: Size, count: Size, number: Size) {
+  first_odd = @odd_ranks.get(@odd_ranks.partition_point(odd => odd.rank < start))
+  if first_odd is some(Odd { rank, place }) and rank < start + count {
+    from = (text[..place].find_last('\n') else -1) + 1
+    @read_line(roll, text[from..].cut('\n').0, number)
+    return
+  }
+
+  for code in @codes[start..start + count] {
+    candidate = Int(code & ~ends_line) - 1
+    if @last_ranked_on[candidate] == number { return @batch.reject(:repeated, number) }
+    @last_ranked_on[candidate] = number
+  }
+
+  @batch.valid.add_bytes(roll.packing, @codes, start, count, 1)
+}
+
+// Returns true only if the codes make a valid ballot. With more than 63 candidates some share a
+// bit, so a valid ballot may get false too.
+inline fn are_different_candidates(codes: [u8], at: Size, count: Size) -> Bool {
+  var seen = u64(0)
+  for done in 0..count by 8 {
+    eight = codes.load_le64(at + done) & (u64.max_value() >> (8 * max(done + 8 - count, 0)))
+    for k in 0..8 { seen |= u64(1) << Int((eight >> (8 * k)) & 63) }
+  }
+
+  (seen >> 1).count_ones() == count
 }
 
 pub fn Clerk.add_line(edit self, roll: Roll, line: [u8]) {
@@ -98,7 +180,7 @@ fn Clerk.read_line(edit self, roll: Roll, line: [u8], number: Size) {
   }
 
   if found is some(flaw) {
-    @batch.rejected.get_or_insert(flaw, Rejected { ballots: 0, first_line: number }).ballots += 1
+    @batch.reject(flaw, number)
   } else {
     @batch.valid.add(roll.packing, @preferences)
   }

@@ -1,10 +1,14 @@
+import random
 import ./election { Mistake }
+import ./samples
 
-fn sample_roll() -> Roll { Roll.new(["Ann", "Ann Lee", "Zoë"]) }
+fn sample_roll() -> Roll { Roll.new(["Ann", "Ann Lee", "Zoë"], :bytes32) }
 
 fn batch_of(roll: Roll, lines: [u8]) -> Batch {
-  var clerk = Clerk.new(roll)
-  clerk.add_lines(roll, lines)
+  // What's left in the buffer from earlier lines mustn't be read.
+  var clerk = Clerk.new(roll), buffer = concat([lines, "Ann >\n".repeat(20)])
+  buffer.grow_to(room, '>')
+  clerk.add_lines(roll, buffer, lines.size)
   clerk.finish()
 }
 
@@ -67,4 +71,104 @@ test "any line is valid, rejected or a mistake" (lines: List<List<Token>>) {
 
     expect box.piles.added + box.rejected.values().sum(each => each.ballots) == box.cast
   }
+}
+
+// Returns how many of a batch's valid ballots have each ranking.
+fn Batch.rankings(self) -> Map<List<u64>, Int> {
+  var found = Map<List<u64>, Int>()
+  for pile in @valid.short { found.get_or_insert([pile.key], 0) += pile.ballots }
+  for pile in @valid.long {
+    found.get_or_insert(bundle.ranking_of(@valid.long_rankings, pile.key), 0) += pile.ballots
+  }
+
+  found
+}
+
+// Expects lines that are read together to give what they do one at a time, by the plain parser.
+fn check_lines(roll: Roll, lines: [List<u8>]) {
+  var clerk = Clerk.new(roll), text = List<u8>()
+  for line in lines {
+    if text.size + line.size >= window { break }
+    clerk.add_line(roll, line)
+    text.extend(concat([line, "\n"]))
+  }
+
+  (plain, fast) = (clerk.finish(), batch_of(roll, text))
+  expect fast.unknown == plain.unknown
+  if plain.unknown is none {
+    expect fast.cast == plain.cast and fast.rejected == plain.rejected
+    expect fast.rankings() == plain.rankings()
+  }
+}
+
+// Most lines are written in one of the usual ways. The others have a flaw, odd spacing or a typo.
+fn any_line(
+  names: [Text],
+  ranking: [Candidate],
+  edit rng: random.Rng,
+  has_typos: Bool,
+) -> List<u8> {
+  var ranks = ranking.map(candidate => copy names[candidate].bytes)
+  at = rng.below(ranks.size)
+  match rng.below(40) {
+    0 => ranks.clear()
+    1 => ranks.push(ranks[at])
+    2 => ranks.insert(at, [])
+    3 => ranks[at].extend(" = {names[0]}")
+    4 => ranks[at].extend(" ".repeat(255 + rng.below(3)))
+    5 => ranks.grow_by(256, copy names[0].bytes)
+    6 => ranks[at].insert(0, '\t')
+    7 if has_typos => {
+      place = rng.below(ranks[at].size)
+      ranks[at][place] ^= u8(1) << rng.below(5)
+    }
+    else => {}
+  }
+
+  concat([
+    ranks.join(if rng.chance(0.8) { " > " } else { ">" }),
+    if rng.chance(0.2) { "\r" } else { "" },
+  ])
+}
+
+type CandidateCount = Int where 1 <= it <= 135
+type Padding = Int where 0 <= it <= 40
+
+test "lines that are read together give the plain parser's batch" (
+  candidate_count: CandidateCount,
+  padding: Padding,
+  width: VectorWidth,
+  has_typos: Bool,
+  seed: u32,
+) {
+  var rng = random.new(seed)
+
+  // The names differ only in the middle, and some are too long for the table.
+  names = List.filled_by(candidate_count, i => {
+    "{"é".repeat(rng.below(padding / 2 + 1))}{i}{"o".repeat(rng.below(padding + 1))}"
+  })
+
+  rankings = samples.ballots(candidate_count, 40, seed)
+  check_lines(
+    Roll.new(names, width),
+    rankings.map(each => any_line(names, each, edit rng, has_typos)),
+  )
+}
+
+test "every byte of a name is compared" {
+  name = "Ann{"-".repeat(each(0, 3, 26, 27, 58, 59))}"
+  roll = Roll.new([name, "Bo"], :bytes32)
+  for place in 0..name.size {
+    var typo = copy name.bytes
+    typo[place] = 'x'
+    line = concat(["Bo > ", typo, " > Bo > Bo > Bo > Bo > Bo > Bo\n"])
+    expect batch_of(roll, line).unknown == UnknownName { line: 1, name: typo }
+  }
+}
+
+test "a window may be full of lines" {
+  line = each("\n", "Ann\n")
+  batch = batch_of(Roll.new(["Ann"], each(:bytes32, :bytes64)), line.repeat(window / line.size))
+  expect batch.cast == window / line.size
+  expect batch.valid.ballots == if line == "\n" { 0 } else { batch.cast }
 }

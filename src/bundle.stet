@@ -42,6 +42,33 @@ pub fn Bundle.add(edit self, packing: Packing, preferences: [Candidate]) {
   }
 }
 
+// Adds ballots whose ranking is `count` fields, each in a byte of its own.
+pub inline fn Bundle.add_bytes(
+  edit self,
+  packing: Packing,
+  bytes: [u8],
+  at: Size,
+  count: Size,
+  ballots: Size,
+) {
+  @ballots += ballots
+  per_word = packing.fields_per_word
+  if count <= per_word {
+    @short.push(Pile { key: packing.pack_bytes(bytes, at, count), ballots })
+    return
+  }
+
+  place = @long_rankings.size
+  var done = 0
+  while count - done > per_word {
+    @long_rankings.push(packing.pack_bytes(bytes, at + done, per_word) | ranking.continues)
+    done += per_word
+  }
+
+  @long_rankings.push(packing.pack_bytes(bytes, at + done, count - done))
+  @long.push(Pile { key: key_at(@long_rankings, place), ballots })
+}
+
 // Returns the key of the ranking at a place in a side array, whether it's long or short.
 pub inline fn key_at(long_rankings: [u64], place: Int) -> u64 {
   words = ranking.leading(long_rankings[place..])

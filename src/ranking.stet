@@ -4,12 +4,13 @@
 // candidate's number plus one, so unused fields are 0, and the first preference is in the lowest
 // bits. A word's top bit is set if another word follows, and then all of its fields are in use. So
 // a ranking has only one packed form, and two rankings agree exactly when their words do.
+import cpu/simd
 
 // A position in the election's list of candidates.
 pub type Candidate = Size
 
 const payload_bits = 63
-const continues: u64 = 1 << payload_bits
+pub const continues: u64 = 1 << payload_bits
 
 // The packed form of a ranking with no preferences.
 pub const empty: u64 = 0
@@ -23,6 +24,8 @@ pub type Packing {
   last_shift: Shift,  // where a word's last field begins
   low_bits: u64,      // the lowest bit of every field
   high_bits: u64,     // the highest bit of every field
+  pub readonly fields_per_word: Size,
+  byte_fields: u64,  // a field at the bottom of every byte, if it fits
 }
 
 pub fn Packing.new(candidate_count: Size) -> Packing {
@@ -32,7 +35,14 @@ pub fn Packing.new(candidate_count: Size) -> Packing {
   last_shift = (payload_bits / width - 1) * width
   var low_bits = u64(0)
   for shift in 0..=last_shift by width { low_bits |= u64(1) << shift }
-  Packing { width, last_shift, low_bits, high_bits: low_bits << (width - 1) }
+  Packing {
+    width,
+    last_shift,
+    low_bits,
+    high_bits: low_bits << (width - 1),
+    fields_per_word: payload_bits / width,
+    byte_fields: 0x0101_0101_0101_0101 * ((u64(1) << min(width, 8)) - 1),
+  }
 }
 
 // Appends a ranking's words. No candidate may be in it twice.
@@ -49,6 +59,13 @@ pub fn Packing.pack(self, preferences: [Candidate], edit words: List<u64>) {
   }
 
   words.push(word)
+}
+
+// Returns a word with the first `count` fields of `bytes`, which has one in each byte's low bits.
+pub inline fn Packing.pack_bytes(self, bytes: [u8], at: Size, count: Size) -> u64 {
+  low = simd.extract_bits(bytes.load_le64(at), @byte_fields)
+  high = simd.extract_bits(bytes.load_le64(at + 8), @byte_fields)
+  (low | (high <<% (8 * @width))) & ((u64(1) << (count * @width)) - 1)
 }
 
 // Returns the ranking that `words` begins with.

@@ -4,13 +4,11 @@ import io
 import streams
 import system
 import ./ballots { BallotBox, Batch, Clerk, Roll }
+import ./separators
 
 // How much is given to a core at a time, from a file and from a stream.
 const stretch_bytes = 4 << 20
 const stream_bytes = 1 << 20
-
-// How much of a stretch is read at a time. It stays in the core's cache while it's parsed.
-const buffer_bytes = 1 << 16
 
 // How much is read at a time to find the end of one line.
 const peek_bytes = 4096
@@ -42,7 +40,7 @@ fn read_file(file: io.File, size: Size, roll: Roll, step: Size) -> BallotBox {
     BallotBox.new(roll),
     from => {
       stretch = Stretch { from, to: min(from + step, size), size, may_have_mark: true }
-      stretch.read(roll, buffer_bytes, (at, edit into) => {
+      stretch.read(roll, (at, edit into) => {
         if file.read_at(at, edit into) < into.size { fail file.error(:busy) }
       })
     },
@@ -64,9 +62,7 @@ fn Stream.next(edit self) -> Piece? {
 
 fn Piece.read(self, roll: Roll) -> Batch {
   stretch = Stretch { from: 0, to: @lines.size, size: @lines.size, may_have_mark: @is_first }
-  stretch.read(roll, min(@lines.size, buffer_bytes), (at, edit into) => {
-    into.copy_from(@lines[at..at + into.size])
-  })
+  stretch.read(roll, (at, edit into) => { into.copy_from(@lines[at..at + into.size]) })
 }
 
 // The cores take turns to read from the stream.
@@ -97,19 +93,17 @@ fn read_stream(take reader: io.Reader, roll: Roll, step: Size) -> BallotBox {
 data Stretch { from: Size, to: Size, size: Size, may_have_mark: Bool }
 
 // `fill` has to fill a slice with the input's bytes at an offset.
-fn Stretch.read<E>(self, roll: Roll, room: Size, fill: fn(Int, edit [u8]) fails E) -> Batch {
-  require room > 0
-
-  var clerk = Clerk.new(roll), buffer = List.filled(room, u8(0))
+fn Stretch.read<E>(self, roll: Roll, fill: fn(Int, edit [u8]) fails E) -> Batch {
+  var clerk = Clerk.new(roll), buffer = List.filled(separators.room, u8(0))
   var at = @first_line(edit buffer, fill)
   while at < @to {
-    edit text = buffer[..min(room, @to - at)]
+    edit text = buffer[..min(separators.window, @to - at)]
     fill(at, edit text)
     has_mark = at == 0 and @may_have_mark
 
     // A line that's cut off is read again, from its start.
     if not has_mark and text.find_last('\n') is some(last) {
-      clerk.add_lines(roll, text[..last + 1])
+      clerk.add_lines(roll, buffer, last + 1)
       at += last + 1
     } else {
       line = @line_at(at, edit buffer, fill)

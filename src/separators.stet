@@ -1,0 +1,101 @@
+// Finds where ranks and lines end, 64 bytes at a time.
+import chip { VectorWidth }
+import masks
+import cpu/filters
+import cpu/simd512
+
+// This much text is scanned at a time, so a place in it fits in 16 bits. Vectors read and write
+// past the end of what's in use, so each buffer has a margin.
+pub const window = 1 << 16
+pub const room = window + 512
+
+pub const rank_ends = ascii_set(">\n")
+
+// It's added to the last code of a line.
+pub const ends_line: u8 = 0x80
+
+// Writes the low eight bits of each rank's size, which includes its separator, and returns the
+// number of ranks.
+pub simd fn measure_ranks(text: [u8], size: Size, width: VectorWidth, edit sizes: [u8]) -> Size {
+  require size <= window, text.size >= room, sizes.size >= room
+
+  sizes[0] = 0
+  count = if width is :bytes64 {
+    list_by_lanes(text, size, edit sizes[1..])
+  } else {
+    list_by_bits(text, size, edit sizes[1..])
+  }
+
+  for i in 0..count { sizes[i] = sizes[i + 1] -% sizes[i] }
+  count
+}
+
+// Writes the low eight bits of the place after each separator, and returns how many there are.
+simd fn list_by_lanes(text: [u8], size: Size, edit places: [u8]) -> Size {
+  require size <= window, text.size >= room, places.size >= window + 64
+
+  simd512.enable()
+  var row = [u8(0); 64], count = 0
+  for k in 0..64 { row[k] = u8(k + 1) }
+  whole = size & ~63
+  for at in 0..whole by 64 {
+    count = filters.append_selected_u8(row, separators_at(text, at), edit places, count)
+    for k in 0..64 { row[k] = row[k] +% 64 }
+  }
+
+  filters.append_selected_u8(
+    row,
+    separators_at(text, whole) & below(size - whole),
+    edit places,
+    count,
+  )
+}
+
+// The same, for a processor that has no instruction to pack lanes.
+simd fn list_by_bits(text: [u8], size: Size, edit places: [u8]) -> Size {
+  require size <= window, text.size >= room, places.size >= window + 64
+
+  var count = 0
+  for at in 0..size by 64 {
+    var found = separators_at(text, at), next = count
+    if size - at < 64 { found &= below(size - at) }
+    count += found.count_ones()
+
+    // Six places are written whether or not there are that many, which saves a branch for each.
+    while found != 0 {
+      edit six = places[next..next + 6]
+      for k in 0..6 {
+        six[k] = u8.wrap(at + 1 + masks.first_set_bit(found))
+        found = masks.clear_first_set_bit(found)
+      }
+
+      next += 6
+    }
+  }
+
+  count
+}
+
+inline fn separators_at(text: [u8], at: Size) -> u64 {
+  require at + 64 <= text.size
+
+  masks.bitmask_x64(k => (text[at + k] == '>') | (text[at + k] == '\n'))
+}
+
+// Writes the place of each line's last code, and returns the number of lines.
+pub simd fn find_line_ends(codes: [u8], size: Size, edit ends: [u16]) -> Size {
+  require size <= window, codes.size >= room, ends.size >= room
+
+  simd512.enable()
+  var row = [u16(0); 32], count = 0
+  for k in 0..32 { row[k] = u16(k) }
+  for at in 0..size by 32 {
+    found = u64(masks.bitmask_x32(k => codes[at + k] >= ends_line)) & below(min(size - at, 32))
+    count = filters.append_selected_u16(row, found, edit ends, count)
+    for k in 0..32 { row[k] = row[k] +% 32 }
+  }
+
+  count
+}
+
+inline fn below(bit: Int) -> u64 { (u64(1) << bit) - 1 }
