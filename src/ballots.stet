@@ -7,6 +7,7 @@ import ./bundle { Bundle }
 import ./election
 import ./piles { Piles }
 import ./ranking { Candidate, Packing }
+import ./repeats { Repeats }
 import ./separators { ends_line, room, window }
 import ./spellings { Odd, Spellings }
 
@@ -92,6 +93,8 @@ pub type Clerk {
   codes: List<u8>,
   line_ends: List<u16>,
   odd_ranks: List<Odd>,
+  new_lines: List<u16>,
+  repeats: Repeats,
 }
 
 pub fn Clerk.new(roll: Roll) -> Clerk {
@@ -100,13 +103,19 @@ pub fn Clerk.new(roll: Roll) -> Clerk {
     last_ranked_on: List.filled(roll.candidates.size, 0),
     preferences: [],
     odd_ranks: [],
+    new_lines: List.filled(room, 0),
+    repeats: Repeats.new(),
     codes: List.filled(room, 0),
     sizes: List.filled(room, 0),
     line_ends: List.filled(room, 0),
   }
 }
 
-pub fn Clerk.finish(take self) -> Batch { take @batch }
+pub fn Clerk.finish(take self, roll: Roll) -> Batch {
+  var batch = take @batch
+  @repeats.add_to(roll.packing, edit batch.valid)
+  batch
+}
 
 // Takes the whole lines in the first `size` bytes of a buffer.
 pub simd fn Clerk.add_lines(edit self, roll: Roll, text: [u8], size: Size) {
@@ -121,16 +130,17 @@ pub simd fn Clerk.add_lines(edit self, roll: Roll, text: [u8], size: Size) {
   rank_count = separators.measure_ranks(text, size, roll.width, edit @sizes)
   table.encode(text, @sizes[..rank_count], edit @codes[..rank_count], edit @odd_ranks)
   line_count = separators.find_line_ends(@codes, rank_count, edit @line_ends)
-  var start = 0
-  for line in 0..line_count {
+  new_count = @repeats.sift(@codes, @line_ends[..line_count], edit @new_lines)
+  for i in 0..new_count {
+    line = Int(@new_lines[i])
+    start = if line == 0 { 0 } else { Int(@line_ends[line - 1]) + 1 }
     count = Int(@line_ends[line]) + 1 - start
     if are_different_candidates(@codes, start, count) {
       @batch.valid.add_bytes(roll.packing, @codes, start, count, 1)
+      @repeats.remember(@codes, start, count)
     } else {
       @read_doubtful(roll, text, start, count, @batch.cast + line + 1)
     }
-
-    start += count
   }
 
   @batch.cast += line_count

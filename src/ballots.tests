@@ -9,7 +9,7 @@ fn batch_of(roll: Roll, lines: [u8]) -> Batch {
   var clerk = Clerk.new(roll), buffer = concat([lines, "Ann >\n".repeat(20)])
   buffer.grow_to(room, '>')
   clerk.add_lines(roll, buffer, lines.size)
-  clerk.finish()
+  clerk.finish(roll)
 }
 
 // Each line is a batch.
@@ -64,7 +64,7 @@ test "any line is valid, rejected or a mistake" (lines: List<List<Token>>) {
 
     var clerk = Clerk.new(roll)
     clerk.add_line(roll, line)
-    box.add(clerk.finish()) catch e {
+    box.add(clerk.finish(roll)) catch e {
       expect e.line == box.cast + 1
       return
     }
@@ -93,7 +93,7 @@ fn check_lines(roll: Roll, lines: [List<u8>]) {
     text.extend(concat([line, "\n"]))
   }
 
-  (plain, fast) = (clerk.finish(), batch_of(roll, text))
+  (plain, fast) = (clerk.finish(roll), batch_of(roll, text))
   expect fast.unknown == plain.unknown
   if plain.unknown is none {
     expect fast.cast == plain.cast and fast.rejected == plain.rejected
@@ -164,6 +164,37 @@ test "every byte of a name is compared" {
     line = concat(["Bo > ", typo, " > Bo > Bo > Bo > Bo > Bo > Bo\n"])
     expect batch_of(roll, line).unknown == UnknownName { line: 1, name: typo }
   }
+}
+
+// Some of the lines begin as others do, and some are too long for the cache.
+test "lines that repeat those of an earlier window are counted once each" (seed: u32) {
+  names = List.filled_by(40, i => "{i}")
+  roll = Roll.new(names, :bytes32)
+  var rng = random.new(seed), plain = Clerk.new(roll), fast = Clerk.new(roll)
+  lines = samples.ballots(40, 100, seed).map(each => any_line(names, each, edit rng, false))
+  for _ in 0..4 {
+    var text = List<u8>()
+    for line in rng.sample(lines, 50) {
+      plain.add_line(roll, line)
+      text.extend(concat([line, "\n"]))
+    }
+
+    size = text.size
+    text.grow_to(room, 0)
+    fast.add_lines(roll, text, size)
+  }
+
+  (expected, found) = (plain.finish(roll), fast.finish(roll))
+  expect found.rejected == expected.rejected and found.rankings() == expected.rankings()
+}
+
+test "a repeated line takes no more room" {
+  roll = sample_roll()
+  var clerk = Clerk.new(roll), text = copy "Ann > Zoë\n".bytes
+  size = text.size
+  text.grow_to(room, 0)
+  for _ in 0..10 { clerk.add_lines(roll, text, size) }
+  expect clerk.finish(roll).valid.short.map(pile => pile.ballots) == [1, 9]
 }
 
 test "a window may be full of lines" {

@@ -37,7 +37,7 @@ fn outcome<E>(read: fn() -> BallotBox fails E | Mistake) -> Text {
 fn line_by_line(path: Path, roll: Roll) -> BallotBox {
   var clerk = Clerk.new(roll), box = BallotBox.new(roll)
   io.reader(path).each_line(line => clerk.add_line(roll, line))
-  box.add(clerk.finish())
+  box.add(clerk.finish(roll))
   box
 }
 
