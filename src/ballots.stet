@@ -6,7 +6,7 @@ import chip { VectorWidth }
 import ./bundle { Bundle }
 import ./election
 import ./piles { Piles }
-import ./ranking { Candidate, Packing }
+import ./ranking { Candidate }
 import ./repeats { Repeats }
 import ./separators { ends_line, room, window }
 import ./spellings { Odd, Spellings }
@@ -21,12 +21,7 @@ pub table Flaw | description: Str {
 pub data Rejected { ballots: Size, first_line: Size }
 
 // The candidates, as the ballots name them.
-pub type Roll {
-  candidates: Map<List<u8>, Candidate>,
-  packing: Packing,
-  spellings: Spellings?,
-  width: VectorWidth,
-}
+pub type Roll { candidates: Map<List<u8>, Candidate>, spellings: Spellings?, width: VectorWidth }
 
 pub fn Roll.new(names: [Text], width: VectorWidth) -> Roll {
   require not names.is_empty()
@@ -34,12 +29,7 @@ pub fn Roll.new(names: [Text], width: VectorWidth) -> Roll {
   var candidates = Map<List<u8>, Candidate>()
   for candidate, name in names { candidates[name.bytes] = candidate }
   has_codes = names.size <= spellings.most_candidates
-  Roll {
-    candidates,
-    packing: Packing.new(names.size),
-    spellings: if has_codes { Spellings.new(names) } else { none },
-    width,
-  }
+  Roll { candidates, spellings: if has_codes { Spellings.new(names) } else { none }, width }
 }
 
 pub type BallotBox {
@@ -58,7 +48,7 @@ pub fn BallotBox.add(edit self, batch: Batch) {
     fail election.unknown_name(@cast + line, name)
   }
 
-  var accounted_for = batch.valid.ballots
+  var accounted_for = batch.valid.ballots()
   for flaw, Rejected { ballots, first_line } in batch.rejected {
     first = Rejected { ballots: 0, first_line: @cast + first_line }
     @rejected.get_or_insert(flaw, first).ballots += ballots
@@ -76,7 +66,7 @@ type UnknownName { line: Size, name: List<u8> }
 pub type Batch {
   cast: Size = 0,
   rejected: Map<Flaw, Rejected> = Map(),
-  valid: Bundle = Bundle.new(),
+  valid: Bundle,
   unknown: UnknownName? = none,  // the first, after which the batch is incomplete
 }
 
@@ -89,6 +79,7 @@ pub type Clerk {
   batch: Batch,
   last_ranked_on: List<Size>,    // for each candidate, the latest line with that name
   preferences: List<Candidate>,  // the current line's, kept here to save an allocation
+  words: List<u64>,
   sizes: List<u8>,
   codes: List<u8>,
   line_ends: List<u16>,
@@ -99,9 +90,10 @@ pub type Clerk {
 
 pub fn Clerk.new(roll: Roll) -> Clerk {
   Clerk {
-    batch: Batch {},
+    batch: Batch { valid: Bundle.new(roll.candidates.size) },
     last_ranked_on: List.filled(roll.candidates.size, 0),
     preferences: [],
+    words: [],
     odd_ranks: [],
     new_lines: List.filled(room, 0),
     repeats: Repeats.new(),
@@ -111,9 +103,9 @@ pub fn Clerk.new(roll: Roll) -> Clerk {
   }
 }
 
-pub fn Clerk.finish(take self, roll: Roll) -> Batch {
+pub fn Clerk.finish(take self) -> Batch {
   var batch = take @batch
-  @repeats.add_to(roll.packing, edit batch.valid)
+  @repeats.add_to(edit batch.valid)
   batch
 }
 
@@ -136,7 +128,7 @@ pub simd fn Clerk.add_lines(edit self, roll: Roll, text: [u8], size: Size) {
     start = if line == 0 { 0 } else { Int(@line_ends[line - 1]) + 1 }
     count = Int(@line_ends[line]) + 1 - start
     if are_different_candidates(@codes, start, count) {
-      @batch.valid.add_bytes(roll.packing, @codes, start, count, 1)
+      @batch.valid.add_bytes(@codes, start, count, 1)
       @repeats.remember(@codes, start, count)
     } else {
       @read_doubtful(roll, text, start, count, @batch.cast + line + 1)
@@ -162,7 +154,7 @@ fn Clerk.read_doubtful(edit self, roll: Roll, text: [u8], start: Size, count: Si
     @last_ranked_on[candidate] = number
   }
 
-  @batch.valid.add_bytes(roll.packing, @codes, start, count, 1)
+  @batch.valid.add_bytes(@codes, start, count, 1)
 }
 
 // Returns true only if the codes make a valid ballot. With more than 63 candidates some share a
@@ -192,7 +184,9 @@ fn Clerk.read_line(edit self, roll: Roll, line: [u8], number: Size) {
   if found is some(flaw) {
     @batch.reject(flaw, number)
   } else {
-    @batch.valid.add(roll.packing, @preferences)
+    @words.clear()
+    @batch.valid.packing.pack(@preferences, edit @words)
+    @batch.valid.add(@words, 1)
   }
 }
 

@@ -9,7 +9,7 @@ fn batch_of(roll: Roll, lines: [u8]) -> Batch {
   var clerk = Clerk.new(roll), buffer = concat([lines, "Ann >\n".repeat(20)])
   buffer.grow_to(room, '>')
   clerk.add_lines(roll, buffer, lines.size)
-  clerk.finish(roll)
+  clerk.finish()
 }
 
 // Each line is a batch.
@@ -23,7 +23,7 @@ fn box_of(lines: [Str]) -> BallotBox {
 test "spaces around a name and skipped ranks make no difference" {
   box = box_of(["Ann Lee > Zoë", "Ann Lee>Zoë", "\tAnn Lee  >  Zoë ", "> Ann Lee > > Zoë >"])
   var piles = copy box.piles
-  expect piles.size == 1 and piles.first_preferences() == [0, 4, 0]
+  expect piles.size() == 1 and piles.first_preferences() == [0, 4, 0]
   expect piles.strike(1).received == [0, 0, 4]
   expect piles.strike(2).exhausted == 4
 }
@@ -64,7 +64,7 @@ test "any line is valid, rejected or a mistake" (lines: List<List<Token>>) {
 
     var clerk = Clerk.new(roll)
     clerk.add_line(roll, line)
-    box.add(clerk.finish(roll)) catch e {
+    box.add(clerk.finish()) catch e {
       expect e.line == box.cast + 1
       return
     }
@@ -76,9 +76,16 @@ test "any line is valid, rejected or a mistake" (lines: List<List<Token>>) {
 // Returns how many of a batch's valid ballots have each ranking.
 fn Batch.rankings(self) -> Map<List<u64>, Int> {
   var found = Map<List<u64>, Int>()
-  for pile in @valid.short { found.get_or_insert([pile.key], 0) += pile.ballots }
-  for pile in @valid.long {
-    found.get_or_insert(bundle.ranking_of(@valid.long_rankings, pile.key), 0) += pile.ballots
+  for first, packet in @valid.packets {
+    for pile in packet.short {
+      found.get_or_insert([@valid.packing.with_first(first, pile.later)], 0) += pile.ballots
+    }
+
+    for pile in packet.long {
+      words = ranking.leading(packet.long_rankings[pile.place..])
+      expect pile.hash == ranking.hash(words) and @valid.packing.first_of(words[0]) == first
+      found.get_or_insert(words, 0) += pile.ballots
+    }
   }
 
   found
@@ -93,7 +100,7 @@ fn check_lines(roll: Roll, lines: [List<u8>]) {
     text.extend(concat([line, "\n"]))
   }
 
-  (plain, fast) = (clerk.finish(roll), batch_of(roll, text))
+  (plain, fast) = (clerk.finish(), batch_of(roll, text))
   expect fast.unknown == plain.unknown
   if plain.unknown is none {
     expect fast.cast == plain.cast and fast.rejected == plain.rejected
@@ -104,11 +111,11 @@ fn check_lines(roll: Roll, lines: [List<u8>]) {
 // Most lines are written in one of the usual ways. The others have a flaw, odd spacing or a typo.
 fn any_line(
   names: [Text],
-  ranking: [Candidate],
+  preferences: [Candidate],
   edit rng: random.Rng,
   has_typos: Bool,
 ) -> List<u8> {
-  var ranks = ranking.map(candidate => copy names[candidate].bytes)
+  var ranks = preferences.map(candidate => copy names[candidate].bytes)
   at = rng.below(ranks.size)
   match rng.below(40) {
     0 => ranks.clear()
@@ -184,7 +191,7 @@ test "lines that repeat those of an earlier window are counted once each" (seed:
     fast.add_lines(roll, text, size)
   }
 
-  (expected, found) = (plain.finish(roll), fast.finish(roll))
+  (expected, found) = (plain.finish(), fast.finish())
   expect found.rejected == expected.rejected and found.rankings() == expected.rankings()
 }
 
@@ -194,12 +201,12 @@ test "a repeated line takes no more room" {
   size = text.size
   text.grow_to(room, 0)
   for _ in 0..10 { clerk.add_lines(roll, text, size) }
-  expect clerk.finish(roll).valid.short.map(pile => pile.ballots) == [1, 9]
+  expect clerk.finish().valid.packets[0].short.map(pile => pile.ballots) == [1, 9]
 }
 
 test "a window may be full of lines" {
   line = each("\n", "Ann\n")
   batch = batch_of(Roll.new(["Ann"], each(:bytes32, :bytes64)), line.repeat(window / line.size))
   expect batch.cast == window / line.size
-  expect batch.valid.ballots == if line == "\n" { 0 } else { batch.cast }
+  expect batch.valid.ballots() == if line == "\n" { 0 } else { batch.cast }
 }

@@ -1,103 +1,67 @@
 // Piles that are on their way to the table. A pile is a ranking, and the number of ballots that
 // have it.
-//
-// A ranking that fits in one word is its pile's key. A longer one is kept in a side array.
-import ./ranking { Candidate, Packing }
+import ./ranking { Candidate, Packing, mix }
 
-// From the top, a long ranking's key has a set bit, 27 bits of the ranking's hash, and its place in
-// the side array. So its pile can move without a look at the array.
-const long_flag: u64 = 1 << 63
-const place_bits = 36
-const place_mask: u64 = (1 << place_bits) - 1
+// A ranking of one word, less its first preference.
+pub data ShortPile { later: u64, ballots: Size }
 
-pub data Pile { key: u64, ballots: Size }
+// A ranking of several words, which are at a place in a side array.
+pub data LongPile { hash: u64, place: Size, ballots: Size }
 
-// The piles are in no order, and several may have the same ranking.
-pub type Bundle {
-  pub readonly ballots: Size,
-  pub readonly short: List<Pile>,
-  pub readonly long: List<Pile>,
-  pub readonly long_rankings: List<u64>,
+// Piles that have the same first preference. They're in no order, and may repeat a ranking.
+pub type Packet {
+  pub readonly ballots: Size = 0,
+  pub readonly short: List<ShortPile> = [],
+  pub readonly long: List<LongPile> = [],
+  pub readonly long_rankings: List<u64> = [],
 }
 
-pub fn Bundle.new() -> Bundle {
-  Bundle { ballots: 0, short: [], long: [], long_rankings: [] }
+// It has a packet for each candidate.
+pub type Bundle { pub readonly packing: Packing, pub readonly packets: List<Packet> }
+
+pub fn Bundle.new(candidate_count: Size) -> Bundle {
+  require candidate_count > 0
+
+  Bundle { packing: Packing.new(candidate_count), packets: List.filled(candidate_count, Packet {}) }
 }
 
-// Adds one ballot. No candidate may be in it twice.
-pub fn Bundle.add(edit self, packing: Packing, preferences: [Candidate]) {
-  require not preferences.is_empty()
+pub fn Bundle.ballots(self) -> Int { @packets.sum(packet => packet.ballots) }
 
-  @ballots += 1
+// Adds ballots whose ranking is packed, and isn't empty.
+pub inline fn Bundle.add(edit self, words: [u64], ballots: Size) {
+  if words.size == 1 { return @add_short(words[0], ballots) }
+  edit packet = @packets[@packing.first_of(words[0])]
+  packet.ballots += ballots
+  packet.long.push(LongPile {
+    hash: ranking.hash(words),
+    place: packet.long_rankings.size,
+    ballots,
+  })
 
-  // The ranking is packed at the end of the side array, and stays if it's long.
-  place = @long_rankings.size
-  packing.pack(preferences, edit @long_rankings)
-  pile = Pile { key: key_at(@long_rankings, place), ballots: 1 }
-  if is_long(pile.key) {
-    @long.push(pile)
-  } else {
-    @short.push(pile)
-    @long_rankings.truncate(place)
-  }
+  for word in words { packet.long_rankings.push(word) }
+}
+
+pub inline fn Bundle.add_short(edit self, word: u64, ballots: Size) {
+  edit packet = @packets[@packing.first_of(word)]
+  packet.ballots += ballots
+  packet.short.push(ShortPile { later: @packing.after_first(word), ballots })
 }
 
 // Adds ballots whose ranking is `count` fields, each in a byte of its own.
-pub inline fn Bundle.add_bytes(
-  edit self,
-  packing: Packing,
-  bytes: [u8],
-  at: Size,
-  count: Size,
-  ballots: Size,
-) {
-  @ballots += ballots
-  per_word = packing.fields_per_word
-  if count <= per_word {
-    @short.push(Pile { key: packing.pack_bytes(bytes, at, count), ballots })
-    return
-  }
-
-  place = @long_rankings.size
-  var done = 0
-  while count - done > per_word {
-    @long_rankings.push(packing.pack_bytes(bytes, at + done, per_word) | ranking.continues)
-    done += per_word
-  }
-
-  @long_rankings.push(packing.pack_bytes(bytes, at + done, count - done))
-  @long.push(Pile { key: key_at(@long_rankings, place), ballots })
-}
-
-// Returns the key of the ranking at a place in a side array, whether it's long or short.
-pub inline fn key_at(long_rankings: [u64], place: Int) -> u64 {
-  words = ranking.leading(long_rankings[place..])
-  if words.size == 1 { return words[0] }
+pub inline fn Bundle.add_bytes(edit self, bytes: [u8], at: Size, count: Size, ballots: Size) {
+  per_word = @packing.fields_per_word
+  var word = @packing.pack_bytes(bytes, at, min(count, per_word))
+  if count <= per_word { return @add_short(word, ballots) }
+  edit packet = @packets[@packing.first_of(word)]
+  place = packet.long_rankings.size
   var hash = u64(0)
-  for word in words { hash = mix(hash ^ word) }
-  with_place(long_flag | hash, place)
-}
+  for done in per_word..count by per_word {
+    packet.long_rankings.push(word | ranking.continues)
+    hash = mix(hash ^ (word | ranking.continues))
+    word = @packing.pack_bytes(bytes, at + done, min(count - done, per_word))
+  }
 
-// Returns a long ranking's key for another place.
-pub inline fn with_place(key: u64, place: Int) -> u64 {
-  if place > place_mask { panic("the long rankings take more than 512 GB") }
-  without_place(key) | u64(place)
-}
-
-// Returns the part of a long ranking's key that's the same wherever the ranking is kept.
-pub inline fn without_place(key: u64) -> u64 { key & ~place_mask }
-
-pub inline fn is_long(key: u64) -> Bool { key & long_flag != 0 }
-
-pub inline fn place_of(key: u64) -> Int { Int(key & place_mask) }
-
-// Returns the words of a long key's ranking.
-pub inline fn ranking_of(long_rankings: [u64], key: u64) -> [u64] {
-  ranking.leading(long_rankings[place_of(key)..])
-}
-
-// Every bit of the word affects both ends of the result. The factor is 2^64 over the golden ratio.
-pub inline fn mix(word: u64) -> u64 {
-  factor = u64(0x9e37_79b9_7f4a_7c15)
-  (word *% factor) ^ word.mul_high(factor)
+  packet.long_rankings.push(word)
+  packet.ballots += ballots
+  packet.long.push(LongPile { hash: mix(hash ^ word), place, ballots })
 }

@@ -64,7 +64,7 @@ pub fn run(take piles: Piles, rule: TieRule, withdrawn: [Candidate] = []) -> Cou
     }
 
     tallies.push(tally)
-    pile_counts.push(piles.size)
+    pile_counts.push(piles.size())
     if tally.winner() is not none or tally.active() == 0 { break }
     weakest = ties.weakest(tallies, rule)
     transfers = piles.strike(weakest.candidate)

@@ -69,7 +69,7 @@ pub inline fn Packing.pack_bytes(self, bytes: [u8], at: Size, count: Size) -> u6
 }
 
 // Returns the ranking that `words` begins with.
-pub fn leading(words: [u64]) -> [u64] {
+pub inline fn leading(words: [u64]) -> [u64] {
   var last = 0
   while is_continued(words[last]) { last += 1 }
   words[..last + 1]
@@ -85,46 +85,63 @@ pub inline fn Packing.first(self, word: u64) -> Candidate? {
 
 inline fn Packing.first_field(self, word: u64) -> u64 { word & ((u64(1) << @width) - 1) }
 
-// Returns a word's fields with the candidate taken out and the later ones moved up, or none if the
-// candidate isn't among them. All of the fields are compared at once.
-pub inline fn Packing.without(self, word: u64, candidate: Candidate) -> u64? {
-  fields = word & ~continues
-  difference = fields ^ (@low_bits * u64(candidate + 1))
+// Returns the first preference in a word that isn't empty.
+pub inline fn Packing.first_of(self, word: u64) -> Candidate { Int(@first_field(word)) - 1 }
 
-  // A field that's 0 borrows, which sets its high bit. The borrow may mark later fields too, so
-  // only the lowest mark is used.
-  marks = (difference -% @low_bits) & ~difference & @high_bits
-  if marks == 0 { return none }
-  earlier = (marks ^ (marks - 1)) >> @width
+// Returns the later preferences in a ranking of one word. They take at most 56 bits.
+pub inline fn Packing.after_first(self, word: u64) -> u64 { word >> @width }
+
+pub inline fn Packing.with_first(self, first: Candidate, later: u64) -> u64 {
+  u64(first + 1) | (later << @width)
+}
+
+// Compares all of a word's fields with a candidate at once, and sets the high bit of the one that
+// matches. A field that's 0 after the xor borrows, which may mark later fields too.
+inline fn Packing.marks(self, word: u64, candidate: Candidate) -> u64 {
+  difference = word ^ (@low_bits *% u64(candidate + 1))
+  (difference -% @low_bits) & ~difference & @high_bits
+}
+
+pub inline fn Packing.has(self, word: u64, candidate: Candidate) -> Bool {
+  @marks(word, candidate) != 0
+}
+
+// Returns a word's fields with the candidate, if any, taken out and the later ones moved up.
+pub inline fn Packing.without(self, word: u64, candidate: Candidate) -> u64 {
+  fields = word & ~continues
+  marks = @marks(fields, candidate)
+  earlier = if marks == 0 { u64.max_value() } else { (marks ^ (marks -% 1)) >> @width }
   (fields & earlier) | ((fields >> @width) & ~earlier)
 }
 
 // Takes a candidate out of the ranking that `words` begins with, and returns whether the candidate
 // was in it. The ranking may then end a word sooner.
-pub fn Packing.strike(self, edit words: [u64], candidate: Candidate) -> Bool {
-  var at = 0
-  loop {
-    if @without(words[at], candidate) is some(fields) {
-      @close_gap(edit words, at, fields)
-      return true
-    }
+pub inline fn Packing.strike(self, edit words: [u64], candidate: Candidate) -> Bool {
+  var at = 0, word = words[0]
+  var is_found = @has(word, candidate), fields = @without(word, candidate)
 
-    if not is_continued(words[at]) { return false }
-    at += 1
+  // Once the candidate is found, each word is topped up from the next.
+  while is_continued(word) {
+    word = words[at + 1]
+    moved_up = if is_found { @first_field(word) << @last_shift } else { empty }
+    following = if is_found { (word & ~continues) >> @width } else { @without(word, candidate) }
+    words[at] = fields | moved_up | if following == empty { word & continues } else { continues }
+    is_found = is_found | @has(word, candidate)
+    (at, fields) = (at + 1, following)
   }
+
+  words[at] = fields
+  is_found
 }
 
-// Replaces the word at `from` with `fields`, which has one field fewer. Each word from there on is
-// topped up from the next.
-inline fn Packing.close_gap(self, edit words: [u64], from: Int, fields: u64) {
-  var at = from, rest = fields
-  while is_continued(words[at]) {
-    next = words[at + 1] & ~continues
-    words[at] = rest | (@first_field(next) << @last_shift) | continues
-    rest = next >> @width
-    at += 1
-  }
+pub inline fn hash(words: [u64]) -> u64 {
+  var so_far = u64(0)
+  for word in words { so_far = mix(so_far ^ word) }
+  so_far
+}
 
-  words[at] = rest
-  if rest == empty and at > 0 { words[at - 1] &= ~continues }
+// Every bit of the word affects both ends of the result. The factor is 2^64 over the golden ratio.
+pub inline fn mix(word: u64) -> u64 {
+  factor = u64(0x9e37_79b9_7f4a_7c15)
+  (word *% factor) ^ word.mul_high(factor)
 }

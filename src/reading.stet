@@ -115,7 +115,7 @@ fn Stretch.read<E>(self, roll: Roll, fill: fn(Int, edit [u8]) fails E) -> Batch 
     }
   }
 
-  clerk.finish(roll)
+  clerk.finish()
 }
 
 // Returns where the first line begins, or `to` if none does.

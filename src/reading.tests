@@ -30,14 +30,14 @@ fn sample_roll() -> Roll { Roll.new(["Ann", "Bo"], :bytes32) }
 fn outcome<E>(read: fn() -> BallotBox fails E | Mistake) -> Text {
   box = read() catch Mistake(mistake) { return "{mistake.line else 0}: {mistake.message}" }
   rejected = ballots.Flaw.all.map(flaw => box.rejected.get(flaw).map(each => "{each}") else "")
-  "{box.cast} {rejected} {box.piles.size} {box.piles.first_preferences()}"
+  "{box.cast} {rejected} {box.piles.size()} {box.piles.first_preferences()}"
 }
 
 // The plain way to read the file.
 fn line_by_line(path: Path, roll: Roll) -> BallotBox {
   var clerk = Clerk.new(roll), box = BallotBox.new(roll)
   io.reader(path).each_line(line => clerk.add_line(roll, line))
-  box.add(clerk.finish(roll))
+  box.add(clerk.finish())
   box
 }
 
@@ -65,7 +65,7 @@ test "a line may be longer than the buffer, and than a stretch" {
   text = "Bo\nAnn >{" ".repeat(2 * separators.window)}Bo\nAnn\n"
   io.save("ballots", text)
   box = read_file(io.open("ballots"), text.size, sample_roll(), each(50_000, stretch_bytes))
-  expect box.cast == 3 and box.piles.size == 3 and box.piles.first_preferences() == [2, 1]
+  expect box.cast == 3 and box.piles.size() == 3 and box.piles.first_preferences() == [2, 1]
 }
 
 test "a file that gets shorter while it's read isn't counted" {

@@ -4,7 +4,7 @@
 // It's only a cache. A line has one slot that it could be in, and may be left out.
 import masks
 import ./bundle { Bundle }
-import ./ranking { Packing }
+import ./ranking { mix }
 import ./separators { ends_line, room }
 
 const slot_bits = 11
@@ -18,7 +18,7 @@ const longest = 32
 const offsets: List<u8> = List.filled_by(256, size => u8(max(size - 8, 0)))
 
 const factors: List<u64> =
-  List.filled_by(256, size => { (bundle.mix(u64(size)) | 1) <<% (8 * (8 - size.clamp(1, 8))) })
+  List.filled_by(256, size => { (mix(u64(size)) | 1) <<% (8 * (8 - size.clamp(1, 8))) })
 
 inline fn slot_of(codes: [u8], at: Size, size: Int) -> Int {
   sample = codes.load_le64(at) +% codes.load_le64(at + offsets[u8.wrap(size)])
@@ -61,12 +61,12 @@ pub inline fn Repeats.remember(edit self, codes: [u8], at: Size, size: Size) {
 }
 
 // Adds the ballots that were counted here to a bundle.
-pub fn Repeats.add_to(self, packing: Packing, edit valid: Bundle) {
+pub fn Repeats.add_to(self, edit valid: Bundle) {
   var codes = [u8(0); 2 * longest]
   for slot, ballots in @slots.value.counts {
     if ballots == 0 { continue }
     codes[..longest].copy_from(@slots.value.lines[slot])
     last = codes.find_where(code => code >= ends_line) else panic("only whole lines match")
-    valid.add_bytes(packing, codes, 0, last + 1, ballots)
+    valid.add_bytes(codes, 0, last + 1, ballots)
   }
 }

@@ -24,13 +24,20 @@ pub fn ballots(candidate_count: Size, ballot_count: Size, seed: Int) -> List<Lis
   })
 }
 
+pub fn packed(candidate_count: Size, preferences: [Candidate]) -> List<u64> {
+  var words = List<u64>()
+  Packing.new(candidate_count).pack(preferences, edit words)
+  words
+}
+
+pub fn bundle_of(candidate_count: Size, rankings: [List<Candidate>]) -> Bundle {
+  var more = Bundle.new(candidate_count)
+  for preferences in rankings { more.add(packed(candidate_count, preferences), 1) }
+  more
+}
+
 pub fn piles_of(candidate_count: Size, rankings: [List<Candidate>]) -> Piles {
   var piles = Piles.new(candidate_count)
-  for some_rankings in rankings.chunks(50) {
-    var more = Bundle.new()
-    for preferences in some_rankings { more.add(Packing.new(candidate_count), preferences) }
-    piles.add(more)
-  }
-
+  for some_rankings in rankings.chunks(50) { piles.add(bundle_of(candidate_count, some_rankings)) }
   piles
 }

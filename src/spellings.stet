@@ -5,7 +5,7 @@
 // of its own. So a rank takes one hash and one vector comparison.
 import cpu/simd
 import cpu/simd512
-import ./bundle { mix }
+import ./ranking { mix }
 import ./separators { ends_line, rank_ends, room }
 
 // A rank's code is its candidate's number plus one, or 0 if its text isn't in the table, and it has
