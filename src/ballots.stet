@@ -42,6 +42,8 @@ pub fn BallotBox.new(roll: Roll) -> BallotBox {
   BallotBox { cast: 0, rejected: Map(), piles: Piles.new(roll.candidates.size) }
 }
 
+pub fn BallotBox.into_piles(take self) -> Piles { take @piles }
+
 // Takes the file's next lines. It fails if one has a name that isn't a candidate's.
 pub fn BallotBox.add(edit self, batch: Batch) {
   if batch.unknown is some(UnknownName { line, name }) {

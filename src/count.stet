@@ -1,5 +1,4 @@
 // The count: it eliminates the weakest candidate in each round, until one has a majority.
-import parallel
 import ./piles { Piles, Transfers }
 import ./ranking { Candidate }
 import ./tally { Tally }
@@ -10,7 +9,24 @@ pub data Elimination { weakest: Weakest, transfers: Transfers }
 // The first two lists have an item for each round, and every round but the last has an elimination.
 pub data Count { tallies: List<Tally>, pile_counts: List<Size>, eliminations: List<Elimination> }
 
-pub data Recount { without: Candidate, winner: Candidate? }
+// The ballots that are being counted.
+pub trait Papers {
+  valid(self) -> Size
+  pile_count(self) -> Size
+
+  // Returns how many ballots have each candidate first.
+  votes(self) -> List<Size>
+
+  // Takes a candidate out of every ranking.
+  take_out(edit self, leaver: Candidate) -> Transfers
+}
+
+pub Piles is Papers {
+  fn valid(self) -> Size { @added }
+  fn pile_count(self) -> Size { @size() }
+  fn votes(self) -> List<Size> { @first_preferences() }
+  fn take_out(edit self, leaver: Candidate) -> Transfers { @strike(leaver) }
+}
 
 // There's no winner only if no ballot was active to begin with.
 pub fn Count.winner(self) -> Candidate? {
@@ -25,9 +41,9 @@ pub fn Count.winner(self) -> Candidate? {
 }
 
 // The withdrawn leave before the first round, so their votes never count in a tie.
-pub fn run(take piles: Piles, rule: TieRule, withdrawn: [Candidate] = []) -> Count {
+pub fn run<P: Papers>(take piles: P, rule: TieRule, withdrawn: [Candidate] = []) -> Count {
   claim result.tallies.size == result.eliminations.size + 1
-  claim every round in result.tallies { round.votes.sum() + round.exhausted == (old piles).added }
+  claim every round in result.tallies { round.votes.sum() + round.exhausted == (old piles).valid() }
 
   // A round without a majority eliminates someone who has the fewest votes in it.
   claim every at, elimination in result.eliminations {
@@ -44,11 +60,11 @@ pub fn run(take piles: Piles, rule: TieRule, withdrawn: [Candidate] = []) -> Cou
     every leaver in withdrawn { is_out(round, leaver) }
   }
 
-  var tally = Tally.new(piles.added, piles.first_preferences())
+  var tally = Tally.new(piles.valid(), piles.votes())
   for at, leaver in withdrawn {
     invariant every earlier in withdrawn[..at] { is_out(tally, earlier) }
 
-    tally.remove(leaver, piles.strike(leaver))
+    tally.remove(leaver, piles.take_out(leaver))
   }
 
   var tallies = List<Tally>(), pile_counts = List<Size>(), eliminations = List<Elimination>()
@@ -64,16 +80,16 @@ pub fn run(take piles: Piles, rule: TieRule, withdrawn: [Candidate] = []) -> Cou
     }
 
     tallies.push(tally)
-    pile_counts.push(piles.size())
+    pile_counts.push(piles.pile_count())
     if tally.winner() is not none or tally.active() == 0 { break }
     weakest = ties.weakest(tallies, rule)
-    transfers = piles.strike(weakest.candidate)
+    transfers = piles.take_out(weakest.candidate)
     tally.remove(weakest.candidate, transfers)
     eliminations.push(Elimination { weakest, transfers })
   }
 
   // The tally has only followed the transfers, so this would notice a pile that had gone astray.
-  if piles.first_preferences() != tally.votes { panic("the piles don't match the last round") }
+  if piles.votes() != tally.votes { panic("the piles don't match the last round") }
   Count { tallies, pile_counts, eliminations }
 }
 
@@ -87,13 +103,4 @@ spec fn is_fair(round: Tally, loser: Candidate, candidates: [Candidate]) -> Bool
       round.votes[loser] <= round.votes[rival] and 2 * round.votes[rival] <= round.votes.sum()
     }
   }
-}
-
-// Returns who would win if each of the other candidates withdrew too. Every recount starts from a
-// copy of the piles, so no ballot is read or packed again.
-pub fn recount_each(piles: Piles, rule: TieRule, withdrawn: [Candidate]) -> List<Recount> {
-  standing = rule.lot.filter(candidate => not withdrawn.has(candidate)).sorted()
-  parallel.map(standing, without => {
-    Recount { without, winner: run(piles, rule, withdrawn + [without]).winner() }
-  })
 }

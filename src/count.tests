@@ -117,13 +117,3 @@ test "the last candidate standing isn't elected without a vote" {
   result = count_of([[0], [0]], TieRule { method: :lot, lot: [0, 1] }, [0])
   expect result.winner() is none and result.tallies.map(tally => tally.exhausted) == [2]
 }
-
-test "recounts from the same piles don't disturb each other" (method: Method, seed: u32) {
-  ballots = samples.ballots(17, 30, seed)
-  rule = drawn_rule(method, 17, seed)
-  recounts = recount_each(samples.piles_of(17, ballots), rule, [16])
-  expect recounts.map(recount => recount.without) == samples.everyone(16)
-  for Recount { without, winner } in recounts {
-    expect winner == model.count(ballots, method.name, rule.lot, [16, without]).winner
-  }
-}

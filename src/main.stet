@@ -9,6 +9,7 @@ import ./count
 import ./election { Election, Mistake }
 import ./ranking { Candidate }
 import ./reading
+import ./recount { Archive }
 import ./report
 
 // Counts a ranked-choice election, and prints every round's votes and transfers.
@@ -78,9 +79,13 @@ fn run(options: Options) {
   withdrawn = find_withdrawn(declared, options.withdraw)
   box = read_ballots(options.ballots, declared.names)
   var text = report.heading(declared, box, withdrawn)
-  text.add(report.rounds(declared.names, count.run(box.piles, declared.rule, withdrawn)))
-  if options.each_withdrawn {
-    recounts = count.recount_each(box.piles, declared.rule, withdrawn)
+
+  // The count uses up the piles, so the recounts' copy is made first.
+  archive = if options.each_withdrawn { some(Archive.new(box.piles)) } else { none }
+  result = count.run(box.into_piles(), declared.rule, withdrawn)
+  text.add(report.rounds(declared.names, result))
+  if archive is some(kept) {
+    recounts = kept.recount_each(declared.rule, withdrawn, known: result.tallies)
     text.add(report.recounts(declared.names, recounts))
   }
 

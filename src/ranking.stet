@@ -20,7 +20,7 @@ type Width = Int where 1 <= it <= 57
 type Shift = Int where 0 <= it < payload_bits
 
 pub type Packing {
-  width: Width,
+  pub readonly width: Width,
   last_shift: Shift,  // where a word's last field begins
   low_bits: u64,      // the lowest bit of every field
   high_bits: u64,     // the highest bit of every field
@@ -88,8 +88,8 @@ inline fn Packing.first_field(self, word: u64) -> u64 { word & ((u64(1) << @widt
 // Returns the first preference in a word that isn't empty.
 pub inline fn Packing.first_of(self, word: u64) -> Candidate { Int(@first_field(word)) - 1 }
 
-// Returns the later preferences in a ranking of one word. They take at most 56 bits.
-pub inline fn Packing.after_first(self, word: u64) -> u64 { word >> @width }
+// Returns the later preferences in a word. They take at most 56 bits.
+pub inline fn Packing.after_first(self, word: u64) -> u64 { (word & ~continues) >> @width }
 
 pub inline fn Packing.with_first(self, first: Candidate, later: u64) -> u64 {
   u64(first + 1) | (later << @width)
@@ -97,9 +97,19 @@ pub inline fn Packing.with_first(self, first: Candidate, later: u64) -> u64 {
 
 // Compares all of a word's fields with a candidate at once, and sets the high bit of the one that
 // matches. A field that's 0 after the xor borrows, which may mark later fields too.
-inline fn Packing.marks(self, word: u64, candidate: Candidate) -> u64 {
-  difference = word ^ (@low_bits *% u64(candidate + 1))
+pub inline fn Packing.marks(self, word: u64, candidate: Candidate) -> u64 {
+  difference = word ^ @in_every_field(candidate)
   (difference -% @low_bits) & ~difference & @high_bits
+}
+
+// Returns all the bits of the first field that has a mark, or 0 if none has.
+pub inline fn Packing.first_marked_field(self, marks: u64) -> u64 {
+  high_bit = marks & (0 -% marks)
+  (high_bit +% high_bit) -% (high_bit >> (@width - 1))
+}
+
+pub inline fn Packing.in_every_field(self, candidate: Candidate) -> u64 {
+  @low_bits *% u64(candidate + 1)
 }
 
 pub inline fn Packing.has(self, word: u64, candidate: Candidate) -> Bool {

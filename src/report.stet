@@ -1,10 +1,11 @@
 // Puts a count into words.
 import unicode
 import ./ballots { BallotBox, Flaw, Rejected }
-import ./count { Count, Elimination, Recount }
+import ./count { Count, Elimination }
 import ./election { Election }
 import ./piles { Transfers }
 import ./ranking { Candidate }
+import ./recount { Recount }
 import ./tally { Tally }
 import ./ties { Weakest }
 
@@ -39,9 +40,9 @@ pub fn rounds(names: [Text], count: Count) -> Text {
 
 pub fn recounts(names: [Text], results: [Recount]) -> Text {
   var rows: List<List<Text>> = [["If withdrawn", "Elected"]]
-  for recount in results {
-    winner = if recount.winner is some(candidate) { names[candidate] } else { "(nobody)" }
-    rows.push([names[recount.without], winner])
+  for Recount { without, winner } in results {
+    elected = if winner is some(candidate) { names[candidate] } else { "(nobody)" }
+    rows.push([names[without], elected])
   }
 
   "\n" + unicode.format_table(rows, [])

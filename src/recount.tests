@@ -1,0 +1,66 @@
+import random
+import ./model
+import ./samples
+import ./ties { Method }
+
+type CandidateCount = Int where 1 <= it <= 40
+
+fn drawn_rule(method: Method, candidate_count: Size, seed: Int) -> TieRule {
+  var rng = random.stream(seed, 1)
+  TieRule { method, lot: rng.sample(samples.everyone(candidate_count), candidate_count) }
+}
+
+test "recounts from the same piles don't disturb each other" (method: Method, seed: u32) {
+  ballots = samples.ballots(17, 30, seed)
+  rule = drawn_rule(method, 17, seed)
+  piles = samples.piles_of(17, ballots)
+  recounts = Archive.new(piles).recount_each(rule, [16], count.run(piles, rule, [16]).tallies)
+  expect recounts.map(recount => recount.without) == samples.everyone(16)
+  for Recount { without, winner } in recounts {
+    expect winner == model.count(ballots, method.name, rule.lot, [16, without]).winner
+  }
+}
+
+test "every round of a recount equals that of a count that moves the piles" (
+  candidate_count: CandidateCount,
+  ballot_count: u8,
+  method: Method,
+  seed: u32,
+) {
+  piles = samples.piles_of(candidate_count, samples.ballots(candidate_count, ballot_count, seed))
+  rule = drawn_rule(method, candidate_count, seed)
+  archive = Archive.new(piles)
+  expected = count.run(piles, rule, [0])
+  for known in [[], count.run(piles, rule).tallies] {
+    found = count.run(View.new(archive, known), rule, [0])
+    expect found.tallies == expected.tallies and found.eliminations == expected.eliminations
+  }
+}
+
+// All the ballots are in two sections, which is enough for their shelves to have many groups. Some
+// piles need several entries, and with 40 candidates a ranking has up to four words.
+test "a large archive gives each ballot to its first preference who is standing" {
+  candidate_count = each(7, 15, 20, 40)
+  var rng = random.new(candidate_count)
+  everyone = samples.everyone(candidate_count)
+  var ballots = List.filled_by(5000, _ => {
+    [rng.below(2)] + rng.sample(everyone[2..], rng.below(candidate_count - 1))
+  })
+
+  for size in [1, 3, candidate_count] { ballots.grow_by(600, everyone[..size].list()) }
+  archive = Archive.new(samples.piles_of(candidate_count, ballots))
+  for standing_count in [0, 1, 2, 5, 14, 15, 30] {
+    standing = rng.sample(everyone[1..], min(standing_count, candidate_count - 1))
+    is_standing = everyone.map(candidate => standing.has(candidate))
+    var votes = List<Size>.filled(candidate_count, 0), exhausted: Size = 0
+    for ballot in ballots {
+      if ballot.first_where(each => is_standing[each]) is some(first) {
+        votes[first] += 1
+      } else {
+        exhausted += 1
+      }
+    }
+
+    expect archive.votes(is_standing) == (votes, exhausted)
+  }
+}
