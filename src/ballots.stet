@@ -8,6 +8,7 @@ import ./election
 import ./piles { Piles }
 import ./ranking { Candidate }
 import ./repeats { Repeats }
+import ./section { Growth }
 import ./separators { ends_line, room, window }
 import ./spellings { Odd, Spellings }
 
@@ -45,7 +46,7 @@ pub fn BallotBox.new(roll: Roll) -> BallotBox {
 pub fn BallotBox.into_piles(take self) -> Piles { take @piles }
 
 // Takes the file's next lines. It fails if one has a name that isn't a candidate's.
-pub fn BallotBox.add(edit self, batch: Batch) {
+pub fn BallotBox.add(edit self, batch: Batch, growth: Growth = section.usual_growth) {
   if batch.unknown is some(UnknownName { line, name }) {
     fail election.unknown_name(@cast + line, name)
   }
@@ -59,7 +60,7 @@ pub fn BallotBox.add(edit self, batch: Batch) {
 
   if accounted_for != batch.cast { panic("the valid and rejected ballots don't add up") }
   @cast += batch.cast
-  @piles.add(batch.valid)
+  @piles.add(batch.valid, growth)
 }
 
 type UnknownName { line: Size, name: List<u8> }

@@ -5,7 +5,7 @@
 import parallel
 import ./bundle { Bundle }
 import ./ranking { Candidate, Packing }
-import ./section { Section }
+import ./section { Growth, Section }
 
 // How many blocks of a section a core deals out at a time.
 const blocks_per_deal = 128
@@ -32,9 +32,9 @@ pub fn Piles.new(candidate_count: Size) -> Piles {
 
 pub fn Piles.size(self) -> Size { @sections.sum(each => each.pile_count()) }
 
-pub fn Piles.add(edit self, more: Bundle) {
+pub fn Piles.add(edit self, more: Bundle, growth: Growth = section.usual_growth) {
   @added += more.ballots()
-  for first, packet in more.packets { @sections[first].add(packet) }
+  for first, packet in more.packets { @sections[first].add(packet, growth) }
 }
 
 // Returns how many ballots have each candidate first.

@@ -4,6 +4,7 @@ import io
 import streams
 import system
 import ./ballots { BallotBox, Batch, Clerk, Roll }
+import ./section
 import ./separators
 
 // How much is given to a core at a time, from a file and from a stream.
@@ -40,11 +41,13 @@ fn read_file(file: io.File, size: Size, roll: Roll, step: Size) -> BallotBox {
     BallotBox.new(roll),
     from => {
       stretch = Stretch { from, to: min(from + step, size), size, may_have_mark: true }
-      stretch.read(roll, (at, edit into) => {
+      batch = stretch.read(roll, (at, edit into) => {
         if file.read_at(at, edit into) < into.size { fail file.error(:busy) }
       })
+
+      (batch, section.growth_to_end(stretch.to, size))
     },
-    (edit box, take batch) => box.add(batch),
+    (edit box, take done) => box.add(done.0, growth: done.1),
   )
 }
 

@@ -29,6 +29,20 @@ pub const block_slots = 64
 // later.
 const prefetch_distance = 16
 
+// A percentage. The least keeps the time for growing in proportion to the piles, and the most
+// limits what a wrong forecast wastes.
+const least_growth = 120
+const most_growth = 400
+pub const usual_growth = 150
+pub type Growth = Int where least_growth <= it <= most_growth
+
+// Forecasts that piles will go on being found as they have been, in an input that's partly read.
+pub fn growth_to_end(bytes_read: Size, size: Size) -> Growth {
+  require bytes_read > 0
+
+  (100 * size / bytes_read).clamp(least_growth, most_growth)
+}
+
 pub type Section {
   packing: Packing,
   candidate: Candidate,
@@ -109,9 +123,10 @@ inline fn each_bit(mask: u64, f: fn(masks.Lane64)) {
   }
 }
 
-pub simd fn Section.add(edit self, packet: Packet) {
+// If the table has to grow, it makes room for that percentage of the piles that it then has.
+pub simd fn Section.add(edit self, packet: Packet, growth: Growth = usual_growth) {
   simd512.enable()
-  @reserve(packet.short.size + packet.long.size)
+  @reserve(packet.short.size + packet.long.size, growth)
   for i, pile in packet.short {
     if packet.short.get(i + prefetch_distance) is some(next) { @prefetch(short_hash(next.later)) }
     @merge_short(pile.later, pile.ballots)
@@ -272,8 +287,10 @@ fn Section.add_surplus(edit self, slot: u64, ballots: Size) {
 }
 
 // Keeps a sixth of the slots vacant, even if all of these piles are new.
-inline fn Section.reserve(edit self, more: Size) {
-  if 6 * (@used + more) > 5 * @slots.size { @resize(7 * (@used + more) / 4) }
+inline fn Section.reserve(edit self, more: Size, growth: Growth) {
+  if 6 * (@used + more) <= 5 * @slots.size { return }
+  @resize(6 * (@used + more) * growth / (5 * 100) + 1)
+  @long_rankings.reserve(@long_rankings.size * (growth - 100) / 100)
 }
 
 simd fn Section.resize(edit self, slot_count: Size) {
