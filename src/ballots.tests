@@ -77,13 +77,18 @@ test "any line is valid, rejected or a mistake" (lines: List<List<Token>>) {
 fn Batch.rankings(self) -> Map<List<u64>, Int> {
   var found = Map<List<u64>, Int>()
   for first, packet in @valid.packets {
-    for pile in packet.short {
+    small = packet.small.map(pile => bundle.LargePile {
+      later: pile >> bundle.count_bits,
+      ballots: Int(pile & bundle.count_mask),
+    })
+
+    for pile in small + packet.large {
       found.get_or_insert([@valid.packing.with_first(first, pile.later)], 0) += pile.ballots
     }
 
     for pile in packet.long {
       words = ranking.leading(packet.long_rankings[pile.place..])
-      expect pile.hash == ranking.hash(words) and @valid.packing.first_of(words[0]) == first
+      expect pile.hash == ranking.hash_at(words, 0) and @valid.packing.first_of(words[0]) == first
       found.get_or_insert(words, 0) += pile.ballots
     }
   }
@@ -201,7 +206,7 @@ test "a repeated line takes no more room" {
   size = text.size
   text.grow_to(room, 0)
   for _ in 0..10 { clerk.add_lines(roll, text, size) }
-  expect clerk.finish().valid.packets[0].short.map(pile => pile.ballots) == [1, 9]
+  expect clerk.finish().valid.packets[0].small.map(pile => pile & bundle.count_mask) == [1, 9]
 }
 
 test "a window may be full of lines" {

@@ -2,8 +2,13 @@
 // have it.
 import ./ranking { Candidate, Packing, mix }
 
-// A ranking of one word, less its first preference.
-pub data ShortPile { later: u64, ballots: Size }
+// Most piles are small, and have a ranking of one word. Such a pile is a word too, with its later
+// preferences above its count.
+pub const count_bits = 7
+pub const count_mask: u64 = (1 << count_bits) - 1
+
+// A ranking of one word, less its first preference, with too many ballots for that.
+pub data LargePile { later: u64, ballots: Size }
 
 // A ranking of several words, which are at a place in a side array.
 pub data LongPile { hash: u64, place: Size, ballots: Size }
@@ -11,7 +16,8 @@ pub data LongPile { hash: u64, place: Size, ballots: Size }
 // Piles that have the same first preference. They're in no order, and may repeat a ranking.
 pub type Packet {
   pub readonly ballots: Size = 0,
-  pub readonly short: List<ShortPile> = [],
+  pub readonly small: List<u64> = [],
+  pub readonly large: List<LargePile> = [],
   pub readonly long: List<LongPile> = [],
   pub readonly long_rankings: List<u64> = [],
 }
@@ -33,7 +39,7 @@ pub inline fn Bundle.add(edit self, words: [u64], ballots: Size) {
   edit packet = @packets[@packing.first_of(words[0])]
   packet.ballots += ballots
   packet.long.push(LongPile {
-    hash: ranking.hash(words),
+    hash: ranking.hash_at(words, 0),
     place: packet.long_rankings.size,
     ballots,
   })
@@ -44,7 +50,12 @@ pub inline fn Bundle.add(edit self, words: [u64], ballots: Size) {
 pub inline fn Bundle.add_short(edit self, word: u64, ballots: Size) {
   edit packet = @packets[@packing.first_of(word)]
   packet.ballots += ballots
-  packet.short.push(ShortPile { later: @packing.after_first(word), ballots })
+  later = @packing.after_first(word)
+  if ballots <= count_mask {
+    packet.small.push((later <<% count_bits) | u64(ballots))
+  } else {
+    packet.large.push(LargePile { later, ballots })
+  }
 }
 
 // Adds ballots whose ranking is `count` fields, each in a byte of its own.

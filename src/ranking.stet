@@ -118,36 +118,52 @@ pub inline fn Packing.has(self, word: u64, candidate: Candidate) -> Bool {
 
 // Returns a word's fields with the candidate, if any, taken out and the later ones moved up.
 pub inline fn Packing.without(self, word: u64, candidate: Candidate) -> u64 {
+  @keeping(word, @before(@marks(word, candidate)))
+}
+
+// Returns the bits of the fields before the first that has a mark.
+inline fn Packing.before(self, marks: u64) -> u64 {
+  if marks == 0 { u64.max_value() } else { (marks ^ (marks -% 1)) >> @width }
+}
+
+// Returns a word's fields, without the first that isn't kept, and with the later ones moved up.
+inline fn Packing.keeping(self, word: u64, kept: u64) -> u64 {
   fields = word & ~continues
-  marks = @marks(fields, candidate)
-  earlier = if marks == 0 { u64.max_value() } else { (marks ^ (marks -% 1)) >> @width }
-  (fields & earlier) | ((fields >> @width) & ~earlier)
+  (fields & kept) | ((fields >> @width) & ~kept)
 }
 
 // Takes a candidate out of the ranking that `words` begins with, and returns whether the candidate
 // was in it. The ranking may then end a word sooner.
 pub inline fn Packing.strike(self, edit words: [u64], candidate: Candidate) -> Bool {
-  var at = 0, word = words[0]
-  var is_found = @has(word, candidate), fields = @without(word, candidate)
+  var at = 0
+  var word = words[0]
+  var found = @marks(word, candidate)
+  var fields = @keeping(word, @before(found))
 
   // Once the candidate is found, each word is topped up from the next.
   while is_continued(word) {
     word = words[at + 1]
-    moved_up = if is_found { @first_field(word) << @last_shift } else { empty }
-    following = if is_found { (word & ~continues) >> @width } else { @without(word, candidate) }
+    marks = @marks(word, candidate)
+    still_missing = 0 -% u64(Int(found == 0))
+    moved_up = (@first_field(word) <<% @last_shift) & ~still_missing
+    following = @keeping(word, @before(marks) & still_missing)
     words[at] = fields | moved_up | if following == empty { word & continues } else { continues }
-    is_found = is_found | @has(word, candidate)
-    (at, fields) = (at + 1, following)
+    (at, fields, found) = (at + 1, following, found | marks)
   }
 
   words[at] = fields
-  is_found
+  found != 0
 }
 
-pub inline fn hash(words: [u64]) -> u64 {
-  var so_far = u64(0)
-  for word in words { so_far = mix(so_far ^ word) }
-  so_far
+// Hashes the long ranking that begins at a place.
+pub inline fn hash_at(words: [u64], place: Size) -> u64 {
+  var at = place + 1, hash = mix(mix(words[place]) ^ words[at])
+  while is_continued(words[at]) {
+    at += 1
+    hash = mix(hash ^ words[at])
+  }
+
+  hash
 }
 
 // Every bit of the word affects both ends of the result. The factor is 2^64 over the golden ratio.

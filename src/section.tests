@@ -17,7 +17,7 @@ fn Section.check_slots(self) {
   for at, slot in @slots {
     if slot == vacant { continue }
     hash = if is_long(slot) {
-      ranking.hash(@ranking_at(place_of(slot)))
+      ranking.hash_at(@long_rankings, place_of(slot))
     } else {
       short_hash(slot >> count_bits)
     }
@@ -61,15 +61,21 @@ fn colliding_rankings() -> List<List<Candidate>> {
   var rng = random.new(1), seen = Map<(Int, u64), List<Candidate>>()
   loop {
     ballot = [0] + rng.sample(samples.everyone(16)[1..], 15)
-    hash = ranking.hash(samples.packed(16, ballot))
+    hash = ranking.hash_at(samples.packed(16, ballot), 0)
     earlier = seen.get_or_insert((home([vacant; block_slots], hash), tag_of(hash)), ballot)
     if earlier != ballot { return [earlier, ballot] }
   }
 }
 
 test "long rankings with the same hash stay apart" {
-  section = section_of(16, colliding_rankings().repeat(2))
+  ballots = colliding_rankings().repeat(2)
+  section = section_of(16, ballots)
   expect section.slots.filter(slot => slot != vacant).map(slot => count_of(slot)) == [2, 2]
+
+  // They also meet when they're rehashed.
+  var struck = section_of(17, ballots.map(ballot => ballot + [16]))
+  struck.strike(16)
+  expect struck.slots.filter(slot => slot != vacant).map(slot => count_of(slot)) == [2, 2]
 }
 
 test "a pile can have any number of ballots" {
