@@ -3,10 +3,12 @@
 // The file is cut into stretches of whole lines. Any core can read one into a Batch, and the
 // batches go into the BallotBox in the file's order.
 import chip { VectorWidth }
+import hint
+import cpu/simd512
 import ./bundle { Bundle }
 import ./election
 import ./piles { Piles }
-import ./ranking { Candidate }
+import ./ranking { Candidate, Packing }
 import ./repeats { Repeats }
 import ./section { Growth }
 import ./separators { ends_line, room, window }
@@ -85,9 +87,10 @@ pub type Clerk {
   words: List<u64>,
   sizes: List<u8>,
   codes: List<u8>,
-  line_ends: List<u16>,
+  line_starts: List<u16>,
   odd_ranks: List<Odd>,
   new_lines: List<u16>,
+  short_rankings: List<u64>,
   repeats: Repeats,
 }
 
@@ -99,10 +102,11 @@ pub fn Clerk.new(roll: Roll) -> Clerk {
     words: [],
     odd_ranks: [],
     new_lines: List.filled(room, 0),
+    short_rankings: [],
     repeats: Repeats.new(),
     codes: List.filled(room, 0),
     sizes: List.filled(room, 0),
-    line_ends: List.filled(room, 0),
+    line_starts: List.filled(room, 0),
   }
 }
 
@@ -121,18 +125,29 @@ pub simd fn Clerk.add_lines(edit self, roll: Roll, text: [u8], size: Size) {
     return
   }
 
+  simd512.enable()
   @odd_ranks.clear()
   rank_count = separators.measure_ranks(text, size, roll.width, edit @sizes)
   table.encode(text, @sizes[..rank_count], edit @codes[..rank_count], edit @odd_ranks)
-  line_count = separators.find_line_ends(@codes, rank_count, edit @line_ends)
-  new_count = @repeats.sift(@codes, @line_ends[..line_count], edit @new_lines)
-  for i in 0..new_count {
+  line_count = separators.find_lines(@codes, rank_count, edit @line_starts)
+  new_count = @repeats.sift(@codes, @line_starts, line_count, edit @new_lines)
+  @short_rankings.grow_to(max(new_count, @short_rankings.size), 0)
+  other_count = pack_short(
+    @codes,
+    @line_starts,
+    @batch.valid.packing,
+    edit @new_lines[..new_count],
+    edit @short_rankings[..new_count],
+    edit @repeats,
+  )
+
+  @batch.valid.add_each(@short_rankings[..new_count - other_count])
+  for i in 0..other_count {
     line = Int(@new_lines[i])
-    start = if line == 0 { 0 } else { Int(@line_ends[line - 1]) + 1 }
-    count = Int(@line_ends[line]) + 1 - start
-    if are_different_candidates(@codes, start, count) {
+    start = @line_starts[line]
+    count = @line_starts[line + 1] - start
+    if is_plainly_valid(@codes, start, count) {
       @batch.valid.add_bytes(@codes, start, count, 1)
-      @repeats.remember(@codes, start, count)
     } else {
       @read_doubtful(roll, text, start, count, @batch.cast + line + 1)
     }
@@ -160,13 +175,44 @@ fn Clerk.read_doubtful(edit self, roll: Roll, text: [u8], start: Size, count: Si
   @batch.valid.add_bytes(@codes, start, count, 1)
 }
 
-// Returns true only if the codes make a valid ballot. With more than 63 candidates some share a
-// bit, so a valid ballot may get false too.
-inline fn are_different_candidates(codes: [u8], at: Size, count: Size) -> Bool {
-  var seen = u64(0)
-  for done in 0..count by 8 {
-    eight = codes.load_le64(at + done) & (u64.max_value() >> (8 * max(done + 8 - count, 0)))
-    for k in 0..8 { seen |= u64(1) << Int((eight >> (8 * k)) & 63) }
+// Packs the lines that are plainly valid and fit in a word. It moves the others to the front of
+// `lines`, and returns their number.
+simd fn pack_short(
+  codes: [u8],
+  starts: [u16],
+  packing: Packing,
+  edit lines: [u16],
+  edit words: [u64],
+  edit seen: Repeats,
+) -> Size {
+  require codes.size >= room, starts.size >= room, words.size == lines.size
+
+  hint.no_inline()
+  simd512.enable()
+  var packed = 0
+  for i in 0..lines.size {
+    line = lines[i]
+    start = starts[line]
+    count = starts[Int(line) + 1] -% start
+    is_valid = is_plainly_valid(codes, start, count)
+    seen.offer(codes, start, count, is_valid)
+    words[packed] = packing.pack_bytes(codes, start, min(Int(count), packing.fields_per_word))
+    lines[i - packed] = line
+    packed += Int(is_valid & (count <= packing.fields_per_word))
+  }
+
+  lines.size - packed
+}
+
+// Returns true only if the codes make a valid ballot: each sets a bit of its own, and none is odd.
+// With more than 31 candidates some share a bit, so a valid ballot may get false too.
+inline fn is_plainly_valid(codes: [u8], at: u16, count: u16) -> Bool {
+  require codes.size >= room
+
+  var seen = u32(0)
+  for k in 0..32 {
+    bit = u32(1) << (u32(codes[Int(at) + k]) & 31)
+    seen |= if u32(k) < u32(count) { bit } else { 0 }
   }
 
   (seen >> 1).count_ones() == count

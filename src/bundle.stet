@@ -1,5 +1,6 @@
 // Piles that are on their way to the table. A pile is a ranking, and the number of ballots that
 // have it.
+import hint
 import ./ranking { Candidate, Packing, mix }
 
 // Most piles are small, and have a ranking of one word. Such a pile is a word too, with its later
@@ -56,6 +57,12 @@ pub inline fn Bundle.add_short(edit self, word: u64, ballots: Size) {
   } else {
     packet.large.push(LargePile { later, ballots })
   }
+}
+
+// Adds a ballot for each ranking of one word.
+pub fn Bundle.add_each(edit self, words: [u64]) {
+  hint.no_inline()
+  for word in words { @add_short(word, 1) }
 }
 
 // Adds ballots whose ranking is `count` fields, each in a byte of its own.

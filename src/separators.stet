@@ -6,8 +6,8 @@ import cpu/simd512
 
 // This much text is scanned at a time, so a place in it fits in 16 bits. Vectors read and write
 // past the end of what's in use, so each buffer has a margin.
-pub const window = 1 << 16
-pub const room = window + 512
+pub const window = (1 << 16) - 64
+pub const room = (1 << 16) + 512
 
 pub const rank_ends = ascii_set(">\n")
 
@@ -82,20 +82,22 @@ inline fn separators_at(text: [u8], at: Size) -> u64 {
   masks.bitmask_x64(k => (text[at + k] == '>') | (text[at + k] == '\n'))
 }
 
-// Writes the place of each line's last code, and returns the number of lines.
-pub simd fn find_line_ends(codes: [u8], size: Size, edit ends: [u16]) -> Size {
-  require size <= window, codes.size >= room, ends.size >= room
+// Writes where each line's codes begin, and then where the last line's end. Returns the number of
+// lines.
+pub simd fn find_lines(codes: [u8], size: Size, edit starts: [u16]) -> Size {
+  require size <= window, codes.size >= room, starts.size >= room
 
   simd512.enable()
-  var row = [u16(0); 32], count = 0
-  for k in 0..32 { row[k] = u16(k) }
+  starts[0] = 0
+  var row = [u16(0); 32], count = 1
+  for k in 0..32 { row[k] = u16(k + 1) }
   for at in 0..size by 32 {
     found = u64(masks.bitmask_x32(k => codes[at + k] >= ends_line)) & below(min(size - at, 32))
-    count = filters.append_selected_u16(row, found, edit ends, count)
+    count = filters.append_selected_u16(row, found, edit starts, count)
     for k in 0..32 { row[k] = row[k] +% 32 }
   }
 
-  count
+  count - 1
 }
 
 inline fn below(bit: Int) -> u64 { (u64(1) << bit) - 1 }

@@ -158,7 +158,7 @@ inline fn Table.encode(
 ) {
   require text.size >= room, codes.size == sizes.size
 
-  // A place only wraps after the window's last byte.
+  // The sizes add up to no more than a window, so a place never wraps.
   var at = u16(0), done: Size = 0
   while done < sizes.size {
     while done + 8 <= sizes.size {
@@ -183,7 +183,7 @@ inline fn Table.encode(
         odd.push(Odd { rank: done, place: at })
       }
 
-      (at, done) = (u16.wrap(end + 1), done + 1)
+      (at, done) = (u16(end + 1), done + 1)
     }
   }
 }
