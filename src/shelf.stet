@@ -20,16 +20,19 @@ const lanes = 8
 // each entry's preferences.
 const max_compared = 14
 
-// A group's entries are in `from..to`. The first `long_count` have long rankings, and their places
-// in `later_words` are listed from `first_place` on.
-data Group { prefix: u64, ballots: Size, from: Size, to: Size, long_count: Size, first_place: Size }
+// A group's entries are in `from..to`. The first `long_count` have long rankings, whose tails are
+// listed from `first_tail` on.
+data Group { prefix: u64, ballots: Size, from: Size, to: Size, long_count: Size, first_tail: Size }
 
 pub type Shelf {
   packing: Packing,
   groups: List<Group>,
   entries: List<u64>,  // followed by a row's margin
-  places: List<Size>,
-  later_words: List<u64>,
+
+  // The second word of a ranking that ends there. For a longer one, it's the bit that says so, with
+  // the place of its later words in `longer_tails`.
+  tails: List<u64>,
+  longer_tails: List<u64>,
 }
 
 pub simd fn Shelf.new(packing: Packing, section: Section) -> Shelf {
@@ -38,11 +41,10 @@ pub simd fn Shelf.new(packing: Packing, section: Section) -> Shelf {
   prefix_bits = min(depth, packing.fields_per_word - 1) * packing.width
   prefix_mask = (u64(1) << prefix_bits) - 1
   var groups = List.filled_by(1 << prefix_bits, prefix => {
-    Group { prefix: u64(prefix), ballots: 0, from: 0, to: 0, long_count: 0, first_place: 0 }
+    Group { prefix: u64(prefix), ballots: 0, from: 0, to: 0, long_count: 0, first_tail: 0 }
   })
 
   // For now, `to` counts a group's short entries.
-  var word_count = 0
   section.each_short(0, section.block_count(), (later, ballots) => {
     edit group = groups[Int(later & prefix_mask)]
     group.ballots += ballots
@@ -53,7 +55,6 @@ pub simd fn Shelf.new(packing: Packing, section: Section) -> Shelf {
     edit group = groups[Int(packing.after_first(words[0]) & prefix_mask)]
     group.ballots += ballots
     group.long_count += entry_count(ballots)
-    word_count += words.size - 1
   })
 
   // Each group's short and long entries are written outward from where they meet.
@@ -63,12 +64,11 @@ pub simd fn Shelf.new(packing: Packing, section: Section) -> Shelf {
     (group.from, group.to) = (entry_total + group.long_count, entry_total + group.long_count)
     entry_total += size
     long_total += group.long_count
-    group.first_place = long_total
+    group.first_tail = long_total
   }
 
   var entries = List.filled(entry_total + row_size, u64(0))
-  var places = List<Size>.filled(long_total, 0), later_words = List<u64>()
-  later_words.reserve(word_count)
+  var tails = List.filled(long_total, u64(0)), longer_tails = List<u64>()
   section.each_short(0, section.block_count(), (later, ballots) => {
     edit group = groups[Int(later & prefix_mask)]
     each_entry(later >> prefix_bits, ballots, entry => {
@@ -79,18 +79,18 @@ pub simd fn Shelf.new(packing: Packing, section: Section) -> Shelf {
 
   section.each_long(0, section.block_count(), (words, ballots) => {
     later = packing.after_first(words[0])
+    tail = if words.size == 2 { words[1] } else { ranking.continues | u64(longer_tails.size) }
+    if words.size > 2 { longer_tails.extend(words[1..]) }
     edit group = groups[Int(later & prefix_mask)]
     each_entry(later >> prefix_bits, ballots, entry => {
-      (group.from, group.first_place) = (group.from - 1, group.first_place - 1)
+      (group.from, group.first_tail) = (group.from - 1, group.first_tail - 1)
       entries[group.from] = entry
-      places[group.first_place] = later_words.size
+      tails[group.first_tail] = tail
     })
-
-    for word in words[1..] { later_words.push(word) }
   })
 
   groups.retain(group => group.ballots > 0)
-  Shelf { packing, groups, entries, places, later_words }
+  Shelf { packing, groups, entries, tails, longer_tails }
 }
 
 inline fn entry_count(ballots: Size) -> Int { ballots.ceil_div(max_count) }
@@ -225,8 +225,13 @@ inline fn Shelf.deal_row(self, group: Group, at: Size, edit to: Destinations) {
 inline fn Shelf.deal_rest(self, group: Group, at: Size, edit to: Destinations) {
   ballots = Int(count_of(@entries[at]))
   if at - group.from < group.long_count {
-    for word in ranking.leading(@later_words[@places[group.first_place + at - group.from]..]) {
-      if to.give(@packing, word, ballots) { return }
+    tail = @tails[group.first_tail + at - group.from]
+    if not ranking.is_continued(tail) {
+      if to.give(@packing, tail, ballots) { return }
+    } else {
+      for word in ranking.leading(@longer_tails[Int(tail & ~ranking.continues)..]) {
+        if to.give(@packing, word, ballots) { return }
+      }
     }
   }
 
