@@ -11,7 +11,7 @@ import ./piles { Piles }
 import ./ranking { Candidate, Packing }
 import ./repeats { Repeats }
 import ./section { Growth }
-import ./separators { ends_line, room, window }
+import ./separators { ends_line, reach, room, window }
 import ./spellings { Odd, Spellings }
 
 // Why a ballot is invalid.
@@ -104,7 +104,7 @@ pub fn Clerk.new(roll: Roll) -> Clerk {
     new_lines: List.filled(room, 0),
     short_rankings: [],
     repeats: Repeats.new(),
-    codes: List.filled(room, 0),
+    codes: List.filled(reach, 0),
     sizes: List.filled(room, 0),
     line_starts: List.filled(room, 0),
   }
@@ -117,13 +117,25 @@ pub fn Clerk.finish(take self) -> Batch {
 }
 
 // Takes the whole lines in the first `size` bytes of a buffer.
-pub simd fn Clerk.add_lines(edit self, roll: Roll, text: [u8], size: Size) {
-  require size <= window, text.size >= room, text[size - 1] == '\n'
+pub fn Clerk.add_lines(edit self, roll: Roll, buffer: [u8], size: Size) {
+  require size + reach <= buffer.size, buffer[..size].ends_with("\n")
 
-  table = roll.spellings else {
-    for line in text[..size - 1].split('\n') { @add_line(roll, line) }
-    return
+  var done = 0
+  while done < size {
+    text = buffer[done..size]
+    if roll.spellings is some(table) and text.first_items(window).find_last('\n') is some(last) {
+      @add_window(roll, table, buffer[done..], last + 1)
+      done += last + 1
+    } else {
+      (line, _) = text.cut('\n')
+      @add_line(roll, line)
+      done += line.size + 1
+    }
   }
+}
+
+simd fn Clerk.add_window(edit self, roll: Roll, table: Spellings, text: [u8], size: Size) {
+  require size <= window, text.size >= reach
 
   simd512.enable()
   @odd_ranks.clear()
@@ -185,7 +197,7 @@ simd fn pack_short(
   edit words: [u64],
   edit seen: Repeats,
 ) -> Size {
-  require codes.size >= room, starts.size >= room, words.size == lines.size
+  require codes.size >= reach, starts.size >= room, words.size == lines.size
 
   hint.no_inline()
   simd512.enable()
@@ -207,7 +219,7 @@ simd fn pack_short(
 // Returns true only if the codes make a valid ballot: each sets a bit of its own, and none is odd.
 // With more than 31 candidates some share a bit, so a valid ballot may get false too.
 inline fn is_plainly_valid(codes: [u8], at: u16, count: u16) -> Bool {
-  require codes.size >= room
+  require codes.size >= reach
 
   var seen = u32(0)
   for k in 0..32 {

@@ -11,6 +11,9 @@ import ./separators
 const stretch_bytes = 4 << 20
 const stream_bytes = 1 << 20
 
+// How much of a stretch is read at a time. It stays in the core's cache until it's parsed.
+const buffer_bytes = 1 << 16
+
 // How much is read at a time to find the end of one line.
 const peek_bytes = 4096
 
@@ -97,10 +100,10 @@ data Stretch { from: Size, to: Size, size: Size, may_have_mark: Bool }
 
 // `fill` has to fill a slice with the input's bytes at an offset.
 fn Stretch.read<E>(self, roll: Roll, fill: fn(Int, edit [u8]) fails E) -> Batch {
-  var clerk = Clerk.new(roll), buffer = List.filled(separators.room, u8(0))
+  var clerk = Clerk.new(roll), buffer = List.filled(buffer_bytes + separators.reach, u8(0))
   var at = @first_line(edit buffer, fill)
   while at < @to {
-    edit text = buffer[..min(separators.window, @to - at)]
+    edit text = buffer[..min(buffer_bytes, @to - at)]
     fill(at, edit text)
     has_mark = at == 0 and @may_have_mark
 

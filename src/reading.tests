@@ -62,7 +62,7 @@ test "a byte-order mark is dropped only at the start, and the last line needs no
 }
 
 test "a line may be longer than the buffer, and than a stretch" {
-  text = "Bo\nAnn >{" ".repeat(2 * separators.window)}Bo\nAnn\n"
+  text = "Bo\nAnn >{" ".repeat(2 * buffer_bytes)}Bo\nAnn\n"
   io.save("ballots", text)
   box = read_file(io.open("ballots"), text.size, sample_roll(), each(50_000, stretch_bytes))
   expect box.cast == 3 and box.piles.size() == 3 and box.piles.first_preferences() == [2, 1]

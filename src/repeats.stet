@@ -7,7 +7,7 @@ import hint
 import masks
 import ./bundle { Bundle }
 import ./ranking { mix }
-import ./separators { ends_line, room, window }
+import ./separators { ends_line, reach, room, window }
 
 const slot_bits = 11
 const slot_count = 1 << slot_bits
@@ -23,7 +23,7 @@ const factors: List<u64> =
   List.filled_by(256, size => { (mix(u64(size)) | 1) <<% (8 * (8 - size.clamp(1, 8))) })
 
 inline fn slot_of(codes: [u8], at: u16, size: u16) -> Int {
-  require codes.size >= room
+  require codes.size >= reach
 
   sample = codes.load_le64(at) +% codes.load_le64(Int(at) + offsets[u8.wrap(size)])
   Int((sample *% factors[u8.wrap(size)]) >> (64 - slot_bits))
@@ -48,7 +48,7 @@ pub simd fn Repeats.sift(
   line_count: Size,
   edit others: [u16],
 ) -> Size {
-  require codes.size >= room, starts.size >= room, others.size >= room, line_count <= window
+  require codes.size >= reach, starts.size >= room, others.size >= room, line_count <= window
 
   hint.no_inline()
   edit slots = @slots.value
@@ -69,7 +69,7 @@ pub simd fn Repeats.sift(
 
 // Remembers a line if it's valid, unless its slot has one that has already been repeated.
 pub inline fn Repeats.offer(edit self, codes: [u8], at: u16, size: u16, is_valid: Bool) {
-  require codes.size >= room
+  require codes.size >= reach
 
   slot = slot_of(codes, at, size)
   is_wanted = is_valid & (@slots.value.counts[slot] == 0)

@@ -4,10 +4,15 @@ import masks
 import cpu/filters
 import cpu/simd512
 
-// This much text is scanned at a time, so a place in it fits in 16 bits. Vectors read and write
-// past the end of what's in use, so each buffer has a margin.
-pub const window = (1 << 16) - 64
-pub const room = (1 << 16) + 512
+// This much text is scanned at a time, which stays in the fastest cache from one pass to the next.
+pub const window = 12 << 10
+
+// Vectors read and write past the end of what's in use, so a list with an item for each of a
+// window's bytes has a margin.
+pub const room = window + 128
+
+// A buffer of this size can be read at any 16-bit place, and a little beyond, with no check.
+pub const reach = (1 << 16) + 4096
 
 pub const rank_ends = ascii_set(">\n")
 

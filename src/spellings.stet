@@ -6,7 +6,7 @@
 import cpu/simd
 import cpu/simd512
 import ./ranking { mix }
-import ./separators { ends_line, rank_ends, room }
+import ./separators { ends_line, rank_ends, reach }
 
 // A rank's code is its candidate's number plus one, or 0 if its text isn't in the table, and it has
 // to leave room for `ends_line`.
@@ -138,7 +138,7 @@ pub data Odd { rank: Size, place: Size }
 
 // Writes a code for each rank of the text, given the low eight bits of their sizes.
 pub simd fn Spellings.encode(self, text: [u8], sizes: [u8], edit codes: [u8], edit odd: List<Odd>) {
-  require text.size >= room, codes.size == sizes.size
+  require text.size >= reach, codes.size == sizes.size
 
   simd512.enable()
   if @table.value.has_tails {
@@ -156,21 +156,20 @@ inline fn Table.encode(
   edit odd: List<Odd>,
   has_tails: Bool,
 ) {
-  require text.size >= room, codes.size == sizes.size
+  require text.size >= reach, codes.size == sizes.size
 
-  // The sizes add up to no more than a window, so a place never wraps.
   var at = u16(0), done: Size = 0
   while done < sizes.size {
     while done + 8 <= sizes.size {
-      var next = at, differences = [u8(0); 32]
+      var next = Int(at), differences = [u8(0); 32]
       for k in 0..8 {
         size = sizes[done + k]
         codes[done + k] = @look_up(text, next, size, has_tails, edit differences)
-        next = next +% size
+        next += size
       }
 
       if not simd.is_zero_u8x32(differences) { break }
-      (at, done) = (next, done + 8)
+      (at, done) = (u16(next), done + 8)
     }
 
     // These are the last few, or one of them is odd. An odd rank may be longer than its size says.
@@ -192,18 +191,16 @@ inline fn Table.encode(
 inline fn Table.look_up(
   self,
   text: [u8],
-  at: u16,
+  at: Size,
   size: u8,
   has_tails: Bool,
   edit differences: [u8; 32],
 ) -> u8 {
-  require text.size >= room
+  require at + 512 <= text.size
 
   spelling = @slots[@slot(text, at, size)]
   @heads[spelling].compare(text, at, edit differences)
-  if has_tails {
-    @tails[spelling].compare(text, Int(at) + 32, edit differences)
-  }
+  if has_tails { @tails[spelling].compare(text, at + 32, edit differences) }
 
   u8.wrap(spelling)
 }
