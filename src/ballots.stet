@@ -141,6 +141,13 @@ simd fn Clerk.add_window(edit self, roll: Roll, table: Spellings, text: [u8], si
   @odd_ranks.clear()
   rank_count = separators.measure_ranks(text, size, roll.width, edit @sizes)
   table.encode(text, @sizes[..rank_count], edit @codes[..rank_count], edit @odd_ranks)
+
+  // Few of these lines could be read from their codes.
+  if 2 * @odd_ranks.size > rank_count {
+    for line in text[..size - 1].split('\n') { @add_line(roll, line) }
+    return
+  }
+
   line_count = separators.find_lines(@codes, rank_count, edit @line_starts)
   new_count = @repeats.sift(@codes, @line_starts, line_count, edit @new_lines)
   @short_rankings.grow_to(max(new_count, @short_rankings.size), 0)

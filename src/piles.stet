@@ -10,6 +10,9 @@ import ./section { Growth, Section }
 // How many blocks of a section a core deals out at a time.
 const blocks_per_deal = 128
 
+// With fewer piles, a pass over the table takes less time than the other cores do to start.
+const min_shared_piles = 2000
+
 pub type Piles {
   pub readonly added: Size,  // how many ballots were ever added
   pub readonly packing: Packing,
@@ -39,6 +42,7 @@ pub fn Piles.add(edit self, more: Bundle, growth: Growth = section.usual_growth)
 
 // Returns how many ballots have each candidate first.
 pub fn Piles.first_preferences(self) -> List<Size> {
+  if @size() < min_shared_piles { return @sections.map(each => Size(each.ballots())) }
   parallel.map(@sections, each => Size(each.ballots()))
 }
 
@@ -53,9 +57,12 @@ pub fn Piles.strike(edit self, candidate: Candidate) -> Transfers {
     deal(leaving, candidate, part * blocks_per_deal, Bundle.new(candidate_count))
   })
 
-  @sections.parallel_each((first, edit each) => {
-    if each.pile_count() > 0 { each.strike(candidate) }
-    for dealt in deals { each.add(dealt.passed_on.packets[first]) }
+  per_core = if @size() < min_shared_piles { candidate_count } else { 1 }
+  @sections.parallel_chunks(per_core, (start, edit chunk) => {
+    for i, edit each in chunk {
+      if each.pile_count() > 0 { each.strike(candidate) }
+      for dealt in deals { each.add(dealt.passed_on.packets[start + i]) }
+    }
   })
 
   Transfers {
