@@ -7,7 +7,7 @@ fn sample_roll() -> Roll { Roll.new(["Ann", "Ann Lee", "Zoë"], :bytes32) }
 fn batch_of(roll: Roll, lines: [u8]) -> Batch {
   // What's left in the buffer from earlier lines mustn't be read.
   var clerk = Clerk.new(roll), buffer = concat([lines, "Ann >\n".repeat(20)])
-  buffer.grow_to(window + reach, '>')
+  buffer.grow_by(reach, '>')
   clerk.add_lines(roll, buffer, lines.size)
   clerk.finish()
 }
@@ -100,7 +100,7 @@ fn Batch.rankings(self) -> Map<List<u64>, Int> {
 fn check_lines(roll: Roll, lines: [List<u8>]) {
   var clerk = Clerk.new(roll), text = List<u8>()
   for line in lines {
-    if text.size + line.size >= window { break }
+    if text.size > 3 * window { break }
     clerk.add_line(roll, line)
     text.extend(concat([line, "\n"]))
   }
@@ -207,6 +207,11 @@ test "a repeated line takes no more room" {
   text.grow_to(window + reach, 0)
   for _ in 0..10 { clerk.add_lines(roll, text, size) }
   expect clerk.finish().valid.packets[0].small.map(pile => pile & bundle.count_mask) == [1, 9]
+}
+
+test "a line may be longer than a window" {
+  long = "Zoë >{" ".repeat(window - 12 + each(0..8))}Ann"
+  check_lines(sample_roll(), ["Ann", long, "Ann Lee", long, "Zoë"].map(line => copy line.bytes))
 }
 
 test "a window may be full of lines" {

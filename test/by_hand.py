@@ -43,10 +43,10 @@ def count(names, ballots, withdrawn):
         lines += [("Eliminated", loser), *(move for move in moves if move[1] > 0)]
 
 
-def run(*options):
+def run(*options, piped=None):
     start = time.monotonic()
-    command = [os.environ["PROGRAM"], "election.txt", "ballots.txt", *options]
-    printed = subprocess.run(command, check=True, stdout=subprocess.PIPE, encoding="utf-8").stdout
+    command = [os.environ["PROGRAM"], "election.txt", "-" if piped else "ballots.txt", *options]
+    printed = subprocess.check_output(command, input=piped, encoding="utf-8")
     print(f"{time.monotonic() - start:.2f} s", *options)
     return printed
 

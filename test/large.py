@@ -30,7 +30,9 @@ def make_ballots():
 
 ballots = list(make_ballots())
 by_hand.write_files(NAMES, map(" > ".join, ballots))
-winner = by_hand.check_count(NAMES, ballots, by_hand.run())
+printed = by_hand.run()
+winner = by_hand.check_count(NAMES, ballots, printed)
+assert by_hand.run(piped="\ufeff" + "\r\n".join(map(">".join, ballots))) == printed
 recount = by_hand.count(NAMES, ballots, [winner])
 assert by_hand.figures_in(by_hand.run("--withdraw", winner)) == recount
 by_hand.check_recounts(NAMES, ballots, by_hand.run("--each-withdrawn"))
