@@ -77,12 +77,6 @@ pub inline fn leading(words: [u64]) -> [u64] {
 
 pub inline fn is_continued(word: u64) -> Bool { word & continues != 0 }
 
-// Returns the first preference in a word.
-pub inline fn Packing.first(self, word: u64) -> Candidate? {
-  field = @first_field(word)
-  if field == 0 { none } else { Int(field) - 1 }
-}
-
 inline fn Packing.first_field(self, word: u64) -> u64 { word & ((u64(1) << @width) - 1) }
 
 // Returns the first preference in a word that isn't empty.

@@ -14,7 +14,8 @@ fn check_strikes(candidate_count: Size, preferences: [Candidate], struck: [Candi
     expect packing.strike(edit words, candidate) == remaining.has(candidate)
     remaining.retain(other => other != candidate)
     expect leading(words) == packed(packing, remaining)
-    expect packing.first(words[0]) == remaining.first()
+    expect (if words[0] == empty { none } else { some(packing.first_of(words[0])) })
+      == remaining.first()
   }
 }
 

@@ -86,3 +86,7 @@ test "a pile can have any number of ballots" {
   section.strike(19)
   expect section.pile_count() == 1 and section.ballots() == (1 << 40) + 260
 }
+
+test "a forecast of growth is kept within its bounds" {
+  expect [1, 40, 100].map(bytes_read => Int(growth_to_end(bytes_read, 100))) == [400, 250, 120]
+}
