@@ -1,6 +1,6 @@
 # pilecount
 
-Counts a ranked-choice election for one seat, and prints every round's votes and transfers. Identical rankings are merged into piles in a flat hash table. Each round eliminates the weakest candidate and rehashes the piles that had that name, which merge further. The first to hold more than half of the active ballots is elected.
+Counts a ranked-choice election for one seat, and prints every round's votes and transfers. Identical rankings are merged into piles in a flat hash table, which has a section for each first preference. Each round eliminates the weakest candidate and rehashes the piles that had that name, which merge further. The first to hold more than half of the active ballots is elected.
 
     stet build -o tmp/pilecount
     tmp/pilecount example/election.txt example/ballots.txt
@@ -27,7 +27,7 @@ The first count prints [example/report.txt](example/report.txt), which ends:
 
     Elected: Bo Chen
 
-`--withdraw NAME` counts as if that candidate hadn't stood, and can be repeated. `--each-withdrawn` also recounts without each candidate in turn, from the piles that are already in memory, and lists who would win.
+`--withdraw NAME` counts as if that candidate hadn't stood, and can be repeated. `--each-withdrawn` also recounts without each candidate in turn, from one copy of the piles that are already in memory, and lists who would win.
 
 The exit code is 1 for a mistake in a file, 2 for a wrong option or a file that can't be read, and 3 if output was lost.
 
@@ -51,14 +51,19 @@ The lot ranks every candidate. It also settles a tie that no round separates.
 Each line is one ballot, with the first preference first, as in `Ann Lee > Bo Chen`. It needn't rank everyone, and a skipped rank (`Ann Lee > > Bo Chen`) is passed over. A ballot is rejected, and reported, if it's blank, ranks someone twice or has equal ranks (`Ann Lee = Bo Chen`). Names have to be spelled exactly as they were declared, and any other name stops the count.
 
 ## Speed
-On one four-core machine, with 24 candidates:
+On one four-core machine with AVX-512, and the file already in memory:
 
 | Ballots | Count | With `--each-withdrawn` |
 |-|-|-|
-| 500,000, in 109,000 piles (54 MB) | 0.26 s | 0.7 s |
-| 900,000 that rank everyone, all different (333 MB) | 2.1 s, in 120 MB | 8 s, in 320 MB |
+| 8,000,000 for 20 candidates, in 1,030,000 piles (730 MB) | 0.19 s, in 34 MB | 0.21 s, in 43 MB |
+| 900,000 that rank all of 24 candidates, all different (333 MB) | 0.23 s, in 48 MB | 0.35 s, in 63 MB |
 
-A ranking is kept in its hash slot if it fits in 63 bits, which is any ranking of up to 15 candidates, or 12 preferences among up to 31. Longer ones go in a side array. Every round visits every pile, so a ballot with hundreds of candidates takes a few seconds.
+Without AVX-512 it takes up to a fifth longer. The machine is shared, and took twice as long when it was busy. [slow/leadership.py](slow/leadership.py) makes the first file.
+
+- **Reading** is done on all cores. It's quickest with up to 127 candidates, names of up to 61 bytes, and ranks separated by ` > ` or `>`. Any other line goes to a plain parser, which is several times slower.
+- **A ranking** is kept in its hash slot, with its count, if it fits in 63 bits. That's any ranking of up to 15 candidates, or 12 preferences among up to 31. Longer ones go in a side array, and a large pile keeps most of its count beside the table.
+- **Every round** visits every pile, with a core to each section. A count of 2,000 candidates takes over a second.
+- **A recount** moves no piles. It looks each round's votes up in the shared copy, or takes them from the plain count if that had the same candidates standing. Recounting for each of hundreds of candidates takes many seconds.
 
 ## What's proved, checked and tested
 **Proved,** of each round's figures as they're given to the report, for a count that finishes:
@@ -69,9 +74,12 @@ A ranking is kept in its hash slot if it fits in 63 bits, which is any ranking o
 
 **Checked on every count,** which stops with exit code 101 and prints no result if a check fails:
 - In every round, active and exhausted ballots add up to the valid ballots. It's proved that no round can get past these checks without adding up.
-- After the last round, the piles hold exactly that round's votes.
+- The valid and rejected ballots add up to the lines that were read.
+- After the last round, the piles hold exactly that round's votes. A recount has no such check, since it moves no piles.
 
 **Only tested:**
 - That the votes and transfers, with or without withdrawals, equal those of a count done one ballot at a time. They're compared on generated elections, and on 500,000 ballots through the built program.
+- That reading many lines at once, on any number of cores, gives what the plain parser does a line at a time.
+- That a recount's rounds equal those of a count that moves the piles.
 - That reordering the ballots or the table changes neither the eliminations nor the winner.
 - Packing the rankings, merging the piles, reading the files and options, and wording the report.
