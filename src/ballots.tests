@@ -192,7 +192,7 @@ test "lines that repeat those of an earlier window are counted once each" (seed:
     }
 
     size = text.size
-    text.grow_to(window + reach, 0)
+    text.grow_by(reach, 0)
     fast.add_lines(roll, text, size)
   }
 
@@ -204,7 +204,7 @@ test "a repeated line takes no more room" {
   roll = sample_roll()
   var clerk = Clerk.new(roll), text = copy "Ann > Zoë\n".bytes
   size = text.size
-  text.grow_to(window + reach, 0)
+  text.grow_by(reach, 0)
   for _ in 0..10 { clerk.add_lines(roll, text, size) }
   expect clerk.finish().valid.packets[0].small.map(pile => pile & bundle.count_mask) == [1, 9]
 }
