@@ -58,7 +58,7 @@ On one four-core machine with AVX-512, and the file already in memory:
 | 8,000,000 for 20 candidates, in 1,030,000 piles (730 MB) | 0.19 s, in 34 MB | 0.21 s, in 43 MB |
 | 900,000 that rank all of 24 candidates, all different (333 MB) | 0.23 s, in 48 MB | 0.35 s, in 63 MB |
 
-Without AVX-512 it takes up to a fifth longer. The machine is shared, and took twice as long when it was busy. [slow/leadership.py](slow/leadership.py) makes the first file.
+Without AVX-512 it takes about 40% longer. The machine is shared, and took twice as long when it was busy. [slow/leadership.py](slow/leadership.py) makes the first file.
 
 - **Reading** is done on all cores. It's quickest with up to 127 candidates, names of up to 61 bytes, and ranks separated by ` > ` or `>`. Any other line goes to a plain parser, which is several times slower.
 - **A ranking** is kept in its hash slot, with its count, if it fits in 63 bits. That's any ranking of up to 15 candidates, or 12 preferences among up to 31. Longer ones go in a side array, and a large pile keeps most of its count beside the table.

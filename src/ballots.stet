@@ -4,8 +4,6 @@
 // batches go into the BallotBox in the file's order.
 part windows
 
-import chip { VectorWidth }
-import hint
 import cpu/simd512
 import ./bundle { Bundle }
 import ./election
@@ -26,15 +24,15 @@ pub table Flaw | description: Str {
 pub data Rejected { ballots: Size, first_line: Size }
 
 // The candidates, as the ballots name them. With too many for codes, there are no spellings.
-pub type Roll { candidates: Map<List<u8>, Candidate>, spellings: Spellings?, width: VectorWidth }
+pub type Roll { candidates: Map<List<u8>, Candidate>, spellings: Spellings? }
 
-pub fn Roll.new(names: [Text], width: VectorWidth) -> Roll {
+pub fn Roll.new(names: [Text]) -> Roll {
   require not names.is_empty()
 
   var candidates = Map<List<u8>, Candidate>()
   for candidate, name in names { candidates[name.bytes] = candidate }
   has_codes = names.size <= spellings.most_candidates
-  Roll { candidates, spellings: if has_codes { Spellings.new(names) } else { none }, width }
+  Roll { candidates, spellings: if has_codes { Spellings.new(names) } else { none } }
 }
 
 pub type BallotBox {

@@ -2,7 +2,7 @@ import random
 import ./election { Mistake }
 import ./samples
 
-fn sample_roll() -> Roll { Roll.new(["Ann", "Ann Lee", "Zoë"], :bytes32) }
+fn sample_roll() -> Roll { Roll.new(["Ann", "Ann Lee", "Zoë"]) }
 
 fn batch_of(roll: Roll, lines: [u8]) -> Batch {
   // What's left in the buffer from earlier lines mustn't be read.
@@ -149,7 +149,6 @@ type Padding = Int where 0 <= it <= 40
 test "lines that are read together give the plain parser's batch" (
   candidate_count: CandidateCount,
   padding: Padding,
-  width: VectorWidth,
   has_typos: Bool,
   seed: u32,
 ) {
@@ -161,15 +160,12 @@ test "lines that are read together give the plain parser's batch" (
   })
 
   rankings = samples.ballots(candidate_count, 40, seed)
-  check_lines(
-    Roll.new(names, width),
-    rankings.map(each => any_line(names, each, edit rng, has_typos)),
-  )
+  check_lines(Roll.new(names), rankings.map(each => any_line(names, each, edit rng, has_typos)))
 }
 
 test "every byte of a name is compared" {
   name = "Ann{"-".repeat(each(0, 3, 26, 27, 58, 59))}"
-  roll = Roll.new([name, "Bo"], :bytes32)
+  roll = Roll.new([name, "Bo"])
   for place in 0..name.size {
     var typo = copy name.bytes
     typo[place] = 'x'
@@ -181,7 +177,7 @@ test "every byte of a name is compared" {
 // Some of the lines begin as others do, and some are too long for the cache.
 test "lines that repeat those of an earlier window are counted once each" (seed: u32) {
   names = List.filled_by(40, i => "{i}")
-  roll = Roll.new(names, :bytes32)
+  roll = Roll.new(names)
   var rng = random.new(seed), plain = Clerk.new(roll), fast = Clerk.new(roll)
   lines = samples.ballots(40, 100, seed).map(each => any_line(names, each, edit rng, false))
   for _ in 0..4 {
@@ -216,7 +212,7 @@ test "a line may be longer than a window" {
 
 test "a window may be full of lines" {
   line = each("\n", "Ann\n")
-  batch = batch_of(Roll.new(["Ann"], each(:bytes32, :bytes64)), line.repeat(window / line.size))
+  batch = batch_of(Roll.new(["Ann"]), line.repeat(window / line.size))
   expect batch.cast == window / line.size
   expect batch.valid.ballots() == if line == "\n" { 0 } else { batch.cast }
 }

@@ -1,6 +1,5 @@
 // Piles that are on their way to the table. A pile is a ranking, and the number of ballots that
 // have it.
-import hint
 import ./ranking { Candidate, Packing, mix }
 
 // Most piles are small, and have a ranking of one word. Such a pile is a word too, with its later
@@ -61,7 +60,6 @@ pub inline fn Bundle.add_short(edit self, word: u64, ballots: Size) {
 
 // Adds a ballot for each ranking of one word.
 pub fn Bundle.add_each(edit self, words: [u64]) {
-  hint.no_inline()
   for word in words { @add_short(word, 1) }
 }
 

@@ -65,7 +65,7 @@ fn find_withdrawn(declared: Election, names: [Text]) -> List<Candidate> {
 }
 
 fn read_ballots(file: cli.FileOrDash, names: [Text]) -> BallotBox {
-  reading.read_ballots(file.path(), Roll.new(names, Chip.vector_width())) catch e {
+  reading.read_ballots(file.path(), Roll.new(names)) catch e {
     fail match e {
       Mistake(mistake) => mistake_in(file.text(), mistake)
       io.Error(error) => unreadable(error)

@@ -25,7 +25,7 @@ fn text_of(parts: [Part]) -> Text {
     .join("")
 }
 
-fn sample_roll() -> Roll { Roll.new(["Ann", "Bo"], :bytes32) }
+fn sample_roll() -> Roll { Roll.new(["Ann", "Bo"]) }
 
 fn outcome<E>(read: fn() -> BallotBox fails E | Mistake) -> Text {
   box = read() catch Mistake(mistake) { return "{mistake.line else 0}: {mistake.message}" }

@@ -2,8 +2,6 @@
 // checked, packed or looked up in the table of piles one by one.
 //
 // It's only a cache. A line has one slot that it could be in, and may be left out.
-import arrays
-import hint
 import masks
 import ./bundle { Bundle }
 import ./ranking { mix }
@@ -17,7 +15,7 @@ const longest = 32
 
 // A line is hashed by its first eight codes and its last eight. For a shorter line the factor's low
 // bits are 0, so that what follows has no effect. Both are looked up by its size.
-const offsets: [u8; 256] = arrays.filled_by(size => u8(max(size - 8, 0)))
+const offsets: List<u8> = List.filled_by(256, size => u8(max(size - 8, 0)))
 
 const factors: List<u64> =
   List.filled_by(256, size => { (mix(u64(size)) | 1) <<% (8 * (8 - size.clamp(1, 8))) })
@@ -50,7 +48,6 @@ pub simd fn Repeats.sift(
 ) -> Size {
   require codes.size >= reach, starts.size >= room, others.size >= room, line_count <= window
 
-  hint.no_inline()
   edit slots = @slots.value
   var known = 0
   for line in 0..line_count {

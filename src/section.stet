@@ -2,7 +2,6 @@
 // first.
 part slots, striking
 
-import hint
 import masks
 import cpu/simd512
 import ./bundle { Packet, count_bits, count_mask }
@@ -83,14 +82,18 @@ pub inline fn Section.each_long(self, from_block: Size, to_block: Size, f: fn([u
 }
 
 // If the table has to grow, it makes room for that percentage of the piles that it then has.
-pub simd fn Section.add(edit self, packet: Packet, growth: Growth = usual_growth) {
-  simd512.enable()
+pub fn Section.add(edit self, packet: Packet, growth: Growth = usual_growth) {
   @reserve(packet.small.size + packet.large.size + packet.long.size, growth)
 
   // The table isn't in this core's cache, so the buckets are all fetched before they're needed.
   for pile in packet.small { @prefetch(short_hash(pile >> count_bits)) }
   var small = copy packet.small
   @merge_all_short(edit small)
+  @add_large_and_long(packet)
+}
+
+simd fn Section.add_large_and_long(edit self, packet: Packet) {
+  simd512.enable()
   for pile in packet.large { @merge_short(pile.later, pile.ballots) }
 
   // A long ranking is put at the end of the side array, and stays if it's new.
@@ -104,13 +107,15 @@ pub simd fn Section.add(edit self, packet: Packet, growth: Growth = usual_growth
 
 // Most piles are settled in their home buckets by a tight loop, which leaves the rest to the
 // general code.
-inline fn Section.merge_all_short(edit self, edit piles: [u64]) {
+simd fn Section.merge_all_short(edit self, edit piles: [u64]) {
+  simd512.enable()
   (new, left) = merge_at_home(edit @slots, edit piles)
   @used += new
   for pile in piles[..left] { @merge_short(pile >> count_bits, count_of(pile)) }
 }
 
-inline fn Section.merge_all_long(edit self, edit piles: [u64]) {
+simd fn Section.merge_all_long(edit self, edit piles: [u64]) {
+  simd512.enable()
   left = settle_at_home(edit @slots, @long_rankings, edit piles)
   @used += piles.size - left
   for pile in piles[..left] {
@@ -170,7 +175,6 @@ inline fn Section.put(edit self, probe: Probe, slot: u64) {
 }
 
 fn Section.add_surplus(edit self, slot: u64, ballots: Size) {
-  hint.no_inline()
   if is_long(slot) {
     @surplus.get_or_insert(ranking.leading(@long_rankings[place_of(slot)..]), 0) += ballots
   } else {
@@ -187,7 +191,6 @@ inline fn Section.reserve(edit self, more: Size, growth: Growth) {
 }
 
 simd fn Section.resize(edit self, slot_count: Size) {
-  hint.no_inline()
   simd512.enable()
   before = replace(edit @slots, List.filled(max(slot_count, 1).round_up(block_slots), vacant))
   @used = 0

@@ -1,5 +1,4 @@
 // Finds where ranks and lines end, 64 bytes at a time.
-import chip { VectorWidth }
 import masks
 import cpu/filters
 import cpu/simd512
@@ -21,63 +20,23 @@ pub const ends_line: u8 = 0x80
 
 // Writes the low eight bits of each rank's size, which includes its separator, and returns the
 // number of ranks.
-pub simd fn measure_ranks(text: [u8], size: Size, width: VectorWidth, edit sizes: [u8]) -> Size {
+pub simd fn measure_ranks(text: [u8], size: Size, edit sizes: [u8]) -> Size {
   require size <= window, text.size >= room, sizes.size >= room
 
-  sizes[0] = 0
-  count = if width is :bytes64 {
-    list_by_lanes(text, size, edit sizes[1..])
-  } else {
-    list_by_bits(text, size, edit sizes[1..])
-  }
-
-  for i in 0..count { sizes[i] = sizes[i + 1] -% sizes[i] }
-  count
-}
-
-// Writes the low eight bits of the place after each separator, and returns how many there are.
-simd fn list_by_lanes(text: [u8], size: Size, edit places: [u8]) -> Size {
-  require size <= window, text.size >= room, places.size >= window + 64
-
+  // First it lists the low eight bits of the place after each separator.
   simd512.enable()
-  var row = [u8(0); 64], count = 0
+  sizes[0] = 0
+  var row = [u8(0); 64], end = 1
   for k in 0..64 { row[k] = u8(k + 1) }
   whole = size & ~63
   for at in 0..whole by 64 {
-    count = filters.append_selected_u8(row, separators_at(text, at), edit places, count)
+    end = filters.append_selected_u8(row, separators_at(text, at), edit sizes, end)
     for k in 0..64 { row[k] = row[k] +% 64 }
   }
 
-  filters.append_selected_u8(
-    row,
-    separators_at(text, whole) & below(size - whole),
-    edit places,
-    count,
-  )
-}
-
-// The same, for a processor that has no instruction to pack lanes.
-simd fn list_by_bits(text: [u8], size: Size, edit places: [u8]) -> Size {
-  require size <= window, text.size >= room, places.size >= window + 64
-
-  var count = 0
-  for at in 0..size by 64 {
-    var found = separators_at(text, at), next = count
-    if size - at < 64 { found &= below(size - at) }
-    count += found.count_ones()
-
-    // Six places are written whether or not there are that many, which saves a branch for each.
-    while found != 0 {
-      edit six = places[next..next + 6]
-      for k in 0..6 {
-        six[k] = u8.wrap(at + 1 + masks.first_set_bit(found))
-        found = masks.clear_first_set_bit(found)
-      }
-
-      next += 6
-    }
-  }
-
+  last = separators_at(text, whole) & below(size - whole)
+  count = filters.append_selected_u8(row, last, edit sizes, end) - 1
+  for i in 0..count { sizes[i] = sizes[i + 1] -% sizes[i] }
   count
 }
 

@@ -56,7 +56,6 @@ inline fn search(slots: [u64], hash: u64, matching: fn([u64]) -> u64) -> Probe {
 
 // Returns how many of the short piles were new, and how many it has left at the front of the list.
 simd fn merge_at_home(edit slots: [u64], edit piles: [u64]) -> (Int, Int) {
-  hint.no_inline()
   simd512.enable()
   var new = 0, left = 0
   for i in 0..piles.size {
@@ -83,7 +82,6 @@ simd fn merge_at_home(edit slots: [u64], edit piles: [u64]) -> (Int, Int) {
 // Gives slots to the long piles that are plainly new. Returns how many it has left at the front of
 // the list.
 simd fn settle_at_home(edit slots: [u64], long_rankings: [u64], edit piles: [u64]) -> Int {
-  hint.no_inline()
   simd512.enable()
   var left = 0
   for i in 0..piles.size {

@@ -6,7 +6,7 @@
 import cpu/simd
 import cpu/simd512
 import ./ranking { mix }
-import ./separators { ends_line, rank_ends, reach }
+import ./separators { ends_line, rank_ends, reach, room, window }
 
 // A rank's code is its candidate's number plus one, or 0 if its text isn't in the table, and it has
 // to leave room for `ends_line`.
@@ -136,16 +136,27 @@ fn Table.give_slots(edit self, size: u8, group: [Listed], attempt: Int) -> List<
 // A rank that isn't in the table: which one it is, and where its text begins.
 pub data Odd { rank: Size, place: Size }
 
-// Writes a code for each rank of the text, given the low eight bits of their sizes.
-pub simd fn Spellings.encode(self, text: [u8], sizes: [u8], edit codes: [u8], edit odd: List<Odd>) {
-  require text.size >= reach, codes.size == sizes.size
+// Writes a code for each rank in the first `size` bytes, and returns how many there are. `sizes` is
+// scratch space.
+pub simd fn Spellings.encode(
+  self,
+  text: [u8],
+  size: Size,
+  edit sizes: [u8],
+  edit codes: [u8],
+  edit odd: List<Odd>,
+) -> Size {
+  require size <= window, text.size >= reach, sizes.size >= room, codes.size >= size
 
   simd512.enable()
+  count = separators.measure_ranks(text, size, edit sizes)
   if @table.value.has_tails {
-    @table.value.encode(text, sizes, edit codes, edit odd, has_tails: true)
+    @table.value.encode(text, sizes[..count], edit codes[..count], edit odd, has_tails: true)
   } else {
-    @table.value.encode(text, sizes, edit codes, edit odd, has_tails: false)
+    @table.value.encode(text, sizes[..count], edit codes[..count], edit odd, has_tails: false)
   }
+
+  count
 }
 
 inline fn Table.encode(

@@ -1,10 +1,10 @@
 // Returns the text's codes, and which of its ranks are odd.
 fn encoded(names: [Text], lines: Str) -> (List<u8>, List<Odd>) {
-  var text = copy lines.bytes, sizes = List.filled(separators.room, u8(0)), odd = List<Odd>()
+  var text = copy lines.bytes, sizes = List.filled(room, u8(0)), odd = List<Odd>()
   text.grow_to(reach, 0)
-  count = separators.measure_ranks(text, lines.size, :bytes32, edit sizes)
-  var codes = List.filled(count, u8(0))
-  Spellings.new(names).encode(text, sizes[..count], edit codes, edit odd)
+  var codes = List.filled(lines.size, u8(0))
+  count = Spellings.new(names).encode(text, lines.size, edit sizes, edit codes, edit odd)
+  codes.truncate(count)
   (codes, odd)
 }
 

@@ -7,8 +7,7 @@ const prefetch_distance = 16
 
 // Takes another candidate out of every ranking. The piles that had that candidate are rehashed, and
 // merge with any whose remaining preferences agree.
-pub simd fn Section.strike(edit self, leaver: Candidate) {
-  simd512.enable()
+pub fn Section.strike(edit self, leaver: Candidate) {
   var short = Tray.new(@used), long = Tray.new(min(@used, @long_rankings.size / 2))
 
   // The gaps that are about to open would hide the displaced piles, so those are rehashed too.
@@ -54,7 +53,6 @@ simd fn sweep(
   edit short: Tray,
   edit long: Tray,
 ) {
-  hint.no_inline()
   simd512.enable()
   for number in 0..slots.size / block_slots {
     edit block = slots.chunk(number, block_slots)
@@ -79,7 +77,6 @@ simd fn lift_long(
   leaver: Candidate,
   edit long: Tray,
 ) {
-  hint.no_inline()
   edit items = long.items[..long.size]
   var lifted = 0
   for i in 0..items.size {
@@ -99,7 +96,6 @@ simd fn lift_long(
 
 // Moves the piles whose rankings have come down to one word.
 simd fn move_shortened(long_rankings: [u64], packing: Packing, edit long: Tray, edit short: Tray) {
-  hint.no_inline()
   count = replace(edit long.size, 0)
   for i in 0..count {
     slot = long.items[i]

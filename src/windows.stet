@@ -3,13 +3,11 @@
 // parser.
 part of ballots
 
-simd fn Clerk.add_window(edit self, roll: Roll, table: Spellings, text: [u8], size: Size) {
+fn Clerk.add_window(edit self, roll: Roll, table: Spellings, text: [u8], size: Size) {
   require size <= window, text.size >= reach
 
-  simd512.enable()
   @odd_ranks.clear()
-  rank_count = separators.measure_ranks(text, size, roll.width, edit @sizes)
-  table.encode(text, @sizes[..rank_count], edit @codes[..rank_count], edit @odd_ranks)
+  rank_count = table.encode(text, size, edit @sizes, edit @codes, edit @odd_ranks)
 
   // Few of these lines could be read from their codes.
   if 2 * @odd_ranks.size > rank_count {
@@ -30,6 +28,13 @@ simd fn Clerk.add_window(edit self, roll: Roll, table: Spellings, text: [u8], si
   )
 
   @batch.valid.add_each(@short_rankings[..new_count - other_count])
+  @add_others(roll, text, other_count)
+  @batch.cast += line_count
+}
+
+// Adds the first of the new lines, which are long or in doubt.
+simd fn Clerk.add_others(edit self, roll: Roll, text: [u8], other_count: Size) {
+  simd512.enable()
   for i in 0..other_count {
     line = Int(@new_lines[i])
     start = @line_starts[line]
@@ -40,8 +45,6 @@ simd fn Clerk.add_window(edit self, roll: Roll, table: Spellings, text: [u8], si
       @read_doubtful(roll, text, start, count, @batch.cast + line + 1)
     }
   }
-
-  @batch.cast += line_count
 }
 
 // Reads a line whose codes may not make a valid ballot. If any rank is odd, it goes back to the
@@ -75,7 +78,6 @@ simd fn pack_short(
 ) -> Size {
   require codes.size >= reach, starts.size >= room, words.size == lines.size
 
-  hint.no_inline()
   simd512.enable()
   var packed = 0
   for i in 0..lines.size {
