@@ -47,36 +47,50 @@ pub fn run<P: Papers>(take piles: P, rule: TieRule, withdrawn: [Candidate] = [])
 
   // A round without a majority eliminates someone who has the fewest votes in it.
   claim every at, elimination in result.eliminations {
-    is_fair(result.tallies[at], elimination.weakest.candidate, rule.lot)
-      and is_out(result.tallies[at + 1], elimination.weakest.candidate)
+    is_fair(result.tallies[at], elimination.weakest.candidate)
+  }
+
+  // The transfers are the whole difference between one round's figures and the next's.
+  claim every at, elimination in result.eliminations {
+    leads_to(result.tallies[at], elimination, result.tallies[at + 1])
   }
 
   // It stops only when someone has a majority, or no ballot is active.
   claim result.tallies.last() is some(last)
     and (last.votes.sum() == 0 or any votes in last.votes { 2 * votes > last.votes.sum() })
 
-  // The withdrawn are out of every round.
+  // The withdrawn are out of every round, and everyone else is in the first.
   claim every round in result.tallies {
     every leaver in withdrawn { is_out(round, leaver) }
   }
 
+  claim every candidate, stands in result.tallies[0].standing { stands or withdrawn.has(candidate) }
+
   var tally = Tally.new(piles.valid(), piles.votes())
+  if not rule.ranks_all(tally.votes.size) { panic("the lot doesn't have every candidate") }
   for at, leaver in withdrawn {
     invariant every earlier in withdrawn[..at] { is_out(tally, earlier) }
+    invariant every candidate, stands in tally.standing { stands or withdrawn.has(candidate) }
 
     tally.remove(leaver, piles.take_out(leaver))
   }
 
   var tallies = List<Tally>(), pile_counts = List<Size>(), eliminations = List<Elimination>()
+  spec first = tally
   loop {
     invariant tallies.size == eliminations.size
+    invariant (tallies.get(0) else tally).standing == first.standing
+    invariant tally.votes.size == first.votes.size
     invariant every round in tallies + [tally] {
       every leaver in withdrawn { is_out(round, leaver) }
     }
 
     invariant every at, elimination in eliminations {
-      is_fair(tallies[at], elimination.weakest.candidate, rule.lot)
-        and is_out(tallies.get(at + 1) else tally, elimination.weakest.candidate)
+      is_fair(tallies[at], elimination.weakest.candidate)
+    }
+
+    invariant every at, elimination in eliminations {
+      leads_to(tallies[at], elimination, tallies.get(at + 1) else tally)
     }
 
     tallies.push(tally)
@@ -97,10 +111,28 @@ spec fn is_out(round: Tally, candidate: Candidate) -> Bool {
   round.standing.get(candidate) == false
 }
 
-spec fn is_fair(round: Tally, loser: Candidate, candidates: [Candidate]) -> Bool {
-  round.standing.get(loser) == true and every rival in candidates {
-    if round.standing.get(rival) == true {
-      round.votes[loser] <= round.votes[rival] and 2 * round.votes[rival] <= round.votes.sum()
+spec fn is_fair(round: Tally, loser: Candidate) -> Bool {
+  round.standing.get(loser) == true and every rival, votes in round.votes {
+    if round.standing[rival] {
+      round.votes[loser] <= votes and 2 * votes <= round.votes.sum()
     }
   }
+}
+
+// Only the loser leaves, and exactly the loser's votes are passed on.
+spec fn leads_to(round: Tally, elimination: Elimination, next: Tally) -> Bool {
+  loser = elimination.weakest.candidate
+  Transfers { received, exhausted } = elimination.transfers
+  next.votes.size == round.votes.size
+    and received.size == round.votes.size
+    and is_out(next, loser)
+    and received[loser] == 0
+    and received.sum() + exhausted == round.votes[loser]
+    and next.exhausted == round.exhausted + exhausted
+    and every other in 0..round.votes.size {
+      if other != loser {
+        next.standing[other] == round.standing[other]
+          and next.votes[other] == round.votes[other] + received[other]
+      }
+    }
 }

@@ -1,4 +1,6 @@
 import random
+import sim
+import tasks
 import ./model
 import ./samples
 import ./ties { Method }
@@ -116,4 +118,13 @@ test "a recount equals a count of the ballots with the withdrawn crossed out" (
 test "the last candidate standing isn't elected without a vote" {
   result = count_of([[0], [0]], TieRule { method: :lot, lot: [0, 1] }, [0])
   expect result.winner() is none and result.tallies.map(tally => tally.exhausted) == [2]
+}
+
+test "a lot that leaves a candidate out stops the count" {
+  sim.allow_panics(1)
+  piles = samples.piles_of(3, [[0], [0], [1], [1], [2]])
+  expect tasks.isolated(() => run(piles, TieRule {
+    method: :lot,
+    lot: [0, 1],
+  })) fails tasks.StopReport { .. }
 }

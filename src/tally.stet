@@ -55,7 +55,8 @@ pub fn Tally.remove(edit self, leaver: Candidate, transfers: Transfers) {
   require leaver < @votes.size, transfers.received.size == @votes.size
   claim @valid == old @valid and @votes.size == (old @votes).size
   claim @exhausted == old @exhausted + transfers.exhausted
-  claim not @standing[leaver]
+  claim not @standing[leaver] and transfers.received[leaver] == 0
+  claim transfers.received.sum() + transfers.exhausted == (old @votes)[leaver]
   claim every other in 0..@votes.size {
     if other != leaver {
       @standing[other] == (old @standing)[other]

@@ -12,6 +12,16 @@ pub type Method =
 // The lot ranks every candidate, and the lowest of those who are still tied goes out.
 pub data TieRule { method: Method, lot: List<Candidate> }
 
+pub fn TieRule.ranks_all(self, candidate_count: Size) -> Bool {
+  claim result == every candidate in 0..candidate_count { @lot.has(candidate) }
+
+  for candidate in 0..candidate_count {
+    if not @lot.has(candidate) { return false }
+  }
+
+  true
+}
+
 pub data Weakest {
   candidate: Candidate,
   tied: List<Candidate>,  // all who have the fewest votes now, in the lot's order
