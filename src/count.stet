@@ -50,6 +50,11 @@ pub fn run<P: Papers>(take piles: P, rule: TieRule, withdrawn: [Candidate] = [])
     is_fair(result.tallies[at], elimination.weakest.candidate)
   }
 
+  // The declared rule settles each tie, from that round and all those before it.
+  claim every at, elimination in result.eliminations {
+    ties.is_weakest(result.tallies[..at + 1], rule, elimination.weakest.candidate)
+  }
+
   // The transfers are the whole difference between one round's figures and the next's.
   claim every at, elimination in result.eliminations {
     leads_to(result.tallies[at], elimination, result.tallies[at + 1])
@@ -87,6 +92,10 @@ pub fn run<P: Papers>(take piles: P, rule: TieRule, withdrawn: [Candidate] = [])
 
     invariant every at, elimination in eliminations {
       is_fair(tallies[at], elimination.weakest.candidate)
+    }
+
+    invariant every at, elimination in eliminations {
+      ties.is_weakest(tallies[..at + 1], rule, elimination.weakest.candidate)
     }
 
     invariant every at, elimination in eliminations {

@@ -39,13 +39,14 @@ pub fn weakest(rounds: [Tally], rule: TieRule) -> Weakest {
     if last.standing[rival] { last.votes[result.candidate] <= last.votes[rival] }
   }
 
-  // Every rival is ahead by the declared method, or else is level and no lower in the lot.
-  spec depth = if rule.method == :lot { 0 } else { rounds.size - 1 }
-  claim every at, rival in rule.lot {
-    if last.standing[rival] {
-      margin = lead(rounds, rule.method, depth, rival, result.candidate)
-      margin > 0 or (margin == 0 and rule.lot[at..].has(result.candidate))
-    }
+  claim is_weakest(rounds, rule, result.candidate)
+
+  // The report names just those who were tied.
+  claim every each: Candidate {
+    result.tied.has(each)
+      == (rule.lot.has(each)
+        and last.standing[each]
+        and last.votes[each] == last.votes[result.candidate])
   }
 
   now = rounds.size - 1
@@ -83,6 +84,19 @@ fn with_fewest_votes(candidates: [Candidate], tally: Tally) -> List<Candidate> {
 
   fewest = candidates.map(candidate => tally.votes[candidate]).min()
   candidates.filter(candidate => tally.votes[candidate] == fewest)
+}
+
+// Every rival in the last round is ahead by the declared method, or else is level and no lower in
+// the lot.
+pub spec fn is_weakest(rounds: [Tally], rule: TieRule, loser: Candidate) -> Bool {
+  last = rounds.last() else return false
+  depth = if rule.method == :lot { 0 } else { rounds.size - 1 }
+  every at, rival in rule.lot {
+    if last.standing.get(rival) == true {
+      margin = lead(rounds, rule.method, depth, rival, loser)
+      margin > 0 or (margin == 0 and rule.lot[at..].has(loser))
+    }
+  }
 }
 
 // The declared method, for two candidates: how far `a` leads `b` in the first round that separates
