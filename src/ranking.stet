@@ -4,6 +4,8 @@
 // candidate's number plus one, so unused fields are 0, and the first preference is in the lowest
 // bits. A word's top bit is set if another word follows, and then all of its fields are in use. So
 // a ranking has only one packed form, and two rankings agree exactly when their words do.
+part proofs/fields, proofs/packed
+
 import cpu/simd
 
 // A position in the election's list of candidates.
@@ -27,14 +29,87 @@ pub type Packing {
   pub readonly fields_per_word: Size,
   byte_fields: u64,  // a field at the bottom of every byte, if it fits
 }
+  claim @fields_per_word == payload_bits / @width and @last_shift == (@fields_per_word - 1) * @width
+  claim @low_bits == low_bits_of(@width) and @high_bits == @low_bits <<% (@width - 1)
+
+// Whether the fields are wide enough for a candidate.
+pub spec fn Packing.fits(self, candidate: Int) -> Bool { 0 < candidate + 1 < 1 << @width }
+
+// Whether `words` begins with the packed form of a ranking.
+pub spec fn Packing.begins_with(self, words: [u64], ranking: [Candidate]) -> Bool {
+  @word_count(ranking) <= words.size
+    and every i in 0..@word_count(ranking) { @is_word_of(words[i], ranking, i * @fields_per_word) }
+}
+
+pub spec fn Packing.word_count(self, ranking: [Candidate]) -> Int {
+  max(ranking.size - 1, 0) / @fields_per_word + 1
+}
+
+// Two rankings agree exactly when their words do.
+pub proof fn one_packed_form(
+  packing: Packing,
+  a: [Candidate],
+  a_words: [u64],
+  b: [Candidate],
+  b_words: [u64],
+) {
+  require packing.begins_with(a_words, a), a_words.size == packing.word_count(a)
+  require packing.begins_with(b_words, b), b_words.size == packing.word_count(b)
+  claim (a_words == b_words) == (a == b)
+
+  if a == b {
+    prove every i in 0..a_words.size { a_words[i] == b_words[i] } by {
+      same_fields(packing.width, a_words[i], b_words[i])
+    }
+  } else if a_words == b_words {
+    prove every place in 0..max(a.size, b.size) { code_at(a, place) == code_at(b, place) } by {
+      field_of_place(packing, a_words, a, place)
+      field_of_place(packing, b_words, b, place)
+    }
+
+    prove code_at(a, max(a.size, b.size) - 1) == code_at(b, max(a.size, b.size) - 1)
+    prove a.size == b.size
+    prove every place in 0..a.size { a[place] == b[place] } by {
+      prove code_at(a, place) == code_at(b, place)
+    }
+  }
+}
+
+// Whether a word has a ranking's preferences from one place on, as many as fit, and nothing else.
+spec fn Packing.is_word_of(self, word: u64, ranking: [Candidate], from: Int) -> Bool {
+  has_only_fields(@width, word)
+    and is_continued(word) == (from + @fields_per_word < ranking.size)
+    and every k in 0..@fields_per_word { field(@width, word, k) == code_at(ranking, from + k) }
+}
+
+spec fn code_at(ranking: [Candidate], place: Int) -> Int {
+  if 0 <= place < ranking.size { ranking[place] + 1 } else { 0 }
+}
+
+spec fn field(width: Width, word: u64, k: Int) -> u64 {
+  if 0 <= k < payload_bits / width { (word >> (k * width)) & ones(width) } else { 0 }
+}
+
+spec fn has_only_fields(width: Width, word: u64) -> Bool {
+  word & ~continues & ~ones(payload_bits / width * width) == 0
+}
+
+spec fn ones(count: Int) -> u64 {
+  if 0 <= count < 64 { (u64(1) << count) - 1 } else { 0 }
+}
+
+// In decimal, 111 is 999 over 9.
+fn low_bits_of(width: Width) -> u64 {
+  ((u64(1) << (payload_bits / width * width)) - 1) / ((u64(1) << width) - 1)
+}
 
 pub fn Packing.new(candidate_count: Size) -> Packing {
   require candidate_count > 0
+  claim every candidate in 0..candidate_count { result.fits(candidate) }
 
   width = u64(candidate_count).bit_width()
   last_shift = (payload_bits / width - 1) * width
-  var low_bits = u64(0)
-  for shift in 0..=last_shift by width { low_bits |= u64(1) << shift }
+  low_bits = low_bits_of(width)
   Packing {
     width,
     last_shift,
@@ -47,17 +122,53 @@ pub fn Packing.new(candidate_count: Size) -> Packing {
 
 // Appends a ranking's words. No candidate may be in it twice.
 pub fn Packing.pack(self, preferences: [Candidate], edit words: List<u64>) {
-  var word = empty, shift = 0
-  for candidate in preferences {
-    if shift > @last_shift {
-      words.push(word | continues)
-      (word, shift) = (empty, 0)
-    }
-
-    word |= u64(candidate + 1) << shift
-    shift += @width
+  spec start = (old words).size
+  claim words.size >= start and words[..start] == old words
+  claim if every candidate in preferences { @fits(candidate) } {
+    words.size == start + @word_count(preferences) and @begins_with(words[start..], preferences)
   }
 
+  var word = empty, shift = 0
+  spec var full = 0
+  spec var used = 0
+  spec all_fit = every candidate in preferences { @fits(candidate) }
+  proof empty_word(@width)
+  for at, candidate in preferences {
+    invariant 0 <= full and words.size == start + full and words[..start] == old words
+    invariant 0 <= used <= @fields_per_word and (used > 0 or at == 0)
+    invariant at == full * @fields_per_word + used and shift == used * @width
+    invariant if all_fit {
+      every i in 0..full {
+        @is_word_of(words[start + i], preferences, i * @fields_per_word)
+      }
+    }
+
+    invariant if all_fit { word & ~ones(shift) == 0 }
+    invariant if all_fit {
+      every k in 0..used { field(@width, word, k) == preferences[at - used + k] + 1 }
+    }
+
+    if shift > @last_shift {
+      prove if all_fit {
+        @is_word_of(word | continues, preferences, full * @fields_per_word)
+      } by {
+        partly_filled(@width, word, used)
+        flag_is_no_field(@width, word)
+      }
+
+      words.push(word | continues)
+      (word, shift) = (empty, 0)
+      spec full += 1
+      spec used = 0
+    }
+
+    proof if all_fit { fill_field(@width, word, used, u64(candidate + 1)) }
+    word |= u64(candidate + 1) << shift
+    shift += @width
+    spec used += 1
+  }
+
+  proof if all_fit { partly_filled(@width, word, used) }
   words.push(word)
 }
 
@@ -70,6 +181,9 @@ pub inline fn Packing.pack_bytes(self, bytes: [u8], at: Size, count: Size) -> u6
 
 // Returns the ranking that `words` begins with.
 pub inline fn leading(words: [u64]) -> [u64] {
+  claim 0 < result.size <= words.size and result == words[..result.size]
+  claim every i in 0..result.size { is_continued(words[i]) == (i < result.size - 1) }
+
   var last = 0
   while is_continued(words[last]) { last += 1 }
   words[..last + 1]
