@@ -41,6 +41,18 @@ pub spec fn Packing.begins_with(self, words: [u64], ranking: [Candidate]) -> Boo
     and every i in 0..@word_count(ranking) { @is_word_of(words[i], ranking, i * @fields_per_word) }
 }
 
+// Whether a word is the whole packed form of a ranking.
+pub spec fn Packing.is_short(self, word: u64, ranking: [Candidate]) -> Bool {
+  ranking.size <= @fields_per_word and @is_word_of(word, ranking, 0)
+}
+
+pub spec fn has_no_repeats(ranking: [Candidate]) -> Bool { ranking.all_distinct(each => each) }
+
+// The other preferences keep their order.
+pub spec fn crossed_out(ranking: [Candidate], candidate: Candidate) -> [Candidate] {
+  ranking.filter(each => each != candidate)
+}
+
 pub spec fn Packing.word_count(self, ranking: [Candidate]) -> Int {
   max(ranking.size - 1, 0) / @fields_per_word + 1
 }
@@ -221,11 +233,25 @@ pub inline fn Packing.in_every_field(self, candidate: Candidate) -> u64 {
 }
 
 pub inline fn Packing.has(self, word: u64, candidate: Candidate) -> Bool {
+  claim every ranking: List<Candidate> {
+    if @fits(candidate) and @is_short(word, ranking) { result == ranking.has(candidate) }
+  } by {
+    has_in_short(self, word, ranking, candidate)
+  }
+
   @marks(word, candidate) != 0
 }
 
 // Returns a word's fields with the candidate, if any, taken out and the later ones moved up.
 pub inline fn Packing.without(self, word: u64, candidate: Candidate) -> u64 {
+  claim every ranking: List<Candidate> {
+    if @fits(candidate) and @is_short(word, ranking) and has_no_repeats(ranking) {
+      @is_short(result, crossed_out(ranking, candidate))
+    }
+  } by {
+    without_in_short(self, word, ranking, candidate)
+  }
+
   @keeping(word, @before(@marks(word, candidate)))
 }
 
