@@ -4,7 +4,7 @@
 // candidate's number plus one, so unused fields are 0, and the first preference is in the lowest
 // bits. A word's top bit is set if another word follows, and then all of its fields are in use. So
 // a ranking has only one packed form, and two rankings agree exactly when their words do.
-part proofs/fields, proofs/packed
+part proofs/fields, proofs/packed, proofs/struck
 
 import cpu/simd
 
@@ -269,6 +269,14 @@ inline fn Packing.keeping(self, word: u64, kept: u64) -> u64 {
 // Takes a candidate out of the ranking that `words` begins with, and returns whether the candidate
 // was in it. The ranking may then end a word sooner.
 pub inline fn Packing.strike(self, edit words: [u64], candidate: Candidate) -> Bool {
+  claim every ranking: List<Candidate> {
+    if @fits(candidate) and @begins_with(old words, ranking) and has_no_repeats(ranking) {
+      result == ranking.has(candidate)
+        and @begins_with(words, crossed_out(ranking, candidate))
+        and words[@word_count(ranking)..] == (old words)[@word_count(ranking)..]
+    }
+  }
+
   var at = 0
   var word = words[0]
   var found = @marks(word, candidate)
@@ -276,16 +284,38 @@ pub inline fn Packing.strike(self, edit words: [u64], candidate: Candidate) -> B
 
   // Once the candidate is found, each word is topped up from the next.
   while is_continued(word) {
+    invariant 0 <= at < words.size and word == (old words)[at]
+    invariant every i in 0..at { is_continued((old words)[i]) }
+    invariant every i in 0..at { words[i] == @struck_word(old words, i, candidate) }
+    invariant every i in at..words.size { words[i] == (old words)[i] }
+    invariant fields == @remaining_fields(old words, at, candidate)
+    invariant (found != 0) == @is_found_before(old words, at + 1, candidate)
+
     word = words[at + 1]
     marks = @marks(word, candidate)
     still_missing = 0 -% u64(Int(found == 0))
     moved_up = (@first_field(word) <<% @last_shift) & ~still_missing
     following = @keeping(word, @before(marks) & still_missing)
     words[at] = fields | moved_up | if following == empty { word & continues } else { continues }
+    prove moved_up == if found == 0 { 0 } else { @first_field(word) <<% @last_shift }
+    prove following == @remaining_fields(old words, at + 1, candidate)
+    prove word & continues == if is_continued(word) { continues } else { 0 }
+    prove words[at] == @struck_word(old words, at, candidate) by { cases found == 0 }
     (at, fields, found) = (at + 1, following, found | marks)
   }
 
   words[at] = fields
+  prove every ranking: List<Candidate> {
+    if @fits(candidate) and @begins_with(old words, ranking) and has_no_repeats(ranking) {
+      @word_count(ranking) == at + 1
+        and (found != 0) == ranking.has(candidate)
+        and @begins_with(words, crossed_out(ranking, candidate))
+    }
+  } by {
+    ends_at(self, old words, ranking, at)
+    all_words_struck(self, old words, words, ranking, candidate)
+  }
+
   found != 0
 }
 
