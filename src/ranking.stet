@@ -206,13 +206,51 @@ pub inline fn is_continued(word: u64) -> Bool { word & continues != 0 }
 inline fn Packing.first_field(self, word: u64) -> u64 { word & ((u64(1) << @width) - 1) }
 
 // Returns the first preference in a word that isn't empty.
-pub inline fn Packing.first_of(self, word: u64) -> Candidate { Int(@first_field(word)) - 1 }
+pub inline fn Packing.first_of(self, word: u64) -> Candidate {
+  claim every ranking: List<Candidate> {
+    if @is_word_of(word, ranking, 0) { ranking.first() == result }
+  } by {
+    first_field_is(@width, word)
+  }
 
-// Returns the later preferences in a word. They take at most 56 bits.
-pub inline fn Packing.after_first(self, word: u64) -> u64 { (word & ~continues) >> @width }
+  Int(@first_field(word)) - 1
+}
+
+// Returns the later preferences in a word.
+pub inline fn Packing.after_first(self, word: u64) -> u64 {
+  claim every ranking: List<Candidate> {
+    if @is_short(word, ranking) and ranking.size > 0 { @is_short(result, ranking[1..]) }
+  } by {
+    after_first_in_short(self, word, ranking)
+  }
+
+  (word & ~continues) >> @width
+}
 
 pub inline fn Packing.with_first(self, first: Candidate, later: u64) -> u64 {
   u64(first + 1) | (later << @width)
+}
+
+// A short ranking is kept as its first preference and its later ones, which lose nothing. Those
+// take at most 56 bits, and so leave room for a count and a flag in the same word.
+pub proof fn splitting(packing: Packing, word: u64, ranking: [Candidate]) {
+  require packing.is_short(word, ranking), ranking.size > 0, has_no_repeats(ranking)
+  claim packing.with_first(packing.first_of(word), packing.after_first(word)) == word
+  claim packing.after_first(word) < 1 << 56
+
+  spec width = packing.width
+  first_field_is(width, word)
+  prove (word & ones(width)) | (((word & ~continues) >> width) <<% width) == word
+
+  // Narrow fields could take more, but there are too few candidates to fill them.
+  prove every place in 0..ranking.size { ranking[place] + 1 < 1 << width } by {
+    prove field(width, word, place) == ranking[place] + 1
+  }
+
+  pigeonhole_in_range(ranking, each => each, 0, (1 << width) - 1)
+  spec most = min(packing.fields_per_word, (1 << width) - 1)
+  only_fields_below(width, word, most)
+  prove (word & ones(most * width)) >> width < 1 << 56 by { cases width }
 }
 
 // Compares all of a word's fields with a candidate at once, and sets the high bit of the one that

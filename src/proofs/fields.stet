@@ -77,6 +77,24 @@ proof fn one_more_zero_field(width: Width, word: u64, k: Int) {
   claim word & ones((k + 1) * width) == 0 by { cases width }
 }
 
+proof fn first_field_is(width: Width, word: u64) {
+  claim field(width, word, 0) == word & ((u64(1) << width) - 1)
+}
+
+proof fn only_fields_below(width: Width, word: u64, count: Int) {
+  require has_only_fields(width, word), not is_continued(word), 0 <= count <= payload_bits / width
+  require every k in count..payload_bits / width { field(width, word, k) == 0 }
+  decreases payload_bits / width - count
+  claim word & ones(count * width) == word
+
+  if count == payload_bits / width {
+    prove word & ones(payload_bits / width * width) == word by { cases width }
+  } else {
+    only_fields_below(width, word, count + 1)
+    prove word & ones(count * width) == word by { cases width }
+  }
+}
+
 proof fn repeated_field(width: Width, code: u64, k: Int) {
   require 0 <= k < payload_bits / width
   claim field(width, low_bits_of(width) *% (code & ones(width)), k) == code & ones(width) by {

@@ -102,3 +102,14 @@ proof fn without_in_short(packing: Packing, word: u64, ranking: [Candidate], can
     code_after_crossing_out(ranking, candidate, k)
   }
 }
+
+proof fn after_first_in_short(packing: Packing, word: u64, ranking: [Candidate]) {
+  spec later = (word & ~continues) >> packing.width
+
+  require packing.is_short(word, ranking), ranking.size > 0
+
+  claim packing.is_short(later, ranking[1..])
+
+  closing_up(packing.width, word, 0)
+  prove is_closed_up(packing.width, word, 0, later)
+}
