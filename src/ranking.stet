@@ -4,7 +4,7 @@
 // candidate's number plus one, so unused fields are 0, and the first preference is in the lowest
 // bits. A word's top bit is set if another word follows, and then all of its fields are in use. So
 // a ranking has only one packed form, and two rankings agree exactly when their words do.
-part proofs/fields, proofs/packed, proofs/struck
+part proofs/fields, proofs/gathered, proofs/packed, proofs/struck
 
 import cpu/simd
 
@@ -31,6 +31,7 @@ pub type Packing {
 }
   claim @fields_per_word == payload_bits / @width and @last_shift == (@fields_per_word - 1) * @width
   claim @low_bits == low_bits_of(@width) and @high_bits == @low_bits <<% (@width - 1)
+  claim @byte_fields == byte_fields_of(@width)
 
 // Whether the fields are wide enough for a candidate.
 pub spec fn Packing.fits(self, candidate: Int) -> Bool { 0 < candidate + 1 < 1 << @width }
@@ -115,6 +116,8 @@ fn low_bits_of(width: Width) -> u64 {
   ((u64(1) << (payload_bits / width * width)) - 1) / ((u64(1) << width) - 1)
 }
 
+fn byte_fields_of(width: Width) -> u64 { 0x0101_0101_0101_0101 * ((u64(1) << min(width, 8)) - 1) }
+
 pub fn Packing.new(candidate_count: Size) -> Packing {
   require candidate_count > 0
   claim every candidate in 0..candidate_count { result.fits(candidate) }
@@ -128,7 +131,7 @@ pub fn Packing.new(candidate_count: Size) -> Packing {
     low_bits,
     high_bits: low_bits << (width - 1),
     fields_per_word: payload_bits / width,
-    byte_fields: 0x0101_0101_0101_0101 * ((u64(1) << min(width, 8)) - 1),
+    byte_fields: byte_fields_of(width),
   }
 }
 
@@ -186,9 +189,25 @@ pub fn Packing.pack(self, preferences: [Candidate], edit words: List<u64>) {
 
 // Returns a word with the first `count` fields of `bytes`, which has one in each byte's low bits.
 pub inline fn Packing.pack_bytes(self, bytes: [u8], at: Size, count: Size) -> u64 {
+  claim every ranking: List<Candidate> {
+    if @are_codes_of(bytes, at, ranking) and ranking.size == count <= @fields_per_word {
+      @is_short(result, ranking)
+    }
+  } by {
+    gathered_codes(self, bytes, at, ranking, result)
+  }
+
   low = simd.extract_bits(bytes.load_le64(at), @byte_fields)
   high = simd.extract_bits(bytes.load_le64(at + 8), @byte_fields)
   (low | (high <<% (8 * @width))) & ((u64(1) << (count * @width)) - 1)
+}
+
+// Whether the low seven bits of some bytes are a ranking's fields, as they are in a line's codes.
+pub spec fn Packing.are_codes_of(self, bytes: [u8], at: Size, ranking: [Candidate]) -> Bool {
+  @width <= 7
+    and has_no_repeats(ranking)
+    and at + ranking.size <= bytes.size
+    and every k, candidate in ranking { @fits(candidate) and bytes[at + k] & 0x7f == candidate + 1 }
 }
 
 // Returns the ranking that `words` begins with.
