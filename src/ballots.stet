@@ -40,6 +40,8 @@ pub type BallotBox {
   pub readonly rejected: Map<Flaw, Rejected>,
   pub readonly piles: Piles,
 }
+  // Every ballot that was cast is either valid or rejected.
+  claim @cast == @piles.added + @rejected.values().sum(each => each.ballots)
 
 pub fn BallotBox.new(roll: Roll) -> BallotBox {
   BallotBox { cast: 0, rejected: Map(), piles: Piles.new(roll.candidates.size) }
@@ -55,6 +57,9 @@ pub fn BallotBox.add(edit self, batch: Batch, growth: Growth = section.usual_gro
 
   var accounted_for = batch.valid.ballots()
   for flaw, Rejected { ballots, first_line } in batch.rejected {
+    invariant @rejected.values().sum(each => each.ballots) + @piles.added + batch.valid.ballots()
+      == @cast + accounted_for
+
     first = Rejected { ballots: 0, first_line: @cast + first_line }
     @rejected.get_or_insert(flaw, first).ballots += ballots
     accounted_for += ballots

@@ -36,6 +36,8 @@ pub fn Piles.new(candidate_count: Size) -> Piles {
 pub fn Piles.size(self) -> Size { @sections.sum(each => each.pile_count()) }
 
 pub fn Piles.add(edit self, more: Bundle, growth: Growth = section.usual_growth) {
+  claim @added == old @added + more.ballots()
+
   @added += more.ballots()
   for first, packet in more.packets { @sections[first].add(packet, growth) }
 }

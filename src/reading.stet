@@ -4,6 +4,7 @@ import io
 import streams
 import system
 import ./ballots { BallotBox, Batch, Clerk, Roll }
+import ./census { Census }
 import ./section
 import ./separators
 
@@ -21,6 +22,8 @@ const byte_order_mark = "\u{feff}"
 
 // Reads standard input if there's no path.
 pub fn read_ballots(path: Path?, roll: Roll) -> BallotBox {
+  claim if succeeds { Census.confirm(cast: result.cast) returned _ }
+
   file = if path is some(named) {
     io.open(named)
   } else {
@@ -38,28 +41,42 @@ pub fn read_ballots(path: Path?, roll: Roll) -> BallotBox {
 
 // Each core reads its own stretches. Anything that's appended meanwhile is left out.
 fn read_file(file: io.File, size: Size, roll: Roll, step: Size) -> BallotBox {
-  cores.fold(
+  claim if succeeds { Census.confirm(size: size, cast: result.cast) returned _ }
+
+  (box, whole) = cores.fold(
     List.filled_by(size.ceil_div(step), i => i * step),
     :in_order,
-    BallotBox.new(roll),
+    (BallotBox.new(roll), Census.new(0)),
     from => {
       stretch = Stretch { from, to: min(from + step, size), size, may_have_mark: true }
+      var seen = Census.new(from)
       batch = stretch.read(roll, (at, edit into) => {
         if file.read_at(at, edit into) < into.size { fail file.error(:busy) }
+        seen.see(at, into, limit: stretch.to)
       })
 
-      (batch, section.growth_to_end(stretch.to, size))
+      (batch, seen)
     },
-    (edit box, take done) => box.add(done.0, growth: done.1),
+    (edit so_far, take done) => {
+      so_far.0.add(done.0, growth: section.growth_to_end(done.1.to, size))
+      so_far.1.append(done.1)
+    },
   )
+
+  whole.confirm(size, box.cast)
+  box
 }
 
-type Stream { reader: io.Reader, lines: streams.LineReader }
+type Stream { reader: io.Reader, lines: streams.LineReader, seen: Census }
 type Piece { lines: List<u8>, is_first: Bool }
 
 fn Stream.next(edit self) -> Piece? {
   is_first = @lines.at == 0
-  has_more = @lines.next(() => @reader.next()) catch streams.LineTooLong(_) {
+  has_more = @lines.next(() => {
+    chunk = try @reader.next()
+    @seen.see(@seen.to, chunk, limit: @seen.to + chunk.size)
+    chunk
+  }) catch streams.LineTooLong(_) {
     panic("lines have no limit")
   }
 
@@ -73,16 +90,18 @@ fn Piece.read(self, roll: Roll) -> Batch {
 
 // The cores take turns to read from the stream.
 fn read_stream(take reader: io.Reader, roll: Roll, step: Size) -> BallotBox {
-  var stream = Stream { reader, lines: streams.LineReader.new_batching(system.no_limit, step) }
-  var box = BallotBox.new(roll)
+  claim if succeeds { Census.confirm(cast: result.cast) returned _ }
+
+  lines = streams.LineReader.new_batching(system.no_limit, step)
+  var stream = Stream { reader, lines, seen: Census.new(0) }, box = BallotBox.new(roll)
 
   // A short input takes less time to read than the cores do to start.
   while stream.lines.at < step {
-    piece = stream.next() else return box
+    piece = stream.next() else return stream.confirmed(box)
     box.add(piece.read(roll))
   }
 
-  (full_box, _) = cores.fold_stream(
+  (full_box, ended) = cores.fold_stream(
     stream,
     Stream.next,
     :in_order,
@@ -91,7 +110,12 @@ fn read_stream(take reader: io.Reader, roll: Roll, step: Size) -> BallotBox {
     (edit so_far, take batch) => so_far.add(batch),
   )
 
-  full_box
+  ended.confirmed(full_box)
+}
+
+fn Stream.confirmed(self, take box: BallotBox) -> BallotBox {
+  @seen.confirm(@seen.to, box.cast)
+  box
 }
 
 // The lines that begin at the offsets in `from..to`, in an input of `size` bytes. The last of them
