@@ -41,7 +41,7 @@ pub fn Count.winner(self) -> Candidate? {
 }
 
 // The withdrawn leave before the first round, so their votes never count in a tie.
-pub fn run<P: Papers>(take piles: P, rule: TieRule, withdrawn: [Candidate] = []) -> Count {
+pub fn run<P: Papers>(edit piles: P, rule: TieRule, withdrawn: [Candidate] = []) -> Count {
   claim result.tallies.size == result.eliminations.size + 1
   claim every round in result.tallies { round.votes.sum() + round.exhausted == (old piles).valid() }
 

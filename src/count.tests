@@ -8,7 +8,8 @@ import ./ties { Method }
 type CandidateCount = Int where 1 <= it <= 30
 
 fn count_of(ballots: [List<Candidate>], rule: TieRule, withdrawn: [Candidate] = []) -> Count {
-  run(samples.piles_of(rule.lot.size, ballots), rule, withdrawn)
+  var piles = samples.piles_of(rule.lot.size, ballots)
+  run(edit piles, rule, withdrawn)
 }
 
 fn Count.outcome(self) -> model.Outcome {
@@ -122,9 +123,8 @@ test "the last candidate standing isn't elected without a vote" {
 
 test "a lot that leaves a candidate out stops the count" {
   sim.allow_panics(1)
-  piles = samples.piles_of(3, [[0], [0], [1], [1], [2]])
-  expect tasks.isolated(() => run(piles, TieRule {
-    method: :lot,
-    lot: [0, 1],
-  })) fails tasks.StopReport { .. }
+  expect tasks.isolated(() => {
+    var piles = samples.piles_of(3, [[0], [0], [1], [1], [2]])
+    run(edit piles, TieRule { method: :lot, lot: [0, 1] })
+  }) fails tasks.StopReport { .. }
 }

@@ -9,7 +9,7 @@ import ./count
 import ./election { Election, Mistake }
 import ./ranking { Candidate }
 import ./reading
-import ./recount { Archive }
+import ./recount
 import ./report
 
 // Counts a ranked-choice election, and prints every round's votes and transfers.
@@ -80,13 +80,12 @@ fn run(options: Options) {
   box = read_ballots(options.ballots, declared.names)
   var text = report.heading(declared, box, withdrawn)
 
-  // The count uses up the piles, so the recounts' copy is made first.
-  archive = if options.each_withdrawn { some(Archive.new(box.piles)) } else { none }
-  result = count.run(box.into_piles(), declared.rule, withdrawn)
-  text.add(report.rounds(declared.names, result))
-  if archive is some(kept) {
-    recounts = kept.recount_each(declared.rule, withdrawn, known: result.tallies)
-    text.add(report.recounts(declared.names, recounts))
+  var piles = box.into_piles()
+  if options.each_withdrawn {
+    (result, recounts) = recount.count_and_recount(piles, declared.rule, withdrawn)
+    text.add(report.rounds(declared.names, result) + report.recounts(declared.names, recounts))
+  } else {
+    text.add(report.rounds(declared.names, count.run(edit piles, declared.rule, withdrawn)))
   }
 
   io.with_stdout(print => print(text)) catch e {

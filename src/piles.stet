@@ -48,6 +48,37 @@ pub fn Piles.first_preferences(self) -> List<Size> {
   parallel.map(@sections, each => Size(each.ballots()))
 }
 
+// Returns the votes that each candidate would have with only some standing. It moves nothing, and
+// goes through each pile's preferences in turn, so it can check the quicker ways.
+pub fn Piles.votes_among(self, is_standing: [Bool]) -> List<Size> {
+  shares = parallel.filled_by(@sections.size, first => share_out(self, first, is_standing))
+  List.filled_by(@sections.size, to => shares.sum(share => share[to]))
+}
+
+simd fn share_out(piles: Piles, first: Candidate, is_standing: [Bool]) -> List<Size> {
+  packing = piles.packing
+  each = piles.sections[first]
+  var votes = List<Size>.filled(is_standing.size, 0)
+  if is_standing[first] {
+    votes[first] = each.ballots()
+    return votes
+  }
+
+  each.each_short(0, each.block_count(), (later, ballots) => {
+    if packing.first_standing(later, is_standing) is some(to) { votes[to] += ballots }
+  })
+
+  each.each_long(0, each.block_count(), (words, ballots) => {
+    for word in words {
+      to = packing.first_standing(word, is_standing) else continue
+      votes[to] += ballots
+      break
+    }
+  })
+
+  votes
+}
+
 // Takes a candidate out of every ranking. The piles that had the candidate are rehashed, and merge
 // with any whose remaining preferences agree. A pile with no preferences left is dropped.
 pub fn Piles.strike(edit self, candidate: Candidate) -> Transfers {

@@ -272,6 +272,42 @@ pub proof fn splitting(packing: Packing, word: u64, ranking: [Candidate]) {
   prove (word & ones(most * width)) >> width < 1 << 56 by { cases width }
 }
 
+// Returns the first preference in a word that's for someone who is standing.
+pub inline fn Packing.first_standing(self, word: u64, is_standing: [Bool]) -> Candidate? {
+  claim every ranking: List<Candidate> {
+    if @is_short(word & ~continues, ranking) {
+      result == ranking.first_where(each => is_standing.get(each) == true)
+    }
+  }
+
+  var rest = word & ~continues
+  spec var passed = 0
+  while rest != empty {
+    invariant passed >= 0
+    invariant every ranking: List<Candidate> {
+      if @is_short(word & ~continues, ranking) {
+        passed <= ranking.size
+          and @is_short(rest, ranking[passed..])
+          and every each in ranking[..passed] { is_standing.get(each) != true }
+      }
+    }
+
+    candidate = @first_of(rest)
+    if is_standing[candidate] { return candidate }
+    rest = @after_first(rest)
+    spec passed += 1
+  }
+
+  proof empty_word(@width)
+  prove every ranking: List<Candidate> {
+    if @is_short(word & ~continues, ranking) { passed == ranking.size }
+  } by {
+    prove field(@width, rest, 0) == code_at(ranking[passed..], 0)
+  }
+
+  none
+}
+
 // Compares all of a word's fields with a candidate at once, and sets the high bit of the one that
 // matches. A field that's 0 after the xor borrows, which may mark later fields too.
 pub inline fn Packing.marks(self, word: u64, candidate: Candidate) -> u64 {

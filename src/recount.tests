@@ -13,12 +13,18 @@ fn drawn_rule(method: Method, candidate_count: Size, seed: Int) -> TieRule {
 test "recounts from the same piles don't disturb each other" (method: Method, seed: u32) {
   ballots = samples.ballots(17, 30, seed)
   rule = drawn_rule(method, 17, seed)
-  piles = samples.piles_of(17, ballots)
-  recounts = Archive.new(piles).recount_each(rule, [16], count.run(piles, rule, [16]).tallies)
+  (_, recounts) = count_and_recount(samples.piles_of(17, ballots), rule, [16])
   expect recounts.map(recount => recount.without) == samples.everyone(16)
-  for Recount { without, winner } in recounts {
-    expect winner == model.count(ballots, method.name, rule.lot, [16, without]).winner
+  for Recount { without, last_round } in recounts {
+    expected = model.count(ballots, method.name, rule.lot, [16, without])
+    expect last_round.winner() == expected.winner
+    expect last_round.votes.map(n => Int(n)) == expected.rounds.last()?.votes
   }
+}
+
+fn moving_count(take piles: Piles, rule: TieRule, withdrawn: [Candidate]) -> Count {
+  var moving = piles
+  count.run(edit moving, rule, withdrawn)
 }
 
 test "every round of a recount equals that of a count that moves the piles" (
@@ -30,9 +36,9 @@ test "every round of a recount equals that of a count that moves the piles" (
   piles = samples.piles_of(candidate_count, samples.ballots(candidate_count, ballot_count, seed))
   rule = drawn_rule(method, candidate_count, seed)
   archive = Archive.new(piles)
-  expected = count.run(piles, rule, [0])
-  for known in [[], count.run(piles, rule).tallies] {
-    found = count.run(View.new(archive, known), rule, [0])
+  expected = moving_count(piles, rule, [0])
+  for known in [[], moving_count(piles, rule, []).tallies] {
+    found = archive.count(rule, [0], known, parts: 1)
     expect found.tallies == expected.tallies and found.eliminations == expected.eliminations
   }
 }
@@ -48,7 +54,8 @@ test "a large archive gives each ballot to its first preference who is standing"
   })
 
   for size in [1, 3, candidate_count] { ballots.grow_by(600, everyone[..size].list()) }
-  archive = Archive.new(samples.piles_of(candidate_count, ballots))
+  piles = samples.piles_of(candidate_count, ballots)
+  archive = Archive.new(piles)
   for standing_count in [0, 1, 2, 5, 14, 15, 30] {
     standing = rng.sample(everyone[1..], min(standing_count, candidate_count - 1))
     is_standing = everyone.map(candidate => standing.has(candidate))
@@ -61,6 +68,10 @@ test "a large archive gives each ballot to its first preference who is standing"
       }
     }
 
-    expect archive.votes(is_standing) == (votes, exhausted)
+    for parts in [1, rehearsal_parts] {
+      expect archive.votes(is_standing, parts) == (votes, exhausted)
+    }
+
+    expect piles.votes_among(is_standing) == votes
   }
 }

@@ -141,18 +141,9 @@ pub fn Destinations.totals(self) -> (List<Size>, Size) {
 
 // Gives ballots to the first in a word who is standing, or returns false if nobody there is.
 inline fn Destinations.give(edit self, packing: Packing, fields: u64, ballots: Size) -> Bool {
-  var rest = fields & ~ranking.continues
-  while rest != ranking.empty {
-    candidate = packing.first_of(rest)
-    if @is_standing[candidate] {
-      @votes[candidate] += ballots
-      return true
-    }
-
-    rest = packing.after_first(rest)
-  }
-
-  false
+  candidate = packing.first_standing(fields, @is_standing) else return false
+  @votes[candidate] += ballots
+  true
 }
 
 pub fn Shelf.ballots(self) -> Size { @groups.sum(group => group.ballots) }
