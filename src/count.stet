@@ -40,36 +40,49 @@ pub fn Count.winner(self) -> Candidate? {
   (try @tallies.last()).winner()
 }
 
-// The withdrawn leave before the first round, so their votes never count in a tie.
-pub fn run<P: Papers>(edit piles: P, rule: TieRule, withdrawn: [Candidate] = []) -> Count {
-  claim result.tallies.size == result.eliminations.size + 1
-  claim every round in result.tallies { round.votes.sum() + round.exhausted == (old piles).valid() }
+// All that's claimed of a count's rounds, whichever way its ballots were dealt.
+pub spec fn Count.keeps_the_rules(
+  self,
+  valid: Size,
+  rule: TieRule,
+  withdrawn: [Candidate],
+) -> Bool {
+  if @tallies.size != @eliminations.size + 1 { return false }
+  (first, last) = (@tallies[0], @tallies[@eliminations.size])
+  adds_up = every round in @tallies { round.votes.sum() + round.exhausted == valid }
+
+  // The withdrawn are out of every round, and everyone else is in the first.
+  has_the_right_candidates = (every round in @tallies {
+    every leaver in withdrawn { is_out(round, leaver) }
+  }) and (every candidate, stands in first.standing { stands or withdrawn.has(candidate) })
 
   // A round without a majority eliminates someone who has the fewest votes in it.
-  claim every at, elimination in result.eliminations {
-    is_fair(result.tallies[at], elimination.weakest.candidate)
-  }
+  is_always_fair = every at, step in @eliminations { is_fair(@tallies[at], step.weakest.candidate) }
 
   // The declared rule settles each tie, from that round and all those before it.
-  claim every at, elimination in result.eliminations {
-    ties.is_weakest(result.tallies[..at + 1], rule, elimination.weakest.candidate)
+  settles_ties = every at, step in @eliminations {
+    ties.is_weakest(@tallies[..at + 1], rule, step.weakest.candidate)
   }
 
   // The transfers are the whole difference between one round's figures and the next's.
-  claim every at, elimination in result.eliminations {
-    leads_to(result.tallies[at], elimination, result.tallies[at + 1])
+  shows_transfers = every at, step in @eliminations {
+    leads_to(@tallies[at], step, @tallies[at + 1])
   }
 
   // It stops only when someone has a majority, or no ballot is active.
-  claim result.tallies.last() is some(last)
-    and (last.votes.sum() == 0 or any votes in last.votes { 2 * votes > last.votes.sum() })
+  is_over = last.votes.sum() == 0 or any votes in last.votes { 2 * votes > last.votes.sum() }
 
-  // The withdrawn are out of every round, and everyone else is in the first.
-  claim every round in result.tallies {
-    every leaver in withdrawn { is_out(round, leaver) }
-  }
+  adds_up
+    and has_the_right_candidates
+    and is_always_fair
+    and settles_ties
+    and shows_transfers
+    and is_over
+}
 
-  claim every candidate, stands in result.tallies[0].standing { stands or withdrawn.has(candidate) }
+// The withdrawn leave before the first round, so their votes never count in a tie.
+pub fn run<P: Papers>(edit piles: P, rule: TieRule, withdrawn: [Candidate] = []) -> Count {
+  claim result.keeps_the_rules((old piles).valid(), rule, withdrawn)
 
   var tally = Tally.new(piles.valid(), piles.votes())
   if not rule.ranks_all(tally.votes.size) { panic("the lot doesn't have every candidate") }

@@ -75,6 +75,21 @@ fn read_ballots(file: cli.FileOrDash, names: [Text]) -> BallotBox {
 
 // Nothing is printed until the count has finished and passed its checks.
 fn run(options: Options) {
+  // The rounds that are reported are those of the ballots that were read, by the declared rule.
+  claim before report.rounds(_, reported) {
+    last read_election returned election_read
+      and last find_withdrawn returned leavers
+      and last read_ballots returned box_read
+      and reported.keeps_the_rules(box_read.piles.added, election_read.rule, leavers)
+  }
+
+  claim before report.recounts(_, reported) {
+    last read_election returned election_read
+      and last find_withdrawn returned leavers
+      and last read_ballots returned box_read
+      and recount.are_recounts(reported, box_read.piles.added, election_read.rule, leavers)
+  }
+
   declared = read_election(options.election)
   withdrawn = find_withdrawn(declared, options.withdraw)
   box = read_ballots(options.ballots, declared.names)

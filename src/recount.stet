@@ -14,7 +14,27 @@ import ./ties { TieRule }
 // The rehearsal has all the cores to itself, so it deals the shelves in this many parts.
 const rehearsal_parts = 16
 
-pub data Recount { without: Candidate, last_round: Tally }
+// Only the last round is kept, but the claims are about the whole count.
+pub data Recount { without: Candidate, last_round: Tally, whole: ProofOnly<Count> }
+
+// Whether its last round is that of a count by the same rules, with one more candidate withdrawn.
+spec fn Recount.is_by_the_rules(self, valid: Size, rule: TieRule, withdrawn: [Candidate]) -> Bool {
+  @whole.keeps_the_rules(valid, rule, withdrawn + [@without])
+    and @whole.tallies.last() == @last_round
+}
+
+// Whether there's such a recount for each candidate who hasn't withdrawn, and for nobody else.
+pub spec fn are_recounts(
+  recounts: [Recount],
+  valid: Size,
+  rule: TieRule,
+  withdrawn: [Candidate],
+) -> Bool {
+  is_permutation(
+    recounts.map(each => each.without),
+    rule.lot.filter(each => not withdrawn.has(each)),
+  ) and every recount in recounts { recount.is_by_the_rules(valid, rule, withdrawn) }
+}
 
 // The piles as they were before the count, with a shelf for each first preference.
 type Archive { valid: Size, pile_count: Size, first_preferences: List<Size>, shelves: List<Shelf> }
@@ -57,6 +77,10 @@ pub fn count_and_recount(
   rule: TieRule,
   withdrawn: [Candidate],
 ) -> (Count, List<Recount>) {
+  claim result.0.keeps_the_rules((old piles).added, rule, withdrawn)
+  claim are_recounts(result.1, (old piles).added, rule, withdrawn)
+  claim Audit.finish returned _
+
   (rehearsal, recounts) = Archive.new(piles).recount_each(rule, withdrawn)
   var audit = Audit.new(piles, recounts.map(recount => recount.last_round))
   moved = count.run(edit audit, rule, withdrawn)
@@ -71,14 +95,26 @@ fn Archive.recount_each(
   rule: TieRule,
   withdrawn: [Candidate],
 ) -> (List<Tally>, List<Recount>) {
+  claim are_recounts(result.1, @valid, rule, withdrawn)
+
   rehearsal = @count(rule, withdrawn, known: [], parts: rehearsal_parts).tallies
   standing = rule.lot.filter(candidate => not withdrawn.has(candidate)).sorted()
-  recounts = parallel.map(standing, without => {
-    rounds = @count(rule, withdrawn + [without], known: rehearsal, parts: 1).tallies
-    Recount { without, last_round: rounds[rounds.size - 1] }
-  })
-
+  recounts = parallel.map(standing, without => @recount(rule, withdrawn, without, rehearsal))
+  prove recounts.map(each => each.without) == standing
   (rehearsal, recounts)
+}
+
+fn Archive.recount(
+  self,
+  rule: TieRule,
+  withdrawn: [Candidate],
+  without: Candidate,
+  known: [Tally],
+) -> Recount {
+  claim result.without == without and result.is_by_the_rules(@valid, rule, withdrawn)
+
+  whole = @count(rule, withdrawn + [without], known, parts: 1)
+  Recount { without, last_round: whole.tallies[whole.tallies.size - 1], whole: proof_only(whole) }
 }
 
 // `known` may have any rounds of the same ballots.
@@ -89,6 +125,8 @@ fn Archive.count(
   known: [Tally],
   parts: Size,
 ) -> Count {
+  claim result.keeps_the_rules(@valid, rule, withdrawn)
+
   is_standing = List.filled(@shelves.size, true)
   var view = View {
     archive: self,

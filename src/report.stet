@@ -40,7 +40,7 @@ pub fn rounds(names: [Text], count: Count) -> Text {
 
 pub fn recounts(names: [Text], results: [Recount]) -> Text {
   var rows: List<List<Text>> = [["If withdrawn", "Elected"]]
-  for Recount { without, last_round } in results {
+  for Recount { without, last_round, .. } in results {
     elected = if last_round.winner() is some(candidate) { names[candidate] } else { "(nobody)" }
     rows.push([names[without], elected])
   }
