@@ -7,8 +7,11 @@ import ./ranking { Candidate, Packing, mix }
 pub const count_bits = 7
 pub const count_mask: u64 = (1 << count_bits) - 1
 
+// `ranking.splitting` shows why later preferences always fit.
+pub type Later = u64 where it < 1 << 56
+
 // A ranking of one word, less its first preference, with too many ballots for that.
-pub data LargePile { later: u64, ballots: Size }
+pub data LargePile { later: Later, ballots: Size }
 
 // A ranking of several words, which are at a place in a side array.
 pub data LongPile { hash: u64, place: Size, ballots: Size }

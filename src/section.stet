@@ -1,6 +1,6 @@
 // One candidate's section of the table: a flat hash table of the piles that have that candidate
 // first.
-part slots, striking
+part slots, striking, proofs/probing
 
 import masks
 import cpu/simd512
@@ -37,6 +37,8 @@ pub type Section {
   // preferences.
   surplus: Map<List<u64>, Size> = Map(),
 }
+  // No short ranking has two slots, and a search finds the one that it has.
+  claim is_in_order(@slots, @displaced)
 
 pub fn Section.new(packing: Packing, candidate: Candidate) -> Section {
   Section { packing, candidate, slots: List.filled(block_slots, vacant) }
@@ -125,6 +127,8 @@ simd fn Section.merge_all_long(edit self, edit piles: [u64]) {
 
 // Adds ballots to the pile with these later preferences, and gives it a slot if it's new.
 inline fn Section.merge_short(edit self, later: u64, ballots: Size) {
+  proved require later < 1 << 57
+
   if later == ranking.empty {
     @alone += ballots
     return
@@ -136,6 +140,26 @@ inline fn Section.merge_short(edit self, later: u64, ballots: Size) {
     short_hash(later),
     bucket => lanes_where(bucket, slot => slot & ~count_mask == key),
   )
+  proof keys_in_place(later)
+  prove may_put(@slots, probe, later) by {
+    spec start = home_in(@slots.size, short_hash(later))
+    if probe.is_new {
+      prove every at, slot in @slots {
+        if bucket_of(at) == bucket_of(probe.at)
+            or is_between(start, bucket_of(probe.at), bucket_of(at)) {
+          key_of(slot) != later
+        }
+      } by {
+        lane_of(@slots, key, at)
+      }
+
+      if is_short_key(later) { absent(@slots, @displaced, later, probe.at) }
+    } else {
+      lane_of(@slots, key, probe.at)
+    }
+  }
+
+  prove key_of(@slots[probe.at] | key) == later
   @count_in(probe, @slots[probe.at] | key, ballots)
 }
 
@@ -144,7 +168,7 @@ inline fn Section.merge_long(edit self, hash: u64, place: Size, ballots: Size) -
   if place >= 1 << place_bits { panic("the long rankings take more than 512 GB") }
   tag = tag_of(hash)
   probe = search(@slots, hash, bucket => {
-    var same = u64(0)
+    var same: Lanes = 0
     each_bit(lanes_where(bucket, slot => slot & tag_mask == tag), k => {
       if @ranking_at(place_of(bucket[k])) == @ranking_at(place) { same = u64(1) << k }
     })
@@ -159,6 +183,8 @@ inline fn Section.merge_long(edit self, hash: u64, place: Size, ballots: Size) -
 
 // Adds ballots to the count in `slot`, and puts it where the search ended.
 inline fn Section.count_in(edit self, probe: Probe, slot: u64, ballots: Size) {
+  proved require may_put(@slots, probe, key_of(slot))
+
   total = count_of(slot) + ballots
   if total <= count_mask {
     @put(probe, (slot & ~count_mask) | u64(total))
@@ -169,6 +195,11 @@ inline fn Section.count_in(edit self, probe: Probe, slot: u64, ballots: Size) {
 }
 
 inline fn Section.put(edit self, probe: Probe, slot: u64) {
+  proved require may_put(@slots, probe, key_of(slot))
+  proved require slot != vacant or @slots[probe.at] == vacant
+  claim @slots == (old @slots).with_item_at(probe.at, slot)
+
+  proof putting(@slots, @displaced, probe, slot)
   @slots[probe.at] = slot
   @used += Int(probe.is_new)
   if probe.is_away and probe.is_new { @displaced.push(probe.at) }
@@ -192,21 +223,57 @@ inline fn Section.reserve(edit self, more: Size, growth: Growth) {
 
 simd fn Section.resize(edit self, slot_count: Size) {
   simd512.enable()
+  spec was_displaced = @displaced
   before = replace(edit @slots, List.filled(max(slot_count, 1).round_up(block_slots), vacant))
   @used = 0
   @displaced.clear()
-  for from in 0..before.size by block_slots {
-    block = before[from..from + block_slots]
-    each_bit(short_slots(block), k => @settle(short_hash(block[k] >> count_bits), block[k]))
-    each_bit(
-      long_slots(block),
-      k => @settle(ranking.hash_at(@long_rankings, place_of(block[k])), block[k]),
-    )
+  prove is_in_order(before, was_displaced)
+  for number in 0..before.size / block_slots {
+    invariant is_in_order(@slots, @displaced) and has_none_of(@slots, before, number * block_slots)
+
+    block = before.chunk(number, block_slots)
+    var shorts = short_slots(block)
+    spec var done = 0
+    while shorts != 0 {
+      invariant 0 <= done <= block_slots and is_in_order(@slots, @displaced)
+      invariant has_none_of(@slots, before, number * block_slots + done)
+      invariant every k in 0..block_slots {
+        if has_bit(shorts, k) { k >= done and Int.wrap(block[k]) > 0 }
+      }
+
+      k = masks.first_set_bit(shorts)
+      prove block[k] == before[number * block_slots + k]
+      @settle(short_hash(block[k] >> count_bits), block[k])
+      shorts = masks.clear_first_set_bit(shorts)
+      spec done = k + 1
+    }
+
+    var longs = long_slots(block)
+    while longs != 0 {
+      invariant is_in_order(@slots, @displaced)
+        and has_none_of(@slots, before, (number + 1) * block_slots)
+      invariant every k in 0..block_slots {
+        if has_bit(longs, k) { Int.wrap(block[k]) < 0 }
+      }
+
+      slot = block[masks.first_set_bit(longs)]
+      prove Int.wrap(slot) < 0
+      prove not is_short_key(key_of(slot))
+      @settle(ranking.hash_at(@long_rankings, place_of(slot)), slot)
+      longs = masks.clear_first_set_bit(longs)
+    }
   }
 }
 
 // Gives a slot to a pile whose ranking isn't in the table.
 inline fn Section.settle(edit self, hash: u64, slot: u64) {
+  proved require if is_short_key(key_of(slot)) {
+    hash == short_hash(key_of(slot)) and not has_key(@slots, key_of(slot))
+  }
+
+  claim @slots.size == (old @slots).size
+  claim every at, each in @slots { each == slot or each == (old @slots)[at] }
+
   @put(search(@slots, hash, _ => 0), slot)
 }
 

@@ -12,7 +12,10 @@ pub fn Section.strike(edit self, leaver: Candidate) {
 
   // The gaps that are about to open would hide the displaced piles, so those are rehashed too.
   var displaced_long = List<u64>()
-  for at in replace(edit @displaced, []) {
+  for done, at in replace(edit @displaced, []) {
+    invariant is_thinned(old @slots, @slots)
+    invariant every earlier in (old @displaced)[..done] { @slots.get(earlier) == vacant }
+
     slot = replace(edit @slots[at], vacant)
     if is_long(slot) { displaced_long.push(slot) } else { short.add_if(true, slot) }
   }
@@ -24,6 +27,7 @@ pub fn Section.strike(edit self, leaver: Candidate) {
     long.add_if(true, slot)
   }
 
+  proof thinning(old @slots, old @displaced, @slots)
   @used -= short.size + long.size
   move_shortened(@long_rankings, @packing, edit long, edit short)
   @strike_from_surplus(leaver)
@@ -53,8 +57,12 @@ simd fn sweep(
   edit short: Tray,
   edit long: Tray,
 ) {
+  claim is_thinned(old slots, slots)
+
   simd512.enable()
   for number in 0..slots.size / block_slots {
+    invariant is_thinned(old slots, slots)
+
     edit block = slots.chunk(number, block_slots)
     longs = long_slots(block)
     affected = slots_where(block, slot => packing.has(slot >> count_bits, leaver))
@@ -77,9 +85,13 @@ simd fn lift_long(
   leaver: Candidate,
   edit long: Tray,
 ) {
+  claim is_thinned(old slots, slots)
+
   edit items = long.items[..long.size]
   var lifted = 0
   for i in 0..items.size {
+    invariant is_thinned(old slots, slots)
+
     if items.get(i + prefetch_distance) is some(later) {
       long_rankings.prefetch(place_of(slots[Int(later)]))
     }
