@@ -25,6 +25,19 @@ pub type Packet {
   pub readonly long_rankings: List<u64> = [],
 }
 
+// How many of the ballots in some small piles, or in a table's slots, have these later preferences.
+pub spec fn ballots_in(piles: [u64], later: u64) -> Int {
+  piles.sum(pile => if pile >> count_bits == later { Int(pile & count_mask) } else { 0 })
+}
+
+pub spec fn Packet.ballots_with(self, later: u64) -> Int {
+  ballots_in(@small, later) + @large.sum(pile => if pile.later == later { pile.ballots } else { 0 })
+}
+
+pub spec fn are_short(piles: [u64]) -> Bool {
+  every pile in piles { pile >> count_bits < 1 << 56 }
+}
+
 // It has a packet for each candidate.
 pub type Bundle { pub readonly packing: Packing, pub readonly packets: List<Packet> }
 

@@ -1,10 +1,10 @@
 // One candidate's section of the table: a flat hash table of the piles that have that candidate
 // first.
-part slots, striking, proofs/probing
+part slots, striking, proofs/counts, proofs/probing
 
 import masks
 import cpu/simd512
-import ./bundle { Packet, count_bits, count_mask }
+import ./bundle { Packet, are_short, ballots_in, count_bits, count_mask }
 import ./ranking { Candidate, Packing }
 
 // A percentage. The least keeps the time for growing in proportion to the piles, and the most
@@ -39,6 +39,20 @@ pub type Section {
 }
   // No short ranking has two slots, and a search finds the one that it has.
   claim is_in_order(@slots, @displaced)
+
+// How many ballots have a short ranking, which is given by its later preferences.
+pub spec fn Section.ballots_with(self, later: u64) -> Int {
+  (if later == ranking.empty { @alone } else { 0 })
+    + ballots_in(@slots, later)
+    + (@surplus.get([@whole(later)]) else 0)
+}
+
+// Whether these could be the later preferences of a short ranking in this section.
+pub spec fn Section.is_later(self, later: u64) -> Bool {
+  @packing.fits(@candidate) and later < 1 << 56 and later < 1 << (63 - @packing.width)
+}
+
+spec fn Section.whole(self, later: u64) -> u64 { u64(@candidate + 1) | (later <<% @packing.width) }
 
 pub fn Section.new(packing: Packing, candidate: Candidate) -> Section {
   Section { packing, candidate, slots: List.filled(block_slots, vacant) }
@@ -85,6 +99,15 @@ pub inline fn Section.each_long(self, from_block: Size, to_block: Size, f: fn([u
 
 // If the table has to grow, it makes room for that percentage of the piles that it then has.
 pub fn Section.add(edit self, packet: Packet, growth: Growth = usual_growth) {
+  // Each short ranking gains just the ballots that the packet has for it.
+  claim if packet.long.is_empty() and are_short(packet.small) {
+    every later: u64 {
+      if @is_later(later) {
+        @ballots_with(later) == (old self).ballots_with(later) + packet.ballots_with(later)
+      }
+    }
+  }
+
   @reserve(packet.small.size + packet.large.size + packet.long.size, growth)
 
   // The table isn't in this core's cache, so the buckets are all fetched before they're needed.
@@ -95,12 +118,20 @@ pub fn Section.add(edit self, packet: Packet, growth: Growth = usual_growth) {
 }
 
 simd fn Section.add_large_and_long(edit self, packet: Packet) {
+  claim if packet.long.is_empty() { @has_gained_large(old self, packet.large) }
+
   simd512.enable()
-  for pile in packet.large { @merge_short(pile.later, pile.ballots) }
+  for i, pile in packet.large {
+    invariant @has_gained_large(old self, packet.large[..i])
+
+    @merge_short(pile.later, pile.ballots)
+  }
 
   // A long ranking is put at the end of the side array, and stays if it's new.
   for pile in packet.long { @prefetch(pile.hash) }
   for pile in packet.long {
+    invariant if packet.long.is_empty() { @has_gained_large(old self, packet.large) }
+
     place = @long_rankings.size
     for word in ranking.leading(packet.long_rankings[pile.place..]) { @long_rankings.push(word) }
     if not @merge_long(pile.hash, place, pile.ballots) { @long_rankings.truncate(place) }
@@ -110,10 +141,17 @@ simd fn Section.add_large_and_long(edit self, packet: Packet) {
 // Most piles are settled in their home buckets by a tight loop, which leaves the rest to the
 // general code.
 simd fn Section.merge_all_short(edit self, edit piles: [u64]) {
+  claim if are_short(old piles) { @has_gained(old self, old piles) }
+
   simd512.enable()
   (new, left) = merge_at_home(edit @slots, edit piles)
   @used += new
-  for pile in piles[..left] { @merge_short(pile >> count_bits, count_of(pile)) }
+  spec settled = self
+  for i, pile in piles[..left] {
+    invariant if are_short(old piles) { @has_gained(settled, piles[..i]) }
+
+    @merge_short(pile >> count_bits, count_of(pile))
+  }
 }
 
 simd fn Section.merge_all_long(edit self, edit piles: [u64]) {
@@ -128,6 +166,7 @@ simd fn Section.merge_all_long(edit self, edit piles: [u64]) {
 // Adds ballots to the pile with these later preferences, and gives it a slot if it's new.
 inline fn Section.merge_short(edit self, later: u64, ballots: Size) {
   proved require later < 1 << 57
+  claim if later < 1 << 56 { @has_gained_one(old self, later, ballots) }
 
   if later == ranking.empty {
     @alone += ballots
@@ -184,8 +223,11 @@ inline fn Section.merge_long(edit self, hash: u64, place: Size, ballots: Size) -
 // Adds ballots to the count in `slot`, and puts it where the search ended.
 inline fn Section.count_in(edit self, probe: Probe, slot: u64, ballots: Size) {
   proved require may_put(@slots, probe, key_of(slot))
+  proved require count_of(slot) == count_of(@slots[probe.at])
+  claim if key_of(slot) < 1 << 56 { @has_gained_one(old self, key_of(slot), ballots) }
 
   total = count_of(slot) + ballots
+  proof recounting(@slots, probe.at, slot, if total <= count_mask { u64(total) } else { 1 })
   if total <= count_mask {
     @put(probe, (slot & ~count_mask) | u64(total))
   } else {
@@ -206,10 +248,19 @@ inline fn Section.put(edit self, probe: Probe, slot: u64) {
 }
 
 fn Section.add_surplus(edit self, slot: u64, ballots: Size) {
+  claim if key_of(slot) < 1 << 56 { @has_gained_one(old self, key_of(slot), ballots) }
+
   if is_long(slot) {
     @surplus.get_or_insert(ranking.leading(@long_rankings[place_of(slot)..]), 0) += ballots
   } else {
     words = [@packing.with_first(@candidate, slot >> count_bits)]
+    prove words[0] == @whole(key_of(slot))
+    prove every later: u64 {
+      if @is_later(later) { (@whole(later) == words[0]) == (later == key_of(slot)) }
+    } by {
+      same_whole(@packing.width, u64(@candidate + 1), later, key_of(slot))
+    }
+
     @surplus.get_or_insert(words[..], 0) += ballots
   }
 }
@@ -222,6 +273,8 @@ inline fn Section.reserve(edit self, more: Size, growth: Growth) {
 }
 
 simd fn Section.resize(edit self, slot_count: Size) {
+  claim has_same_short(@slots, old @slots)
+
   simd512.enable()
   spec was_displaced = @displaced
   before = replace(edit @slots, List.filled(max(slot_count, 1).round_up(block_slots), vacant))
@@ -230,6 +283,7 @@ simd fn Section.resize(edit self, slot_count: Size) {
   prove is_in_order(before, was_displaced)
   for number in 0..before.size / block_slots {
     invariant is_in_order(@slots, @displaced) and has_none_of(@slots, before, number * block_slots)
+    invariant has_same_short(@slots, before[..number * block_slots])
 
     block = before.chunk(number, block_slots)
     var shorts = short_slots(block)
@@ -237,19 +291,23 @@ simd fn Section.resize(edit self, slot_count: Size) {
     while shorts != 0 {
       invariant 0 <= done <= block_slots and is_in_order(@slots, @displaced)
       invariant has_none_of(@slots, before, number * block_slots + done)
+      invariant has_same_short(@slots, before[..number * block_slots + done])
       invariant every k in 0..block_slots {
-        if has_bit(shorts, k) { k >= done and Int.wrap(block[k]) > 0 }
+        has_bit(shorts, k) == (k >= done and Int.wrap(block[k]) > 0)
       }
 
       k = masks.first_set_bit(shorts)
       prove block[k] == before[number * block_slots + k]
+      proof skipping(before, number * block_slots + done, number * block_slots + k)
       @settle(short_hash(block[k] >> count_bits), block[k])
       shorts = masks.clear_first_set_bit(shorts)
       spec done = k + 1
     }
 
+    proof skipping(before, number * block_slots + done, (number + 1) * block_slots)
     var longs = long_slots(block)
     while longs != 0 {
+      invariant has_same_short(@slots, before[..(number + 1) * block_slots])
       invariant is_in_order(@slots, @displaced)
         and has_none_of(@slots, before, (number + 1) * block_slots)
       invariant every k in 0..block_slots {
@@ -272,6 +330,11 @@ inline fn Section.settle(edit self, hash: u64, slot: u64) {
   }
 
   claim @slots.size == (old @slots).size
+  claim every later: u64 {
+    ballots_in(@slots, later)
+      == ballots_in(old @slots, later) + if key_of(slot) == later { count_of(slot) } else { 0 }
+  }
+
   claim every at, each in @slots { each == slot or each == (old @slots)[at] }
 
   @put(search(@slots, hash, _ => 0), slot)

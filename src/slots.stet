@@ -103,6 +103,12 @@ inline fn search(slots: [u64], hash: u64, matching: fn([u64]) -> Lanes) -> Probe
 
 // Returns how many of the short piles were new, and how many it has left at the front of the list.
 simd fn merge_at_home(edit slots: [u64], edit piles: [u64]) -> (Int, Int) {
+  claim 0 <= result.1 <= piles.size and if are_short(old piles) { are_short(piles) }
+  claim every later: u64 {
+    ballots_in(slots, later) + ballots_in(piles[..result.1], later)
+      == ballots_in(old slots, later) + ballots_in(old piles, later)
+  }
+
   claim every displaced: List<Size> {
     if is_in_order(old slots, displaced) { is_in_order(slots, displaced) }
   }
@@ -110,6 +116,13 @@ simd fn merge_at_home(edit slots: [u64], edit piles: [u64]) -> (Int, Int) {
   simd512.enable()
   var new = 0, left = 0
   for i in 0..piles.size {
+    invariant 0 <= left <= i and if are_short(old piles) { are_short(piles) }
+    invariant every j in i..piles.size { piles[j] == (old piles)[j] }
+    invariant every later: u64 {
+      ballots_in(slots, later) + ballots_in(piles[..left], later)
+        == ballots_in(old slots, later) + ballots_in((old piles)[..i], later)
+    }
+
     invariant every displaced: List<Size> {
       if is_in_order(old slots, displaced) { is_in_order(slots, displaced) }
     }
@@ -133,6 +146,8 @@ simd fn merge_at_home(edit slots: [u64], edit piles: [u64]) -> (Int, Int) {
         merging_at_home(before, displaced, pile, at, same, room, total)
       }
 
+      proof first_lane(same, room)
+      proof adding_to_slot(before, at + lane % bucket_slots, pile)
       bucket[lane % bucket_slots] = key | total
       new += lane / bucket_slots
       prove slots == before.with_item_at(at + lane % bucket_slots, key | total)
