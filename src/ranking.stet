@@ -337,6 +337,10 @@ pub inline fn Packing.has(self, word: u64, candidate: Candidate) -> Bool {
 
 // Returns a word's fields with the candidate, if any, taken out and the later ones moved up.
 pub inline fn Packing.without(self, word: u64, candidate: Candidate) -> u64 {
+  claim if word < 1 << 56 {
+    result < 1 << 56 and (@has(word, candidate) or result == word)
+  }
+
   claim every ranking: List<Candidate> {
     if @fits(candidate) and @is_short(word, ranking) and has_no_repeats(ranking) {
       @is_short(result, crossed_out(ranking, candidate))
@@ -362,6 +366,10 @@ inline fn Packing.keeping(self, word: u64, kept: u64) -> u64 {
 // Takes a candidate out of the ranking that `words` begins with, and returns whether the candidate
 // was in it. The ranking may then end a word sooner.
 pub inline fn Packing.strike(self, edit words: [u64], candidate: Candidate) -> Bool {
+  claim if not is_continued((old words)[0]) {
+    words[0] == @without((old words)[0], candidate) and not is_continued(words[0])
+  }
+
   claim every ranking: List<Candidate> {
     if @fits(candidate) and @begins_with(old words, ranking) and has_no_repeats(ranking) {
       result == ranking.has(candidate)

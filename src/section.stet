@@ -155,6 +155,8 @@ simd fn Section.merge_all_short(edit self, edit piles: [u64]) {
 }
 
 simd fn Section.merge_all_long(edit self, edit piles: [u64]) {
+  claim if piles.is_empty() { @has_gained(old self, []) }
+
   simd512.enable()
   left = settle_at_home(edit @slots, @long_rankings, edit piles)
   @used += piles.size - left

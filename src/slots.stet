@@ -163,6 +163,7 @@ simd fn merge_at_home(edit slots: [u64], edit piles: [u64]) -> (Int, Int) {
 // Gives slots to the long piles that are plainly new. Returns how many it has left at the front of
 // the list.
 simd fn settle_at_home(edit slots: [u64], long_rankings: [u64], edit piles: [u64]) -> Int {
+  claim if piles.is_empty() { result == 0 and slots == old slots }
   claim every displaced: List<Size> {
     if is_in_order(old slots, displaced) { is_in_order(slots, displaced) }
   }

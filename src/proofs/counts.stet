@@ -79,3 +79,41 @@ proof fn adding_to_slot(slots: [u64], at: Int, pile: u64) {
   prove slots[at] == vacant or key_of(slots[at]) == key_of(pile)
   recounting(slots, at, pile, total)
 }
+
+spec fn ranks(packing: Packing, slot: u64, leaver: Candidate) -> Bool {
+  slot != vacant and packing.has(key_of(slot), leaver)
+}
+
+spec fn none_ranks(packing: Packing, slots: [u64], to: Int, leaver: Candidate) -> Bool {
+  every at, slot in slots { at >= to or not ranks(packing, slot, leaver) }
+}
+
+// Whether piles have only been moved between the slots and a tray.
+spec fn is_same_when_struck(
+  packing: Packing,
+  leaver: Candidate,
+  slots: [u64],
+  tray: [u64],
+  slots_after: [u64],
+  tray_after: [u64],
+) -> Bool {
+  every later: u64 {
+    struck_in(packing, slots_after, leaver, later) + struck_in(packing, tray_after, leaver, later)
+      == struck_in(packing, slots, leaver, later) + struck_in(packing, tray, leaver, later)
+  }
+}
+
+proof fn unaffected(packing: Packing, slots: [u64], leaver: Candidate) {
+  require are_short(slots), none_ranks(packing, slots, slots.size, leaver)
+  claim every later: u64 {
+    struck_in(packing, slots, leaver, later) == ballots_in(slots, later)
+  }
+}
+
+proof fn rekeying(pile: u64, key: u64) {
+  spec after = (key <<% count_bits) | (pile & count_mask)
+
+  require key < 1 << 56
+
+  claim key_of(after) == key and after & count_mask == pile & count_mask
+}
