@@ -24,6 +24,11 @@ pub type Packet {
   pub readonly long: List<LongPile> = [],
   pub readonly long_rankings: List<u64> = [],
 }
+  // A transfer is reported from `ballots`, so that has to be what the piles hold.
+  claim @ballots
+    == @small.sum(pile => Int(pile & count_mask))
+      + @large.sum(pile => pile.ballots)
+      + @long.sum(pile => pile.ballots)
 
 // How many of the ballots in some small piles, or in a table's slots, have these later preferences.
 pub spec fn ballots_in(piles: [u64], later: u64) -> Int {
@@ -64,14 +69,35 @@ pub inline fn Bundle.add(edit self, words: [u64], ballots: Size) {
 }
 
 pub inline fn Bundle.add_short(edit self, word: u64, ballots: Size) {
+  // They go to their first preference, with their later ones, and nothing else changes.
+  spec first = (old @packing).first_of(word)
+  claim @packets.size == (old @packets).size
+  claim every other, packet in @packets { other == first or packet == (old @packets)[other] }
+  claim if @packing.after_first(word) < 1 << 56 {
+    every later: u64 {
+      @packets[first].ballots_with(later)
+        == (old @packets)[first].ballots_with(later)
+          + if later == @packing.after_first(word) { ballots } else { 0 }
+    }
+  }
+
   edit packet = @packets[@packing.first_of(word)]
   packet.ballots += ballots
   later = @packing.after_first(word)
   if ballots <= count_mask {
+    proof small_pile(later, u64(ballots))
     packet.small.push((later <<% count_bits) | u64(ballots))
   } else {
     packet.large.push(LargePile { later, ballots })
   }
+}
+
+proof fn small_pile(later: u64, ballots: u64) {
+  spec pile = (later <<% count_bits) | ballots
+
+  require ballots <= count_mask
+
+  claim pile & count_mask == ballots and if later < 1 << 56 { pile >> count_bits == later }
 }
 
 // Adds a ballot for each ranking of one word.
