@@ -1,5 +1,9 @@
 // These tests run the real main on a simulated machine.
+import random
 import server/scenarios { CommandResult, run_command, start_command, write_file }
+import ./model
+import ./samples
+import ./ties { Method }
 
 const example_election: Str = embed "../example/election.txt"
 const example_ballots: Str = embed "../example/ballots.txt"
@@ -109,3 +113,95 @@ test "--each-withdrawn lists who would win without each candidate" with scenario
       """)
   })
 }
+
+// Returns the report from its first round on, with one space wherever it has several.
+fn rounds_in(printed: Str) -> List<Text> {
+  lines = printed.lines().map(line => line.words().list().join(" ")).filter(line => line != "")
+  lines[lines.find_where(line => line.starts_with("Round 1:")) else 0..].list()
+}
+
+// Words the model's count as README.md does. Each candidate's name is "C" and a number.
+fn expected_rounds(
+  outcome: model.Outcome,
+  method: Method,
+  lot: [Candidate],
+  withdrawn: [Candidate],
+) -> List<Text> {
+  var lines = List<Text>(), standing = lot.filter(each => not withdrawn.has(each))
+  for at, round in outcome.rounds {
+    active = round.votes.sum()
+    piles = round.different_rankings.with_noun("pile", "piles")
+    ballots = active.with_noun("active ballot", "active ballots")
+    lines.push("Round {at + 1}: {ballots} in {piles}, {active / 2 + 1} to win")
+    for each in standing.sorted() { lines.push("C{each} {round.votes[each]}") }
+    lines.extend(["(exhausted) {round.exhausted}", "(valid) {active + round.exhausted}"])
+
+    loser = round.eliminated else break
+    tied = standing.filter(each => round.votes[each] == round.votes[loser])
+    if tied.size > 1 {
+      how = settled_by(outcome.rounds[..at], method, tied, loser)
+      lines.push("Tied: {tied.map(each => "C{each}").join(" = ")}, settled by {how}")
+    }
+
+    lines.push("Eliminated: C{loser}")
+    for to, received in round.received {
+      if received > 0 { lines.push("to C{to} {received}") }
+    }
+
+    if round.newly_exhausted > 0 { lines.push("(exhausted) {round.newly_exhausted}") }
+    standing.retain(each => each != loser)
+  }
+
+  lines + [
+    if outcome.winner is some(winner) {
+      "Elected: C{winner}"
+    } else {
+      "No winner: no ballot ranks a candidate who is standing"
+    },
+  ]
+}
+
+// Names the round that parted the loser from the last of the others.
+fn settled_by(earlier: [model.Round], method: Method, tied: [Candidate], loser: Int) -> Text {
+  if method == :lot { return "the lot" }
+  var level = tied.list()
+  for step in 0..earlier.size {
+    at = if method == :forwards { step } else { earlier.size - 1 - step }
+    level.retain(each => earlier[at].votes[each] == earlier[at].votes[loser])
+    if level.size == 1 { return "round {at + 1}" }
+  }
+
+  "the lot"
+}
+
+// With a few short ballots for each candidate, most rounds have a tie.
+test "what's printed is a count done one ballot at a time, under each tie rule" with scenarios {
+  method = each(Method.all)
+  with_tool(() => {
+    for seed in 0..20 {
+      var rng = random.new(seed)
+      everyone = samples.everyone(8)
+      ballots = List.filled_by(24, _ => rng.sample(everyone, 1 + rng.below(4)))
+      lot = rng.sample(everyone, everyone.size)
+      withdrawn = rng.sample(everyone, rng.below(3))
+      var expected =
+        expected_rounds(model.count(ballots, method.name, lot, withdrawn), method, lot, withdrawn)
+      options = withdrawn.map(each => " -w C{each}").join("")
+      input = ballots.map(ballot => line_of(ballot)).join("")
+      declared = everyone.map(each => "candidate: C{each}\n").join("")
+      write_file("close", "{declared}ties: {method.name}\nlot: {line_of(lot)}")
+      expect rounds_in(run_command("close -{options}", input: input).stdout) == expected
+
+      expected.push("If withdrawn Elected")
+      for without in everyone.filter(each => not withdrawn.has(each)) {
+        winner = model.count(ballots, method.name, lot, withdrawn + [without]).winner
+        expected.push("C{without} {winner.map(each => "C{each}") else "(nobody)"}")
+      }
+
+      expect rounds_in(run_command("close - --each-withdrawn{options}", input: input).stdout)
+        == expected
+    }
+  })
+}
+
+fn line_of(ranking: [Candidate]) -> Text { ranking.map(each => "C{each}").join(" > ") + "\n" }
