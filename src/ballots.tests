@@ -1,4 +1,6 @@
 import random
+import sim
+import tasks
 import ./election { Mistake }
 import ./samples
 
@@ -41,6 +43,15 @@ test "an unknown name stops the count, even on an invalid ballot" {
     line: some(2),
     message: `"ann" isn't a candidate`,
   }
+}
+
+test "a line that's neither valid nor rejected stops the count" {
+  sim.allow_panics(1)
+  expect tasks.isolated(() => {
+    var box = box_of([]), batch = batch_of(sample_roll(), "Ann\n\n")
+    batch.cast += 1
+    box.add(batch) catch _ {}
+  }) fails tasks.StopReport { .. }
 }
 
 type Token = ann | lee | zoe | space | then | equal | byte(u8)

@@ -128,3 +128,30 @@ test "a lot that leaves a candidate out stops the count" {
     run(edit piles, TieRule { method: :lot, lot: [0, 1] })
   }) fails tasks.StopReport { .. }
 }
+
+// Papers that report their votes truly, and their transfers as they're told.
+type Miscounted { piles: Piles, valid_ballots: Size, reported: Transfers }
+
+Miscounted is Papers {
+  fn valid(self) -> Size { @valid_ballots }
+  fn pile_count(self) -> Size { @piles.size() }
+  fn votes(self) -> List<Size> { @piles.first_preferences() }
+
+  fn take_out(edit self, leaver: Candidate) -> Transfers {
+    _ = @piles.strike(leaver)
+    @reported
+  }
+}
+
+fn miscount(valid_ballots: Size, received: List<Size>) -> Candidate? {
+  piles = samples.piles_of(3, [[0], [0], [1], [1], [2, 0]])
+  var papers = Miscounted { piles, valid_ballots, reported: Transfers { received, exhausted: 0 } }
+  run(edit papers, TieRule { method: :lot, lot: [0, 1, 2] }).winner()
+}
+
+test "piles that have lost a ballot, or don't match the transfers, stop the count" {
+  sim.allow_panics(2)
+  expect miscount(5, [1, 0, 0]) == 0
+  expect tasks.isolated(() => miscount(6, [1, 0, 0])) fails tasks.StopReport { .. }
+  expect tasks.isolated(() => miscount(5, [0, 1, 0])) fails tasks.StopReport { .. }
+}

@@ -90,3 +90,10 @@ test "a large section is dealt out in parts" {
   expect piles.strike(0).received.sum() == ballots.size
   piles.check_holds(ballots.map(ballot => ballot[1..].list()))
 }
+
+// Most of the rankings are long, and there are enough piles for the cores to share the sections.
+test "striking agrees with crossing names off when the table is crowded" {
+  var rng = random.new(1)
+  everyone = samples.everyone(17)
+  check_strikes(17, List.filled_by(2500, _ => rng.sample(everyone, 10 + rng.below(8))), 1)
+}
