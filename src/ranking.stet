@@ -77,14 +77,9 @@ pub proof fn one_packed_form(
   } else if a_words == b_words {
     prove every place in 0..max(a.size, b.size) { code_at(a, place) == code_at(b, place) } by {
       field_of_place(packing, a_words, a, place)
-      field_of_place(packing, b_words, b, place)
     }
 
     prove code_at(a, max(a.size, b.size) - 1) == code_at(b, max(a.size, b.size) - 1)
-    prove a.size == b.size
-    prove every place in 0..a.size { a[place] == b[place] } by {
-      prove code_at(a, place) == code_at(b, place)
-    }
   }
 }
 
@@ -147,7 +142,6 @@ pub fn Packing.pack(self, preferences: [Candidate], edit words: List<u64>) {
   spec var full = 0
   spec var used = 0
   spec all_fit = every candidate in preferences { @fits(candidate) }
-  proof empty_word(@width)
   for at, candidate in preferences {
     invariant 0 <= full and words.size == start + full and words[..start] == old words
     invariant 0 <= used <= @fields_per_word and (used > 0 or at == 0)
@@ -228,8 +222,6 @@ inline fn Packing.first_field(self, word: u64) -> u64 { word & ((u64(1) << @widt
 pub inline fn Packing.first_of(self, word: u64) -> Candidate {
   claim every ranking: List<Candidate> {
     if @is_word_of(word, ranking, 0) { ranking.first() == result }
-  } by {
-    first_field_is(@width, word)
   }
 
   Int(@first_field(word)) - 1
@@ -262,14 +254,12 @@ pub proof fn splitting(packing: Packing, word: u64, ranking: [Candidate]) {
   prove (word & ones(width)) | (((word & ~continues) >> width) <<% width) == word
 
   // Narrow fields could take more, but there are too few candidates to fill them.
-  prove every place in 0..ranking.size { ranking[place] + 1 < 1 << width } by {
-    prove field(width, word, place) == ranking[place] + 1
-  }
+  prove every place in 0..ranking.size { ranking[place] + 1 < 1 << width }
 
   pigeonhole_in_range(ranking, each => each, 0, (1 << width) - 1)
   spec most = min(packing.fields_per_word, (1 << width) - 1)
   only_fields_below(width, word, most)
-  prove (word & ones(most * width)) >> width < 1 << 56 by { cases width }
+  prove (word & ones(most * width)) >> width < 1 << 56
 }
 
 // Returns the first preference in a word that's for someone who is standing.
@@ -296,13 +286,6 @@ pub inline fn Packing.first_standing(self, word: u64, is_standing: [Bool]) -> Ca
     if is_standing[candidate] { return candidate }
     rest = @after_first(rest)
     spec passed += 1
-  }
-
-  proof empty_word(@width)
-  prove every ranking: List<Candidate> {
-    if @is_short(word & ~continues, ranking) { passed == ranking.size }
-  } by {
-    prove field(@width, rest, 0) == code_at(ranking[passed..], 0)
   }
 
   none
@@ -385,9 +368,9 @@ pub inline fn Packing.strike(self, edit words: [u64], candidate: Candidate) -> B
 
   // Once the candidate is found, each word is topped up from the next.
   while is_continued(word) {
-    invariant 0 <= at < words.size and word == (old words)[at]
-    invariant every i in 0..at { is_continued((old words)[i]) }
+    // proofs/struck.stet goes on from here, to the preferences that these words have.
     invariant every i in 0..at { words[i] == @struck_word(old words, i, candidate) }
+    invariant 0 <= at < words.size and word == (old words)[at]
     invariant every i in at..words.size { words[i] == (old words)[i] }
     invariant fields == @remaining_fields(old words, at, candidate)
     invariant (found != 0) == @is_found_before(old words, at + 1, candidate)
@@ -401,7 +384,7 @@ pub inline fn Packing.strike(self, edit words: [u64], candidate: Candidate) -> B
     prove moved_up == if found == 0 { 0 } else { @first_field(word) <<% @last_shift }
     prove following == @remaining_fields(old words, at + 1, candidate)
     prove word & continues == if is_continued(word) { continues } else { 0 }
-    prove words[at] == @struck_word(old words, at, candidate) by { cases found == 0 }
+    prove words[at] == @struck_word(old words, at, candidate)
     (at, fields, found) = (at + 1, following, found | marks)
   }
 

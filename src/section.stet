@@ -130,8 +130,6 @@ simd fn Section.add_large_and_long(edit self, packet: Packet) {
   // A long ranking is put at the end of the side array, and stays if it's new.
   for pile in packet.long { @prefetch(pile.hash) }
   for pile in packet.long {
-    invariant if packet.long.is_empty() { @has_gained_large(old self, packet.large) }
-
     place = @long_rankings.size
     for word in ranking.leading(packet.long_rankings[pile.place..]) { @long_rankings.push(word) }
     if not @merge_long(pile.hash, place, pile.ballots) { @long_rankings.truncate(place) }
@@ -190,13 +188,10 @@ inline fn Section.merge_short(edit self, later: u64, ballots: Size) {
             or is_between(start, bucket_of(probe.at), bucket_of(at)) {
           key_of(slot) != later
         }
-      } by {
-        lane_of(@slots, key, at)
       }
 
+      // The search passed no such pile, and there can't be one beyond the vacant slot.
       if is_short_key(later) { absent(@slots, @displaced, later, probe.at) }
-    } else {
-      lane_of(@slots, key, probe.at)
     }
   }
 
@@ -285,7 +280,6 @@ simd fn Section.resize(edit self, slot_count: Size) {
   prove is_in_order(before, was_displaced)
   for number in 0..before.size / block_slots {
     invariant is_in_order(@slots, @displaced) and has_none_of(@slots, before, number * block_slots)
-    invariant has_same_short(@slots, before[..number * block_slots])
 
     block = before.chunk(number, block_slots)
     var shorts = short_slots(block)
@@ -309,16 +303,11 @@ simd fn Section.resize(edit self, slot_count: Size) {
     proof skipping(before, number * block_slots + done, (number + 1) * block_slots)
     var longs = long_slots(block)
     while longs != 0 {
-      invariant has_same_short(@slots, before[..(number + 1) * block_slots])
-      invariant is_in_order(@slots, @displaced)
-        and has_none_of(@slots, before, (number + 1) * block_slots)
       invariant every k in 0..block_slots {
         if has_bit(longs, k) { Int.wrap(block[k]) < 0 }
       }
 
       slot = block[masks.first_set_bit(longs)]
-      prove Int.wrap(slot) < 0
-      prove not is_short_key(key_of(slot))
       @settle(ranking.hash_at(@long_rankings, place_of(slot)), slot)
       longs = masks.clear_first_set_bit(longs)
     }

@@ -80,7 +80,6 @@ inline fn search(slots: [u64], hash: u64, matching: fn([u64]) -> Lanes) -> Probe
   var at = home(slots, hash), is_away = false
   loop {
     invariant 0 <= at < slots.size and at % bucket_slots == 0
-    invariant is_away or at == home_in(slots.size, hash)
     invariant is_full_between(slots, home_in(slots.size, hash), at)
     invariant every from in 0..slots.size {
       if from % bucket_slots == 0 and is_between(home_in(slots.size, hash), at, from) {
@@ -175,7 +174,6 @@ simd fn settle_at_home(edit slots: [u64], long_rankings: [u64], edit piles: [u64
       if is_in_order(old slots, displaced) { is_in_order(slots, displaced) }
     }
 
-    spec before = slots
     pile = piles[i]
     hash = ranking.hash_at(long_rankings, place_of(pile))
     at = home(slots, hash)
@@ -183,12 +181,6 @@ simd fn settle_at_home(edit slots: [u64], long_rankings: [u64], edit piles: [u64
     room = lanes_where(bucket, slot => slot == vacant)
     if room != 0 and lanes_where(bucket, slot => slot & tag_mask == tag_of(hash)) == 0 {
       bucket[masks.first_set_bit(room)] = tag_of(hash) | (pile & ~tag_mask)
-      prove every displaced: List<Size> {
-        if is_in_order(before, displaced) { is_in_order(slots, displaced) }
-      } by {
-        probe = Probe { at: at + masks.first_set_bit(room), is_new: true, is_away: false }
-        putting(before, displaced, probe, tag_of(hash) | (pile & ~tag_mask))
-      }
     } else {
       piles[left] = pile
       left += 1
@@ -219,7 +211,6 @@ inline fn slots_where(block: [u64], test: fn(u64) -> Bool) -> u64 {
   for at in 0..block_slots by bucket_slots {
     invariant every k in 0..block_slots { has_bit(mask, k) == (k < at and test(block[k])) }
 
-    proof adding_lanes(mask, lanes_where(block[at..at + bucket_slots], test), at)
     mask |= lanes_where(block[at..at + bucket_slots], test) <<% at
   }
 

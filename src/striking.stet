@@ -229,8 +229,6 @@ simd fn lift_long(
   edit items = long.items[..long.size]
   var lifted = 0
   for i in 0..items.size {
-    invariant is_thinned(old slots, slots)
-
     if items.get(i + prefetch_distance) is some(later) {
       long_rankings.prefetch(place_of(slots[Int(later)]))
     }

@@ -43,10 +43,7 @@ proof fn skipping(slots: [u64], from: Int, to: Int) {
   require 0 <= from <= to <= slots.size, every at in from..to { Int.wrap(slots[at]) <= 0 }
   claim has_same_short(slots[..to], slots[..from])
 
-  if from < to {
-    skipping(slots, from, to - 1)
-    prove slots[to - 1] == vacant or key_of(slots[to - 1]) >= 1 << 56
-  }
+  if from < to { skipping(slots, from, to - 1) }
 }
 
 proof fn recounting(slots: [u64], at: Int, slot: u64, count: u64) {
@@ -76,7 +73,6 @@ proof fn adding_to_slot(slots: [u64], at: Int, pile: u64) {
       == ballots_in(slots, later) + if later == key_of(pile) { count_of(pile) } else { 0 }
   }
 
-  prove slots[at] == vacant or key_of(slots[at]) == key_of(pile)
   recounting(slots, at, pile, total)
 }
 

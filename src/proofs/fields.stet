@@ -1,17 +1,11 @@
 // Facts about the fields of one word. Most are decided bit by bit, for each width in turn.
 part of ranking
 
-proof fn empty_word(width: Width) {
-  claim every k in 0..payload_bits / width { field(width, empty, k) == 0 }
-}
-
 proof fn flag_is_no_field(width: Width, word: u64) {
   claim has_only_fields(width, word | continues) == has_only_fields(width, word)
   claim is_continued(word | continues)
   claim every k in 0..payload_bits / width {
     field(width, word | continues, k) == field(width, word, k)
-  } by {
-    cases width
   }
 }
 
@@ -25,7 +19,7 @@ proof fn fill_field(width: Width, word: u64, used: Int, code: u64) {
   require 0 <= used < payload_bits / width, word & ~ones(used * width) == 0, code < 1 << width
 
   spec filled = word | (code <<% (used * width))
-  claim filled & ~ones((used + 1) * width) == 0 by { cases width }
+  claim filled & ~ones((used + 1) * width) == 0
   claim every k in 0..used + 1 {
     field(width, filled, k) == if k == used { code } else { field(width, word, k) }
   } by {
@@ -44,9 +38,7 @@ proof fn field_of_both(width: Width, a: u64, b: u64, k: Int) {
 proof fn lone_field(width: Width, code: u64, place: Int, k: Int) {
   require 0 <= place < payload_bits / width, 0 <= k < payload_bits / width
   claim field(width, (code & ones(width)) <<% (place * width), k)
-      == if k == place { code & ones(width) } else { 0 } by {
-    cases width
-  }
+    == if k == place { code & ones(width) } else { 0 }
 }
 
 proof fn same_fields(width: Width, a: u64, b: u64) {
@@ -59,7 +51,6 @@ proof fn same_fields(width: Width, a: u64, b: u64) {
   }
 
   zero_fields(width, a ^ b, payload_bits / width)
-  prove a == b by { cases width }
 }
 
 proof fn zero_fields(width: Width, word: u64, count: Int) {
@@ -74,7 +65,7 @@ proof fn zero_fields(width: Width, word: u64, count: Int) {
 
 proof fn one_more_zero_field(width: Width, word: u64, k: Int) {
   require 0 <= k < payload_bits / width, word & ones(k * width) == 0, field(width, word, k) == 0
-  claim word & ones((k + 1) * width) == 0 by { cases width }
+  claim word & ones((k + 1) * width) == 0
 }
 
 proof fn first_field_is(width: Width, word: u64) {
@@ -87,19 +78,12 @@ proof fn only_fields_below(width: Width, word: u64, count: Int) {
   decreases payload_bits / width - count
   claim word & ones(count * width) == word
 
-  if count == payload_bits / width {
-    prove word & ones(payload_bits / width * width) == word by { cases width }
-  } else {
-    only_fields_below(width, word, count + 1)
-    prove word & ones(count * width) == word by { cases width }
-  }
+  if count < payload_bits / width { only_fields_below(width, word, count + 1) }
 }
 
 proof fn repeated_field(width: Width, code: u64, k: Int) {
   require 0 <= k < payload_bits / width
-  claim field(width, low_bits_of(width) *% (code & ones(width)), k) == code & ones(width) by {
-    cases width
-  }
+  claim field(width, low_bits_of(width) *% (code & ones(width)), k) == code & ones(width)
 }
 
 // What `Packing.marks` makes of a word that has been xored with a candidate.
@@ -124,14 +108,12 @@ proof fn next_mark(width: Width, difference: u64, k: Int) {
   claim if marks & ones(k * width) == 0 {
     marks & ones((k + 1) * width)
       == if field(width, difference, k) == 0 { u64(1) <<% (k * width + width - 1) } else { 0 }
-  } by {
-    cases width
   }
 }
 
 proof fn marks_are_in_fields(width: Width, difference: u64) {
   spec marks = zero_marks(width, difference)
-  claim marks & ones(payload_bits / width * width) == marks by { cases width }
+  claim marks & ones(payload_bits / width * width) == marks
 }
 
 proof fn no_marks_before(width: Width, difference: u64, place: Int) {
@@ -172,11 +154,9 @@ proof fn first_mark(packing: Packing, word: u64, candidate: Candidate) {
   } by {
     repeated_field(width, code, k)
     field_of_both(width, word, packing.in_every_field(candidate), k)
-    prove field(width, packing.in_every_field(candidate), k) == code
     xor_is_zero(field(width, word, k), code)
   }
 
-  prove packing.marks(word, candidate) == zero_marks(width, difference)
   no_marks_before(width, difference, place)
   if place < packing.fields_per_word {
     next_mark(width, difference, place)
@@ -190,8 +170,8 @@ proof fn xor_is_zero(a: u64, b: u64) { claim (a ^ b == 0) == (a == b) }
 
 proof fn is_marked(width: Width, marks: u64, place: Int) {
   require place < payload_bits / width, is_first_mark(width, marks, place)
-  claim marks != 0 by { cases width }
-  claim (marks ^ (marks -% 1)) >> width == ones(place * width) by { cases width }
+  claim marks != 0
+  claim (marks ^ (marks -% 1)) >> width == ones(place * width)
 }
 
 // Whether `after` has a word's fields, less the one at a place, if there is one.
@@ -210,23 +190,15 @@ proof fn closing_up(width: Width, word: u64, place: Int) {
 
   claim is_closed_up(width, word, place, after)
 
-  prove has_only_fields(width, after) and not is_continued(after) by { cases width }
+  prove has_only_fields(width, after) and not is_continued(after)
   prove every k in 0..payload_bits / width {
     field(width, after, k) == field(width, word, if k < place { k } else { k + 1 })
-  } by {
-    cases width
   }
 }
 
 proof fn without_flag(width: Width, word: u64) {
   require has_only_fields(width, word)
   claim is_closed_up(width, word, payload_bits / width, word & ~continues)
-
-  prove every k in 0..payload_bits / width {
-    field(width, word & ~continues, k) == field(width, word, k)
-  } by {
-    cases width
-  }
 }
 
 proof fn without_in_word(packing: Packing, word: u64, candidate: Candidate) {

@@ -12,14 +12,12 @@ spec fn byte_of(word: u64, k: Int) -> u64 { (word >> (8 * k.clamp(0, 7))) & 0xff
 proof fn gathered_field(width: Width, low: u64, high: u64, count: Int, k: Int) {
   require width <= 7, 0 <= k < count <= min(payload_bits / width, 16)
   claim field(width, gathered(width, low, high, count), k)
-      == (if k < 8 { byte_of(low, k) } else { byte_of(high, k - 8) }) & ones(width) by {
-    cases width
-  }
+    == (if k < 8 { byte_of(low, k) } else { byte_of(high, k - 8) }) & ones(width)
 }
 
 proof fn loaded_byte(bytes: [u8], at: Int, k: Int) {
   require 0 <= at, at + 8 <= bytes.size, 0 <= k < 8
-  claim byte_of(bytes.load_le64(at), k) == bytes[at + k] by { cases k }
+  claim byte_of(bytes.load_le64(at), k) == bytes[at + k]
 }
 
 proof fn gathered_codes(packing: Packing, bytes: [u8], at: Size, ranking: [Candidate], word: u64) {
@@ -33,7 +31,7 @@ proof fn gathered_codes(packing: Packing, bytes: [u8], at: Size, ranking: [Candi
 
   // Where a word has room for more than the 16 bytes, there are fewer candidates.
   pigeonhole_in_range(ranking, each => each, 0, (1 << width) - 1)
-  prove ranking.size <= 16 by { cases width }
+  prove ranking.size <= 16
   partly_filled(width, word, ranking.size)
   prove every k in 0..ranking.size { field(width, word, k) == ranking[k] + 1 } by {
     gathered_field(width, bytes.load_le64(at), bytes.load_le64(at + 8), ranking.size, k)
@@ -44,5 +42,5 @@ proof fn gathered_codes(packing: Packing, bytes: [u8], at: Size, ranking: [Candi
 
 proof fn narrow_code(width: Width, byte: u8) {
   require width <= 7, byte & 0x7f < 1 << width
-  claim u64(byte) & ones(width) == byte & 0x7f by { cases width }
+  claim u64(byte) & ones(width) == byte & 0x7f
 }

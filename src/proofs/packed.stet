@@ -31,16 +31,6 @@ proof fn crossing_out(ranking: [Candidate], candidate: Candidate) {
 
   claim rest.size == if rank < ranking.size { ranking.size - 1 } else { ranking.size }
   claim rest == if rank < ranking.size { ranking.without(rank) } else { ranking }
-
-  if rank < ranking.size {
-    filter_all(ranking[..rank], each => each != candidate)
-    filter_all(ranking[rank + 1..], each => each != candidate)
-    filter_join(ranking[..rank], [candidate], each => each != candidate)
-    filter_join(ranking[..rank] + [candidate], ranking[rank + 1..], each => each != candidate)
-    prove ranking == ranking[..rank] + [candidate] + ranking[rank + 1..]
-  } else {
-    filter_all(ranking, each => each != candidate)
-  }
 }
 
 proof fn code_after_crossing_out(ranking: [Candidate], candidate: Candidate, place: Int) {
@@ -69,12 +59,6 @@ proof fn place_in_word(
     } else {
       packing.fields_per_word
     }
-
-  spec place = packing.place_of(word, candidate)
-  prove if place < packing.fields_per_word { code_at(ranking, from + place) == candidate + 1 }
-  prove if rank < ranking.size and rank - from < packing.fields_per_word {
-    field(packing.width, word, rank - from) == candidate + 1
-  }
 }
 
 proof fn has_in_short(packing: Packing, word: u64, ranking: [Candidate], candidate: Candidate) {
@@ -82,7 +66,6 @@ proof fn has_in_short(packing: Packing, word: u64, ranking: [Candidate], candida
   claim (packing.marks(word, candidate) != 0) == ranking.has(candidate)
 
   first_mark(packing, word, candidate)
-  place_in_word(packing, word, ranking, 0, candidate)
 }
 
 proof fn without_in_short(packing: Packing, word: u64, ranking: [Candidate], candidate: Candidate) {

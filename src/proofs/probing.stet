@@ -86,29 +86,11 @@ proof fn absent(slots: [u64], displaced: [Size], key: u64, gap: Int) {
   }
 }
 
-proof fn adding_lanes(mask: u64, lanes: Lanes, at: Int) {
-  require 0 <= at <= block_slots - bucket_slots
-  claim every k in 0..block_slots {
-    has_bit(mask | (lanes <<% at), k)
-      == (has_bit(mask, k) or (at <= k < at + bucket_slots and has_bit(lanes, k - at)))
-  }
-}
-
 proof fn keys_in_place(key: u64) {
   require key < 1 << 57
   claim every slot: u64 {
     (slot & ~count_mask == key <<% count_bits) == (key_of(slot) == key)
   }
-}
-
-// A slot has a lane in its bucket.
-proof fn lane_of(slots: [u64], key: u64, at: Int) {
-  spec bucket = slots[bucket_of(at)..bucket_of(at) + bucket_slots]
-
-  require is_whole_blocks(slots.size), 0 <= at < slots.size
-
-  claim has_bit(lanes_where(bucket, slot => slot & ~count_mask == key), at - bucket_of(at))
-    == (slots[at] & ~count_mask == key)
 }
 
 // Whether none of the short piles in `others`, from one place on, has a slot.
@@ -150,9 +132,7 @@ proof fn merging_at_home(
   keys_in_place(key_of(pile))
   prove key == key_of(pile) <<% count_bits and key_of(key | total) == key_of(pile)
   if probe.is_new and is_short_key(key_of(pile)) {
-    prove every at in start..start + bucket_slots { key_of(slots[at]) != key_of(pile) } by {
-      prove not has_bit(same, at - start)
-    }
+    prove every at in start..start + bucket_slots { key_of(slots[at]) != key_of(pile) }
 
     absent(slots, displaced, key_of(pile), probe.at)
   }

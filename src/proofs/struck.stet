@@ -39,7 +39,7 @@ proof fn topping_up(width: Width, fields: u64, code: u64, is_last: Bool) {
 
   require has_only_fields(width, fields), not is_continued(fields)
 
-  claim has_only_fields(width, word) and is_continued(word) != is_last by { cases width }
+  claim has_only_fields(width, word) and is_continued(word) != is_last
   claim every k in 0..last + 1 {
     field(width, word, k)
       == field(width, fields, k) | if k == last { code & ones(width) } else { 0 }
@@ -65,10 +65,7 @@ proof fn ends_at(packing: Packing, words: [u64], ranking: [Candidate], last: Int
 
   spec count = packing.word_count(ranking)
   word_is_in_use(packing, ranking, count)
-  word_is_in_use(packing, ranking, last + 1)
   prove packing.is_word_of(words[count - 1], ranking, (count - 1) * packing.fields_per_word)
-  prove last < count
-  prove packing.is_word_of(words[last], ranking, last * packing.fields_per_word)
 }
 
 proof fn found_before(
@@ -88,7 +85,6 @@ proof fn found_before(
 
   if at > 0 {
     found_before(packing, words, ranking, candidate, at - 1)
-    word_is_in_use(packing, ranking, at - 1)
     if not packing.is_found_before(words, at - 1, candidate) {
       first_mark(packing, words[at - 1], candidate)
       place_in_word(packing, words[at - 1], ranking, (at - 1) * per_word, candidate)
@@ -123,10 +119,7 @@ proof fn fields_that_remain(
     code_after_crossing_out(ranking, candidate, at * per_word + k)
   }
 
-  prove packing.is_word_of(words[at], ranking, at * per_word)
-  word_is_in_use(packing, ranking, at)
   found_before(packing, words, ranking, candidate, at)
-  found_before(packing, words, ranking, candidate, at + 1)
   if packing.is_found_before(words, at, candidate) {
     closing_up(width, words[at], 0)
     prove is_closed_up(width, words[at], 0, fields)
@@ -154,11 +147,9 @@ proof fn last_word_empties(
   claim (fields == empty and not is_continued(words[at]))
     == (rest.size <= at * packing.fields_per_word)
 
-  prove packing.is_word_of(words[at], ranking, at * packing.fields_per_word)
   fields_that_remain(packing, words, ranking, candidate, at)
   found_before(packing, words, ranking, candidate, at + 1)
   crossing_out(ranking, candidate)
-  empty_word(width)
   if rest.size <= at * packing.fields_per_word {
     same_fields(width, fields, empty)
   } else if not is_continued(words[at]) {
@@ -184,11 +175,8 @@ proof fn one_word_struck(
   claim packing.is_word_of(word, rest, at * per_word)
 
   spec fields = packing.remaining_fields(words, at, candidate)
-  prove packing.is_word_of(words[at], ranking, at * per_word)
   fields_that_remain(packing, words, ranking, candidate, at)
   found_before(packing, words, ranking, candidate, at + 1)
-  word_is_in_use(packing, ranking, at + 1)
-  crossing_out(ranking, candidate)
   if is_continued(words[at]) {
     spec next = words[at + 1]
     spec is_found = packing.is_found_before(words, at + 1, candidate)
@@ -200,9 +188,7 @@ proof fn one_word_struck(
     topping_up(width, fields, moved_up, is_last)
     code_after_crossing_out(ranking, candidate, at * per_word + per_word - 1)
     prove field(width, next, 0) == next & ones(width)
-    prove every k in 0..per_word { field(width, word, k) == code_at(rest, at * per_word + k) } by {
-      cases k == per_word - 1
-    }
+    prove every k in 0..per_word { field(width, word, k) == code_at(rest, at * per_word + k) }
   }
 }
 
@@ -224,8 +210,6 @@ proof fn all_words_struck(
   claim packing.is_found_before(before, count, candidate) == ranking.has(candidate)
 
   found_before(packing, before, ranking, candidate, count)
-  word_is_in_use(packing, ranking, count)
-  word_is_in_use(packing, rest, count)
   prove every i in 0..count {
     packing.is_word_of(after[i], rest, i * packing.fields_per_word)
   } by {
