@@ -207,6 +207,31 @@ test "lines that repeat those of an earlier window are counted once each" (seed:
   expect found.rejected == expected.rejected and found.rankings() == expected.rankings()
 }
 
+test "a line isn't taken for a repeat of one that differs in a single rank" {
+  size = each(1, 8, 9, 17, 31, 32, 33, 41)
+  names = List.filled_by(42, i => "{i}")
+  roll = Roll.new(names)
+  for place in 0..size {
+    var other = names[..size].list(), plain = Clerk.new(roll), fast = Clerk.new(roll)
+    other[place] = names[41]
+
+    // Each is read in a window of its own.
+    for line in [names[..size].join(" > "), other.join(" > ")].repeat(2) {
+      plain.add_line(roll, line)
+      fast.add_lines(roll, concat([line, "\n".repeat(reach + 1)]), line.size + 1)
+    }
+
+    expect fast.finish().rankings() == plain.finish().rankings()
+  }
+}
+
+test "a flaw is reported on its own line, however far into a window that is" {
+  (line, flaw) = each(("", Flaw.blank), ("Ann > Ann", :repeated), ("Ann = Zoë", :equal_ranks))
+  before = each(255, 256, 2000, 5000)
+  expect batch_of(sample_roll(), "Ann\n".repeat(before) + "{line}\nAnn\n").rejected[flaw]
+    == Rejected { ballots: 1, first_line: before + 1 }
+}
+
 test "a repeated line takes no more room" {
   roll = sample_roll()
   var clerk = Clerk.new(roll), text = copy "Ann > Zoë\n".bytes

@@ -91,6 +91,19 @@ test "a large section is dealt out in parts" {
   piles.check_holds(ballots.map(ballot => ballot[1..].list()))
 }
 
+test "a large section's long piles, and its largest, are each struck and dealt out once" {
+  var rng = random.new(1)
+  everyone = samples.everyone(16)
+  var ballots = List.filled_by(9000, _ => [0] + rng.sample(everyone[1..], 15))
+  for size in [1, 3, 16] { ballots.grow_by(300, everyone[..size].list()) }
+  var piles = piles_of(16, ballots)
+  _ = piles.strike(2)
+  expect piles.sections[0].block_count() > blocks_per_deal
+  expect piles.strike(0).exhausted == 300
+  remaining = ballots.map(ballot => ballot.filter(each => each != 0 and each != 2))
+  piles.check_holds(remaining.filter(ballot => not ballot.is_empty()))
+}
+
 // Most of the rankings are long, and there are enough piles for the cores to share the sections.
 test "striking agrees with crossing names off when the table is crowded" {
   var rng = random.new(1)

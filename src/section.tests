@@ -57,24 +57,29 @@ test "every pile can be found, before and after each strike" (ballot_count: u8, 
 }
 
 // Searches for two long rankings that have the same home and the same part of a hash in their keys.
-fn colliding_rankings() -> List<List<Candidate>> {
+// They have the same first preferences.
+fn colliding_rankings(candidate_count: Size, in_common: Size) -> List<List<Candidate>> {
   var rng = random.new(1), seen = Map<(Int, u64), List<Candidate>>()
+  everyone = samples.everyone(candidate_count)
   loop {
-    ballot = [0] + rng.sample(samples.everyone(16)[1..], 15)
-    hash = ranking.hash_at(samples.packed(16, ballot), 0)
+    ballot =
+      everyone[..in_common].list() + rng.sample(everyone[in_common..], candidate_count - in_common)
+    hash = ranking.hash_at(samples.packed(candidate_count, ballot), 0)
     earlier = seen.get_or_insert((home([vacant; block_slots], hash), tag_of(hash)), ballot)
     if earlier != ballot { return [earlier, ballot] }
   }
 }
 
 test "long rankings with the same hash stay apart" {
-  ballots = colliding_rankings().repeat(2)
-  section = section_of(16, ballots)
+  // With 40 candidates, they differ only in the last of their four words.
+  (candidate_count, in_common) = each((16, 1), (40, 30))
+  ballots = colliding_rankings(candidate_count, in_common).repeat(2)
+  section = section_of(candidate_count, ballots)
   expect section.slots.filter(slot => slot != vacant).map(slot => count_of(slot)) == [2, 2]
 
   // They also meet when they're rehashed.
-  var struck = section_of(17, ballots.map(ballot => ballot + [16]))
-  struck.strike(16)
+  var struck = section_of(candidate_count + 1, ballots.map(ballot => ballot + [candidate_count]))
+  struck.strike(candidate_count)
   expect struck.slots.filter(slot => slot != vacant).map(slot => count_of(slot)) == [2, 2]
 }
 
