@@ -225,6 +225,13 @@ test "a line isn't taken for a repeat of one that differs in a single rank" {
   }
 }
 
+// An odd rank's code is 0, and so are those in an unused slot of the cache.
+test "a long line of odd ranks isn't taken for a repeat" {
+  names = List.filled_by(40, i => "{i}")
+  lines = [names.join(" > "), names.join("\t>"), names.join(" > ")]
+  check_lines(Roll.new(names), lines.map(line => copy line.bytes))
+}
+
 test "a flaw is reported on its own line, however far into a window that is" {
   (line, flaw) = each(("", Flaw.blank), ("Ann > Ann", :repeated), ("Ann = Zoë", :equal_ranks))
   before = each(255, 256, 2000, 5000)
