@@ -55,31 +55,59 @@ On one four-core machine with AVX-512, and the file already in memory:
 
 | Ballots | Count | With `--each-withdrawn` |
 |-|-|-|
-| 8,000,000 for 20 candidates, in 1,030,000 piles (730 MB) | 0.19 s, in 34 MB | 0.21 s, in 43 MB |
-| 900,000 that rank all of 24 candidates, all different (333 MB) | 0.23 s, in 48 MB | 0.35 s, in 63 MB |
+| 8,000,000 for 20 candidates, in 1,030,000 piles (730 MB) | 0.20 s, in 34 MB | 0.23 s, in 39 MB |
+| 900,000 that rank all of 24 candidates, all different (333 MB) | 0.26 s, in 49 MB | 0.35 s, in 54 MB |
 
 Without AVX-512 it takes about 40% longer. The machine is shared, and took twice as long when it was busy. [slow/leadership.py](slow/leadership.py) makes the first file.
 
 - **Reading** is done on all cores. It's quickest with up to 127 candidates, names of up to 61 bytes, and ranks separated by ` > ` or `>`. Any other line goes to a plain parser, which is several times slower.
 - **A ranking** is kept in its hash slot, with its count, if it fits in 63 bits. That's any ranking of up to 15 candidates, or 12 preferences among up to 31. Longer ones go in a side array, and a large pile keeps most of its count beside the table.
 - **Every round** visits every pile, with a core to each section. A count of 2,000 candidates takes over a second.
-- **A recount** moves no piles. It looks each round's votes up in the shared copy, or takes them from the plain count if that had the same candidates standing. Recounting for each of hundreds of candidates takes many seconds.
+- **A recount** moves no piles. It looks each round's votes up in the shared copy, or takes them from a rehearsal of the plain count on that copy, if that had the same candidates standing. Recounting for each of hundreds of candidates takes many seconds.
 
 ## What's proved, checked and tested
-**Proved,** of each round's figures as they're given to the report, for a count that finishes:
-- Nobody is eliminated while a rival has fewer votes, or once someone has a majority.
+That a count equals one done a ballot at a time isn't proved from end to end. The counting rules and several steps beneath them are, and the joins between those are checked or tested.
+
+### Proved
+These are about calls that finish.
+
+**The rounds** of the count, as they're given to the report, and those of every recount:
+- Nobody is eliminated while any rival has fewer votes, or once someone has a majority.
+- Each tie goes by the method and the lot that were read from the election file, looking at the right earlier rounds. The choice never sees the table.
+- A round's transfers are exactly the difference between its figures and the next round's. Only the loser leaves.
 - The count stops only at a majority of the active ballots, or when none is active. Whoever has that majority is the winner.
-- The function that chooses who goes out follows the declared tie rule, given the rounds so far. It never sees the table. That the count gives it the declared method and the right earlier rounds is only tested.
-- The candidates that the count is told have withdrawn are in no round.
+- The withdrawn are in no round, and everyone else is in the first.
+- `--each-withdrawn` has one recount for each candidate who hasn't withdrawn, by the same rules and with that candidate out too.
 
-**Checked on every count,** which stops with exit code 101 and prints no result if a check fails:
-- In every round, active and exhausted ballots add up to the valid ballots. It's proved that no round can get past these checks without adding up.
-- The valid and rejected ballots add up to the lines that were read.
-- After the last round, the piles hold exactly that round's votes. A recount has no such check, since it moves no piles.
+That stops at the figures, and doesn't say that they're the ballots' true votes.
 
-**Only tested:**
-- That the votes and transfers, with or without withdrawals, equal those of a count done one ballot at a time. They're compared on generated elections, and on 500,000 ballots through the built program.
-- That reading many lines at once, on any number of cores, gives what the plain parser does a line at a time.
-- That a recount's rounds equal those of a count that moves the piles.
+**A ranking** of any length, for any number of candidates, if it has nobody twice:
+- Packing keeps its preferences in order, and two rankings have the same words exactly when they agree.
+- Striking a name takes out just that name, keeps the others in order, and leaves the rankings stored after it alone.
+
+**A short ranking,** which is one that fits in a word:
+- Packing it from the quick reader's codes keeps its preferences too. It splits into its first preference and its later ones without loss, and those fit in a slot.
+- Its ballots are sent to its first preference, and the number that's reported as sent is what those piles hold.
+- A search of it for the first preference who is standing finds the right one.
+- It never has two slots in a section of the table.
+- Adding short rankings to a section gives each just its own ballots.
+- In a section that has only short rankings, striking a name leaves each ranking with the ballots of just those that come to it once the name is out. With up to 15 candidates, all rankings are short.
+
+Each of those is about one step, given well-formed rankings. That each step is given them, and passes them on to the next, is only tested.
+
+### Checked on every count
+If a check fails, it stops with exit code 101 and prints no result.
+- The ballots cast equal the input's lines, which are counted again from its raw bytes. It's proved that this second count is right for the bytes that it's shown, and that reading can't succeed without the check. A line that's dropped and another that's read twice would cancel out.
+- The valid and rejected ballots add up to those cast, and in every round, active and exhausted ballots add up to the valid ones. It's proved that no figures get past these checks without adding up.
+- The lot has every candidate.
+- After the last round, the piles hold exactly that round's votes.
+- With `--each-withdrawn`, each recount's last round has the votes that a plain walk through the piles gives. The shared copy also has to give every round of the plain count exactly, which covers the rounds that recounts reuse. A recount's other rounds are only checked to add up.
+
+### Only tested
+- That the votes and transfers, with or without withdrawals, equal those of a count done one ballot at a time. They're compared on generated elections, and through the built program on 500,000 ballots and on untidy files with up to 130 candidates.
+- That reading many lines at once, on any number of cores, gives what the plain parser does a line at a time, and which ballots that parser rejects.
+- Storing and merging long rankings, and striking a section that has any.
+- Dealing out an eliminated candidate's section, and the number of piles that's printed.
+- Making the recounts' copy, and looking votes up in it.
 - That reordering the ballots or the table changes neither the eliminations nor the winner.
-- Packing the rankings, merging the piles, reading the files and options, and wording the report.
+- Reading the election file and the options, and wording the report. Every line of the rounds is compared with a model's, under each tie rule.
