@@ -83,7 +83,10 @@ proof fn only_fields_below(width: Width, word: u64, count: Int) {
 
 proof fn repeated_field(width: Width, code: u64, k: Int) {
   require 0 <= k < payload_bits / width
-  claim field(width, low_bits_of(width) *% (code & ones(width)), k) == code & ones(width)
+  claim field(width, low_bits_of(width) *% (code & ones(width)), k) == code & ones(width) by {
+    // With the width known, the factor is a constant.
+    cases width
+  }
 }
 
 // What `Packing.marks` makes of a word that has been xored with a candidate.
@@ -190,9 +193,13 @@ proof fn closing_up(width: Width, word: u64, place: Int) {
 
   claim is_closed_up(width, word, place, after)
 
-  prove has_only_fields(width, after) and not is_continued(after)
+  // Without these cases, the search takes many times as long.
+  prove has_only_fields(width, after) and not is_continued(after) by { cases width }
   prove every k in 0..payload_bits / width {
     field(width, after, k) == field(width, word, if k < place { k } else { k + 1 })
+  } by {
+    // So it does without these.
+    cases width
   }
 }
 
