@@ -193,12 +193,44 @@ proof fn closing_up(width: Width, word: u64, place: Int) {
 
   claim is_closed_up(width, word, place, after)
 
-  // Without these cases, the search takes many times as long.
-  prove has_only_fields(width, after) and not is_continued(after) by { cases width }
+  no_stray_bits(width, word, kept)
   prove every k in 0..payload_bits / width {
     field(width, after, k) == field(width, word, if k < place { k } else { k + 1 })
   } by {
-    // So it does without these.
+    // A step for each operation is much quicker to prove than the whole.
+    field_of_both(width, fields & kept, (fields >> width) & ~kept, k)
+    masked_field(width, fields, place, k)
+    masked_field(width, fields >> width, place, k)
+    shifted_field(width, word, k)
+  }
+}
+
+proof fn no_stray_bits(width: Width, word: u64, kept: u64) {
+  spec fields = word & ~continues
+  spec after = (fields & kept) | ((fields >> width) & ~kept)
+
+  require has_only_fields(width, word)
+
+  claim has_only_fields(width, after) and not is_continued(after) by { cases width }
+}
+
+proof fn masked_field(width: Width, word: u64, place: Int, k: Int) {
+  require 0 <= place < payload_bits / width, 0 <= k < payload_bits / width
+  claim field(width, word & ones(place * width), k)
+      == if k < place { field(width, word, k) } else { 0 } by {
+    cases width
+  }
+
+  claim field(width, word & ~ones(place * width), k)
+      == if k < place { 0 } else { field(width, word, k) } by {
+    cases width
+  }
+}
+
+proof fn shifted_field(width: Width, word: u64, k: Int) {
+  require has_only_fields(width, word), 0 <= k < payload_bits / width
+  claim field(width, word & ~continues, k) == field(width, word, k) by { cases width }
+  claim field(width, (word & ~continues) >> width, k) == field(width, word, k + 1) by {
     cases width
   }
 }
