@@ -1,5 +1,6 @@
 // These tests run the real main on a simulated machine.
 import random
+import sim
 import server/scenarios { CommandResult, run_command, start_command, write_file }
 import ./model
 import ./samples
@@ -60,6 +61,26 @@ test "a mistake in a file stops the count, and nothing is printed" with scenario
     expect run_command("x ballots") == refusal(2, `"x": no such file or folder`)
     expect run_command("election x") == refusal(2, `"x": no such file or folder`)
     expect run_command("election").exit_code == 2
+  })
+}
+
+// The first half of one file and the second half of the other would elect Bo.
+test "ballots that are written over during the count aren't mixed with the new ones"
+    with scenarios {
+  operation = each(1..=20)
+  with_tool(() => {
+    write_file("ballots", "Bo Chen\n".repeat(400) + "Ann Lee\n".repeat(600))
+    (result, rewrite) = sim.pause_at_file_operation(
+      operation,
+      1m,
+      () => run_command("election ballots"),
+      _ => write_file("ballots", "Cy Diaz\n".repeat(600) + "Bo Chen\n".repeat(400)),
+    )
+
+    if operation == 20 { expect rewrite is none }  // So no operation was left out.
+    expect result.stdout.ends_with("Elected: Ann Lee\n")
+      or result.stdout.ends_with("Elected: Cy Diaz\n")
+      or result == refusal(2, `"ballots": it changed while it was being read`)
   })
 }
 
