@@ -84,6 +84,45 @@ test "ballots that are written over during the count aren't mixed with the new o
   })
 }
 
+type Operation = Int where 1 <= it <= 90
+
+// Returns that many bytes of ballots, in a few runs of equal ones.
+fn drawn_ballots(size: Size, seed: Int) -> Text {
+  var rng = random.new(seed), text = ""
+  for _ in 0..4 {
+    names = rng.sample(["Ann Lee", "Bo Chen", "Cy Diaz", "Di Okoro"], 1 + rng.below(4))
+    line = names.join(" > ") + "\n"
+    text.add(line.repeat(size / 4 / line.size))
+  }
+
+  text.pad_end(size)
+}
+
+// The larger size is read in stretches, and the smaller as a stream.
+test "whenever the ballots change, one version is counted whole, or the count says why not" (
+  seed: u32,
+  operation: Operation,
+) with scenarios {
+  (size, at) = each((20_000, 1 + operation % 10), (4_400_000, operation))
+  before = drawn_ballots(size, seed)
+  other = drawn_ballots(size, Int(seed) + 1)
+  after = each(other, before + other, before.first_bytes(size / 2))
+  with_tool(() => {
+    write_file("before", before)
+    write_file("ballots", before)
+    (result, _) = sim.pause_at_file_operation(
+      at,
+      1m,
+      () => run_command("election ballots"),
+      _ => write_file("ballots", after),
+    )
+
+    expect result == refusal(2, `"ballots": it changed while it was being read`)
+      or result == run_command("election before")
+      or result == run_command("election ballots")
+  })
+}
+
 test "a reader that goes away ends the tool with 141" with scenarios {
   with_tool(() => {
     process = start_command("election ballots")
