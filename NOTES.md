@@ -23,4 +23,5 @@ SPEC.md leaves these to the union's own rules. Each has the answer that the prog
 - If no ballot is active in the first round, nobody is elected, even a sole candidate, and the exit code is 0.
 - Two declared names can't differ only in case, or in how an accent is encoded.
 - Candidates are listed in the order that they were declared, and those in a tie in the lot's order.
+- A ballots file that's written over, added to or cut while it's read stops the count. That's judged by its size and modification time, so it isn't noticed through a pipe, or on standard input that something else has begun to read.
 - Nothing is printed unless the whole count has succeeded.

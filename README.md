@@ -29,7 +29,7 @@ The first count prints [example/report.txt](example/report.txt), which ends:
 
 `--withdraw NAME` counts as if that candidate hadn't stood, and can be repeated. `--each-withdrawn` also recounts without each candidate in turn, from one copy of the piles that are already in memory, and lists who would win.
 
-The exit code is 1 for a mistake in a file, 2 for a wrong option or a file that can't be read, and 3 if output was lost.
+The exit code is 1 for a mistake in a file, 2 for a wrong option or a file that can't be read or that changes during the count, and 3 if output was lost.
 
 ## The election file
 Write it before the vote. A name can't contain `>` or `=`, and a line that begins with `#` is a comment.
@@ -106,6 +106,7 @@ If a check fails, it stops with exit code 101 and prints no result.
 ### Only tested
 - That the votes and transfers, with or without withdrawals, equal those of a count done one ballot at a time. They're compared on generated elections, and through the built program on 500,000 ballots and on untidy files with up to 130 candidates.
 - That reading many lines at once, on any number of cores, gives what the plain parser does a line at a time, and which ballots that parser rejects.
+- That a ballots file that changes while it's read is either counted as one whole version or refused.
 - Storing and merging long rankings, and striking a section that has any.
 - Dealing out an eliminated candidate's section, and the number of piles that's printed.
 - Making the recounts' copy, and looking votes up in it.

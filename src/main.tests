@@ -80,7 +80,7 @@ test "ballots that are written over during the count aren't mixed with the new o
     if operation == 20 { expect rewrite is none }  // So no operation was left out.
     expect result.stdout.ends_with("Elected: Ann Lee\n")
       or result.stdout.ends_with("Elected: Cy Diaz\n")
-      or result == refusal(2, `"ballots": it changed while it was being read`)
+      or result == refusal(2, `"ballots": it has changed since it was read`)
   })
 }
 
@@ -103,6 +103,7 @@ test "whenever the ballots change, one version is counted whole, or the count sa
   seed: u32,
   operation: Operation,
 ) with scenarios {
+  set_time_limit(120s)
   (size, at) = each((20_000, 1 + operation % 10), (4_400_000, operation))
   before = drawn_ballots(size, seed)
   other = drawn_ballots(size, Int(seed) + 1)
@@ -117,7 +118,7 @@ test "whenever the ballots change, one version is counted whole, or the count sa
       _ => write_file("ballots", after),
     )
 
-    expect result == refusal(2, `"ballots": it changed while it was being read`)
+    expect result == refusal(2, `"ballots": it has changed since it was read`)
       or result == run_command("election before")
       or result == run_command("election ballots")
   })

@@ -27,21 +27,52 @@ pub fn read_ballots(path: Path?, roll: Roll) -> BallotBox {
   file = if path is some(named) {
     io.open(named)
   } else {
-    io.open_stdin() else return read_stream(io.stdin(), roll, stream_bytes)
+    io.open_stdin() else return read_stream(io.stdin(), roll, stream_bytes).confirmed()
   }
 
-  // A small file is read to its end, as those in /proc aren't the size that they say.
   stat = file.stat()
-  if stat.kind is :file and stat.size > stretch_bytes {
-    read_file(file, stat.size, roll, stretch_bytes)
+  if stat.kind is :file {
+    read_unchanged(file, stat, roll).confirmed()
   } else {
-    read_stream(file.into_reader(), roll, stream_bytes)
+    read_stream(file.into_reader(), roll, stream_bytes).confirmed()
   }
 }
 
-// Each core reads its own stretches. Anything that's appended meanwhile is left out.
-fn read_file(file: io.File, size: Size, roll: Roll, step: Size) -> BallotBox {
-  claim if succeeds { Census.confirm(size: size, cast: result.cast) returned _ }
+// The ballots in an input of `size` bytes, and the second count of its lines.
+type Reading { box: BallotBox, seen: Census, size: Size }
+
+fn Reading.confirmed(take self) -> BallotBox {
+  @seen.confirm(@size, @box.cast)
+  take @box
+}
+
+// Fails if the file changes meanwhile. What was read may then be a mix of two versions, so even a
+// mistake that was found in it isn't reported.
+fn read_unchanged(file: io.File, before: io.Stat, roll: Roll) -> Reading {
+  reading = {
+    // A small file is read to its end, as those in /proc aren't the size that they say.
+    if before.size > stretch_bytes {
+      read_file(file, before.size, roll, stretch_bytes)
+    } else {
+      read_stream(file.reader(), roll, stream_bytes)
+    }
+  } catch e {
+    require_unchanged(file, before)
+    fail e
+  }
+
+  require_unchanged(file, before)
+  reading
+}
+
+fn require_unchanged(file: io.File, before: io.Stat) {
+  now = file.stat()
+  if now.size != before.size or now.modified != before.modified { fail file.error(:changed) }
+}
+
+// Each core reads its own stretches.
+fn read_file(file: io.File, size: Size, roll: Roll, step: Size) -> Reading {
+  claim if succeeds { result.size == size }
 
   (box, whole) = cores.fold(
     List.filled_by(size.ceil_div(step), i => i * step),
@@ -63,8 +94,7 @@ fn read_file(file: io.File, size: Size, roll: Roll, step: Size) -> BallotBox {
     },
   )
 
-  whole.confirm(size, box.cast)
-  box
+  Reading { box, seen: whole, size }
 }
 
 type Stream { reader: io.Reader, lines: streams.LineReader, seen: Census }
@@ -89,15 +119,13 @@ fn Piece.read(self, roll: Roll) -> Batch {
 }
 
 // The cores take turns to read from the stream.
-fn read_stream(take reader: io.Reader, roll: Roll, step: Size) -> BallotBox {
-  claim if succeeds { Census.confirm(cast: result.cast) returned _ }
-
+fn read_stream(take reader: io.Reader, roll: Roll, step: Size) -> Reading {
   lines = streams.LineReader.new_batching(system.no_limit, step)
   var stream = Stream { reader, lines, seen: Census.new(0) }, box = BallotBox.new(roll)
 
   // A short input takes less time to read than the cores do to start.
   while stream.lines.at < step {
-    piece = stream.next() else return stream.confirmed(box)
+    piece = stream.next() else return stream.finish(box)
     box.add(piece.read(roll))
   }
 
@@ -110,12 +138,11 @@ fn read_stream(take reader: io.Reader, roll: Roll, step: Size) -> BallotBox {
     (edit so_far, take batch) => so_far.add(batch),
   )
 
-  ended.confirmed(full_box)
+  ended.finish(full_box)
 }
 
-fn Stream.confirmed(self, take box: BallotBox) -> BallotBox {
-  @seen.confirm(@seen.to, box.cast)
-  box
+fn Stream.finish(self, take box: BallotBox) -> Reading {
+  Reading { box, seen: @seen, size: @seen.to }
 }
 
 // The lines that begin at the offsets in `from..to`, in an input of `size` bytes. The last of them

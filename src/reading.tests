@@ -45,8 +45,8 @@ fn check_cuts(text: Str, step: Step) {
   roll = sample_roll()
   io.save("ballots", text)
   expected = outcome(() => line_by_line("ballots", roll))
-  expect outcome(() => read_file(io.open("ballots"), text.size, roll, step)) == expected
-  expect outcome(() => read_stream(io.reader("ballots"), roll, step)) == expected
+  expect outcome(() => read_file(io.open("ballots"), text.size, roll, step).confirmed()) == expected
+  expect outcome(() => read_stream(io.reader("ballots"), roll, step).confirmed()) == expected
 }
 
 test "where the input is cut makes no difference" (parts: List<Part>, step: Step) {
@@ -64,7 +64,8 @@ test "a byte-order mark is dropped only at the start, and the last line needs no
 test "a line may be longer than the buffer, and than a stretch" {
   text = "Bo\nAnn >{" ".repeat(2 * buffer_bytes)}Bo\nAnn\n"
   io.save("ballots", text)
-  box = read_file(io.open("ballots"), text.size, sample_roll(), each(50_000, stretch_bytes))
+  step = each(50_000, stretch_bytes)
+  box = read_file(io.open("ballots"), text.size, sample_roll(), step).confirmed()
   expect box.cast == 3 and box.piles.size() == 3 and box.piles.first_preferences() == [2, 1]
 }
 
@@ -76,9 +77,9 @@ test "a file that gets shorter while it's read isn't counted" {
 test "the first unknown name is reported, whichever core finishes first" {
   text = "Ann\nBo\nBo\nAl\nAnn\nCy\nDi\n"
   io.save("ballots", text)
-  file = io.open("ballots")
+  (file, roll) = (io.open("ballots"), sample_roll())
   simulate(() => {
-    found = outcome(() => read_file(file, text.size, sample_roll(), 4)) catch io.Error(_) { return }
+    found = outcome(() => read_file(file, text.size, roll, 4).box) catch io.Error(_) { return }
     expect found == `4: "Al" isn't a candidate`
   })
 }
