@@ -52,6 +52,13 @@ test "without a valid ballot, nobody is elected" with scenarios {
   })
 }
 
+test "an empty file that was saved with a byte-order mark has no ballots" with scenarios {
+  with_tool(() => {
+    write_file("empty", "\u{feff}")
+    expect run_command("election empty").stdout.starts_with("Ballots: 0 cast, 0 valid\nTies:")
+  })
+}
+
 test "a mistake in a file stops the count, and nothing is printed" with scenarios {
   with_tool(() => {
     write_file("typo", "Ann Lee\nAnn Lee > Bo Chan\n")
