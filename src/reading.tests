@@ -61,6 +61,17 @@ test "a byte-order mark is dropped only at the start, and the last line needs no
   }
 }
 
+test "a byte-order mark before the ballots makes no difference" (parts: List<Part>, step: Step) {
+  text = text_of(parts.filter(part => part != :mark))
+  roll = sample_roll()
+  io.save("plain", text)
+  io.save("marked", byte_order_mark + text)
+  size = byte_order_mark.size + text.size
+  expected = outcome(() => line_by_line("plain", roll))
+  expect outcome(() => read_file(io.open("marked"), size, roll, step).confirmed()) == expected
+  expect outcome(() => read_stream(io.reader("marked"), roll, step).confirmed()) == expected
+}
+
 test "a line may be longer than the buffer, and than a stretch" {
   text = "Bo\nAnn >{" ".repeat(2 * buffer_bytes)}Bo\nAnn\n"
   io.save("ballots", text)
