@@ -18,6 +18,7 @@ const buffer_bytes = 1 << 16
 // How much is read at a time to find the end of one line.
 const peek_bytes = 4096
 
+// It isn't part of the input, whose offsets and size count from after it.
 const byte_order_mark = "\u{feff}"
 
 // Reads standard input if there's no path.
@@ -71,18 +72,23 @@ fn require_unchanged(file: io.File, before: io.Stat) {
 }
 
 // Each core reads its own stretches.
-fn read_file(file: io.File, size: Size, roll: Roll, step: Size) -> Reading {
-  claim if succeeds { result.size == size }
+fn read_file(file: io.File, file_size: Size, roll: Roll, step: Size) -> Reading {
+  claim if succeeds {
+    result.size == file_size or result.size == file_size - byte_order_mark.size
+  }
 
+  head = file.reader(max_bytes: min(file_size, byte_order_mark.size)).read_all()
+  start = if head == byte_order_mark.bytes { head.size } else { 0 }
+  size = file_size - start
   (box, whole) = cores.fold(
     List.filled_by(size.ceil_div(step), i => i * step),
     :in_order,
     (BallotBox.new(roll), Census.new(0)),
     from => {
-      stretch = Stretch { from, to: min(from + step, size), size, may_have_mark: true }
+      stretch = Stretch { from, to: min(from + step, size), size }
       var seen = Census.new(from)
       batch = stretch.read(roll, (at, edit into) => {
-        if file.read_at(at, edit into) < into.size { fail file.error(:busy) }
+        if file.read_at(start + at, edit into) < into.size { fail file.error(:busy) }
         seen.see(at, into, limit: stretch.to)
       })
 
@@ -98,10 +104,9 @@ fn read_file(file: io.File, size: Size, roll: Roll, step: Size) -> Reading {
 }
 
 type Stream { reader: io.Reader, lines: streams.LineReader, seen: Census }
-type Piece { lines: List<u8>, is_first: Bool }
 
-fn Stream.next(edit self) -> Piece? {
-  is_first = @lines.at == 0
+// Returns some more whole lines.
+fn Stream.next(edit self) -> List<u8>? {
   has_more = @lines.next(() => {
     chunk = try @reader.next()
     @seen.see(@seen.to, chunk, limit: @seen.to + chunk.size)
@@ -110,23 +115,26 @@ fn Stream.next(edit self) -> Piece? {
     panic("lines have no limit")
   }
 
-  if has_more { Piece { lines: @lines.take_line_with_ending(), is_first } } else { none }
+  if has_more { @lines.take_line_with_ending() } else { none }
 }
 
-fn Piece.read(self, roll: Roll) -> Batch {
-  stretch = Stretch { from: 0, to: @lines.size, size: @lines.size, may_have_mark: @is_first }
-  stretch.read(roll, (at, edit into) => { into.copy_from(@lines[at..at + into.size]) })
+fn read_piece(piece: [u8], roll: Roll) -> Batch {
+  stretch = Stretch { from: 0, to: piece.size, size: piece.size }
+  stretch.read(roll, (at, edit into) => { into.copy_from(piece[at..at + into.size]) })
 }
 
 // The cores take turns to read from the stream.
 fn read_stream(take reader: io.Reader, roll: Roll, step: Size) -> Reading {
+  _ = reader.fill(byte_order_mark.size)
+  if reader.buffered().starts_with(byte_order_mark) { reader.skip(byte_order_mark.size) }
+
   lines = streams.LineReader.new_batching(system.no_limit, step)
   var stream = Stream { reader, lines, seen: Census.new(0) }, box = BallotBox.new(roll)
 
   // A short input takes less time to read than the cores do to start.
   while stream.lines.at < step {
     piece = stream.next() else return stream.finish(box)
-    box.add(piece.read(roll))
+    box.add(read_piece(piece, roll))
   }
 
   (full_box, ended) = cores.fold_stream(
@@ -134,7 +142,7 @@ fn read_stream(take reader: io.Reader, roll: Roll, step: Size) -> Reading {
     Stream.next,
     :in_order,
     box,
-    piece => piece.read(roll),
+    piece => read_piece(piece, roll),
     (edit so_far, take batch) => so_far.add(batch),
   )
 
@@ -147,7 +155,7 @@ fn Stream.finish(self, take box: BallotBox) -> Reading {
 
 // The lines that begin at the offsets in `from..to`, in an input of `size` bytes. The last of them
 // may end much later.
-data Stretch { from: Size, to: Size, size: Size, may_have_mark: Bool }
+data Stretch { from: Size, to: Size, size: Size }
 
 // `fill` has to fill a slice with the input's bytes at an offset.
 fn Stretch.read<E>(self, roll: Roll, fill: fn(Int, edit [u8]) fails E) -> Batch {
@@ -156,18 +164,14 @@ fn Stretch.read<E>(self, roll: Roll, fill: fn(Int, edit [u8]) fails E) -> Batch 
   while at < @to {
     edit text = buffer[..min(buffer_bytes, @to - at)]
     fill(at, edit text)
-    has_mark = at == 0 and @may_have_mark
 
     // A line that's cut off is read again, from its start.
-    if not has_mark and text.find_last('\n') is some(last) {
+    if text.find_last('\n') is some(last) {
       clerk.add_lines(roll, buffer, last + 1)
       at += last + 1
     } else {
       line = @line_at(at, edit buffer, fill)
-      clerk.add_line(
-        roll,
-        if has_mark { line.strip_prefix(byte_order_mark) else line } else { line },
-      )
+      clerk.add_line(roll, line)
       at += line.size + 1
     }
   }

@@ -36,7 +36,7 @@ fn outcome<E>(read: fn() -> BallotBox fails E | Mistake) -> Text {
 // The plain way to read the file.
 fn line_by_line(path: Path, roll: Roll) -> BallotBox {
   var clerk = Clerk.new(roll), box = BallotBox.new(roll)
-  io.reader(path).each_line(line => clerk.add_line(roll, line))
+  for line in io.read_text(path).lines() { clerk.add_line(roll, line) }
   box.add(clerk.finish())
   box
 }
