@@ -63,7 +63,7 @@ Without AVX-512 it takes about 40% longer. The machine is shared, and took twice
 - **Reading** is done on all cores. It's quickest with up to 127 candidates, names of up to 61 bytes, and ranks separated by ` > ` or `>`. Any other line goes to a plain parser, which is several times slower.
 - **A ranking** is kept in its hash slot, with its count, if it fits in 63 bits. That's any ranking of up to 15 candidates, or 12 preferences among up to 31. Longer ones go in a side array, and a large pile keeps most of its count beside the table.
 - **Every round** visits every pile, with a core to each section. A count of 2,000 candidates takes over a second.
-- **A recount** moves no piles. It looks each round's votes up in the shared copy, or takes them from a rehearsal of the plain count on that copy, if that had the same candidates standing. Recounting for each of hundreds of candidates takes many seconds.
+- **A recount** moves no piles. It looks each round's votes up in the shared copy, or takes them from a rehearsal of the plain count on that copy, if that had the same candidates standing. Recounting for each of hundreds of candidates is slow: on 300,000 ballots it took 2 s for 100 candidates, 11 s for 200 and 50 s for 400.
 
 ## What's proved, checked and tested
 That a count equals one done a ballot at a time isn't proved from end to end. The counting rules and several steps beneath them are, and the joins between those are checked or tested.
@@ -79,7 +79,7 @@ These are about calls that finish.
 - The withdrawn are in no round, and everyone else is in the first.
 - `--each-withdrawn` has one recount for each candidate who hasn't withdrawn, by the same rules and with that candidate out too.
 
-That stops at the figures, and doesn't say that they're the ballots' true votes.
+That stops at the figures, and doesn't say that they're the ballots' true votes. Which round is said to have settled a tie is only tested.
 
 **A ranking** of any length, for any number of candidates, if it has nobody twice:
 - Packing keeps its preferences in order, and two rankings have the same words exactly when they agree.
@@ -90,7 +90,7 @@ That stops at the figures, and doesn't say that they're the ballots' true votes.
 - Its ballots are sent to its first preference, and the number that's reported as sent is what those piles hold.
 - A search of it for the first preference who is standing finds the right one.
 - It never has two slots in a section of the table.
-- Adding short rankings to a section gives each just its own ballots.
+- Adding a batch that has only short rankings to a section gives each just its own ballots.
 - In a section that has only short rankings, striking a name leaves each ranking with the ballots of just those that come to it once the name is out. With up to 15 candidates, all rankings are short.
 
 Each of those is about one step, given well-formed rankings. That each step is given them, and passes them on to the next, is only tested.
@@ -101,13 +101,13 @@ If a check fails, it stops with exit code 101 and prints no result.
 - The valid and rejected ballots add up to those cast, and in every round, active and exhausted ballots add up to the valid ones. It's proved that no figures get past these checks without adding up.
 - The lot has every candidate.
 - After the last round, the piles hold exactly that round's votes.
-- With `--each-withdrawn`, each recount's last round has the votes that a plain walk through the piles gives. The shared copy also has to give every round of the plain count exactly, which covers the rounds that recounts reuse. A recount's other rounds are only checked to add up.
+- With `--each-withdrawn`, each recount's last round has the votes that a plain walk through the piles gives. The shared copy also has to give every round of the plain count exactly, which covers the rounds that recounts reuse. A recount's other rounds are only checked to add up, so these checks could miss a wrong elimination there, and the wrong winner that followed. `--withdraw` counts by moving the piles, and so gives a second opinion.
 
 ### Only tested
 - That the votes and transfers, with or without withdrawals, equal those of a count done one ballot at a time. They're compared on generated elections, and through the built program on 500,000 ballots and on untidy files with up to 130 candidates.
 - That reading many lines at once, on any number of cores, gives what the plain parser does a line at a time, and which ballots that parser rejects.
 - That a ballots file that changes while it's read is either counted as one whole version or refused.
-- Storing and merging long rankings, and striking a section that has any.
+- Storing and merging long rankings, and adding a batch or striking a section that has any.
 - Dealing out an eliminated candidate's section, and the number of piles that's printed.
 - Making the recounts' copy, and looking votes up in it.
 - That reordering the ballots or the table changes neither the eliminations nor the winner.

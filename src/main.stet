@@ -75,7 +75,7 @@ fn read_ballots(file: cli.FileOrDash, names: [Text]) -> BallotBox {
 
 // Nothing is printed until the count has finished and passed its checks.
 fn run(options: Options) {
-  // The rounds that are reported are those of the ballots that were read, by the declared rule.
+  // The rounds that are reported add up to the valid ballots that were read, and keep the rules.
   claim before report.rounds(_, reported) {
     last read_election returned election_read
       and last find_withdrawn returned leavers
