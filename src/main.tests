@@ -10,6 +10,9 @@ const example_election: Str = embed "../example/election.txt"
 const example_ballots: Str = embed "../example/ballots.txt"
 const example_report: Str = embed "../example/report.txt"
 
+const three_candidates =
+  "candidate: Ann\ncandidate: Bob\ncandidate: Cyd\nties: lot\nlot: Ann > Bob > Cyd\n"
+
 fn with_tool(scene: fn()) {
   scenarios.run(
     main,
@@ -68,6 +71,15 @@ test "a mistake in a file stops the count, and nothing is printed" with scenario
     expect run_command("x ballots") == refusal(2, `"x": no such file or folder`)
     expect run_command("election x") == refusal(2, `"x": no such file or folder`)
     expect run_command("election").exit_code == 2
+  })
+}
+
+test "the mark in the middle of two files that were joined is shown" with scenarios {
+  with_tool(() => {
+    write_file("three", three_candidates)
+    joined = "\u{feff}Ann > Bob\r\nBob\r\n" + "\u{feff}Ann\r\nCyd > Ann\r\n"
+    expect run_command("three -", input: joined)
+      == refusal(1, `-:3: "<U+FEFF>Ann" isn't a candidate`)
   })
 }
 
