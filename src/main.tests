@@ -83,6 +83,75 @@ test "the mark in the middle of two files that were joined is shown" with scenar
   })
 }
 
+// The first and last code of each range, copied from Unicode's lists. The spaces are its white
+// space, less the ordinary one and the control characters.
+const default_ignorables: List<(Int, Int)> = [
+  (0xad, 0xad),
+  (0x34f, 0x34f),
+  (0x61c, 0x61c),
+  (0x115f, 0x1160),
+  (0x17b4, 0x17b5),
+  (0x180b, 0x180f),
+  (0x200b, 0x200f),
+  (0x202a, 0x202e),
+  (0x2060, 0x206f),
+  (0x3164, 0x3164),
+  (0xfe00, 0xfe0f),
+  (0xfeff, 0xfeff),
+  (0xffa0, 0xffa0),
+  (0xfff0, 0xfff8),
+  (0x1bca0, 0x1bca3),
+  (0x1d173, 0x1d17a),
+  (0xe0000, 0xe0fff),
+]
+
+const other_spaces: List<(Int, Int)> = [
+  (0xa0, 0xa0),
+  (0x1680, 0x1680),
+  (0x2000, 0x200a),
+  (0x2028, 0x2029),
+  (0x202f, 0x202f),
+  (0x205f, 0x205f),
+  (0x3000, 0x3000),
+]
+
+const hidden_ranges: List<(Int, Int)> = default_ignorables + other_spaces
+
+// Gives a name with these characters in it, in each place where a name can be unknown.
+fn check_unknown_name(codes: [Int]) {
+  var name = "X", shown = "X"
+  for code in codes {
+    c = Char.of(u32(code)) else continue
+
+    // These would end the name, or can't be in an argument, or stand for a stray byte in one.
+    if c is '\n' | '>' | '=' | '\'' | '\u{0}' | '\u{10fe80}'..='\u{10feff}' { continue }
+    is_hidden = hidden_ranges.any(((first, last)) => first <= code <= last)
+    name.push_char(c)
+    shown.add(if is_hidden { "<U+{code.hex(4).upper_ascii()}>" } else { "{c}" })
+  }
+
+  message = "{system.unquoted_line("\"{shown}x\" isn't a candidate")}"
+  with_tool(() => {
+    expect run_command("election -", input: "{name}x\n") == refusal(1, "-:1: {message}")
+    expect run_command("election -", input: "Bo Chen = {name}x") == refusal(1, "-:1: {message}")
+    write_file("odd", "candidate: Ann\nties: lot\nlot: Ann > {name}x\n")
+    expect run_command("odd ballots") == refusal(1, "odd:3: {message}")
+    expect run_command("election ballots -w '{name}x'") == refusal(2, "--withdraw: {message}")
+  })
+}
+
+test "in any unknown name, just what's hidden is written as its code" (drawn: List<Char>)
+    with scenarios {
+  check_unknown_name(drawn.map(c => Int(c)))
+}
+
+test "that holds for every hidden character, its neighbors, and all of Latin-1" with scenarios {
+  (first, last) = (hidden_ranges + [(1, 0xff)])[each(0..=hidden_ranges.size)]
+  for codes in List.filled_by(last - first + 3, i => first - 1 + i).chunks(256) {
+    check_unknown_name(codes)
+  }
+}
+
 // The first half of one file and the second half of the other would elect Bo.
 test "ballots that are written over during the count aren't mixed with the new ones"
     with scenarios {
