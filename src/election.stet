@@ -104,5 +104,20 @@ fn parse_lot(line: Int, text: Str, names: [Text]) -> List<Candidate> {
 }
 
 pub fn unknown_name(line: Int, name: [u8]) -> Mistake {
-  Mistake { line, message: "\"{name.utf8_lossy()}\" isn't a candidate" }
+  Mistake { line, message: not_a_candidate(name.utf8_lossy()) }
+}
+
+// The name may look just like a candidate's, so what's hidden in it is written as its code.
+pub fn not_a_candidate(name: Str) -> Text {
+  var shown = ""
+  for c in name.chars {
+    if is_hidden(c) { shown.add("<U+{Int(c).hex(4).upper_ascii()}>") } else { shown.push_char(c) }
+  }
+
+  "\"{shown}\" isn't a candidate"
+}
+
+// Control characters are left to the log, though some of them count as spaces.
+fn is_hidden(c: Char) -> Bool {
+  unicode.is_default_ignorable(c) or (c.is_space() and c != ' ' and unicode.category(c) != :control)
 }

@@ -55,7 +55,7 @@ fn find_withdrawn(declared: Election, names: [Text]) -> List<Candidate> {
   for name in names {
     candidate = declared.find(name) else fail Failure {
       trouble: :bad_option,
-      message: "--withdraw: \"{name}\" isn't a candidate",
+      message: "--withdraw: {election.not_a_candidate(name)}",
     }
 
     withdrawn.push_unique(candidate)
