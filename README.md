@@ -97,7 +97,7 @@ Each of those is about one step, given well-formed rankings. That each step is g
 
 ### Checked on every count
 If a check fails, it stops with exit code 101 and prints no result.
-- The ballots cast equal the input's lines, which are counted again from its raw bytes. It's proved that this second count is right for the bytes that it's shown, and that reading can't succeed without the check. A line that's dropped and another that's read twice would cancel out.
+- The ballots cast equal the input's lines, which are counted again from its raw bytes. It's proved that this second count is right for the bytes that it's shown, and that reading can't succeed without the check. For a file of over 4 MiB that doesn't change, it's also proved that the check covers the file's whole size, less a real byte-order mark. A line that's dropped and another that's read twice would cancel out.
 - The valid and rejected ballots add up to those cast, and in every round, active and exhausted ballots add up to the valid ones. It's proved that no figures get past these checks without adding up.
 - The lot has every candidate.
 - After the last round, the piles hold exactly that round's votes.
@@ -106,6 +106,7 @@ If a check fails, it stops with exit code 101 and prints no result.
 ### Only tested
 - That the votes and transfers, with or without withdrawals, equal those of a count done one ballot at a time. They're compared on generated elections, and through the built program on 500,000 ballots and on untidy files with up to 130 candidates.
 - That reading many lines at once, on any number of cores, gives what the plain parser does a line at a time, and which ballots that parser rejects.
+- That a smaller file or a pipe is read to its end, and loses only a real byte-order mark from its start.
 - That a ballots file that changes while it's read is either counted as one whole version or refused.
 - Storing and merging long rankings, and adding a batch or striking a section that has any.
 - Dealing out an eliminated candidate's section, and the number of piles that's printed.

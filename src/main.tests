@@ -62,6 +62,41 @@ test "an empty file that was saved with a byte-order mark has no ballots" with s
   })
 }
 
+// The larger file is read in stretches.
+test "a name that begins with a byte-order mark's first byte is read whole" with scenarios {
+  with_tool(() => {
+    write_file("kana", "candidate: ｱﾝ\ncandidate: Bob\nties: lot\nlot: ｱﾝ > Bob\n")
+    ballots = "ｱﾝ > Bob\nBob\nｱﾝ\n"
+    write_file("few", ballots)
+    expect run_command("kana few") == CommandResult {
+      stdout: """
+        Ballots: 3 cast, 3 valid
+        Ties: lot
+        Lot: ｱﾝ > Bob
+
+        Round 1: 3 active ballots in 3 piles, 2 to win
+          ｱﾝ           2
+          Bob          1
+          (exhausted)  0
+          (valid)      3
+
+        Elected: ｱﾝ
+
+        """,
+    }
+
+    write_file("many", ballots.repeat(200_000))
+    expect rounds_in(run_command("kana many").stdout) == [
+      "Round 1: 600,000 active ballots in 3 piles, 300,001 to win",
+      "ｱﾝ 400,000",
+      "Bob 200,000",
+      "(exhausted) 0",
+      "(valid) 600,000",
+      "Elected: ｱﾝ",
+    ]
+  })
+}
+
 test "a mistake in a file stops the count, and nothing is printed" with scenarios {
   with_tool(() => {
     write_file("typo", "Ann Lee\nAnn Lee > Bo Chan\n")

@@ -21,9 +21,28 @@ const peek_bytes = 4096
 // It isn't part of the input, whose offsets and size count from after it.
 const byte_order_mark = "\u{feff}"
 
+spec fn size_without_mark(contents: [u8]) -> Int {
+  contents.size - if contents.starts_with([0xef, 0xbb, 0xbf]) { 3 } else { 0 }
+}
+
 // Reads standard input if there's no path.
 pub fn read_ballots(path: Path?, roll: Roll) -> BallotBox {
+  claim never uses files except [files.read]
   claim if succeeds { Census.confirm(cast: result.cast) returned _ }
+
+  // The lines of a large file are confirmed for the whole of it, whatever was read.
+  claim before Census.confirm(_, size, _) {
+    every io.File.stat(opened) returned found {
+      every contents: List<u8> {
+        if found.kind is :file
+            and found.size > stretch_bytes
+            and found.size == contents.size
+            and io.holds(opened.name, contents) {
+          size == size_without_mark(contents)
+        }
+      }
+    }
+  }
 
   file = if path is some(named) {
     io.open(named)
@@ -77,8 +96,14 @@ fn read_file(file: io.File, file_size: Size, roll: Roll, step: Size) -> Reading 
     result.size == file_size or result.size == file_size - byte_order_mark.size
   }
 
-  head = file.reader(max_bytes: min(file_size, byte_order_mark.size)).read_all()
-  start = if head == byte_order_mark.bytes { head.size } else { 0 }
+  claim every contents: List<u8> {
+    if succeeds and contents.size == file_size and io.holds(file.name, contents) {
+      result.size == size_without_mark(contents)
+    }
+  }
+
+  head = file.read_exact(0, byte_order_mark.size)
+  start = if head == byte_order_mark.bytes { byte_order_mark.size } else { 0 }
   size = file_size - start
   (box, whole) = cores.fold(
     List.filled_by(size.ceil_div(step), i => i * step),

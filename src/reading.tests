@@ -1,4 +1,6 @@
+import sim
 import system { FakeDisk }
+import tasks
 import ./election { Mistake }
 
 with Fs, Disk, FileInfo, FileControl = FakeDisk.new()
@@ -70,6 +72,26 @@ test "a byte-order mark before the ballots makes no difference" (parts: List<Par
   expected = outcome(() => line_by_line("plain", roll))
   expect outcome(() => read_file(io.open("marked"), size, roll, step).confirmed()) == expected
   expect outcome(() => read_stream(io.reader("marked"), roll, step).confirmed()) == expected
+}
+
+// In UTF-8 the mark is EF BB BF, and these letters are EF BD B1, EF BB BB, EF BA BF and E7 BB BF.
+test "a first letter whose bytes are nearly a byte-order mark's is kept" {
+  name = each("\u{ff71}", "\u{fefb}", "\u{febf}", "\u{7eff}") + "n"
+  text = "{each("", byte_order_mark)}{name}\n"
+  io.save("ballots", text)
+  roll = Roll.new([name, "n"])
+  expect read_file(io.open("ballots"), text.size, roll, 4).confirmed().piles.first_preferences()
+    == [1, 0]
+  expect read_stream(io.reader("ballots"), roll, 4).confirmed().piles.first_preferences() == [1, 0]
+}
+
+test "an end of the file that wasn't read stops the count" {
+  sim.allow_panics(1)
+  io.save("ballots", "Ann\nBo\nBo\n")
+  part = read_file(io.open("ballots"), 4, sample_roll(), 4)
+  expect tasks.isolated(
+    () => Reading { ..part, size: 10 }.confirmed().cast
+  ) fails tasks.StopReport { .. }
 }
 
 test "a line may be longer than the buffer, and than a stretch" {
