@@ -30,6 +30,7 @@
 - Two declared names can't differ only in case, or in how an accent is encoded.
 - Candidates are listed in the order that they were declared, and those in a tie in the lot's order.
 - A ballots file that's written over, added to or cut while it's read stops the count. That's judged by its size and modification time, so it isn't noticed through a pipe, or on standard input that something else has begun to read.
-- `--cast` takes a whole number, 0 or more, which counts valid and rejected ballots together. The first of these that applies is reported: a file that changed, an unknown name, more or fewer ballots than that, and a last line with no line feed.
+- `--cast` takes a whole number, 0 or more, without commas. One that doesn't fit in 63 bits is a wrong option too.
+- With `--cast`, the first of these that applies is reported: a file that changed, an unknown name, more or fewer ballots than that, and a last line with no line feed.
 - An input that's empty, or has only a byte-order mark, has no last line, and so passes `--cast 0`.
 - Nothing is printed unless the whole count has succeeded.

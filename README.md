@@ -3,7 +3,7 @@
 Counts a ranked-choice election for one seat, and prints every round's votes and transfers. Identical rankings are merged into piles in a flat hash table, which has a section for each first preference. Each round eliminates the weakest candidate and rehashes the piles that had that name, which merge further. The first to hold more than half of the active ballots is elected.
 
     stet build -o tmp/pilecount
-    tmp/pilecount example/election.txt example/ballots.txt
+    tmp/pilecount example/election.txt example/ballots.txt --cast 21
     tmp/pilecount example/election.txt example/ballots.txt --withdraw "Bo Chen"
     tmp/pilecount example/election.txt - --each-withdrawn < example/ballots.txt
 
@@ -27,9 +27,11 @@ The first count prints [example/report.txt](example/report.txt), which ends:
 
     Elected: Bo Chen
 
+**Give `--cast N` for any real count,** where N is the number of ballots that were received, valid and rejected together. The count then stops if there are more or fewer, or if the last line doesn't end in a line feed, as it may have been cut short. Otherwise the report is the same. Without `--cast`, a cut goes unnoticed: a copy or a pipe that has lost its end is counted as far as it goes, and can elect the wrong person. A cut within the last ballot is also missed if an editor or a filter has since added a line feed.
+
 `--withdraw NAME` counts as if that candidate hadn't stood, and can be repeated. `--each-withdrawn` also recounts without each candidate in turn, from one copy of the piles that are already in memory, and lists who would win.
 
-The exit code is 1 for a mistake in a file, 2 for a wrong option or a file that can't be read or that changes during the count, and 3 if output was lost.
+The exit code is 1 for a mistake in a file or ballots that don't pass `--cast`, 2 for a wrong option or a file that can't be read or that changes during the count, and 3 if output was lost.
 
 ## The election file
 Write it before the vote. A name can't contain `>` or `=`, and a line that begins with `#` is a comment.
@@ -81,6 +83,10 @@ These are about calls that finish.
 
 That stops at the figures, and doesn't say that they're the ballots' true votes. Which round is said to have settled a tie is only tested.
 
+**With `--cast`:**
+- No round is reported unless that many ballots were read, and the check for a cut has passed.
+- That check passes just when the bytes that it's shown have that many lines, and are empty or end in a line feed. So given the true number, it refuses ballots that were cut at any byte. That it's shown the input's own bytes is only tested.
+
 **A ranking** of any length, for any number of candidates, if it has nobody twice:
 - Packing keeps its preferences in order, and two rankings have the same words exactly when they agree.
 - Striking a name takes out just that name, keeps the others in order, and leaves the rankings stored after it alone.
@@ -107,9 +113,10 @@ If a check fails, it stops with exit code 101 and prints no result.
 - That the votes and transfers, with or without withdrawals, equal those of a count done one ballot at a time. They're compared on generated elections, and through the built program on 500,000 ballots and on untidy files with up to 130 candidates.
 - That reading many lines at once, on any number of cores, gives what the plain parser does a line at a time, and which ballots that parser rejects.
 - That a smaller file or a pipe is read to its end, and loses only a real byte-order mark from its start.
+- That ballots that pass `--cast` get the same report as without it, and which mistake is reported first.
 - That a ballots file that changes while it's read is either counted as one whole version or refused.
 - Storing and merging long rankings, and adding a batch or striking a section that has any.
 - Dealing out an eliminated candidate's section, and the number of piles that's printed.
 - Making the recounts' copy, and looking votes up in it.
 - That reordering the ballots or the table changes neither the eliminations nor the winner.
-- Reading the election file and the options, and wording the report. Every line of the rounds is compared with a model's, under each tie rule.
+- Reading the election file and the options, showing what's hidden in an unknown name, and wording the report. Every line of the rounds is compared with a model's, under each tie rule.

@@ -2,6 +2,7 @@
 // that cuts and scans them, so a line that's dropped or read twice there makes the two counts
 // differ.
 import cpu/simd512
+import ./election { Mistake }
 
 // What's known of the bytes in `from..to`.
 pub type Census {
@@ -65,14 +66,46 @@ pub fn Census.append(edit self, next: Census) {
   (@to, @line_feeds, @ends_in_line) = (next.to, @line_feeds + next.line_feeds, next.ends_in_line)
 }
 
+pub fn Census.lines(self) -> Int { @line_feeds + Int(@ends_in_line) }
+
 // Stops the count unless the whole input was seen, and a ballot was cast for each of its lines.
 pub fn Census.confirm(self, size: Size, cast: Size) {
+  claim cast == @lines()
   claim every input: List<u8> {
     if input.size == size and @is_of(input) { cast == line_count(input) }
   }
 
   if @from != 0 or @to != size { panic("part of the input wasn't read") }
-  if cast != @line_feeds + Int(@ends_in_line) { panic("the ballots cast don't match the lines") }
+  if cast != @lines() { panic("the ballots cast don't match the lines") }
+}
+
+// Takes the number of ballots that were received. Fails unless the input has that many lines, and
+// a line feed shows that the last of them is whole.
+pub fn Census.require_complete(self, expected: Int) {
+  require @from == 0
+  claim if succeeds { @lines() == expected }
+  claim every input: List<u8> {
+    if input.size == @to and @is_of(input) {
+      succeeds == (line_count(input) == expected and (input.is_empty() or input.last() == '\n'))
+    }
+  }
+
+  // Ballots that have lost their end, at any byte, never pass with their true number.
+  claim every whole: List<u8> {
+    if @to < whole.size and @is_of(whole) and expected == line_count(whole) { fails }
+  }
+
+  found = @lines()
+  if found != expected {
+    fail Mistake { message: "wrong number of ballots: expected {expected}, found {found}" }
+  }
+
+  if @ends_in_line {
+    fail Mistake {
+      line: found,
+      message: "the last line has no line feed, so the ballots may have been cut short",
+    }
+  }
 }
 
 simd fn count_line_feeds(bytes: [u8]) -> Size {

@@ -1,10 +1,11 @@
-// pilecount [--withdraw NAME]... [--each-withdrawn] ELECTION BALLOTS
+// pilecount [--cast N] [--withdraw NAME]... [--each-withdrawn] ELECTION BALLOTS
 //
 // Counts a ranked-choice election, and prints every round's votes and transfers.
 import cli
 import io
 import system
 import ./ballots { BallotBox, Roll }
+import ./census { Census }
 import ./count
 import ./election { Election, Mistake }
 import ./ranking { Candidate }
@@ -16,12 +17,15 @@ import ./report
 data Options {
   election: cli.File,       // the declared candidates, tie rule and lot
   ballots: cli.FileOrDash,  // a line such as "Ann > Bo" for each ballot, or - for standard input
+  cast: BallotCount?,       // how many ballots were received: stop unless they're all there
   withdraw: List<Text>,     // count as if this candidate hadn't stood
   each_withdrawn: Bool,     // also recount without each candidate in turn, and list who would win
 }
 
+type BallotCount = Int where it >= 0, "has to be a whole number, 0 or more"
+
 Options is cli.Cli {
-  election as "ELECTION", ballots as "BALLOTS", withdraw as "-w --withdraw NAME"
+  election as "ELECTION", ballots as "BALLOTS", cast as "--cast N", withdraw as "-w --withdraw NAME"
 }
 
 table Trouble | exit_code: u8 {
@@ -64,8 +68,8 @@ fn find_withdrawn(declared: Election, names: [Text]) -> List<Candidate> {
   withdrawn.sorted()
 }
 
-fn read_ballots(file: cli.FileOrDash, names: [Text]) -> BallotBox {
-  reading.read_ballots(file.path(), Roll.new(names)) catch e {
+fn read_ballots(file: cli.FileOrDash, names: [Text], expected: Int?) -> BallotBox {
+  reading.read_ballots(file.path(), Roll.new(names), expected) catch e {
     fail match e {
       Mistake(mistake) => mistake_in(file.text(), mistake)
       io.Error(error) => unreadable(error)
@@ -90,9 +94,18 @@ fn run(options: Options) {
       and recount.are_recounts(reported, box_read.piles.added, election_read.rule, leavers)
   }
 
+  // With --cast, no round is reported unless that many ballots were read, and none was cut short.
+  claim before report.rounds(_, _) {
+    if options.cast is some(number) {
+      last read_ballots returned box_read
+        and box_read.cast == number
+        and Census.require_complete(expected: number) returned _
+    }
+  }
+
   declared = read_election(options.election)
   withdrawn = find_withdrawn(declared, options.withdraw)
-  box = read_ballots(options.ballots, declared.names)
+  box = read_ballots(options.ballots, declared.names, options.cast)
   var text = report.heading(declared, box, withdrawn)
 
   var piles = box.into_piles()

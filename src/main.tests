@@ -247,6 +247,142 @@ test "whenever the ballots change, one version is counted whole, or the count sa
   })
 }
 
+const seven_ballots = "Ann\nAnn\nAnn\nBob\nBob\nBob\nCyd > Bob\n"
+
+test "ballots that are all there pass --cast" with scenarios {
+  with_tool(() => {
+    write_file("three", three_candidates)
+    write_file("seven", seven_ballots)
+    expect run_command("three seven --cast 7") == CommandResult {
+      stdout: """
+        Ballots: 7 cast, 7 valid
+        Ties: lot
+        Lot: Ann > Bob > Cyd
+
+        Round 1: 7 active ballots in 3 piles, 4 to win
+          Ann          3
+          Bob          3
+          Cyd          1
+          (exhausted)  0
+          (valid)      7
+        Eliminated: Cyd
+          to Bob  1
+
+        Round 2: 7 active ballots in 2 piles, 4 to win
+          Ann          3
+          Bob          4
+          (exhausted)  0
+          (valid)      7
+
+        Elected: Bob
+
+        """,
+    }
+
+    write_file("empty", each("", "\u{feff}"))
+    expect run_command("three empty --cast 0") == run_command("three empty")
+  })
+}
+
+test "--cast includes the rejected ballots, and works with the other options" with scenarios {
+  with_tool(() => {
+    write_file("three", three_candidates)
+    write_file(
+      "untidy",
+      "\u{feff}Ann > Cyd\r\n\r\nAnn = Bob\r\nBob > Cyd\r\nCyd\r\nBob > Ann > Bob\r\nCyd > Ann\r\n",
+    )
+
+    expect run_command("--cast 7 --withdraw Bob --each-withdrawn three untidy") == CommandResult {
+      stdout: """
+        Ballots: 7 cast, 4 valid
+        Rejected: 1 blank (first on line 2)
+        Rejected: 1 with a candidate ranked twice (first on line 6)
+        Rejected: 1 with candidates ranked equally (first on line 3)
+        Ties: lot
+        Lot: Ann > Bob > Cyd
+        Withdrawn: Bob
+
+        Round 1: 4 active ballots in 3 piles, 3 to win
+          Ann          1
+          Cyd          3
+          (exhausted)  0
+          (valid)      4
+
+        Elected: Cyd
+
+        If withdrawn  Elected
+        Ann           Cyd
+        Cyd           Ann
+
+        """,
+    }
+  })
+}
+
+test "--cast reports an unknown name, then a wrong number, then a cut" with scenarios {
+  (lost, cast, message) = each(
+    ("Cyd > Bob\n", 7, ": wrong number of ballots: expected 7, found 6"),
+    ("", 6, ": wrong number of ballots: expected 6, found 7"),
+    ("", 0, ": wrong number of ballots: expected 0, found 7"),
+    (" > Bob\n", 7, ":7: the last line has no line feed, so the ballots may have been cut short"),
+    (" > Bob\n", 8, ": wrong number of ballots: expected 8, found 7"),
+    ("b\n", 7, `:7: "Bo" isn't a candidate`),
+    ("b\n", 8, `:7: "Bo" isn't a candidate`),
+  )
+
+  input = seven_ballots.trim_suffix(lost)
+  with_tool(() => {
+    write_file("three", three_candidates)
+    write_file("cut", input)
+    expect run_command("three cut --cast {cast}") == refusal(1, "cut{message}")
+    expect run_command("three - --cast {cast}", input: input) == refusal(1, "-{message}")
+  })
+}
+
+test "with --cast, the example is refused if it's cut at any byte" with scenarios {
+  whole = "\u{feff}" + example_ballots.replace("\n", "\r\n")
+  with_tool(() => {
+    expect run_command("election - --cast 21", input: whole)
+      == CommandResult { stdout: example_report }
+    for size in 0..whole.size {
+      result = run_command("election - --cast 21", input: whole.bytes[..size])
+      expect result.exit_code == 1 and result.stdout == ""
+    }
+  })
+}
+
+// Neither version has the declared number, so only the order of the checks decides.
+test "a file that changed is reported ahead of a wrong number" with scenarios {
+  operation = each(1..=20)
+  with_tool(() => {
+    results = ["", " --cast 1"].map(option => {
+      write_file("ballots", "Bo Chen\n".repeat(1000))
+      (result, _) = sim.pause_at_file_operation(
+        operation,
+        1m,
+        () => run_command("election ballots{option}"),
+        _ => write_file("ballots", "Bo Chen\n".repeat(900)),
+      )
+
+      result
+    })
+
+    if results[0].exit_code == 0 {
+      expect results[1].exit_code == 1 and results[1].stderr.contains("expected 1,")
+    } else {
+      expect results[1] == refusal(2, `"ballots": it has changed since it was read`)
+    }
+  })
+}
+
+test "--cast takes only a whole number" with scenarios {
+  number = each("seven", "-1", "7.5", "''", "")
+  with_tool(() => {
+    result = run_command("election ballots --cast {number}")
+    expect result.exit_code == 2 and result.stdout == "" and result.stderr.contains("--cast")
+  })
+}
+
 test "a reader that goes away ends the tool with 141" with scenarios {
   with_tool(() => {
     process = start_command("election ballots")

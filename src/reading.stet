@@ -25,10 +25,18 @@ spec fn size_without_mark(contents: [u8]) -> Int {
   contents.size - if contents.starts_with([0xef, 0xbb, 0xbf]) { 3 } else { 0 }
 }
 
-// Reads standard input if there's no path.
-pub fn read_ballots(path: Path?, roll: Roll) -> BallotBox {
+// Reads standard input if there's no path. If a number of ballots is expected, it fails unless
+// they're all there.
+pub fn read_ballots(path: Path?, roll: Roll, expected: Int?) -> BallotBox {
   claim never uses files except [files.read]
   claim if succeeds { Census.confirm(cast: result.cast) returned _ }
+
+  // The census that was confirmed has the expected ballots too.
+  claim if succeeds and expected is some(number) {
+    result.cast == number
+      and last Census.confirm(seen) returned _
+      and Census.require_complete(seen, number) returned _
+  }
 
   // The lines of a large file are confirmed for the whole of it, whatever was read.
   claim before Census.confirm(_, size, _) {
@@ -47,22 +55,23 @@ pub fn read_ballots(path: Path?, roll: Roll) -> BallotBox {
   file = if path is some(named) {
     io.open(named)
   } else {
-    io.open_stdin() else return read_stream(io.stdin(), roll, stream_bytes).confirmed()
+    io.open_stdin() else return read_stream(io.stdin(), roll, stream_bytes).confirmed(expected)
   }
 
   stat = file.stat()
   if stat.kind is :file {
-    read_unchanged(file, stat, roll).confirmed()
+    read_unchanged(file, stat, roll).confirmed(expected)
   } else {
-    read_stream(file.into_reader(), roll, stream_bytes).confirmed()
+    read_stream(file.into_reader(), roll, stream_bytes).confirmed(expected)
   }
 }
 
 // The ballots in an input of `size` bytes, and the second count of its lines.
 type Reading { box: BallotBox, seen: Census, size: Size }
 
-fn Reading.confirmed(take self) -> BallotBox {
+fn Reading.confirmed(take self, expected: Int? = none) -> BallotBox {
   @seen.confirm(@size, @box.cast)
+  if expected is some(number) { @seen.require_complete(number) }
   take @box
 }
 

@@ -94,6 +94,33 @@ test "an end of the file that wasn't read stops the count" {
   ) fails tasks.StopReport { .. }
 }
 
+// Reads the file "ballots" in stretches, or else as a stream.
+fn read_either_way(in_stretches: Bool, step: Step, expected: Int?) -> BallotBox {
+  (file, roll) = (io.open("ballots"), sample_roll())
+  if in_stretches {
+    read_file(file, file.size(), roll, step).confirmed(expected)
+  } else {
+    read_stream(file.reader(), roll, step).confirmed(expected)
+  }
+}
+
+test "with their true number, whole ballots are read as usual, and cut ones never are" (
+  parts: List<Part>,
+  step: Step,
+  place: u16,
+) {
+  text = each("", byte_order_mark) + text_of(parts.filter(part => part != :mark)) + "\n"
+  (cast, in_stretches) = (text.count("\n"), each(true, false))
+  io.save("ballots", text)
+  expect outcome(() => read_either_way(in_stretches, step, cast))
+    == outcome(() => read_either_way(in_stretches, step, none))
+
+  for size in [place % text.size, max(text.size - 2, 0), text.size - 1] {
+    io.save("ballots", text.bytes[..size])
+    expect read_either_way(in_stretches, step, cast) fails Mistake { .. }
+  }
+}
+
 test "a line may be longer than the buffer, and than a stretch" {
   text = "Bo\nAnn >{" ".repeat(2 * buffer_bytes)}Bo\nAnn\n"
   io.save("ballots", text)

@@ -3,7 +3,9 @@
 
 Everything that it prints is compared with a count that moves one ballot at a time.
 """
+import os
 import random
+import subprocess
 
 import by_hand
 
@@ -36,3 +38,17 @@ assert by_hand.run(piped="\ufeff" + "\r\n".join(map(">".join, ballots))) == prin
 recount = by_hand.count(NAMES, ballots, [winner])
 assert by_hand.figures_in(by_hand.run("--withdraw", winner)) == recount
 by_hand.check_recounts(NAMES, ballots, by_hand.run("--each-withdrawn"))
+
+# With --cast the report is the same, and ballots that have lost their end are refused.
+cast = ["--cast", str(BALLOT_COUNT)]
+with open("ballots.txt", "rb") as file:
+    whole = file.read()
+assert by_hand.run(*cast) == printed
+assert by_hand.run(*cast, piped=whole.decode()) == printed
+for size, message in [(len(whole) - 1, b"cut short"),
+                      (whole.rindex(b"\n", 0, -1) + 1, b"expected 500000, found 499999")]:
+    os.truncate("ballots.txt", size)
+    for source, piped in [("ballots.txt", None), ("-", whole[:size])]:
+        command = [os.environ["PROGRAM"], "election.txt", source, *cast]
+        done = subprocess.run(command, input=piped, capture_output=True)
+        assert (done.returncode, done.stdout) == (1, b"") and message in done.stderr, done.stderr
