@@ -1,36 +1,45 @@
 # Notes
 
 ## Open questions
-- **Should a declared name be refused if it has something hidden in it?** It isn't. If the election file has `Ann Lee` with a no-break space and a ballot has an ordinary one, the count stops with `"Ann Lee" isn't a candidate`, and nothing shows why.
+None.
 
 ## Rules that must always hold
-1. No ballot is lost or counted twice: in every round, active and exhausted ballots add up to the valid ballots cast.
-2. Every round's figures, and the result, equal those of a count done one ballot at a time.
-3. Nobody is eliminated while a rival has fewer votes, and nobody wins without a majority of the active ballots.
+1. No ballot is lost or counted twice: in every round, active and exhausted ballots add up to the valid ballots cast. With several seats, it's the candidates' votes, the exhausted and the rounding that add up to them, exactly.
+2. Every round's figures, and the result, equal those of a count done one ballot at a time, in any order.
+3. Nobody is eliminated while a rival who is standing has fewer votes. With one seat, nobody wins without a majority of the active ballots.
 4. Ties follow the rule declared beforehand, and never depend on the order of the table or of the ballots.
 5. A recount with a candidate withdrawn equals a count of the same valid ballots with that name crossed out.
-6. Ballots whose remaining preferences agree are in one pile, and no others are in it.
+6. Ballots whose remaining preferences agree are in one pile, and no others are in it. With several seats, they also have to have the same holder and value.
 7. Every byte of the ballots is read, apart from a byte-order mark at the start.
 8. With `--cast` and the true number, ballots that were cut short at any byte are never counted.
 9. Ballots that pass `--cast` get the same report as without it, and as quickly.
+10. No ballot gains value.
+11. With several seats, whoever reaches the quota is elected. There are never more winners than seats.
+12. With no `seats:` line, or with `seats: 1`, the count and its report are those for one seat, and as fast.
 
 ## Other rules
 - A flawed ballot is rejected whole, and isn't counted as far as its mistake.
 - A name that isn't a candidate's stops the count, so there are no write-ins.
 - A withdrawal doesn't mend an invalid ballot, as validity is judged on the ballot as it was cast. `Ann = Bo` and `Bo > Ann > Bo` stay rejected when Bo withdraws.
-- A majority is more than half of the active ballots, and not of all the valid ones.
+- For one seat, a majority is more than half of the active ballots, and not of all the valid ones.
 - The tie rule is backwards, forwards or lot, each ending in a lot that was drawn before the count. There's no default.
-- The count stops at the first majority, even if several candidates are still standing.
+- A count for one seat stops at the first majority, even if several candidates are still standing.
 - Candidates go out one at a time, even those with no votes. A dead heat between the last two is settled like any other tie.
 - A ballot with two flaws is reported under the first. A name that isn't a candidate's stops the count even on a ballot that's invalid anyway.
 - A ballot that ranks only withdrawn candidates is valid, and is exhausted from the first round.
-- If no ballot is active in the first round, nobody is elected, even a sole candidate, and the exit code is 0.
+- If no ballot is active in the first round, nobody is elected, even a sole candidate, and the exit code is 0. With several seats, there's then no `Unfilled seats:` line.
 - A byte-order mark is dropped only at the start of a file. One further on, as in files that were joined, is part of a name and stops the count.
 - Wherever a name is said not to be a candidate's (on a ballot, in the lot or after `--withdraw`), each default-ignorable character in it, and each space but the ordinary one, is written as its code: `"<U+FEFF>Ann"`. That includes direction marks and the line and paragraph separators, but no control character, such as a tab.
+- A declared name may have hidden characters, since some scripts need them.
 - Two declared names can't differ only in case, or in how an accent is encoded.
 - Candidates are listed in the order that they were declared, and those in a tie in the lot's order.
 - A ballots file that's written over, added to or cut while it's read stops the count. That's judged by its size and modification time, so it isn't noticed through a pipe, or on standard input that something else has begun to read.
 - `--cast` takes a whole number, 0 or more, without commas. One that doesn't fit in 63 bits is a wrong option too.
 - With `--cast`, the first of these that applies is reported: a file that changed, an unknown name, more or fewer ballots than that, and a last line with no line feed.
 - An input that's empty, or has only a byte-order mark, has no last line, and so passes `--cast 0`.
+- `seats:` takes digits alone, with no sign or commas, and may be more than there are candidates. As with `--cast`, a number that doesn't fit in 63 bits is refused.
+- Ballots that rank only withdrawn candidates don't count towards the quota, so each recount has its own.
+- A winner whose surplus is waiting keeps those ballots, which stay active, and gets no more.
+- A surplus is shared among all of the winner's ballots, including those with no later preference, whose share is exhausted.
+- A `Tied:` line comes before a surplus or an elimination, and never before an election, though the tie rule orders those too.
 - Nothing is printed unless the whole count has succeeded.
