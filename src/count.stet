@@ -2,9 +2,9 @@
 import ./piles { Piles, Transfers }
 import ./ranking { Candidate }
 import ./tally { Tally }
-import ./ties { TieRule, Weakest }
+import ./ties { TieRule, Choice }
 
-pub data Elimination { weakest: Weakest, transfers: Transfers }
+pub data Elimination { weakest: Choice, transfers: Transfers }
 
 // The first two lists have an item for each round, and every round but the last has an elimination.
 pub data Count { tallies: List<Tally>, pile_counts: List<Size>, eliminations: List<Elimination> }

@@ -7,7 +7,7 @@ import ./piles { Transfers }
 import ./ranking { Candidate }
 import ./recount { Recount }
 import ./tally { Tally }
-import ./ties { Weakest }
+import ./ties { Choice }
 
 pub fn heading(election: Election, box: BallotBox, withdrawn: [Candidate]) -> Text {
   var text = "Ballots: {box.cast.with_commas()} cast, {box.piles.added.with_commas()} valid\n"
@@ -62,7 +62,7 @@ fn votes_table(names: [Text], tally: Tally) -> Text {
   figures(rows + [("(exhausted)", tally.exhausted), ("(valid)", tally.valid)])
 }
 
-fn tie_line(names: [Text], weakest: Weakest) -> Text {
+fn tie_line(names: [Text], weakest: Choice) -> Text {
   if weakest.tied.size == 1 { return "" }
   how = if weakest.settled_in is some(round) { "round {round + 1}" } else { "the lot" }
   "Tied: {weakest.tied.map(candidate => names[candidate]).join(" = ")}, settled by {how}\n"

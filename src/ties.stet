@@ -1,5 +1,5 @@
-// Chooses who is eliminated. It sees only the rounds' votes and the declared rule, so the order of
-// the piles can't affect it.
+// Chooses the weakest or the strongest candidate. It sees only the rounds' votes and the declared
+// rule, so the order of the piles can't affect it.
 import ./ranking { Candidate }
 import ./tally { Tally }
 
@@ -9,7 +9,7 @@ pub type Method =
   | forwards   // the earliest first
   | lot        // none
 
-// The lot ranks every candidate, and the lowest of those who are still tied goes out.
+// The lot ranks every candidate, and the lowest of those who are still tied is the weakest.
 pub data TieRule { method: Method, lot: List<Candidate> }
 
 pub fn TieRule.ranks_all(self, candidate_count: Size) -> Bool {
@@ -22,14 +22,31 @@ pub fn TieRule.ranks_all(self, candidate_count: Size) -> Bool {
   true
 }
 
-pub data Weakest {
+// A round's figures, in a count for one seat or for several.
+pub trait Figures {
+  // A candidate's votes. Only their order matters here, so a count can use any unit.
+  score(self, candidate: Candidate) -> Int
+    claim result == @score_or_zero(candidate)
+
+  spec score_or_zero(self, candidate: Int) -> Int
+}
+
+pub Tally is Figures {
+  fn score(self, candidate: Candidate) -> Int { @votes[candidate] }
+  spec fn score_or_zero(self, candidate: Int) -> Int { @votes.get(candidate) else 0 }
+}
+
+// The strongest is found by the same rule as the weakest, turned round.
+pub type End = weakest | strongest
+
+pub data Choice {
   candidate: Candidate,
-  tied: List<Candidate>,  // all who have the fewest votes now, in the lot's order
+  tied: List<Candidate>,  // all who have that candidate's votes now, in the lot's order
   settled_in: Size?,      // the round that left just one of them, or none if it took the lot
 }
 
 // Returns the weakest of those who are standing in the last of the rounds.
-pub fn weakest(rounds: [Tally], rule: TieRule) -> Weakest {
+pub fn weakest(rounds: [Tally], rule: TieRule) -> Choice {
   require not rounds.is_empty()
 
   // Nobody is eliminated twice, or while a rival has fewer votes.
@@ -49,66 +66,126 @@ pub fn weakest(rounds: [Tally], rule: TieRule) -> Weakest {
         and last.votes[each] == last.votes[result.candidate])
   }
 
+  choose(rounds, rule, :weakest, among: rounds[rounds.size - 1].standing)
+}
+
+// Returns the weakest or the strongest of some of the candidates, in the last of the rounds.
+pub fn choose<F: Figures>(rounds: [F], rule: TieRule, end: End, among: [Bool]) -> Choice {
+  require not rounds.is_empty()
+
+  spec last = rounds[rounds.size - 1]
+  claim among[result.candidate]
+  claim every rival in rule.lot {
+    if among[rival] { lead_in(last, end, rival, result.candidate) >= 0 }
+  }
+
+  claim is_chosen(rounds, rule, end, among, result.candidate)
+  claim every each: Candidate {
+    result.tied.has(each)
+      == (rule.lot.has(each) and among[each] and lead_in(last, end, each, result.candidate) == 0)
+  }
+
   now = rounds.size - 1
-  tied = with_fewest_votes(rule.lot.filter(each => rounds[now].standing[each]), rounds[now])
+  tied = at_end(rule.lot.filter(each => among[each]), rounds[now], end)
   var still_tied = copy tied, settled_in: Size? = if tied.size == 1 { now } else { none }
   steps = if rule.method == :lot { 0 } else { now }
   for step in 0..steps {
     invariant every each in still_tied { tied.has(each) }
     invariant every each in still_tied {
       every rival in rule.lot {
-        if last.standing[rival] {
-          margin = lead(rounds, rule.method, step, rival, each)
+        if among[rival] {
+          margin = lead(rounds, rule.method, end, step, rival, each)
           if still_tied.has(rival) { margin == 0 } else { margin > 0 }
         }
       }
     }
 
     round = if rule.method == :forwards { step } else { now - 1 - step }
-    still_tied = with_fewest_votes(still_tied, rounds[round])
+    still_tied = at_end(still_tied, rounds[round], end)
     if still_tied.size == 1 and settled_in is none { settled_in = round }
   }
 
-  candidate = rule.lot.last_where(each => still_tied.has(each)) else panic("nobody is standing")
-  Weakest { candidate, tied, settled_in }
+  drawn = match end {
+    :weakest => rule.lot.last_where(each => still_tied.has(each))
+    :strongest => rule.lot.first_where(each => still_tied.has(each))
+  }
+
+  Choice { candidate: drawn else panic("there's nobody to choose"), tied, settled_in }
 }
 
-fn with_fewest_votes(candidates: [Candidate], tally: Tally) -> List<Candidate> {
+// Returns those with the fewest votes in a round, or those with the most.
+fn at_end<F: Figures>(candidates: [Candidate], round: F, end: End) -> List<Candidate> {
   claim every each in result { candidates.has(each) }
   claim every each in result {
     every rival in candidates {
-      tally.votes[each] <= tally.votes[rival]
-        and result.has(rival) == (tally.votes[rival] == tally.votes[each])
+      lead_in(round, end, rival, each) >= 0
+        and result.has(rival) == (lead_in(round, end, rival, each) == 0)
     }
   }
 
-  fewest = candidates.map(candidate => tally.votes[candidate]).min()
-  candidates.filter(candidate => tally.votes[candidate] == fewest)
+  scores = candidates.map(candidate => round.score(candidate))
+  extreme = (if end == :weakest { scores.min() } else { scores.max() }) else return []
+  found = candidates.filter(candidate => round.score(candidate) == extreme)
+  prove every each in found { round.score_or_zero(each) == extreme }
+  prove every each in candidates { found.has(each) == (round.score_or_zero(each) == extreme) }
+  prove every each in candidates {
+    if end == :weakest {
+      round.score_or_zero(each) >= extreme
+    } else {
+      round.score_or_zero(each) <= extreme
+    }
+  }
+
+  found
 }
 
-// Every rival in the last round is ahead by the declared method, or else is level and no lower in
-// the lot.
 pub spec fn is_weakest(rounds: [Tally], rule: TieRule, loser: Candidate) -> Bool {
   last = rounds.last() else return false
+  is_chosen(rounds, rule, :weakest, last.standing, loser)
+}
+
+// Every rival is farther from that end by the declared method, or else is level and no nearer to it
+// in the lot.
+pub spec fn is_chosen<F: Figures>(
+  rounds: [F],
+  rule: TieRule,
+  end: End,
+  among: [Bool],
+  chosen: Candidate,
+) -> Bool {
   depth = if rule.method == :lot { 0 } else { rounds.size - 1 }
   every at, rival in rule.lot {
-    if last.standing.get(rival) == true {
-      margin = lead(rounds, rule.method, depth, rival, loser)
-      margin > 0 or (margin == 0 and rule.lot[at..].has(loser))
+    if among.get(rival) == true {
+      margin = lead(rounds, rule.method, end, depth, rival, chosen)
+      nearer = if end == :weakest { rule.lot[at..] } else { rule.lot[..at + 1] }
+      margin > 0 or (margin == 0 and nearer.has(chosen))
     }
   }
 }
 
-// The declared method, for two candidates: how far `a` leads `b` in the first round that separates
-// them, looking at the last round and then at `depth` earlier ones. It's 0 if none does.
-spec fn lead(rounds: [Tally], method: Method, depth: Int, a: Int, b: Int) -> Int {
-  if depth <= 0 { return lead_in(rounds, rounds.size - 1, a, b) }
-  so_far = lead(rounds, method, depth - 1, a, b)
+// The declared method, for two candidates: how much farther `a` is than `b` from that end, in the
+// first round that separates them, looking at the last round and then at `depth` earlier ones. It's
+// 0 if none does.
+spec fn lead<F: Figures>(
+  rounds: [F],
+  method: Method,
+  end: End,
+  depth: Int,
+  a: Candidate,
+  b: Candidate,
+) -> Int {
+  if depth <= 0 { return lead_at(rounds, rounds.size - 1, end, a, b) }
+  so_far = lead(rounds, method, end, depth - 1, a, b)
   if so_far != 0 { return so_far }
-  lead_in(rounds, if method == :backwards { rounds.size - 1 - depth } else { depth - 1 }, a, b)
+  at = if method == :backwards { rounds.size - 1 - depth } else { depth - 1 }
+  lead_at(rounds, at, end, a, b)
 }
 
-spec fn lead_in(rounds: [Tally], round: Int, a: Int, b: Int) -> Int {
-  tally = rounds.get(round) else return 0
-  (tally.votes.get(a) else 0) - (tally.votes.get(b) else 0)
+spec fn lead_at<F: Figures>(rounds: [F], at: Int, end: End, a: Candidate, b: Candidate) -> Int {
+  if rounds.get(at) is some(round) { lead_in(round, end, a, b) } else { 0 }
+}
+
+spec fn lead_in<F: Figures>(round: F, end: End, a: Candidate, b: Candidate) -> Int {
+  margin = round.score_or_zero(a) - round.score_or_zero(b)
+  if end == :weakest { margin } else { -margin }
 }
