@@ -11,7 +11,7 @@ import ./section { Growth, Section }
 const blocks_per_deal = 128
 
 // With fewer piles, a pass over the table takes less time than the other cores do to start.
-const min_shared_piles = 2000
+pub const min_shared_piles = 2000
 
 pub type Piles {
   pub readonly added: Size,  // how many ballots were ever added
@@ -34,6 +34,8 @@ pub fn Piles.new(candidate_count: Size) -> Piles {
 }
 
 pub fn Piles.size(self) -> Size { @sections.sum(each => each.pile_count()) }
+
+pub fn Piles.into_sections(take self) -> List<Section> { take @sections }
 
 pub fn Piles.add(edit self, more: Bundle, growth: Growth = section.usual_growth) {
   claim @added == old @added + more.ballots()
@@ -86,10 +88,7 @@ pub fn Piles.strike(edit self, candidate: Candidate) -> Transfers {
 
   leaving = replace(edit @sections[candidate], Section.new(@packing, candidate))
   candidate_count = @sections.size
-  deals = parallel.filled_by(leaving.block_count().ceil_div(blocks_per_deal), part => {
-    deal(leaving, candidate, part * blocks_per_deal, Bundle.new(candidate_count))
-  })
-
+  deals = deal_out(leaving, candidate, candidate_count)
   per_core = if @size() < min_shared_piles { candidate_count } else { 1 }
   @sections.parallel_chunks(per_core, (start, edit chunk) => {
     for i, edit each in chunk {
@@ -106,7 +105,14 @@ pub fn Piles.strike(edit self, candidate: Candidate) -> Transfers {
   }
 }
 
-type Deal { passed_on: Bundle, exhausted: Size }
+pub data Deal { passed_on: Bundle, exhausted: Size }
+
+// Deals all of a candidate's section, in parts that the cores share.
+pub fn deal_out(leaving: Section, candidate: Candidate, candidate_count: Size) -> List<Deal> {
+  parallel.filled_by(leaving.block_count().ceil_div(blocks_per_deal), part => {
+    deal(leaving, candidate, part * blocks_per_deal, Bundle.new(candidate_count))
+  })
+}
 
 // Deals some of a candidate's piles to their next preferences.
 simd fn deal(leaving: Section, candidate: Candidate, from_block: Size, take empty: Bundle) -> Deal {
