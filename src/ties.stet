@@ -113,6 +113,20 @@ pub fn choose<F: Figures>(rounds: [F], rule: TieRule, end: End, among: [Bool]) -
   Choice { candidate: drawn else panic("there's nobody to choose"), tied, settled_in }
 }
 
+// Returns some of the candidates in order of strength, in the last of the rounds.
+pub fn strongest_first<F: Figures>(rounds: [F], rule: TieRule, among: [Bool]) -> List<Candidate> {
+  require not rounds.is_empty()
+
+  var left = among.list(), order = List<Candidate>()
+  while left.has(true) {
+    strongest = choose(rounds, rule, :strongest, among: left).candidate
+    left[strongest] = false
+    order.push(strongest)
+  }
+
+  order
+}
+
 // Returns those with the fewest votes in a round, or those with the most.
 fn at_end<F: Figures>(candidates: [Candidate], round: F, end: End) -> List<Candidate> {
   claim every each in result { candidates.has(each) }

@@ -1,0 +1,49 @@
+// Decides what happens in a round for several seats. It sees only the rounds' figures.
+import ./parcels { Votes }
+import ./ranking { Candidate }
+import ./standings { Standings }
+import ./ties { Choice, TieRule }
+
+// What follows the election of those who have the quota.
+pub type Step =
+  | no_ballots
+  | seats_full
+  | elect_the_rest(List<Candidate>)
+  | move_surplus(Choice)
+  | eliminate(Choice)
+
+// Returns the fewest whole votes that can't be had by more candidates than there are seats.
+pub fn quota_for(active: Size, seats: Int) -> Votes {
+  require seats > 0
+
+  // There may be too many seats to add one.
+  Votes(if seats >= active { 1 } else { active / (seats + 1) + 1 })
+}
+
+// Returns those who are standing and have the quota in the last of the rounds, strongest first.
+pub fn with_quota(rounds: [Standings], rule: TieRule, quota: Votes) -> List<Candidate> {
+  require not rounds.is_empty()
+
+  now = rounds[rounds.size - 1]
+  among = List.filled_by(now.votes.size, each => now.standing[each] and now.votes[each] >= quota)
+  ties.strongest_first(rounds, rule, among)
+}
+
+// `now` is the last of the rounds, once those who have the quota are elected.
+pub fn next(rounds: [Standings], now: Standings, rule: TieRule, seats: Int, quota: Votes) -> Step {
+  require not rounds.is_empty()
+
+  if rounds[0].votes.sum() == 0 { return :no_ballots }
+  seats_left = seats - now.winners.size
+  if seats_left == 0 { return :seats_full }
+  if now.standing.count(stands => stands) <= seats_left {
+    return :elect_the_rest(ties.strongest_first(rounds, rule, now.standing))
+  }
+
+  has_surplus = now.votes.map(votes => votes > quota)
+  if has_surplus.has(true) {
+    :move_surplus(ties.choose(rounds, rule, :strongest, among: has_surplus))
+  } else {
+    :eliminate(ties.choose(rounds, rule, :weakest, among: now.standing))
+  }
+}
