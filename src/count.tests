@@ -2,7 +2,7 @@ import random
 import sim
 import tasks
 import ./model
-import ./samples
+import ./samples { drawn_rule }
 import ./ties { Method }
 
 type CandidateCount = Int where 1 <= it <= 30
@@ -30,11 +30,6 @@ fn Count.outcome(self) -> model.Outcome {
   })
 
   model.Outcome { rounds, winner: @winner().map(winner => Int(winner)) }
-}
-
-fn drawn_rule(method: Method, candidate_count: Size, seed: Int) -> TieRule {
-  var rng = random.stream(seed, 1)
-  TieRule { method, lot: rng.sample(samples.everyone(candidate_count), candidate_count) }
 }
 
 test "transfers can overturn the first round's lead" {

@@ -32,7 +32,8 @@ pub fn count(ballots: [List<Size>], method: Str, lot: [Size], withdrawn: [Size] 
       return Outcome { rounds: rounds + [round], winner }
     }
 
-    loser = standing.min_by(each => strength(each, votes, rounds, method, lot)) else panic("none")
+    earlier = rounds.map(each => each.votes)
+    loser = standing.min_by(each => strength(each, votes, earlier, method, lot)) else panic("none")
     round.eliminated = loser
     round.received = List.filled(lot.size, 0)
     for ballot in ballots {
@@ -48,15 +49,108 @@ pub fn count(ballots: [List<Size>], method: Str, lot: [Size], withdrawn: [Size] 
   }
 }
 
-// These lists are compared as words are in a dictionary, and the least one's candidate goes out.
+// Votes are in hundred-thousandths from here on.
+const whole_vote = 100_000
+
+// The holder is none once the ballot is no longer active.
+data Paper { ranking: List<Size>, holder: Size?, value: Int = whole_vote }
+
+pub data SeatsRound {
+  active: Int,
+  piles: Int,
+  votes: List<Int>,
+  exhausted: Int,
+  rounding: Int,
+  reached_quota: List<Size> = [],
+  moved_from: Size? = none,
+  received: List<Int> = [],
+}
+
+pub data SeatsOutcome { quota: Int, rounds: List<SeatsRound>, winners: List<Size> }
+
+// The count for two or more seats.
+pub fn fill_seats(
+  ballots: [List<Size>],
+  seats: Int,
+  method: Str,
+  lot: [Size],
+  withdrawn: [Size] = [],
+) -> SeatsOutcome {
+  var standing = lot.filter(candidate => not withdrawn.has(candidate))
+  var papers = ballots.map(ranking => {
+    Paper { ranking, holder: ranking.first_where(each => standing.has(each)) }
+  })
+
+  first_active = papers.count(paper => paper.holder is not none)
+  quota = (first_active / (seats + 1) + 1) * whole_vote
+  var outcome = SeatsOutcome { quota, rounds: [], winners: [] }
+  var kept = List.filled(lot.size, 0), rounding = 0
+  var exhausted = (papers.size - first_active) * whole_vote
+  loop {
+    var votes = copy kept, active = 0, piles = Set<(Size, Int, List<Size>)>()
+    for Paper { ranking, holder, value } in papers {
+      holding = holder else continue
+      votes[holding] += value
+      active += 1
+      later = ranking[(ranking.find(holding) else panic("it's ranked")) + 1..]
+      piles.add((holding, value, later.filter(each => standing.has(each))))
+    }
+
+    earlier = outcome.rounds.map(each => each.votes)
+    strongest_first = lot.sorted_by(each => strength(each, votes, earlier, method, lot)).reversed()
+    outcome.rounds.push(SeatsRound { active, piles: piles.size, votes, exhausted, rounding })
+    if first_active == 0 { return outcome }
+    edit round = outcome.rounds[earlier.size]
+
+    round.reached_quota =
+      strongest_first.filter(each => standing.has(each) and votes[each] >= quota)
+    outcome.winners.extend(round.reached_quota)
+    standing = strongest_first.filter(each => standing.has(each) and votes[each] < quota)
+    for winner in round.reached_quota.filter(each => votes[each] == quota) {
+      kept[winner] = quota
+      for edit paper in papers {
+        if paper.holder == winner { paper.holder = none }
+      }
+    }
+
+    if outcome.winners.size == seats { return outcome }
+    if standing.size <= seats - outcome.winners.size {
+      outcome.winners.extend(standing)
+      return outcome
+    }
+
+    with_surplus = strongest_first.first_where(each => votes[each] > quota)
+    from = with_surplus else standing.pop() else panic("someone is standing")
+    if with_surplus is not none { kept[from] = quota }
+    round.moved_from = from
+    round.received = List.filled(lot.size, 0)
+    rounding += votes[from] - kept[from]
+    for edit paper in papers {
+      if paper.holder != from { continue }
+      if with_surplus is not none {
+        paper.value = paper.value * (votes[from] - quota) / votes[from]
+      }
+
+      rounding -= paper.value
+      paper.holder = paper.ranking.first_where(each => standing.has(each))
+      if paper.holder is some(to) {
+        round.received[to] += paper.value
+      } else {
+        exhausted += paper.value
+      }
+    }
+  }
+}
+
+// These lists are compared as words are in a dictionary, and the least one's candidate is weakest.
 fn strength(
   candidate: Size,
   votes: [Int],
-  earlier: [Round],
+  earlier: [List<Int>],
   method: Str,
   lot: [Size],
 ) -> List<Int> {
-  history = earlier.map(round => round.votes[candidate])
+  history = earlier.map(round => round[candidate])
   looked_at: List<Int> = match method {
     "forwards" => history
     "backwards" => history.reversed()

@@ -1,14 +1,9 @@
 import random
 import ./model
-import ./samples
+import ./samples { drawn_rule }
 import ./ties { Method }
 
 type CandidateCount = Int where 1 <= it <= 40
-
-fn drawn_rule(method: Method, candidate_count: Size, seed: Int) -> TieRule {
-  var rng = random.stream(seed, 1)
-  TieRule { method, lot: rng.sample(samples.everyone(candidate_count), candidate_count) }
-}
 
 test "recounts from the same piles don't disturb each other" (method: Method, seed: u32) {
   ballots = samples.ballots(17, 30, seed)

@@ -3,6 +3,7 @@ import random
 import ./bundle { Bundle }
 import ./piles { Piles }
 import ./ranking { Candidate, Packing }
+import ./ties { Method, TieRule }
 
 pub fn everyone(candidate_count: Size) -> List<Candidate> {
   List.filled_by(candidate_count, i => i)
@@ -22,6 +23,11 @@ pub fn ballots(candidate_count: Size, ballot_count: Size, seed: Int) -> List<Lis
     if rng.chance(0.5) { ballot.truncate(1 + rng.below(ballot.size)) }
     ballot
   })
+}
+
+pub fn drawn_rule(method: Method, candidate_count: Size, seed: Int) -> TieRule {
+  var rng = random.stream(seed, 1)
+  TieRule { method, lot: rng.sample(everyone(candidate_count), candidate_count) }
 }
 
 pub fn packed(candidate_count: Size, preferences: [Candidate]) -> List<u64> {
