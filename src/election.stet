@@ -1,5 +1,6 @@
-// Reads what was declared before the vote: the candidates, the tie rule and the lot.
+// Reads what was declared before the vote: the seats, the candidates, the tie rule and the lot.
 //
+//     seats: 1
 //     candidate: Ann Lee
 //     candidate: Bo Chen
 //     ties: backwards
@@ -8,7 +9,13 @@ import unicode
 import ./ranking { Candidate }
 import ./ties { Method, TieRule }
 
-pub type Election { pub readonly names: List<Text>, pub readonly rule: TieRule }
+pub type Seats = Int where it >= 1
+
+pub type Election {
+  pub readonly seats: Seats,
+  pub readonly names: List<Text>,
+  pub readonly rule: TieRule,
+}
   claim @names.size > 0
 
   // Every candidate is in the lot, so every tie can be settled.
@@ -19,6 +26,7 @@ pub data Mistake { line: Int? = none, message: Text }
 
 // What has been read so far. The lot is kept as text, since it may come before the candidates.
 type Draft {
+  seats: Seats? = none,
   names: List<Text> = [],
   name_keys: Set<Text> = Set(),
   method: Method? = none,
@@ -36,7 +44,7 @@ pub fn parse(text: Str) -> Election {
   method = draft.method else fail Mistake { message: "there's no \"ties:\" line" }
   (line, order) = draft.lot else fail Mistake { message: "there's no \"lot:\" line" }
   lot = parse_lot(line, order, names)
-  Election { names, rule: TieRule { method, lot } }
+  Election { seats: draft.seats else 1, names, rule: TieRule { method, lot } }
 }
 
 pub fn Election.find(self, name: Str) -> Candidate? {
@@ -47,6 +55,14 @@ fn Draft.read(edit self, line: Int, text: Str) {
   (key, rest) = text.cut(':')
   value = (rest else "").trim()
   match key.trim() {
+    "seats" => {
+      if @seats is not none {
+        fail Mistake { line, message: "the seats are declared twice" }
+      }
+
+      @seats = parse_seats(value)
+        else fail Mistake { line, message: "the seats have to be a whole number, 1 or more" }
+    }
     "candidate" => @add_candidate(line, value)
     "ties" => {
       if @method is not none {
@@ -60,9 +76,14 @@ fn Draft.read(edit self, line: Int, text: Str) {
       if @lot is not none { fail Mistake { line, message: "the lot is declared twice" } }
       @lot = (line, copy value)
     }
-    else => fail Mistake { line, message: "expected \"candidate:\", \"ties:\" or \"lot:\"" }
+    else => fail Mistake {
+      line,
+      message: "expected \"seats:\", \"candidate:\", \"ties:\" or \"lot:\"",
+    }
   }
 }
+
+fn parse_seats(text: Str) -> Seats? { Seats.of(try text.parse_digits(10)) }
 
 fn Draft.add_candidate(edit self, line: Int, name: Str) {
   key = unicode.name_key(name)

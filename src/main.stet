@@ -12,10 +12,11 @@ import ./ranking { Candidate }
 import ./reading
 import ./recount
 import ./report
+import ./seats
 
 // Counts a ranked-choice election, and prints every round's votes and transfers.
 data Options {
-  election: cli.File,       // the declared candidates, tie rule and lot
+  election: cli.File,       // the declared seats, candidates, tie rule and lot
   ballots: cli.FileOrDash,  // a line such as "Ann > Bo" for each ballot, or - for standard input
   cast: BallotCount?,       // how many ballots were received: stop unless they're all there
   withdraw: List<Text>,     // count as if this candidate hadn't stood
@@ -109,7 +110,10 @@ fn run(options: Options) {
   var text = report.heading(declared, box, withdrawn)
 
   var piles = box.into_piles()
-  if options.each_withdrawn {
+  if declared.seats > 1 {
+    result = seats.run(piles, declared.rule, declared.seats, withdrawn)
+    text.add(report.seats_rounds(declared.names, result))
+  } else if options.each_withdrawn {
     (result, recounts) = recount.count_and_recount(piles, declared.rule, withdrawn)
     text.add(report.rounds(declared.names, result) + report.recounts(declared.names, recounts))
   } else {

@@ -3,11 +3,16 @@ import unicode
 import ./ballots { BallotBox, Flaw, Rejected }
 import ./count { Count, Elimination }
 import ./election { Election }
+import ./parcels { Moves, Votes }
 import ./piles { Transfers }
 import ./ranking { Candidate }
 import ./recount { Recount }
+import ./seats
+import ./standings { Standings }
 import ./tally { Tally }
 import ./ties { Choice }
+
+const no_winner = "No winner: no ballot ranks a candidate who is standing"
 
 pub fn heading(election: Election, box: BallotBox, withdrawn: [Candidate]) -> Text {
   var text = "Ballots: {box.cast.with_commas()} cast, {box.piles.added.with_commas()} valid\n"
@@ -16,6 +21,7 @@ pub fn heading(election: Election, box: BallotBox, withdrawn: [Candidate]) -> Te
     text.add("Rejected: {ballots.with_commas()} {flaw.description} (first on line {first_line})\n")
   }
 
+  if election.seats > 1 { text.add("Seats: {election.seats.with_commas()}\n") }
   lot = election.rule.lot.map(candidate => election.names[candidate]).join(" > ")
   text.add("Ties: {election.rule.method.name}\nLot: {lot}\n")
   for leaver in withdrawn { text.add("Withdrawn: {election.names[leaver]}\n") }
@@ -25,9 +31,7 @@ pub fn heading(election: Election, box: BallotBox, withdrawn: [Candidate]) -> Te
 pub fn rounds(names: [Text], count: Count) -> Text {
   var text = ""
   for at, tally in count.tallies {
-    pile_count = count.pile_counts[at]
-    text.add("\nRound {at + 1}: {counted(tally.active(), "active ballot")}")
-    text.add(" in {counted(pile_count, "pile")}, {tally.majority().with_commas()} to win\n")
+    text.add(round_heading(at, tally.active(), count.pile_counts[at], tally.majority()))
     text.add(votes_table(names, tally))
     if count.eliminations.get(at) is some(Elimination { weakest, transfers }) {
       text.add(tie_line(names, weakest))
@@ -36,6 +40,38 @@ pub fn rounds(names: [Text], count: Count) -> Text {
   }
 
   text + "\n{verdict(names, count)}\n"
+}
+
+pub fn seats_rounds(names: [Text], count: seats.Count) -> Text {
+  var text = ""
+  for at, round in count.rounds {
+    standings = count.figures[at]
+    text.add(round_heading(at, round.active, round.pile_count, count.quota.to_int(:floor)))
+    text.add(standings_table(names, standings))
+    for winner in round.reached_quota { text.add("Reached the quota: {names[winner]}\n") }
+    match round.step {
+      :no_ballots => return text + "\n{no_winner}\n"
+      :seats_full => {}
+      :elect_the_rest(rest) => for winner in rest {
+        text.add("Elected without the quota: {names[winner]}\n")
+      }
+      :move_surplus(winner) => {
+        votes = standings.votes[winner.candidate]
+        text.add(tie_line(names, winner) + "Surplus: {names[winner.candidate]}, ")
+        text.add("{(votes - count.quota).text().with_commas()} of {votes.text().with_commas()}\n")
+      }
+      :eliminate(loser) =>
+        text.add(tie_line(names, loser) + "Eliminated: {names[loser.candidate]}\n")
+    }
+
+    if round.moves is some(moves) { text.add(moves_table(names, moves)) }
+  }
+
+  text.add("\n")
+  for winner in count.winners { text.add("Elected: {names[winner]}\n") }
+  unfilled = count.seats - count.winners.size
+  if unfilled > 0 { text.add("Unfilled seats: {unfilled.with_commas()}\n") }
+  text
 }
 
 pub fn recounts(names: [Text], results: [Recount]) -> Text {
@@ -48,8 +84,13 @@ pub fn recounts(names: [Text], results: [Recount]) -> Text {
   "\n" + unicode.format_table(rows, [])
 }
 
+fn round_heading(at: Size, active: Int, pile_count: Size, to_win: Int) -> Text {
+  "\nRound {at + 1}: {counted(active, "active ballot")}"
+    + " in {counted(pile_count, "pile")}, {to_win.with_commas()} to win\n"
+}
+
 fn verdict(names: [Text], count: Count) -> Text {
-  winner = count.winner() else return "No winner: no ballot ranks a candidate who is standing"
+  winner = count.winner() else return no_winner
   "Elected: {names[winner]}"
 }
 
@@ -62,10 +103,22 @@ fn votes_table(names: [Text], tally: Tally) -> Text {
   figures(rows + [("(exhausted)", tally.exhausted), ("(valid)", tally.valid)])
 }
 
-fn tie_line(names: [Text], weakest: Choice) -> Text {
-  if weakest.tied.size == 1 { return "" }
-  how = if weakest.settled_in is some(round) { "round {round + 1}" } else { "the lot" }
-  "Tied: {weakest.tied.map(candidate => names[candidate]).join(" = ")}, settled by {how}\n"
+fn standings_table(names: [Text], standings: Standings) -> Text {
+  var rows = List<(Text, Votes)>()
+  for candidate, votes in standings.votes {
+    if standings.standing[candidate] or standings.winners.has(candidate) {
+      rows.push((names[candidate], votes))
+    }
+  }
+
+  rows.push(("(exhausted)", standings.exhausted))
+  figures(rows + [("(rounding)", standings.rounding), ("(valid)", standings.valid)])
+}
+
+fn tie_line(names: [Text], choice: Choice) -> Text {
+  if choice.tied.size == 1 { return "" }
+  how = if choice.settled_in is some(round) { "round {round + 1}" } else { "the lot" }
+  "Tied: {choice.tied.map(candidate => names[candidate]).join(" = ")}, settled by {how}\n"
 }
 
 fn elimination(names: [Text], leaver: Candidate, transfers: Transfers) -> Text {
@@ -78,9 +131,20 @@ fn elimination(names: [Text], leaver: Candidate, transfers: Transfers) -> Text {
   "Eliminated: {names[leaver]}\n{figures(rows)}"
 }
 
+fn moves_table(names: [Text], moves: Moves) -> Text {
+  var rows = List<(Text, Votes)>()
+  for candidate, votes in moves.received {
+    if votes > 0 { rows.push(("to {names[candidate]}", votes)) }
+  }
+
+  if moves.exhausted > 0 { rows.push(("(exhausted)", moves.exhausted)) }
+  if moves.rounding > 0 { rows.push(("(rounding)", moves.rounding)) }
+  figures(rows)
+}
+
 // The empty first column indents the table.
-fn figures(rows: [(Text, Int)]) -> Text {
-  unicode.format_table(rows.map(((label, n)) => ["", label, n.with_commas()]), [
+fn figures<N: Shown>(rows: [(Text, N)]) -> Text {
+  unicode.format_table(rows.map(((label, n)) => ["", label, "{n}".with_commas()]), [
     :left,
     :left,
     :right,

@@ -1,4 +1,5 @@
 // The count for several seats, by transferable vote.
+import ./election { Seats }
 import ./parcels { Moves, Parcels, Votes }
 import ./piles { Piles }
 import ./ranking { Candidate }
@@ -16,7 +17,7 @@ pub data Round {
 
 // There are figures for each round, as it begins. The winners are in order of election.
 pub data Count {
-  seats: Int,
+  seats: Seats,
   quota: Votes,
   figures: List<Standings>,
   rounds: List<Round>,
@@ -24,9 +25,7 @@ pub data Count {
 }
 
 // The withdrawn leave before the first round, so they affect neither the quota nor a tie.
-pub fn run(take piles: Piles, rule: TieRule, seats: Int, withdrawn: [Candidate] = []) -> Count {
-  require seats > 0
-
+pub fn run(take piles: Piles, rule: TieRule, seats: Seats, withdrawn: [Candidate] = []) -> Count {
   valid = Votes(piles.added)
   var held = Parcels.new(piles)
   var now = Standings.new(valid, held.holdings().map(holding => holding.votes))

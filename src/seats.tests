@@ -7,7 +7,7 @@ import ./ties { Method }
 
 // From 16 candidates up, a ranking can be long.
 type CandidateCount = Int where 1 <= it <= 30
-type Seats = Int where 2 <= it <= 12
+type SeatCount = Int where 2 <= it <= 12
 
 fn count_of(
   ballots: [List<Candidate>],
@@ -48,7 +48,7 @@ fn check_count(ballots: [List<Candidate>], rule: TieRule, seats: Int) {
 test "every round equals a count done one ballot at a time" (
   candidate_count: CandidateCount,
   ballot_count: u8,
-  seats: Seats,
+  seats: SeatCount,
   method: Method,
   seed: u32,
 ) {
@@ -94,7 +94,7 @@ test "ballots that are worth nothing stay active until they're exhausted" {
 test "the order of the table and of the ballots makes no difference" (
   candidate_count: CandidateCount,
   ballot_count: u8,
-  seats: Seats,
+  seats: SeatCount,
   method: Method,
   seed: u32,
 ) {
@@ -117,7 +117,7 @@ test "the order of the table and of the ballots makes no difference" (
 test "a withdrawal equals a count of the ballots with those names crossed out" (
   candidate_count: CandidateCount,
   ballot_count: u8,
-  seats: Seats,
+  seats: SeatCount,
   leavers: List<u8>,
   seed: u32,
 ) {
@@ -134,7 +134,7 @@ test "a withdrawal equals a count of the ballots with those names crossed out" (
 test "voters who put one slate first win a seat for each quota that they have" (
   loyal: u8,
   others: u8,
-  seats: Seats,
+  seats: SeatCount,
   seed: u32,
 ) {
   var rng = random.new(seed)

@@ -1,4 +1,5 @@
 // Decides what happens in a round for several seats. It sees only the rounds' figures.
+import ./election { Seats }
 import ./parcels { Votes }
 import ./ranking { Candidate }
 import ./standings { Standings }
@@ -13,9 +14,7 @@ pub type Step =
   | eliminate(Choice)
 
 // Returns the fewest whole votes that can't be had by more candidates than there are seats.
-pub fn quota_for(active: Size, seats: Int) -> Votes {
-  require seats > 0
-
+pub fn quota_for(active: Size, seats: Seats) -> Votes {
   // There may be too many seats to add one.
   Votes(if seats >= active { 1 } else { active / (seats + 1) + 1 })
 }
@@ -30,7 +29,13 @@ pub fn with_quota(rounds: [Standings], rule: TieRule, quota: Votes) -> List<Cand
 }
 
 // `now` is the last of the rounds, once those who have the quota are elected.
-pub fn next(rounds: [Standings], now: Standings, rule: TieRule, seats: Int, quota: Votes) -> Step {
+pub fn next(
+  rounds: [Standings],
+  now: Standings,
+  rule: TieRule,
+  seats: Seats,
+  quota: Votes,
+) -> Step {
   require not rounds.is_empty()
 
   if rounds[0].votes.sum() == 0 { return :no_ballots }
