@@ -111,8 +111,16 @@ fn run(options: Options) {
 
   var piles = box.into_piles()
   if declared.seats > 1 {
-    result = seats.run(piles, declared.rule, declared.seats, withdrawn)
-    text.add(report.seats_rounds(declared.names, result))
+    // The recounts are done first, so that the count can use up the piles.
+    table = if options.each_withdrawn {
+      recounts = seats.recount_each(piles, declared.rule, declared.seats, withdrawn)
+      report.seats_recounts(declared.names, recounts)
+    } else {
+      ""
+    }
+
+    result = seats.run(take piles, declared.rule, declared.seats, withdrawn)
+    text.add(report.seats_rounds(declared.names, result) + table)
   } else if options.each_withdrawn {
     (result, recounts) = recount.count_and_recount(piles, declared.rule, withdrawn)
     text.add(report.rounds(declared.names, result) + report.recounts(declared.names, recounts))

@@ -951,3 +951,96 @@ test "--cast refuses ballots for several seats that were cut short" with scenari
       == refusal(1, "-: wrong number of ballots: expected 8, found 7")
   })
 }
+
+test "each recount for several seats has its own quota" with scenarios {
+  declared = election_of(2, "Ann Bob Cyd Dee", "backwards", "Dee > Cyd > Bob > Ann")
+  ballots = ballots_of([
+    (3, "Dee"),
+    (1, "Ann = Bob"),
+    (2, "Dee > Ann > Cyd"),
+    (4, "Ann > Cyd"),
+    (3, "Bob"),
+    (2, "Cyd > Bob"),
+  ])
+  expect report_of(declared, ballots, "--withdraw Dee --each-withdrawn --cast 15") == """
+    Ballots: 15 cast, 14 valid
+    Rejected: 1 with candidates ranked equally (first on line 4)
+    Seats: 2
+    Ties: backwards
+    Lot: Dee > Cyd > Bob > Ann
+    Withdrawn: Dee
+
+    Round 1: 11 active ballots in 3 piles, 4 to win
+      Ann           6.00000
+      Bob           3.00000
+      Cyd           2.00000
+      (exhausted)   3.00000
+      (rounding)    0.00000
+      (valid)      14.00000
+    Reached the quota: Ann
+    Surplus: Ann, 2.00000 of 6.00000
+      to Cyd      1.99998
+      (rounding)  0.00002
+
+    Round 2: 11 active ballots in 3 piles, 4 to win
+      Ann           4.00000
+      Bob           3.00000
+      Cyd           3.99998
+      (exhausted)   3.00000
+      (rounding)    0.00002
+      (valid)      14.00000
+    Eliminated: Bob
+      (exhausted)  3.00000
+
+    Round 3: 8 active ballots in 2 piles, 4 to win
+      Ann           4.00000
+      Cyd           3.99998
+      (exhausted)   6.00000
+      (rounding)    0.00002
+      (valid)      14.00000
+    Elected without the quota: Cyd
+
+    Elected: Ann
+    Elected: Cyd
+
+    If withdrawn  Elected
+    Ann           Cyd > Bob
+    Bob           Ann > Cyd
+    Cyd           Ann > Bob
+
+    """
+}
+
+test "seats are left unfilled if too few stand" with scenarios {
+  declared = election_of(4, "Ann Bob Cyd Dee", "lot", "Dee > Cyd > Bob > Ann")
+  ballots = ballots_of([(3, "Ann"), (1, "Dee")])
+  expect report_of(declared, ballots, "--withdraw Dee --each-withdrawn") == """
+    Ballots: 4 cast, 4 valid
+    Seats: 4
+    Ties: lot
+    Lot: Dee > Cyd > Bob > Ann
+    Withdrawn: Dee
+
+    Round 1: 3 active ballots in 1 pile, 1 to win
+      Ann          3.00000
+      Bob          0.00000
+      Cyd          0.00000
+      (exhausted)  1.00000
+      (rounding)   0.00000
+      (valid)      4.00000
+    Reached the quota: Ann
+    Elected without the quota: Cyd
+    Elected without the quota: Bob
+
+    Elected: Ann
+    Elected: Cyd
+    Elected: Bob
+    Unfilled seats: 1
+
+    If withdrawn  Elected
+    Ann           (nobody)
+    Bob           Ann > Cyd
+    Cyd           Ann > Bob
+
+    """
+}

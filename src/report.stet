@@ -75,13 +75,29 @@ pub fn seats_rounds(names: [Text], count: seats.Count) -> Text {
 }
 
 pub fn recounts(names: [Text], results: [Recount]) -> Text {
-  var rows: List<List<Text>> = [["If withdrawn", "Elected"]]
-  for Recount { without, last_round, .. } in results {
-    elected = if last_round.winner() is some(candidate) { names[candidate] } else { "(nobody)" }
-    rows.push([names[without], elected])
-  }
+  recounts_table(results.map(recount => {
+    winners: List<Candidate> = if recount.last_round.winner() is some(winner) {
+      [winner]
+    } else {
+      []
+    }
 
-  "\n" + unicode.format_table(rows, [])
+    recount_row(names, recount.without, winners)
+  }))
+}
+
+pub fn seats_recounts(names: [Text], results: [seats.Recount]) -> Text {
+  recounts_table(results.map(recount => recount_row(names, recount.without, recount.winners)))
+}
+
+fn recounts_table(rows: [List<Text>]) -> Text {
+  titles: List<Text> = ["If withdrawn", "Elected"]
+  "\n" + unicode.format_table([titles] + rows, [])
+}
+
+fn recount_row(names: [Text], without: Candidate, winners: [Candidate]) -> List<Text> {
+  elected = winners.map(winner => names[winner]).join(" > ")
+  [names[without], if winners.is_empty() { "(nobody)" } else { elected }]
 }
 
 fn round_heading(at: Size, active: Int, pile_count: Size, to_win: Int) -> Text {

@@ -1,4 +1,5 @@
 // The count for several seats, by transferable vote.
+import parallel
 import ./election { Seats }
 import ./parcels { Moves, Parcels, Votes }
 import ./piles { Piles }
@@ -58,6 +59,22 @@ pub fn run(take piles: Piles, rule: TieRule, seats: Seats, withdrawn: [Candidate
       return Count { seats, quota, figures, rounds, winners: now.winners }
     }
   }
+}
+
+pub data Recount { without: Candidate, winners: List<Candidate> }
+
+// Returns who would win if each of the other candidates withdrew too. Values depend on the path
+// that a count takes, so each recount moves a copy of the piles, and shares no round with another.
+pub fn recount_each(
+  piles: Piles,
+  rule: TieRule,
+  seats: Seats,
+  withdrawn: [Candidate],
+) -> List<Recount> {
+  standing = rule.lot.filter(candidate => not withdrawn.has(candidate)).sorted()
+  parallel.map(standing, without => {
+    Recount { without, winners: run(piles, rule, seats, withdrawn + [without]).winners }
+  })
 }
 
 fn take_out(edit held: Parcels, edit now: Standings, leaver: Candidate) -> Moves {

@@ -129,6 +129,20 @@ test "a withdrawal equals a count of the ballots with those names crossed out" (
     == model.fill_seats(crossed_out, seats, "forwards", rule.lot, withdrawn)
 }
 
+test "recounts from the same piles don't disturb each other" (
+  seats: SeatCount,
+  method: Method,
+  seed: u32,
+) {
+  ballots = samples.ballots(17, 30, seed)
+  rule = drawn_rule(method, 17, seed)
+  recounts = recount_each(samples.piles_of(17, ballots), rule, seats, [16])
+  expect recounts.map(recount => recount.without) == samples.everyone(16)
+  for Recount { without, winners, .. } in recounts {
+    expect winners == model.fill_seats(ballots, seats, method.name, rule.lot, [16, without]).winners
+  }
+}
+
 // This is what the count is for, so it's tested without the model. With so few ballots, the
 // rounding never comes to a whole vote.
 test "voters who put one slate first win a seat for each quota that they have" (
