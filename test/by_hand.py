@@ -5,10 +5,10 @@ import subprocess
 import time
 
 
-def write_files(names, lines):
+def write_files(names, lines, rules=None):
     with open("election.txt", "w", encoding="utf-8") as file:
         file.writelines(f"candidate: {name}\n" for name in names)
-        file.write(f"ties: backwards\nlot: {' > '.join(names)}\n")
+        file.write(rules or f"ties: backwards\nlot: {' > '.join(names)}\n")
     with open("ballots.txt", "w", encoding="utf-8") as file:
         file.writelines(line + "\n" for line in lines)
 
