@@ -30,6 +30,9 @@ pub Standings is Figures {
 }
 
 pub fn Standings.new(valid: Votes, first_preferences: [Votes]) -> Standings {
+  claim result.valid == valid and result.votes == first_preferences and result.winners.is_empty()
+  claim every stands in result.standing { stands }
+
   if first_preferences.sum() != valid { panic("the piles don't add up to the valid ballots") }
   Standings {
     valid,
@@ -39,7 +42,14 @@ pub fn Standings.new(valid: Votes, first_preferences: [Votes]) -> Standings {
 }
 
 pub fn Standings.elect(edit self, winners: [Candidate]) {
-  for winner in winners {
+  claim (old self).elects(winners, self)
+
+  for at, winner in winners {
+    invariant @winners == (old @winners) + winners[..at]
+    invariant every each, stands in @standing {
+      stands == ((old @standing)[each] and not winners[..at].has(each))
+    }
+
     if not @standing[winner] { panic("a winner wasn't standing") }
     @standing[winner] = false
     @winners.push(winner)
@@ -50,6 +60,7 @@ pub fn Standings.elect(edit self, winners: [Candidate]) {
 pub fn Standings.move_on(edit self, holder: Candidate, kept: Votes, moves: Moves) {
   require holder < @votes.size, moves.received.size == @votes.size
   require kept == 0 or @winners.has(holder)
+  claim (old self).passes_on(holder, kept, moves, self)
 
   if kept + moves.received.sum() + moves.exhausted + moves.rounding != @votes[holder] {
     panic("the transfers don't add up to the candidate's votes")
@@ -63,4 +74,40 @@ pub fn Standings.move_on(edit self, holder: Candidate, kept: Votes, moves: Moves
     if votes > 0 and not @standing[candidate] { panic("votes went to someone who isn't standing") }
     @votes[candidate] += votes
   }
+}
+
+pub spec fn Standings.standing_count(self) -> Int { @standing.count(stands => stands) }
+
+// Whether `next` differs only in that these have won, and no longer stand.
+pub spec fn Standings.elects(self, winners: [Candidate], next: Standings) -> Bool {
+  (next.valid, next.votes, next.exhausted, next.rounding) == (@valid, @votes, @exhausted, @rounding)
+    and next.winners == @winners + winners
+    and next.standing_count() == @standing_count() - winners.size
+    and (every winner in winners { @standing.get(winner) == true })
+    and every each, stands in @standing {
+      next.standing[each] == (stands and not winners.has(each))
+    }
+}
+
+// Whether the moves are the whole difference from `next`. They're exactly the votes that the holder
+// doesn't keep, and only those who are still standing get any.
+pub spec fn Standings.passes_on(
+  self,
+  holder: Candidate,
+  kept: Votes,
+  moves: Moves,
+  next: Standings,
+) -> Bool {
+  Moves { received, exhausted, rounding } = moves
+  (next.valid, next.winners, next.votes.size) == (@valid, @winners, @votes.size)
+    and holder < @votes.size
+    and received.size == @votes.size
+    and kept + received.sum() + exhausted + rounding == @votes[holder]
+    and next.standing == @standing.with_item_at(holder, false)
+    and next.exhausted == @exhausted + exhausted
+    and next.rounding == @rounding + rounding
+    and every each, votes in received {
+      next.votes[each] == (if each == holder { kept } else { @votes[each] }) + votes
+        and (next.standing[each] or votes == 0)
+    }
 }

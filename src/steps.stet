@@ -15,6 +15,8 @@ pub type Step =
 
 // Returns the fewest whole votes that can't be had by more candidates than there are seats.
 pub fn quota_for(active: Size, seats: Seats) -> Votes {
+  claim result == Votes(active / (seats + 1) + 1)
+
   // There may be too many seats to add one.
   Votes(if seats >= active { 1 } else { active / (seats + 1) + 1 })
 }
@@ -22,6 +24,7 @@ pub fn quota_for(active: Size, seats: Seats) -> Votes {
 // Returns those who are standing and have the quota in the last of the rounds, strongest first.
 pub fn with_quota(rounds: [Standings], rule: TieRule, quota: Votes) -> List<Candidate> {
   require not rounds.is_empty()
+  claim have_the_quota(rounds, rule, quota, result)
 
   now = rounds[rounds.size - 1]
   among = List.filled_by(now.votes.size, each => now.standing[each] and now.votes[each] >= quota)
@@ -37,6 +40,7 @@ pub fn next(
   quota: Votes,
 ) -> Step {
   require not rounds.is_empty()
+  claim is_next(rounds, now, rule, seats, quota, result)
 
   if rounds[0].votes.sum() == 0 { return :no_ballots }
   seats_left = seats - now.winners.size
@@ -51,4 +55,52 @@ pub fn next(
   } else {
     :eliminate(ties.choose(rounds, rule, :weakest, among: now.standing))
   }
+}
+
+pub spec fn have_the_quota(
+  rounds: [Standings],
+  rule: TieRule,
+  quota: Votes,
+  winners: [Candidate],
+) -> Bool {
+  last = rounds.last() else return false
+  ties.is_strongest_first(rounds, rule, winners) and every each: Candidate {
+    winners.has(each) == (last.standing.get(each) == true and last.votes[each] >= quota)
+  }
+}
+
+// Each step is taken only when none of those before it applies.
+pub spec fn is_next(
+  rounds: [Standings],
+  now: Standings,
+  rule: TieRule,
+  seats: Seats,
+  quota: Votes,
+  step: Step,
+) -> Bool {
+  first = rounds.first() else return false
+  if first.votes.sum() == 0 { return step is :no_ballots }
+  if now.winners.size == seats { return step is :seats_full }
+  if now.winners.size + now.standing_count() <= seats {
+    return step is :elect_the_rest(rest)
+      and ties.is_strongest_first(rounds, rule, rest)
+      and every each: Candidate { rest.has(each) == (now.standing.get(each) == true) }
+  }
+
+  has_surplus = now.votes.map(votes => votes > quota)
+  if has_surplus.has(true) {
+    step is :move_surplus(winner) and is_choice(rounds, rule, :strongest, has_surplus, winner)
+  } else {
+    step is :eliminate(loser) and is_choice(rounds, rule, :weakest, now.standing, loser)
+  }
+}
+
+spec fn is_choice(
+  rounds: [Standings],
+  rule: TieRule,
+  end: ties.End,
+  among: [Bool],
+  choice: Choice,
+) -> Bool {
+  among.get(choice.candidate) == true and ties.is_chosen(rounds, rule, end, among, choice.candidate)
 }

@@ -116,9 +116,24 @@ pub fn choose<F: Figures>(rounds: [F], rule: TieRule, end: End, among: [Bool]) -
 // Returns some of the candidates in order of strength, in the last of the rounds.
 pub fn strongest_first<F: Figures>(rounds: [F], rule: TieRule, among: [Bool]) -> List<Candidate> {
   require not rounds.is_empty()
+  claim every each: Candidate { result.has(each) == (among.get(each) == true) }
+  claim result.size == among.count(is_among => is_among)
+  claim is_strongest_first(rounds, rule, result)
 
   var left = among.list(), order = List<Candidate>()
   while left.has(true) {
+    invariant left.size == among.size
+    invariant every each in order { among.get(each) == true }
+    invariant every each, is_left in left { is_left == (among[each] and not order.has(each)) }
+    invariant order.size + left.count(is_left => is_left) == among.count(is_among => is_among)
+    invariant every place, candidate in order {
+      every at, rival in rule.lot {
+        if left.get(rival) == true or order[place..].has(rival) {
+          goes_before(rounds, rule, :strongest, candidate, at)
+        }
+      }
+    }
+
     strongest = choose(rounds, rule, :strongest, among: left).candidate
     left[strongest] = false
     order.push(strongest)
@@ -158,8 +173,6 @@ pub spec fn is_weakest(rounds: [Tally], rule: TieRule, loser: Candidate) -> Bool
   is_chosen(rounds, rule, :weakest, last.standing, loser)
 }
 
-// Every rival is farther from that end by the declared method, or else is level and no nearer to it
-// in the lot.
 pub spec fn is_chosen<F: Figures>(
   rounds: [F],
   rule: TieRule,
@@ -167,14 +180,33 @@ pub spec fn is_chosen<F: Figures>(
   among: [Bool],
   chosen: Candidate,
 ) -> Bool {
-  depth = if rule.method == :lot { 0 } else { rounds.size - 1 }
   every at, rival in rule.lot {
-    if among.get(rival) == true {
-      margin = lead(rounds, rule.method, end, depth, rival, chosen)
-      nearer = if end == :weakest { rule.lot[at..] } else { rule.lot[..at + 1] }
-      margin > 0 or (margin == 0 and nearer.has(chosen))
+    if among.get(rival) == true { goes_before(rounds, rule, end, chosen, at) }
+  }
+}
+
+pub spec fn is_strongest_first<F: Figures>(rounds: [F], rule: TieRule, order: [Candidate]) -> Bool {
+  every place, candidate in order {
+    every at, rival in rule.lot {
+      if order[place..].has(rival) { goes_before(rounds, rule, :strongest, candidate, at) }
     }
   }
+}
+
+// The rival at that place in the lot is farther from that end by the declared method, or else is
+// level and no nearer to it in the lot.
+spec fn goes_before<F: Figures>(
+  rounds: [F],
+  rule: TieRule,
+  end: End,
+  chosen: Candidate,
+  at: Int,
+) -> Bool {
+  rival = rule.lot.get(at) else return false
+  depth = if rule.method == :lot { 0 } else { rounds.size - 1 }
+  margin = lead(rounds, rule.method, end, depth, rival, chosen)
+  nearer = if end == :weakest { rule.lot[at..] } else { rule.lot[..at + 1] }
+  margin > 0 or (margin == 0 and nearer.has(chosen))
 }
 
 // The declared method, for two candidates: how much farther `a` is than `b` from that end, in the
