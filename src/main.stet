@@ -95,8 +95,26 @@ fn run(options: Options) {
       and recount.are_recounts(reported, box_read.piles.added, election_read.rule, leavers)
   }
 
-  // With --cast, no round is reported unless that many ballots were read, and none was cut short.
-  claim before report.rounds(_, _) {
+  claim before report.seats_rounds(_, reported) {
+    last read_election returned election_read
+      and last find_withdrawn returned leavers
+      and last read_ballots returned box_read
+      and reported.keeps_the_rules(
+        box_read.piles.added, election_read.rule, election_read.seats, leavers,
+      )
+  }
+
+  claim before report.seats_recounts(_, reported) {
+    last read_election returned election_read
+      and last find_withdrawn returned leavers
+      and last read_ballots returned box_read
+      and seats.are_recounts(
+        reported, box_read.piles.added, election_read.rule, election_read.seats, leavers,
+      )
+  }
+
+  // With --cast, nothing is printed unless that many ballots were read, and none was cut short.
+  claim before io.with_stdout(_) {
     if options.cast is some(number) {
       last read_ballots returned box_read
         and box_read.cast == number

@@ -12,6 +12,7 @@ pub data Round {
   active: Size,  // ballots, as the round begins
   pile_count: Size,
   reached_quota: List<Candidate>,
+  then: ProofOnly<Standings>,  // once those are elected
   step: Step,
   moves: Moves?,  // in every round but the last
 }
@@ -25,17 +26,90 @@ pub data Count {
   winners: List<Candidate>,
 }
 
-// The withdrawn leave before the first round, so they affect neither the quota nor a tie.
+// All that's claimed of a count's rounds, whichever way its ballots were dealt.
+pub spec fn Count.keeps_the_rules(
+  self,
+  valid: Size,
+  rule: TieRule,
+  seats: Seats,
+  withdrawn: [Candidate],
+) -> Bool {
+  if @seats != seats or @rounds.is_empty() or @figures.size != @rounds.size { return false }
+  (first, last) = (@figures[0], @rounds[@rounds.size - 1])
+  vote = Votes(1).units
+  adds_up = every each in @figures {
+    (each.votes.sum() + each.exhausted + each.rounding).units == valid * vote
+  }
+
+  // The withdrawn are out before the first round, and everyone else is standing in it.
+  has_the_right_candidates = first.winners.is_empty()
+    and every candidate, stands in first.standing { stands == not withdrawn.has(candidate) }
+
+  has_the_right_quota = @quota.units == (first.votes.sum().units / vote / (seats + 1) + 1) * vote
+
+  // Each round is decided by the declared rule, from its figures and all those before it.
+  takes_the_steps = every at, round in @rounds {
+    round.is_decided_by(@figures[..at + 1], rule, seats, @quota)
+  }
+
+  shows_transfers = every at in 1..@rounds.size { @rounds[at - 1].leads_to(@quota, @figures[at]) }
+  names_the_winners = match last.step {
+    :no_ballots | :seats_full => @winners == last.then.winners
+    :elect_the_rest(rest) => @winners == last.then.winners + rest
+    :move_surplus(_) | :eliminate(_) => false
+  }
+
+  adds_up
+    and has_the_right_candidates
+    and has_the_right_quota
+    and takes_the_steps
+    and shows_transfers
+    and names_the_winners
+}
+
+spec fn Round.is_decided_by(
+  self,
+  figures: [Standings],
+  rule: TieRule,
+  seats: Seats,
+  quota: Votes,
+) -> Bool {
+  last = figures.last() else return false
+  steps.have_the_quota(figures, rule, quota, @reached_quota)
+    and last.elects(@reached_quota, @then)
+    and steps.is_next(figures, @then, rule, seats, quota, @step)
+}
+
+// A winner keeps just the quota, and a loser nothing.
+spec fn Round.leads_to(self, quota: Votes, next: Standings) -> Bool {
+  moves = @moves else return false
+  match @step {
+    :move_surplus(winner) => @then.passes_on(winner.candidate, quota, moves, next)
+    :eliminate(loser) => @then.passes_on(loser.candidate, 0, moves, next)
+    :no_ballots | :seats_full | :elect_the_rest(_) => false
+  }
+}
+
 pub fn run(take piles: Piles, rule: TieRule, seats: Seats, withdrawn: [Candidate] = []) -> Count {
+  claim result.keeps_the_rules((old piles).added, rule, seats, withdrawn)
+
   valid = Votes(piles.added)
   var held = Parcels.new(piles)
-  var now = Standings.new(valid, held.holdings().map(holding => holding.votes))
+  var now = first_round(edit held, valid, withdrawn)
   if not rule.ranks_all(now.votes.size) { panic("the lot doesn't have every candidate") }
-  for leaver in withdrawn { _ = take_out(edit held, edit now, leaver) }
 
   quota = steps.quota_for(now.votes.sum().to_int(:floor), seats)
   var figures = List<Standings>(), rounds = List<Round>()
+  spec first = now
   loop {
+    invariant figures.size == rounds.size and (figures.get(0) else now) == first
+    invariant every each in figures + [now] { each.valid == valid }
+    invariant every at, round in rounds {
+      round.is_decided_by(figures[..at + 1], rule, seats, quota)
+    }
+
+    invariant every at, round in rounds { round.leads_to(quota, figures.get(at + 1) else now) }
+
     figures.push(now)
     (active, pile_count) = (count_active(held, now, quota), held.pile_count())
     reached_quota = steps.with_quota(figures, rule, quota)
@@ -45,6 +119,7 @@ pub fn run(take piles: Piles, rule: TieRule, seats: Seats, withdrawn: [Candidate
       held.pass_over(winner)
     }
 
+    spec then = now
     step = steps.next(figures, now, rule, seats, quota)
     var moves: Moves? = none
     match step {
@@ -54,14 +129,40 @@ pub fn run(take piles: Piles, rule: TieRule, seats: Seats, withdrawn: [Candidate
       :eliminate(loser) => moves = take_out(edit held, edit now, loser.candidate)
     }
 
-    rounds.push(Round { active, pile_count, reached_quota, step, moves })
+    rounds.push(Round { active, pile_count, reached_quota, then: proof_only(then), step, moves })
     if moves is none {
       return Count { seats, quota, figures, rounds, winners: now.winners }
     }
   }
 }
 
-pub data Recount { without: Candidate, winners: List<Candidate> }
+// Only the winners are kept, but the claims are about the whole count.
+pub data Recount { without: Candidate, winners: List<Candidate>, whole: ProofOnly<Count> }
+
+// Whether its winners are those of a count by the same rules, with one more candidate withdrawn.
+spec fn Recount.is_by_the_rules(
+  self,
+  valid: Size,
+  rule: TieRule,
+  seats: Seats,
+  withdrawn: [Candidate],
+) -> Bool {
+  @whole.keeps_the_rules(valid, rule, seats, withdrawn + [@without]) and @whole.winners == @winners
+}
+
+// Whether there's such a recount for each candidate who hasn't withdrawn, and for nobody else.
+pub spec fn are_recounts(
+  recounts: [Recount],
+  valid: Size,
+  rule: TieRule,
+  seats: Seats,
+  withdrawn: [Candidate],
+) -> Bool {
+  is_permutation(
+    recounts.map(each => each.without),
+    rule.lot.filter(each => not withdrawn.has(each)),
+  ) and every each in recounts { each.is_by_the_rules(valid, rule, seats, withdrawn) }
+}
 
 // Returns who would win if each of the other candidates withdrew too. Values depend on the path
 // that a count takes, so each recount moves a copy of the piles, and shares no round with another.
@@ -71,18 +172,53 @@ pub fn recount_each(
   seats: Seats,
   withdrawn: [Candidate],
 ) -> List<Recount> {
+  claim are_recounts(result, piles.added, rule, seats, withdrawn)
+
   standing = rule.lot.filter(candidate => not withdrawn.has(candidate)).sorted()
-  parallel.map(standing, without => {
-    Recount { without, winners: run(piles, rule, seats, withdrawn + [without]).winners }
-  })
+  recounts = parallel.map(standing, without => recount(piles, rule, seats, withdrawn, without))
+  prove recounts.map(each => each.without) == standing
+  recounts
+}
+
+fn recount(
+  piles: Piles,
+  rule: TieRule,
+  seats: Seats,
+  withdrawn: [Candidate],
+  without: Candidate,
+) -> Recount {
+  claim result.without == without and result.is_by_the_rules(piles.added, rule, seats, withdrawn)
+
+  whole = run(piles, rule, seats, withdrawn + [without])
+  Recount { without, winners: whole.winners, whole: proof_only(whole) }
+}
+
+// The withdrawn leave before the first round, so they affect neither the quota nor a tie.
+fn first_round(edit held: Parcels, valid: Votes, withdrawn: [Candidate]) -> Standings {
+  claim result.valid == valid and result.winners.is_empty()
+  claim every each, stands in result.standing { stands == not withdrawn.has(each) }
+
+  var now = Standings.new(valid, held.holdings().map(holding => holding.votes))
+  for at, leaver in withdrawn {
+    invariant now.valid == valid and now.winners.is_empty()
+    invariant every each, stands in now.standing { stands == not withdrawn[..at].has(each) }
+
+    _ = take_out(edit held, edit now, leaver)
+  }
+
+  now
 }
 
 fn take_out(edit held: Parcels, edit now: Standings, leaver: Candidate) -> Moves {
+  claim (old now).passes_on(leaver, 0, result, now)
+
   held.pass_over(leaver)
   move_on(edit held, edit now, leaver, kept: 0)
 }
 
 fn move_on(edit held: Parcels, edit now: Standings, holder: Candidate, kept: Votes) -> Moves {
+  claim (old now).passes_on(holder, kept, result, now)
+
   moves = held.move_on(holder, kept)
   now.move_on(holder, kept, moves)
   moves
