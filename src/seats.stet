@@ -41,9 +41,11 @@ pub spec fn Count.keeps_the_rules(
     (each.votes.sum() + each.exhausted + each.rounding).units == valid * vote
   }
 
-  // The withdrawn are out before the first round, and everyone else is standing in it.
+  // The withdrawn are out before the first round, and the others stand. All are in the lot.
   has_the_right_candidates = first.winners.is_empty()
-    and every candidate, stands in first.standing { stands == not withdrawn.has(candidate) }
+    and every candidate, stands in first.standing {
+      rule.lot.has(candidate) and stands == not withdrawn.has(candidate)
+    }
 
   has_the_right_quota = @quota.units == (first.votes.sum().units / vote / (seats + 1) + 1) * vote
 
@@ -65,6 +67,25 @@ pub spec fn Count.keeps_the_rules(
     and takes_the_steps
     and shows_transfers
     and names_the_winners
+    and @seats_the_right_people()
+}
+
+// What mustn't go wrong with the result, whatever the steps are.
+spec fn Count.seats_the_right_people(self) -> Bool {
+  first = @figures.first() else return false
+  is_within_the_seats = @winners.size <= @seats and @winners.all_distinct(each => each)
+  only_those_who_stood = every winner in @winners { first.standing.get(winner) == true }
+  everyone_with_the_quota = every round in @figures {
+    every candidate, votes in round.votes { votes < @quota or @winners.has(candidate) }
+  }
+
+  leaves_no_seat_needlessly =
+    @winners.size == @seats or @winners.size == first.standing_count() or first.votes.sum() == 0
+
+  is_within_the_seats
+    and only_those_who_stood
+    and everyone_with_the_quota
+    and leaves_no_seat_needlessly
 }
 
 spec fn Round.is_decided_by(
@@ -109,6 +130,19 @@ pub fn run(take piles: Piles, rule: TieRule, seats: Seats, withdrawn: [Candidate
     }
 
     invariant every at, round in rounds { round.leads_to(quota, figures.get(at + 1) else now) }
+    invariant now.votes.size == first.votes.size and now.votes.sum() <= first.votes.sum()
+    invariant every each, stands in first.standing {
+      stands or not (now.standing[each] or now.winners.has(each))
+    }
+
+    invariant every winner in now.winners { now.votes[winner] >= quota }
+    invariant every round in figures {
+      every candidate, votes in round.votes { votes < quota or now.winners.has(candidate) }
+    }
+
+    invariant min(seats, first.standing_count())
+      <= now.winners.size + now.standing_count()
+      <= first.standing_count()
 
     figures.push(now)
     (active, pile_count) = (count_active(held, now, quota), held.pile_count())
@@ -120,6 +154,8 @@ pub fn run(take piles: Piles, rule: TieRule, seats: Seats, withdrawn: [Candidate
     }
 
     spec then = now
+    proof steps.quotas_fit(now.votes, now.winners, quota)
+    prove now.winners.size <= seats
     step = steps.next(figures, now, rule, seats, quota)
     var moves: Moves? = none
     match step {
@@ -131,7 +167,9 @@ pub fn run(take piles: Piles, rule: TieRule, seats: Seats, withdrawn: [Candidate
 
     rounds.push(Round { active, pile_count, reached_quota, then: proof_only(then), step, moves })
     if moves is none {
-      return Count { seats, quota, figures, rounds, winners: now.winners }
+      count = Count { seats, quota, figures, rounds, winners: now.winners }
+      prove count.seats_the_right_people()
+      return count
     }
   }
 }

@@ -16,6 +16,7 @@ pub type Step =
 // Returns the fewest whole votes that can't be had by more candidates than there are seats.
 pub fn quota_for(active: Size, seats: Seats) -> Votes {
   claim result == Votes(active / (seats + 1) + 1)
+  claim result.units * (seats + 1) >= Votes(1).units * (active + 1)
 
   // There may be too many seats to add one.
   Votes(if seats >= active { 1 } else { active / (seats + 1) + 1 })
@@ -102,5 +103,26 @@ spec fn is_choice(
   among: [Bool],
   choice: Choice,
 ) -> Bool {
-  among.get(choice.candidate) == true and ties.is_chosen(rounds, rule, end, among, choice.candidate)
+  last = rounds.last() else return false
+
+  // Nobody is eliminated while a rival has fewer votes, and no surplus moves before a larger one.
+  is_fair = every rival in rule.lot {
+    margin = last.score_or_zero(rival) - last.score_or_zero(choice.candidate)
+    among.get(rival) != true or if end == :weakest { margin >= 0 } else { margin <= 0 }
+  }
+
+  among.get(choice.candidate) == true
+    and is_fair
+    and ties.is_chosen(rounds, rule, end, among, choice.candidate)
+}
+
+// No two winners share a vote, so the votes come to a quota for each of them.
+pub proof fn quotas_fit(votes: [Votes], winners: [Candidate], quota: Votes) {
+  require winners.all_distinct(each => each)
+  require every winner in winners { winner < votes.size and votes[winner] >= quota }
+  claim winners.size * quota.units <= votes.sum().units
+
+  if winners.last() is some(last) {
+    quotas_fit(votes.with_item_at(last, 0), winners[..winners.size - 1], quota)
+  }
 }
