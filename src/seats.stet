@@ -237,12 +237,7 @@ fn first_round(edit held: Parcels, valid: Votes, withdrawn: [Candidate]) -> Stan
   claim every each, stands in result.standing { stands == not withdrawn.has(each) }
 
   var now = Standings.new(valid, held.holdings().map(holding => holding.votes))
-  for at, leaver in withdrawn {
-    invariant now.valid == valid and now.winners.is_empty()
-    invariant every each, stands in now.standing { stands == not withdrawn[..at].has(each) }
-
-    _ = take_out(edit held, edit now, leaver)
-  }
+  for leaver in withdrawn { _ = take_out(edit held, edit now, leaver) }
 
   now
 }

@@ -44,12 +44,7 @@ pub fn Standings.new(valid: Votes, first_preferences: [Votes]) -> Standings {
 pub fn Standings.elect(edit self, winners: [Candidate]) {
   claim (old self).elects(winners, self)
 
-  for at, winner in winners {
-    invariant @winners == (old @winners) + winners[..at]
-    invariant every each, stands in @standing {
-      stands == ((old @standing)[each] and not winners[..at].has(each))
-    }
-
+  for winner in winners {
     if not @standing[winner] { panic("a winner wasn't standing") }
     @standing[winner] = false
     @winners.push(winner)

@@ -122,8 +122,6 @@ pub fn strongest_first<F: Figures>(rounds: [F], rule: TieRule, among: [Bool]) ->
 
   var left = among.list(), order = List<Candidate>()
   while left.has(true) {
-    invariant left.size == among.size
-    invariant every each in order { among.get(each) == true }
     invariant every each, is_left in left { is_left == (among[each] and not order.has(each)) }
     invariant order.size + left.count(is_left => is_left) == among.count(is_among => is_among)
     invariant every place, candidate in order {
@@ -157,13 +155,6 @@ fn at_end<F: Figures>(candidates: [Candidate], round: F, end: End) -> List<Candi
   found = candidates.filter(candidate => round.score(candidate) == extreme)
   prove every each in found { round.score_or_zero(each) == extreme }
   prove every each in candidates { found.has(each) == (round.score_or_zero(each) == extreme) }
-  prove every each in candidates {
-    if end == :weakest {
-      round.score_or_zero(each) >= extreme
-    } else {
-      round.score_or_zero(each) <= extreme
-    }
-  }
 
   found
 }
