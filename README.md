@@ -1,6 +1,6 @@
 # pilecount
 
-Counts a ranked-choice election for one seat, and prints every round's votes and transfers. Identical rankings are merged into piles in a flat hash table, which has a section for each first preference. Each round eliminates the weakest candidate and rehashes the piles that had that name, which merge further. The first to hold more than half of the active ballots is elected.
+Counts a ranked-choice election for one seat or for [several](#several-seats), and prints every round's votes and transfers. Identical rankings are merged into piles in a flat hash table, which has a section for each first preference. For one seat, each round eliminates the weakest candidate and rehashes the piles that had that name, which merge further. The first to hold more than half of the active ballots is elected.
 
     stet build -o tmp/pilecount
     tmp/pilecount example/election.txt example/ballots.txt --cast 21
@@ -29,12 +29,12 @@ The first count prints [example/report.txt](example/report.txt), which ends:
 
 **Give `--cast N` for any real count,** where N is the number of ballots that were received, valid and rejected together. The count then stops if there are more or fewer, or if the last line doesn't end in a line feed, as it may have been cut short. Otherwise the report is the same. Without `--cast`, a cut goes unnoticed: a copy or a pipe that has lost its end is counted as far as it goes, and can elect the wrong person. A cut within the last ballot is also missed if an editor or a filter has since added a line feed.
 
-`--withdraw NAME` counts as if that candidate hadn't stood, and can be repeated. `--each-withdrawn` also recounts without each candidate in turn, from one copy of the piles that are already in memory, and lists who would win.
+`--withdraw NAME` counts as if that candidate hadn't stood, and can be repeated. `--each-withdrawn` also recounts without each candidate in turn, from the piles that are already in memory, and lists who would win.
 
 The exit code is 1 for a mistake in a file or ballots that don't pass `--cast`, 2 for a wrong option or a file that can't be read or that changes during the count, and 3 if output was lost.
 
 ## The election file
-Write it before the vote. A name can't contain `>` or `=`, and a line that begins with `#` is a comment.
+Write it before the vote. A name can't contain `>` or `=`, and a line that begins with `#` is a comment. There's one seat, unless a line such as `seats: 3` gives more.
 
     candidate: Ann Lee
     candidate: Bo Chen
@@ -47,10 +47,37 @@ Write it before the vote. A name can't contain `>` or `=`, and a line that begin
 | `forwards` | whoever had the fewest in the first round, and then in the second, and so on |
 | `lot` | whoever is last in the lot |
 
-The lot ranks every candidate. It also settles a tie that no round separates.
+The lot ranks every candidate. It also settles a tie that no round separates. Where several seats call for the strongest of some equals, the rule is turned round: it's whoever had the most in that round, or is first in the lot.
 
 ## The ballots file
 Each line is one ballot, with the first preference first, as in `Ann Lee > Bo Chen`. It needn't rank everyone, and a skipped rank (`Ann Lee > > Bo Chen`) is passed over. A ballot is rejected, and reported, if it's blank, ranks someone twice or has equal ranks (`Ann Lee = Bo Chen`). Names have to be spelled exactly as they were declared, and any other name stops the count. The message writes an invisible character or an unusual space as its code, as in `"<U+FEFF>Ann Lee"`.
+
+## Several seats
+Two or more seats are shared in proportion, by transferable vote. The quota is the first round's active ballots divided by one more than the seats, rounded down, plus 1. Every ballot begins with a value of 1. Each round shows its figures, and then:
+
+1. Everyone standing who has the quota is elected, strongest first.
+2. If the seats are full, the count ends. If no more stand than there are seats left, they're all elected, and it ends.
+3. Otherwise the winner with the largest surplus keeps just the quota, and all of that winner's ballots move on. Each one's value is multiplied by the surplus, divided by the winner's votes, and then cut to five decimals. What the cuts lose is shown as `(rounding)`.
+4. If there's no surplus, the weakest is eliminated, and those ballots move on at their values.
+
+For three seats, with 11 ballots of `Ann > Amy > Abe` and 9 of `Bob > Bea`, it begins:
+
+    Round 1: 20 active ballots in 2 piles, 6 to win
+      Ann          11.00000
+      Amy           0.00000
+      Abe           0.00000
+      Bob           9.00000
+      Bea           0.00000
+      (exhausted)   0.00000
+      (rounding)    0.00000
+      (valid)      20.00000
+    Reached the quota: Ann
+    Reached the quota: Bob
+    Surplus: Ann, 5.00000 of 11.00000
+      to Amy      4.99994
+      (rounding)  0.00006
+
+A ballot is active, even at value 0, until it's exhausted or its holder is elected with no surplus. A pile is the active ballots that have the same holder, value and later preferences among those who are standing. The report ends with the winners in order of election, and `Unfilled seats:` if too few stood. `--each-withdrawn` lists each recount's winners in that order, as in `Ann > Bob > Amy`, and each recount has its own quota.
 
 ## Speed
 On one four-core machine with AVX-512, and the file already in memory:
@@ -59,13 +86,16 @@ On one four-core machine with AVX-512, and the file already in memory:
 |-|-|-|
 | 8,000,000 for 20 candidates, in 1,030,000 piles (730 MB) | 0.20 s, in 34 MB | 0.23 s, in 39 MB |
 | 900,000 that rank all of 24 candidates, all different (333 MB) | 0.26 s, in 49 MB | 0.35 s, in 54 MB |
+| Five seats: 800,000 for 20 candidates, in 220,000 piles (82 MB) | 0.02 s, in 15 MB | 0.11 s, in 46 MB |
+| Five seats: 800,000 that rank all of 20 candidates, all different (254 MB) | 0.14 s, in 46 MB | 1.4 s, in 181 MB |
 
-Without AVX-512 it takes about 40% longer. The machine is shared, and took twice as long when it was busy. [slow/leadership.py](slow/leadership.py) makes the first file.
+Without AVX-512 it takes about 40% longer. The machine is shared, and took twice as long when it was busy. [slow/leadership.py](slow/leadership.py) makes the first file, and [test/seats.py](test/seats.py) the third.
 
 - **Reading** is done on all cores. It's quickest with up to 127 candidates, names of up to 61 bytes, and ranks separated by ` > ` or `>`. Any other line goes to a plain parser, which is several times slower.
 - **A ranking** is kept in its hash slot, with its count, if it fits in 63 bits. That's any ranking of up to 15 candidates, or 12 preferences among up to 31. Longer ones go in a side array, and a large pile keeps most of its count beside the table.
 - **Every round** visits every pile, with a core to each section. A count of 2,000 candidates takes over a second.
-- **A recount** moves no piles. It looks each round's votes up in the shared copy, or takes them from a rehearsal of the plain count on that copy, if that had the same candidates standing. Recounting for each of hundreds of candidates is slow: on 300,000 ballots it took 2 s for 100 candidates, 11 s for 200 and 50 s for 400.
+- **A recount for one seat** moves no piles. It looks each round's votes up in the shared copy, or takes them from a rehearsal of the plain count on that copy, if that had the same candidates standing. Recounting for each of hundreds of candidates is slow: on 300,000 ballots it took 2 s for 100 candidates, 11 s for 200 and 50 s for 400.
+- **A recount for several seats** is a whole count of its own copy of the piles, with one on each core, since a ballot's value depends on the rounds before. On 300,000 ballots it took 5 s for 100 candidates.
 
 ## What's proved, checked and tested
 That a count equals one done a ballot at a time isn't proved from end to end. The counting rules and several steps beneath them are, and the joins between those are checked or tested.
@@ -73,7 +103,7 @@ That a count equals one done a ballot at a time isn't proved from end to end. Th
 ### Proved
 These are about calls that finish.
 
-**The rounds** of the count, as they're given to the report, and those of every recount:
+**The rounds for one seat,** as they're given to the report, and those of every recount:
 - Nobody is eliminated while any rival has fewer votes, or once someone has a majority.
 - Each tie goes by the method and the lot that were read from the election file, looking at the right earlier rounds. The choice never sees the table.
 - A round's transfers are exactly the difference between its figures and the next round's. Only the loser leaves.
@@ -81,10 +111,21 @@ These are about calls that finish.
 - The withdrawn are in no round, and everyone else is in the first.
 - `--each-withdrawn` has one recount for each candidate who hasn't withdrawn, by the same rules and with that candidate out too.
 
-That stops at the figures, and doesn't say that they're the ballots' true votes. Which round is said to have settled a tie is only tested.
+**The rounds for several seats,** as they're given to the report, and those of every recount:
+- Whoever has the quota in any round is elected. There are never more winners than seats, nobody wins twice, and nobody who withdrew wins.
+- A seat is left unfilled only if everyone who stood is elected, or the first round has no votes.
+- The quota is worked out from the first round's votes and the seats that were read from the election file.
+- Each round elects just those who are standing and have the quota, and then takes the first of the other steps that applies. Nobody is eliminated while a winner has a surplus, or while a rival who is standing has fewer votes.
+- The order of election, the surplus that moves and who is eliminated all go by the declared tie rule.
+- A round's transfers are exactly the difference between its figures and the next round's. A winner whose surplus moves keeps just the quota, and only those who are standing get any votes.
+- The withdrawn are in no round, and everyone else is in the first. `--each-withdrawn` has one recount for each of those, with that candidate out too and a quota of its own.
+
+Both lists stop at the figures, and don't say that they're the ballots' true votes. Which round is said to have settled a tie is only tested, and so is who a `Tied:` line names when there are several seats.
+
+**A ballot's new value** is never more than its old one. After a surplus it's the exact share, cut to five decimals, and after an elimination it's the same. That each ballot is then given that value is only tested.
 
 **With `--cast`:**
-- No round is reported unless that many ballots were read, and the check for a cut has passed.
+- No report is printed unless that many ballots were read, and the check for a cut has passed.
 - That check passes just when the bytes that it's shown have that many lines, and are empty or end in a line feed. So given the true number, it refuses ballots that were cut at any byte. That it's shown the input's own bytes is only tested.
 
 **A ranking** of any length, for any number of candidates, if it has nobody twice:
@@ -104,13 +145,14 @@ Each of those is about one step, given well-formed rankings. That each step is g
 ### Checked on every count
 If a check fails, it stops with exit code 101 and prints no result.
 - The ballots cast equal the input's lines, which are counted again from its raw bytes. It's proved that this second count is right for the bytes that it's shown, and that reading can't succeed without the check. For a file of over 4 MiB that doesn't change, it's also proved that the check covers the file's whole size, less a real byte-order mark. A line that's dropped and another that's read twice would cancel out.
-- The valid and rejected ballots add up to those cast, and in every round, active and exhausted ballots add up to the valid ones. It's proved that no figures get past these checks without adding up.
+- The valid and rejected ballots add up to those cast, and in every round, active and exhausted ballots add up to the valid ones. With several seats, it's the candidates' votes, the exhausted and the rounding that add up to them, exactly. It's proved that no figures get past these checks without adding up.
 - The lot has every candidate.
-- After the last round, the piles hold exactly that round's votes.
-- With `--each-withdrawn`, each recount's last round has the votes that a plain walk through the piles gives. The shared copy also has to give every round of the plain count exactly, which covers the rounds that recounts reuse. A recount's other rounds are only checked to add up, so these checks could miss a wrong elimination there, and the wrong winner that followed. `--withdraw` counts by moving the piles, and so gives a second opinion.
+- For one seat, the piles hold exactly the last round's votes. For several, that's checked as each round begins, in recounts too, except that a winner with just the quota has no votes left in the piles.
+- With `--each-withdrawn` for one seat, each recount's last round has the votes that a plain walk through the piles gives. The shared copy also has to give every round of the plain count exactly, which covers the rounds that recounts reuse. A recount's other rounds are only checked to add up, so these checks could miss a wrong elimination there, and the wrong winner that followed. `--withdraw` counts by moving the piles, and so gives a second opinion.
 
 ### Only tested
-- That the votes and transfers, with or without withdrawals, equal those of a count done one ballot at a time. They're compared on generated elections, and through the built program on 500,000 ballots and on untidy files with up to 130 candidates.
+- That the votes and transfers, with or without withdrawals, equal those of a count done one ballot at a time. They're compared on generated elections, and through the built program on 500,000 ballots and on untidy files with up to 130 candidates. For several seats, so are the active ballots, the piles and the rounding, and the built program's rounds are compared line by line on 600 close elections and on 800,000 ballots.
+- That voters who put one slate first win a seat for each quota that they have. That's tested on small elections, where the rounding never comes to a whole vote.
 - That reading many lines at once, on any number of cores, gives what the plain parser does a line at a time, and which ballots that parser rejects.
 - That a smaller file or a pipe is read to its end, and loses only a real byte-order mark from its start.
 - That ballots that pass `--cast` get the same report as without it, and which mistake is reported first.
