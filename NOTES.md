@@ -1,7 +1,8 @@
 # Notes
 
 ## Open questions
-None.
+- Should `--cast` accept a file with no line feed after its last ballot? The ticket on the branches' files lets any file end that way, but it can't be told from one that was cut short, which rule 8 forbids counting. So it's counted without `--cast`, and refused with it, as a single file always was.
+- Should a file that's named twice be counted twice? That ticket only rules out a second `-`. By rule 1 it's refused.
 
 ## Rules that must always hold
 1. No ballot is lost or counted twice: in every round, active and exhausted ballots add up to the valid ballots cast. With several seats, it's the candidates' votes, the exhausted and the rounding that add up to them, exactly.
@@ -10,12 +11,15 @@ None.
 4. Ties follow the rule declared beforehand, and never depend on the order of the table or of the ballots.
 5. A recount with a candidate withdrawn equals a count of the same valid ballots with that name crossed out.
 6. Ballots whose remaining preferences agree are in one pile, and no others are in it. With several seats, they also have to have the same holder and value.
-7. Every byte of the ballots is read, apart from a byte-order mark at the start.
-8. With `--cast` and the true number, ballots that were cut short at any byte are never counted.
+7. Every byte of the ballots is read, apart from a byte-order mark at the start of each file.
+8. With `--cast` and the true number, ballots that were cut short at any byte, in any of the files, are never counted.
 9. Ballots that pass `--cast` get the same report as without it, and as quickly.
 10. No ballot gains value.
 11. With several seats, whoever reaches the quota is elected. There are never more winners than seats.
 12. With no `seats:` line, or with `seats: 1`, the count and its report are those for one seat, and as fast.
+13. The rounds and the result are the same however the ballots are split among the files, and in whatever order those are named.
+14. The files' figures add up to those in the `Ballots:` line.
+15. With one ballots file, the report and the messages have nothing that's meant for several, and the count is no slower for them.
 
 ## Other rules
 - A flawed ballot is rejected whole, and isn't counted as far as its mistake.
@@ -35,7 +39,11 @@ None.
 - Candidates are listed in the order that they were declared, and those in a tie in the lot's order.
 - A ballots file that's written over, added to or cut while it's read stops the count. That's judged by its size and modification time, so it isn't noticed through a pipe, or on standard input that something else has begun to read.
 - `--cast` takes a whole number, 0 or more, without commas. One that doesn't fit in 63 bits is a wrong option too.
-- With `--cast`, the first of these that applies is reported: a file that changed, an unknown name, more or fewer ballots than that, and a last line with no line feed.
+- The files are read in the order that they were named, and the first that can't be read, has changed, has an unknown name or repeats an earlier one stops the count. A change is reported ahead of an unknown name in the same file.
+- `--cast` is checked once every file has been read. More or fewer ballots than that are reported first, with no file's name if there are several, and then the first file whose last line has no line feed.
+- A file with ballots in it that's named twice is a wrong option, even by another path, through a link or as `- < FILE`. Two files that only have the same contents are both counted.
+- A `Rejected:` line gives the first such ballot in the first file that has one.
+- The report writes a control character, a direction mark or a byte that isn't UTF-8 in a file's name as an escape, as messages do, so a name can't add a line to it.
 - An input that's empty, or has only a byte-order mark, has no last line, and so passes `--cast 0`.
 - `seats:` takes digits alone, with no sign or commas, and may be more than there are candidates. As with `--cast`, a number that doesn't fit in 63 bits is refused.
 - Ballots that rank only withdrawn candidates don't count towards the quota, so each recount has its own.
