@@ -1,7 +1,7 @@
 // Reads the ballots, which are lines such as `Ann Lee > Bo Chen`, and piles up the valid ones.
 //
-// The file is cut into stretches of whole lines. Any core can read one into a Batch, and the
-// batches go into the BallotBox in the file's order.
+// Each file is cut into stretches of whole lines. Any core can read one into a Batch, and the
+// batches go into the BallotBox in order, one file after another.
 part windows
 
 import cpu/simd512
@@ -21,7 +21,10 @@ pub table Flaw | description: Str {
   equal_ranks  | "with candidates ranked equally"
 }
 
-pub data Rejected { ballots: Size, first_line: Size }
+// A batch is all from one file, so only the box says which has the first.
+pub data Rejected { ballots: Size, first_line: Size, first_file: Size = 0 }
+
+pub data FileFigures { cast: Size = 0, valid: Size = 0 }
 
 // The candidates, as the ballots name them. With too many for codes, there are no spellings.
 pub type Roll { candidates: Map<List<u8>, Candidate>, spellings: Spellings? }
@@ -39,33 +42,49 @@ pub type BallotBox {
   pub readonly cast: Size,
   pub readonly rejected: Map<Flaw, Rejected>,
   pub readonly piles: Piles,
+  pub readonly files: List<FileFigures>,  // the last is the one that's being read
 }
   // Every ballot that was cast is either valid or rejected.
   claim @cast == @piles.added + @rejected.values().sum(each => each.ballots)
 
+  // The files' figures add up to the totals.
+  claim @cast == @files.sum(file => file.cast) and @piles.added == @files.sum(file => file.valid)
+
 pub fn BallotBox.new(roll: Roll) -> BallotBox {
-  BallotBox { cast: 0, rejected: Map(), piles: Piles.new(roll.candidates.size) }
+  BallotBox { cast: 0, rejected: Map(), piles: Piles.new(roll.candidates.size), files: [] }
 }
 
 pub fn BallotBox.into_piles(take self) -> Piles { take @piles }
 
+// The lines that are added from now on are another file's, and are numbered from 1.
+pub fn BallotBox.begin_file(edit self) { @files.push(FileFigures {}) }
+
 // Takes the file's next lines. It fails if one has a name that isn't a candidate's.
 pub fn BallotBox.add(edit self, batch: Batch, growth: Growth = section.usual_growth) {
+  require not @files.is_empty()
+
+  file = @files.size - 1
+  so_far = @files[file]
   if batch.unknown is some(UnknownName { line, name }) {
-    fail election.unknown_name(@cast + line, name)
+    fail election.unknown_name(so_far.cast + line, name)
   }
 
   var accounted_for = batch.valid.ballots()
-  for flaw, Rejected { ballots, first_line } in batch.rejected {
+  for flaw, Rejected { ballots, first_line, .. } in batch.rejected {
     invariant @rejected.values().sum(each => each.ballots) + @piles.added + batch.valid.ballots()
       == @cast + accounted_for
 
-    first = Rejected { ballots: 0, first_line: @cast + first_line }
+    first = Rejected { ballots: 0, first_line: so_far.cast + first_line, first_file: file }
     @rejected.get_or_insert(flaw, first).ballots += ballots
     accounted_for += ballots
   }
 
   if accounted_for != batch.cast { panic("the valid and rejected ballots don't add up") }
+  @files[file] = FileFigures {
+    cast: so_far.cast + batch.cast,
+    valid: so_far.valid + batch.valid.ballots(),
+  }
+
   @cast += batch.cast
   @piles.add(batch.valid, growth)
 }

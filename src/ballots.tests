@@ -18,6 +18,7 @@ fn batch_of(roll: Roll, lines: [u8]) -> Batch {
 fn box_of(lines: [Str]) -> BallotBox {
   roll = sample_roll()
   var box = BallotBox.new(roll)
+  box.begin_file()
   for line in lines { box.add(batch_of(roll, "{line}\n")) }
   box
 }
@@ -36,6 +37,18 @@ test "invalid ballots are set aside, and counted by their first flaw" {
   expect box.rejected[:blank] == Rejected { ballots: 2, first_line: 2 }
   expect box.rejected[:repeated] == Rejected { ballots: 1, first_line: 3 }
   expect box.rejected[:equal_ranks] == Rejected { ballots: 1, first_line: 5 }
+}
+
+test "each file has its own figures and line numbers" {
+  var box = box_of(["Ann", "Ann > Ann", "Ann"])
+  box.begin_file()
+  box.begin_file()
+  for lines in ["Ann\n", "Zoë > Zoë\n\n"] { box.add(batch_of(sample_roll(), lines)) }
+  expect box.files.map(file => (file.cast, file.valid)) == [(3, 2), (0, 0), (3, 1)]
+  expect box.cast == 6 and box.piles.added == 3 and box.piles.size() == 1
+  expect box.rejected[:repeated] == Rejected { ballots: 2, first_line: 2, first_file: 0 }
+  expect box.rejected[:blank] == Rejected { ballots: 1, first_line: 3, first_file: 2 }
+  expect box.add(batch_of(sample_roll(), "Ann\nAl\n")) fails Mistake { line: some(5), .. }
 }
 
 test "an unknown name stops the count, even on an invalid ballot" {

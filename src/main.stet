@@ -70,7 +70,8 @@ fn find_withdrawn(declared: Election, names: [Text]) -> List<Candidate> {
 }
 
 fn read_ballots(file: cli.FileOrDash, names: [Text], expected: Int?) -> BallotBox {
-  reading.read_ballots(file.path(), Roll.new(names), expected) catch e {
+  roll = Roll.new(names)
+  reading.read_ballots(file.path(), roll, BallotBox.new(roll), expected) catch e {
     fail match e {
       Mistake(mistake) => mistake_in(file.text(), mistake)
       io.Error(error) => unreadable(error)

@@ -25,9 +25,9 @@ spec fn size_without_mark(contents: [u8]) -> Int {
   contents.size - if contents.starts_with([0xef, 0xbb, 0xbf]) { 3 } else { 0 }
 }
 
-// Reads standard input if there's no path. If a number of ballots is expected, it fails unless
-// they're all there.
-pub fn read_ballots(path: Path?, roll: Roll, expected: Int?) -> BallotBox {
+// Adds a file's ballots to those in a box, or standard input's if there's no path. If a number of
+// ballots is expected, it fails unless they're all there.
+pub fn read_ballots(path: Path?, roll: Roll, take box: BallotBox, expected: Int?) -> BallotBox {
   claim never uses files except [files.read]
   claim if succeeds { Census.confirm(cast: result.cast) returned _ }
 
@@ -55,35 +55,35 @@ pub fn read_ballots(path: Path?, roll: Roll, expected: Int?) -> BallotBox {
   file = if path is some(named) {
     io.open(named)
   } else {
-    io.open_stdin() else return read_stream(io.stdin(), roll, stream_bytes).confirmed(expected)
+    io.open_stdin() else return read_stream(io.stdin(), roll, box, stream_bytes).confirmed(expected)
   }
 
   stat = file.stat()
   if stat.kind is :file {
-    read_unchanged(file, stat, roll).confirmed(expected)
+    read_unchanged(file, stat, roll, box).confirmed(expected)
   } else {
-    read_stream(file.into_reader(), roll, stream_bytes).confirmed(expected)
+    read_stream(file.into_reader(), roll, box, stream_bytes).confirmed(expected)
   }
 }
 
-// The ballots in an input of `size` bytes, and the second count of its lines.
+// A box whose last file is an input of `size` bytes, and the second count of that input's lines.
 type Reading { box: BallotBox, seen: Census, size: Size }
 
 fn Reading.confirmed(take self, expected: Int? = none) -> BallotBox {
-  @seen.confirm(@size, @box.cast)
+  @seen.confirm(@size, @box.files[@box.files.size - 1].cast)
   if expected is some(number) { @seen.require_complete(number) }
   take @box
 }
 
 // Fails if the file changes meanwhile. What was read may then be a mix of two versions, so even a
 // mistake that was found in it isn't reported.
-fn read_unchanged(file: io.File, before: io.Stat, roll: Roll) -> Reading {
+fn read_unchanged(file: io.File, before: io.Stat, roll: Roll, take box: BallotBox) -> Reading {
   reading = {
     // A small file is read to its end, as those in /proc aren't the size that they say.
     if before.size > stretch_bytes {
-      read_file(file, before.size, roll, stretch_bytes)
+      read_file(file, before.size, roll, box, stretch_bytes)
     } else {
-      read_stream(file.reader(), roll, stream_bytes)
+      read_stream(file.reader(), roll, box, stream_bytes)
     }
   } catch e {
     require_unchanged(file, before)
@@ -100,7 +100,13 @@ fn require_unchanged(file: io.File, before: io.Stat) {
 }
 
 // Each core reads its own stretches.
-fn read_file(file: io.File, file_size: Size, roll: Roll, step: Size) -> Reading {
+fn read_file(
+  file: io.File,
+  file_size: Size,
+  roll: Roll,
+  take box: BallotBox,
+  step: Size,
+) -> Reading {
   claim if succeeds {
     result.size == file_size or result.size == file_size - byte_order_mark.size
   }
@@ -114,10 +120,11 @@ fn read_file(file: io.File, file_size: Size, roll: Roll, step: Size) -> Reading 
   head = file.read_exact(0, byte_order_mark.size)
   start = if head == byte_order_mark.bytes { byte_order_mark.size } else { 0 }
   size = file_size - start
-  (box, whole) = cores.fold(
+  box.begin_file()
+  (full_box, whole) = cores.fold(
     List.filled_by(size.ceil_div(step), i => i * step),
     :in_order,
-    (BallotBox.new(roll), Census.new(0)),
+    (box, Census.new(0)),
     from => {
       stretch = Stretch { from, to: min(from + step, size), size }
       var seen = Census.new(from)
@@ -134,7 +141,7 @@ fn read_file(file: io.File, file_size: Size, roll: Roll, step: Size) -> Reading 
     },
   )
 
-  Reading { box, seen: whole, size }
+  Reading { box: full_box, seen: whole, size }
 }
 
 type Stream { reader: io.Reader, lines: streams.LineReader, seen: Census }
@@ -158,12 +165,13 @@ fn read_piece(piece: [u8], roll: Roll) -> Batch {
 }
 
 // The cores take turns to read from the stream.
-fn read_stream(take reader: io.Reader, roll: Roll, step: Size) -> Reading {
+fn read_stream(take reader: io.Reader, roll: Roll, take box: BallotBox, step: Size) -> Reading {
   _ = reader.fill(byte_order_mark.size)
   if reader.buffered().starts_with(byte_order_mark) { reader.skip(byte_order_mark.size) }
 
   lines = streams.LineReader.new_batching(system.no_limit, step)
-  var stream = Stream { reader, lines, seen: Census.new(0) }, box = BallotBox.new(roll)
+  var stream = Stream { reader, lines, seen: Census.new(0) }
+  box.begin_file()
 
   // A short input takes less time to read than the cores do to start.
   while stream.lines.at < step {

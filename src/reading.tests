@@ -32,23 +32,29 @@ fn sample_roll() -> Roll { Roll.new(["Ann", "Bo"]) }
 fn outcome<E>(read: fn() -> BallotBox fails E | Mistake) -> Text {
   box = read() catch Mistake(mistake) { return "{mistake.line else 0}: {mistake.message}" }
   rejected = ballots.Flaw.all.map(flaw => box.rejected.get(flaw).map(each => "{each}") else "")
-  "{box.cast} {rejected} {box.piles.size()} {box.piles.first_preferences()}"
+  "{box.cast} {box.files} {rejected} {box.piles.size()} {box.piles.first_preferences()}"
 }
 
 // The plain way to read the file.
-fn line_by_line(path: Path, roll: Roll) -> BallotBox {
-  var clerk = Clerk.new(roll), box = BallotBox.new(roll)
+fn line_by_line(path: Path, roll: Roll, take box: BallotBox) -> BallotBox {
+  var clerk = Clerk.new(roll)
   for line in io.read_text(path).lines() { clerk.add_line(roll, line) }
+  box.begin_file()
   box.add(clerk.finish())
   box
 }
 
+// Reads the text as the first file, and as one that follows another.
 fn check_cuts(text: Str, step: Step) {
   roll = sample_roll()
   io.save("ballots", text)
-  expected = outcome(() => line_by_line("ballots", roll))
-  expect outcome(() => read_file(io.open("ballots"), text.size, roll, step).confirmed()) == expected
-  expect outcome(() => read_stream(io.reader("ballots"), roll, step).confirmed()) == expected
+  io.save("earlier", "Bo\n\nAnn >")
+  for box in [BallotBox.new(roll), line_by_line("earlier", roll, BallotBox.new(roll))] {
+    expected = outcome(() => line_by_line("ballots", roll, box))
+    expect outcome(() => read_file(io.open("ballots"), text.size, roll, box, step).confirmed())
+      == expected
+    expect outcome(() => read_stream(io.reader("ballots"), roll, box, step).confirmed()) == expected
+  }
 }
 
 test "where the input is cut makes no difference" (parts: List<Part>, step: Step) {
@@ -69,9 +75,13 @@ test "a byte-order mark before the ballots makes no difference" (parts: List<Par
   io.save("plain", text)
   io.save("marked", byte_order_mark + text)
   size = byte_order_mark.size + text.size
-  expected = outcome(() => line_by_line("plain", roll))
-  expect outcome(() => read_file(io.open("marked"), size, roll, step).confirmed()) == expected
-  expect outcome(() => read_stream(io.reader("marked"), roll, step).confirmed()) == expected
+  expected = outcome(() => line_by_line("plain", roll, BallotBox.new(roll)))
+  expect outcome(
+    () => read_file(io.open("marked"), size, roll, BallotBox.new(roll), step).confirmed()
+  ) == expected
+  expect outcome(
+    () => read_stream(io.reader("marked"), roll, BallotBox.new(roll), step).confirmed()
+  ) == expected
 }
 
 // In UTF-8 the mark is EF BB BF, and these letters are EF BD B1, EF BB BB, EF BA BF and E7 BB BF.
@@ -80,15 +90,20 @@ test "a first letter whose bytes are nearly a byte-order mark's is kept" {
   text = "{each("", byte_order_mark)}{name}\n"
   io.save("ballots", text)
   roll = Roll.new([name, "n"])
-  expect read_file(io.open("ballots"), text.size, roll, 4).confirmed().piles.first_preferences()
+  expect read_file(io.open("ballots"), text.size, roll, BallotBox.new(roll), 4)
+      .confirmed().piles
+      .first_preferences()
     == [1, 0]
-  expect read_stream(io.reader("ballots"), roll, 4).confirmed().piles.first_preferences() == [1, 0]
+  expect read_stream(io.reader("ballots"), roll, BallotBox.new(roll), 4)
+      .confirmed().piles
+      .first_preferences()
+    == [1, 0]
 }
 
 test "an end of the file that wasn't read stops the count" {
   sim.allow_panics(1)
   io.save("ballots", "Ann\nBo\nBo\n")
-  part = read_file(io.open("ballots"), 4, sample_roll(), 4)
+  part = read_file(io.open("ballots"), 4, sample_roll(), BallotBox.new(sample_roll()), 4)
   expect tasks.isolated(
     () => Reading { ..part, size: 10 }.confirmed().cast
   ) fails tasks.StopReport { .. }
@@ -98,9 +113,9 @@ test "an end of the file that wasn't read stops the count" {
 fn read_either_way(in_stretches: Bool, step: Step, expected: Int?) -> BallotBox {
   (file, roll) = (io.open("ballots"), sample_roll())
   if in_stretches {
-    read_file(file, file.size(), roll, step).confirmed(expected)
+    read_file(file, file.size(), roll, BallotBox.new(roll), step).confirmed(expected)
   } else {
-    read_stream(file.reader(), roll, step).confirmed(expected)
+    read_stream(file.reader(), roll, BallotBox.new(roll), step).confirmed(expected)
   }
 }
 
@@ -125,13 +140,20 @@ test "a line may be longer than the buffer, and than a stretch" {
   text = "Bo\nAnn >{" ".repeat(2 * buffer_bytes)}Bo\nAnn\n"
   io.save("ballots", text)
   step = each(50_000, stretch_bytes)
-  box = read_file(io.open("ballots"), text.size, sample_roll(), step).confirmed()
+  box = read_file(io.open("ballots"), text.size, sample_roll(), BallotBox.new(sample_roll()), step)
+    .confirmed()
   expect box.cast == 3 and box.piles.size() == 3 and box.piles.first_preferences() == [2, 1]
 }
 
 test "a file that gets shorter while it's read isn't counted" {
   io.save("ballots", "Ann\nBo\n")
-  expect read_file(io.open("ballots"), 11, sample_roll(), 4) fails io.Error { reason: :busy, .. }
+  expect read_file(
+    io.open("ballots"),
+    11,
+    sample_roll(),
+    BallotBox.new(sample_roll()),
+    4,
+  ) fails io.Error { reason: :busy, .. }
 }
 
 test "the first unknown name is reported, whichever core finishes first" {
@@ -139,7 +161,12 @@ test "the first unknown name is reported, whichever core finishes first" {
   io.save("ballots", text)
   (file, roll) = (io.open("ballots"), sample_roll())
   simulate(() => {
-    found = outcome(() => read_file(file, text.size, roll, 4).box) catch io.Error(_) { return }
+    found = outcome(
+      () => read_file(file, text.size, roll, BallotBox.new(roll), 4).box
+    ) catch io.Error(_) {
+      return
+    }
+
     expect found == `4: "Al" isn't a candidate`
   })
 }

@@ -17,7 +17,7 @@ const no_winner = "No winner: no ballot ranks a candidate who is standing"
 pub fn heading(election: Election, box: BallotBox, withdrawn: [Candidate]) -> Text {
   var text = "Ballots: {box.cast.with_commas()} cast, {box.piles.added.with_commas()} valid\n"
   for flaw in Flaw.all {
-    Rejected { ballots, first_line } = box.rejected.get(flaw) else continue
+    Rejected { ballots, first_line, .. } = box.rejected.get(flaw) else continue
     text.add("Rejected: {ballots.with_commas()} {flaw.description} (first on line {first_line})\n")
   }
 
