@@ -2,7 +2,6 @@
 // that cuts and scans them, so a line that's dropped or read twice there makes the two counts
 // differ.
 import cpu/simd512
-import ./election { Mistake }
 
 // What's known of the bytes in `from..to`.
 pub type Census {
@@ -79,32 +78,45 @@ pub fn Census.confirm(self, size: Size, cast: Size) {
   if cast != @lines() { panic("the ballots cast don't match the lines") }
 }
 
-// Takes the number of ballots that were received. Fails unless the input has that many lines, and
-// a line feed shows that the last of them is whole.
-pub fn Census.require_complete(self, expected: Int) {
-  require @from == 0
-  claim if succeeds { @lines() == expected }
-  claim every input: List<u8> {
-    if input.size == @to and @is_of(input) {
-      succeeds == (line_count(input) == expected and (input.is_empty() or input.last() == '\n'))
+// Why ballots don't pass `--cast`. An input is given by its position.
+pub type Incomplete = wrong_number(expected: Int, found: Int) | no_line_feed(input: Size, line: Int)
+
+// Whether each census is true of its input, as far as it goes.
+spec fn are_of(censuses: [Census], inputs: [List<u8>]) -> Bool {
+  censuses.size == inputs.size
+    and every i in 0..inputs.size { censuses[i].from == 0 and censuses[i].is_of(inputs[i]) }
+}
+
+spec fn reach_the_ends(censuses: [Census], inputs: [List<u8>]) -> Bool {
+  censuses.size == inputs.size and every i in 0..inputs.size { censuses[i].to == inputs[i].size }
+}
+
+// Takes each input's census, and the number of ballots that were received. Fails unless the inputs
+// have that many lines between them, and a line feed shows that the last of each is whole.
+pub fn require_complete(censuses: [Census], expected: Int) {
+  require censuses.all(each => each.from == 0)
+  claim if succeeds { censuses.sum(each => each.lines()) == expected }
+  claim every inputs: List<List<u8>> {
+    if are_of(censuses, inputs) and reach_the_ends(censuses, inputs) {
+      succeeds
+        == (inputs.sum(input => line_count(input)) == expected
+          and every input in inputs { input.is_empty() or input.last() == '\n' })
     }
   }
 
-  // Ballots that have lost their end, at any byte, never pass with their true number.
-  claim every whole: List<u8> {
-    if @to < whole.size and @is_of(whole) and expected == line_count(whole) { fails }
-  }
-
-  found = @lines()
-  if found != expected {
-    fail Mistake { message: "wrong number of ballots: expected {expected}, found {found}" }
-  }
-
-  if @ends_in_line {
-    fail Mistake {
-      line: found,
-      message: "the last line has no line feed, so the ballots may have been cut short",
+  // If any of them have lost their ends, at any bytes, they never pass with their true number.
+  claim every wholes: List<List<u8>> {
+    if are_of(censuses, wholes)
+        and not reach_the_ends(censuses, wholes)
+        and expected == wholes.sum(whole => line_count(whole)) {
+      fails
     }
+  }
+
+  found = censuses.sum(each => each.lines())
+  if found != expected { fail Incomplete.wrong_number(expected, found) }
+  if censuses.find_where(each => each.ends_in_line) is some(input) {
+    fail Incomplete.no_line_feed(input, censuses[input].lines())
   }
 }
 

@@ -32,3 +32,14 @@ test "so do bytes that were never read" {
     () => census_of("Ann\nBo\nCy", from, to).confirm(9, 3)
   ) fails tasks.StopReport { .. }
 }
+
+fn check_inputs(inputs: [Str], expected: Int) {
+  require_complete(inputs.map(input => census_of(input, 0, input.size)), expected)
+}
+
+test "the inputs' lines are added up, and each has to end in a line feed" {
+  expect check_inputs(["Ann\n\n", "", "Bo\n"], 3) succeeds
+  expect check_inputs(["Ann\n\n", "", "Bo\n"], 2) fails :wrong_number(2, 3)
+  expect check_inputs(["Ann", "Bo\n"], 1) fails :wrong_number(1, 2)
+  expect check_inputs(["Ann\n", "Bo\nAnn", "Cy", "Bo\n"], 5) fails :no_line_feed(1, 2)
+}

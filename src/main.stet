@@ -5,7 +5,7 @@ import cli
 import io
 import system
 import ./ballots { BallotBox, Roll }
-import ./census { Census }
+import ./census { Incomplete }
 import ./count
 import ./election { Election, Mistake }
 import ./ranking { Candidate }
@@ -69,14 +69,33 @@ fn find_withdrawn(declared: Election, names: [Text]) -> List<Candidate> {
   withdrawn.sorted()
 }
 
+// If a number of ballots is expected, it fails unless they're all there.
 fn read_ballots(file: cli.FileOrDash, names: [Text], expected: Int?) -> BallotBox {
   roll = Roll.new(names)
-  reading.read_ballots(file.path(), roll, BallotBox.new(roll), expected) catch e {
+  read = reading.read_ballots(file.path(), roll, BallotBox.new(roll)) catch e {
     fail match e {
       Mistake(mistake) => mistake_in(file.text(), mistake)
       io.Error(error) => unreadable(error)
     }
   }
+
+  if expected is some(number) {
+    census.require_complete([read.seen], number) catch e { fail incomplete(file, e) }
+  }
+
+  take read.box
+}
+
+fn incomplete(file: cli.FileOrDash, why: Incomplete) -> Failure {
+  mistake_in(file.text(), match why {
+    :wrong_number(expected, found) => Mistake {
+      message: "wrong number of ballots: expected {expected}, found {found}",
+    }
+    :no_line_feed(_, line) => Mistake {
+      line,
+      message: "the last line has no line feed, so the ballots may have been cut short",
+    }
+  })
 }
 
 // Nothing is printed until the count has finished and passed its checks.
@@ -119,7 +138,7 @@ fn run(options: Options) {
     if options.cast is some(number) {
       last read_ballots returned box_read
         and box_read.cast == number
-        and Census.require_complete(expected: number) returned _
+        and census.require_complete(expected: number) returned _
     }
   }
 

@@ -25,17 +25,15 @@ spec fn size_without_mark(contents: [u8]) -> Int {
   contents.size - if contents.starts_with([0xef, 0xbb, 0xbf]) { 3 } else { 0 }
 }
 
-// Adds a file's ballots to those in a box, or standard input's if there's no path. If a number of
-// ballots is expected, it fails unless they're all there.
-pub fn read_ballots(path: Path?, roll: Roll, take box: BallotBox, expected: Int?) -> BallotBox {
+// Adds a file's ballots to those in a box, or standard input's if there's no path.
+pub fn read_ballots(path: Path?, roll: Roll, take box: BallotBox) -> Reading {
   claim never uses files except [files.read]
-  claim if succeeds { Census.confirm(cast: result.cast) returned _ }
 
-  // The census that was confirmed has the expected ballots too.
-  claim if succeeds and expected is some(number) {
-    result.cast == number
-      and last Census.confirm(seen) returned _
-      and Census.require_complete(seen, number) returned _
+  // The box gains a file, with a ballot for each line in the census that was confirmed.
+  claim if succeeds {
+    result.box.files.size == (old box).files.size + 1
+      and result.box.cast == (old box).cast + result.seen.lines()
+      and Census.confirm(result.seen, cast: result.box.cast - (old box).cast) returned _
   }
 
   // The lines of a large file are confirmed for the whole of it, whatever was read.
@@ -55,24 +53,23 @@ pub fn read_ballots(path: Path?, roll: Roll, take box: BallotBox, expected: Int?
   file = if path is some(named) {
     io.open(named)
   } else {
-    io.open_stdin() else return read_stream(io.stdin(), roll, box, stream_bytes).confirmed(expected)
+    io.open_stdin() else return read_stream(io.stdin(), roll, box, stream_bytes).confirmed()
   }
 
   stat = file.stat()
   if stat.kind is :file {
-    read_unchanged(file, stat, roll, box).confirmed(expected)
+    read_unchanged(file, stat, roll, box).confirmed()
   } else {
-    read_stream(file.into_reader(), roll, box, stream_bytes).confirmed(expected)
+    read_stream(file.into_reader(), roll, box, stream_bytes).confirmed()
   }
 }
 
 // A box whose last file is an input of `size` bytes, and the second count of that input's lines.
-type Reading { box: BallotBox, seen: Census, size: Size }
+pub data Reading { box: BallotBox, seen: Census, size: Size }
 
-fn Reading.confirmed(take self, expected: Int? = none) -> BallotBox {
+fn Reading.confirmed(take self) -> Reading {
   @seen.confirm(@size, @box.files[@box.files.size - 1].cast)
-  if expected is some(number) { @seen.require_complete(number) }
-  take @box
+  self
 }
 
 // Fails if the file changes meanwhile. What was read may then be a mix of two versions, so even a

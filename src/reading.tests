@@ -51,9 +51,10 @@ fn check_cuts(text: Str, step: Step) {
   io.save("earlier", "Bo\n\nAnn >")
   for box in [BallotBox.new(roll), line_by_line("earlier", roll, BallotBox.new(roll))] {
     expected = outcome(() => line_by_line("ballots", roll, box))
-    expect outcome(() => read_file(io.open("ballots"), text.size, roll, box, step).confirmed())
+    expect outcome(() => read_file(io.open("ballots"), text.size, roll, box, step).confirmed().box)
       == expected
-    expect outcome(() => read_stream(io.reader("ballots"), roll, box, step).confirmed()) == expected
+    expect outcome(() => read_stream(io.reader("ballots"), roll, box, step).confirmed().box)
+      == expected
   }
 }
 
@@ -77,10 +78,10 @@ test "a byte-order mark before the ballots makes no difference" (parts: List<Par
   size = byte_order_mark.size + text.size
   expected = outcome(() => line_by_line("plain", roll, BallotBox.new(roll)))
   expect outcome(
-    () => read_file(io.open("marked"), size, roll, BallotBox.new(roll), step).confirmed()
+    () => read_file(io.open("marked"), size, roll, BallotBox.new(roll), step).confirmed().box
   ) == expected
   expect outcome(
-    () => read_stream(io.reader("marked"), roll, BallotBox.new(roll), step).confirmed()
+    () => read_stream(io.reader("marked"), roll, BallotBox.new(roll), step).confirmed().box
   ) == expected
 }
 
@@ -91,11 +92,11 @@ test "a first letter whose bytes are nearly a byte-order mark's is kept" {
   io.save("ballots", text)
   roll = Roll.new([name, "n"])
   expect read_file(io.open("ballots"), text.size, roll, BallotBox.new(roll), 4)
-      .confirmed().piles
+      .confirmed().box.piles
       .first_preferences()
     == [1, 0]
   expect read_stream(io.reader("ballots"), roll, BallotBox.new(roll), 4)
-      .confirmed().piles
+      .confirmed().box.piles
       .first_preferences()
     == [1, 0]
 }
@@ -105,18 +106,24 @@ test "an end of the file that wasn't read stops the count" {
   io.save("ballots", "Ann\nBo\nBo\n")
   part = read_file(io.open("ballots"), 4, sample_roll(), BallotBox.new(sample_roll()), 4)
   expect tasks.isolated(
-    () => Reading { ..part, size: 10 }.confirmed().cast
+    () => Reading { ..part, size: 10 }.confirmed().box.cast
   ) fails tasks.StopReport { .. }
 }
 
 // Reads the file "ballots" in stretches, or else as a stream.
 fn read_either_way(in_stretches: Bool, step: Step, expected: Int?) -> BallotBox {
   (file, roll) = (io.open("ballots"), sample_roll())
-  if in_stretches {
-    read_file(file, file.size(), roll, BallotBox.new(roll), step).confirmed(expected)
+  read = if in_stretches {
+    read_file(file, file.size(), roll, BallotBox.new(roll), step).confirmed()
   } else {
-    read_stream(file.reader(), roll, BallotBox.new(roll), step).confirmed(expected)
+    read_stream(file.reader(), roll, BallotBox.new(roll), step).confirmed()
   }
+
+  if expected is some(number) {
+    census.require_complete([read.seen], number) catch e { fail Mistake { message: "{e}" } }
+  }
+
+  read.box
 }
 
 test "with their true number, whole ballots are read as usual, and cut ones never are" (
@@ -141,7 +148,7 @@ test "a line may be longer than the buffer, and than a stretch" {
   io.save("ballots", text)
   step = each(50_000, stretch_bytes)
   box = read_file(io.open("ballots"), text.size, sample_roll(), BallotBox.new(sample_roll()), step)
-    .confirmed()
+    .confirmed().box
   expect box.cast == 3 and box.piles.size() == 3 and box.piles.first_preferences() == [2, 1]
 }
 
