@@ -1,11 +1,11 @@
-// pilecount [--cast N] [--withdraw NAME]... [--each-withdrawn] ELECTION BALLOTS
+// pilecount [--cast N] [--withdraw NAME]... [--each-withdrawn] ELECTION BALLOTS...
 //
 // Counts a ranked-choice election, and prints every round's votes and transfers.
 import cli
 import io
 import system
 import ./ballots { BallotBox, Roll }
-import ./census { Incomplete }
+import ./census { Census, Incomplete }
 import ./count
 import ./election { Election, Mistake }
 import ./ranking { Candidate }
@@ -16,12 +16,16 @@ import ./seats
 
 // Counts a ranked-choice election, and prints every round's votes and transfers.
 data Options {
-  election: cli.File,       // the declared seats, candidates, tie rule and lot
-  ballots: cli.FileOrDash,  // a line such as "Ann > Bo" for each ballot, or - for standard input
-  cast: BallotCount?,       // how many ballots were received: stop unless they're all there
-  withdraw: List<Text>,     // count as if this candidate hadn't stood
-  each_withdrawn: Bool,     // also recount without each candidate in turn, and list who would win
+  election: cli.File,    // the declared seats, candidates, tie rule and lot
+  ballots: BallotFiles,  // one or more files with a ballot on each line, or - for standard input
+  cast: BallotCount?,    // how many ballots were received in all: stop unless they're all there
+  withdraw: List<Text>,  // count as if this candidate hadn't stood
+  each_withdrawn: Bool,  // also recount without each candidate in turn, and list who would win
 }
+
+type BallotFiles = List<cli.FileOrDash>
+  where it.size > 0, "needs at least one file",
+    it.count(file => file.file() is none) <= 1, "can have - only once"
 
 type BallotCount = Int where it >= 0, "has to be a whole number, 0 or more"
 
@@ -69,33 +73,42 @@ fn find_withdrawn(declared: Election, names: [Text]) -> List<Candidate> {
   withdrawn.sorted()
 }
 
-// If a number of ballots is expected, it fails unless they're all there.
-fn read_ballots(file: cli.FileOrDash, names: [Text], expected: Int?) -> BallotBox {
+// Reads the files in turn, so the first that has a mistake is the one that's reported. If a number
+// of ballots is expected, it fails unless they're all there.
+fn read_ballots(files: [cli.FileOrDash], names: [Text], expected: Int?) -> BallotBox {
   roll = Roll.new(names)
-  read = reading.read_ballots(file.path(), roll, BallotBox.new(roll)) catch e {
-    fail match e {
-      Mistake(mistake) => mistake_in(file.text(), mistake)
-      io.Error(error) => unreadable(error)
+  var box = BallotBox.new(roll), censuses = List<Census>()
+  for file in files {
+    read = reading.read_ballots(file.path(), roll, take box) catch e {
+      fail match e {
+        Mistake(mistake) => mistake_in(file.text(), mistake)
+        io.Error(error) => unreadable(error)
+      }
     }
+
+    censuses.push(read.seen)
+    box = take read.box
   }
 
   if expected is some(number) {
-    census.require_complete([read.seen], number) catch e { fail incomplete(file, e) }
+    census.require_complete(censuses, number) catch e { fail incomplete(files, e) }
   }
 
-  take read.box
+  box
 }
 
-fn incomplete(file: cli.FileOrDash, why: Incomplete) -> Failure {
-  mistake_in(file.text(), match why {
-    :wrong_number(expected, found) => Mistake {
-      message: "wrong number of ballots: expected {expected}, found {found}",
+fn incomplete(files: [cli.FileOrDash], why: Incomplete) -> Failure {
+  match why {
+    :wrong_number(expected, found) => {
+      message = "wrong number of ballots: expected {expected}, found {found}"
+      [only] = files else return Failure { trouble: :bad_input, message }
+      mistake_in(only.text(), Mistake { message })
     }
-    :no_line_feed(_, line) => Mistake {
+    :no_line_feed(input, line) => mistake_in(files[input].text(), Mistake {
       line,
       message: "the last line has no line feed, so the ballots may have been cut short",
-    }
-  })
+    })
+  }
 }
 
 // Nothing is printed until the count has finished and passed its checks.
@@ -145,7 +158,8 @@ fn run(options: Options) {
   declared = read_election(options.election)
   withdrawn = find_withdrawn(declared, options.withdraw)
   box = read_ballots(options.ballots, declared.names, options.cast)
-  var text = report.heading(declared, box, withdrawn)
+  file_names = options.ballots.map(file => "{system.unquoted_line(file.text())}")
+  var text = report.heading(declared, box, file_names, withdrawn)
 
   var piles = box.into_piles()
   if declared.seats > 1 {

@@ -1044,3 +1044,288 @@ test "seats are left unfilled if too few stand" with scenarios {
 
     """
 }
+
+const north_ballots = "Ann\nAnn > Bob\nCy > Bob\nAnn\n"
+const south_ballots = "Bob\nBob > Cy\nCy > Bob\nBob\n"
+
+// The election file "e" is for one seat, and "e2" for two.
+fn with_branches(scene: fn()) {
+  declared = "candidate: Ann\ncandidate: Bob\ncandidate: Cy\nties: backwards\nlot: Ann > Bob > Cy\n"
+  with_tool(() => {
+    write_file("e", declared)
+    write_file("e2", "seats: 2\n" + declared)
+    write_file("north.txt", north_ballots)
+    write_file("south.txt", south_ballots)
+    scene()
+  })
+}
+
+test "the branches' files are counted together, and each has its own line" with scenarios {
+  with_branches(() => {
+    result = run_command("e north.txt south.txt")
+    expect result == CommandResult {
+      stdout: """
+        Ballots: 8 cast, 8 valid
+          north.txt: 4 cast, 4 valid
+          south.txt: 4 cast, 4 valid
+        Ties: backwards
+        Lot: Ann > Bob > Cy
+
+        Round 1: 8 active ballots in 5 piles, 5 to win
+          Ann          3
+          Bob          3
+          Cy           2
+          (exhausted)  0
+          (valid)      8
+        Eliminated: Cy
+          to Bob  2
+
+        Round 2: 8 active ballots in 3 piles, 5 to win
+          Ann          3
+          Bob          5
+          (exhausted)  0
+          (valid)      8
+
+        Elected: Bob
+
+        """,
+    }
+  })
+}
+
+test "a rejected ballot is placed in its own file, and a file may be empty" with scenarios {
+  with_branches(() => {
+    write_file("north.txt", "Ann\nBob > Bob\nAnn\n")
+    write_file("west.txt", "")
+    write_file("returns/south.txt", "Bob\n\nAnn = Cy\nCy > Ann > Cy\n")
+    result = run_command("e north.txt west.txt returns/south.txt")
+    expect result == CommandResult {
+      stdout: """
+        Ballots: 7 cast, 3 valid
+          north.txt: 3 cast, 2 valid
+          west.txt: 0 cast, 0 valid
+          returns/south.txt: 4 cast, 1 valid
+        Rejected: 1 blank (first on line 2 of returns/south.txt)
+        Rejected: 2 with a candidate ranked twice (first on line 2 of north.txt)
+        Rejected: 1 with candidates ranked equally (first on line 3 of returns/south.txt)
+        Ties: backwards
+        Lot: Ann > Bob > Cy
+
+        Round 1: 3 active ballots in 2 piles, 2 to win
+          Ann          2
+          Bob          1
+          Cy           0
+          (exhausted)  0
+          (valid)      3
+
+        Elected: Ann
+
+        """,
+    }
+  })
+}
+
+test "each file may begin with a mark, and its last ballot never runs on" with scenarios {
+  with_branches(() => {
+    write_file("north.txt", "Cy > Bob\nBob\nAnn >")
+    write_file("south.txt", "\u{feff}Bob\r\nCy > Ann\r\nAnn > Bob")
+    result = run_command("e north.txt south.txt")
+    expect result == CommandResult {
+      stdout: """
+        Ballots: 6 cast, 6 valid
+          north.txt: 3 cast, 3 valid
+          south.txt: 3 cast, 3 valid
+        Ties: backwards
+        Lot: Ann > Bob > Cy
+
+        Round 1: 6 active ballots in 5 piles, 4 to win
+          Ann          2
+          Bob          2
+          Cy           2
+          (exhausted)  0
+          (valid)      6
+        Tied: Ann = Bob = Cy, settled by the lot
+        Eliminated: Cy
+          to Ann  1
+          to Bob  1
+
+        Round 2: 6 active ballots in 3 piles, 4 to win
+          Ann          3
+          Bob          3
+          (exhausted)  0
+          (valid)      6
+        Tied: Ann = Bob, settled by the lot
+        Eliminated: Bob
+          (exhausted)  3
+
+        Round 3: 3 active ballots in 1 pile, 2 to win
+          Ann          3
+          (exhausted)  3
+          (valid)      6
+
+        Elected: Ann
+
+        """,
+    }
+  })
+}
+
+test "standard input can be among the files, with seats, --cast and recounts" with scenarios {
+  with_branches(() => {
+    result = run_command(
+      "e2 north.txt - south.txt --cast 11 --each-withdrawn",
+      input: "Ann > Cy\n\nAnn > Cy\n",
+    )
+    expect result == CommandResult {
+      stdout: """
+        Ballots: 11 cast, 10 valid
+          north.txt: 4 cast, 4 valid
+          -: 3 cast, 2 valid
+          south.txt: 4 cast, 4 valid
+        Rejected: 1 blank (first on line 2 of -)
+        Seats: 2
+        Ties: backwards
+        Lot: Ann > Bob > Cy
+
+        Round 1: 10 active ballots in 6 piles, 4 to win
+          Ann           5.00000
+          Bob           3.00000
+          Cy            2.00000
+          (exhausted)   0.00000
+          (rounding)    0.00000
+          (valid)      10.00000
+        Reached the quota: Ann
+        Surplus: Ann, 1.00000 of 5.00000
+          to Bob       0.20000
+          to Cy        0.40000
+          (exhausted)  0.40000
+
+        Round 2: 8 active ballots in 5 piles, 4 to win
+          Ann           4.00000
+          Bob           3.20000
+          Cy            2.40000
+          (exhausted)   0.40000
+          (rounding)    0.00000
+          (valid)      10.00000
+        Eliminated: Cy
+          to Bob       2.00000
+          (exhausted)  0.40000
+
+        Round 3: 6 active ballots in 2 piles, 4 to win
+          Ann           4.00000
+          Bob           5.20000
+          (exhausted)   0.80000
+          (rounding)    0.00000
+          (valid)      10.00000
+        Reached the quota: Bob
+
+        Elected: Ann
+        Elected: Bob
+
+        If withdrawn  Elected
+        Ann           Bob > Cy
+        Bob           Ann > Cy
+        Cy            Ann > Bob
+
+        """,
+    }
+  })
+}
+
+test "two files that have the same ballots are both counted" with scenarios {
+  with_branches(() => {
+    write_file("north.txt", "Cy > Ann\nBob\n")
+    write_file("south.txt", "Cy > Ann\nBob\n")
+    write_file("east.txt", "Ann\n")
+    result = run_command("e north.txt south.txt east.txt --withdraw Cy")
+    expect result == CommandResult {
+      stdout: """
+        Ballots: 5 cast, 5 valid
+          north.txt: 2 cast, 2 valid
+          south.txt: 2 cast, 2 valid
+          east.txt: 1 cast, 1 valid
+        Ties: backwards
+        Lot: Ann > Bob > Cy
+        Withdrawn: Cy
+
+        Round 1: 5 active ballots in 2 piles, 3 to win
+          Ann          3
+          Bob          2
+          (exhausted)  0
+          (valid)      5
+
+        Elected: Ann
+
+        """,
+    }
+  })
+}
+
+test "the first file that has a mistake or can't be read is reported" with scenarios {
+  (files, expected) = each(
+    ("north.txt south.txt east.txt", refusal(1, `south.txt:2: "Sy" isn't a candidate`)),
+    ("north.txt east.txt south.txt", refusal(1, `east.txt:1: "Anne" isn't a candidate`)),
+    ("south.txt west.txt", refusal(1, `south.txt:2: "Sy" isn't a candidate`)),
+    ("north.txt west.txt", refusal(2, `"west.txt": no such file or folder`)),
+    ("north.txt west.txt south.txt", refusal(2, `"west.txt": no such file or folder`)),
+    ("north.txt - south.txt", refusal(1, `-:3: "Bo" isn't a candidate`)),
+  )
+
+  option = each("", " --cast 1")
+  with_branches(() => {
+    write_file("south.txt", "Bob\nBob > Sy\n")
+    write_file("east.txt", "Anne\n")
+    expect run_command("e {files}{option}", input: "Ann\n\nBo\n") == expected
+  })
+}
+
+test "a second - is a wrong option" with scenarios {
+  with_branches(() => {
+    expect run_command("e - missing.txt -", input: north_ballots)
+      == refusal(2, "BALLOTS: can have - only once (see --help)")
+  })
+}
+
+test "--cast reports a wrong total, and then the first file that may be cut" with scenarios {
+  with_branches(() => {
+    expect run_command("e north.txt south.txt --cast 4")
+      == refusal(1, "wrong number of ballots: expected 4, found 8")
+
+    write_file("east.txt", "Ann\nCy")
+    expect run_command("e north.txt east.txt - --cast 8", input: "Bob")
+      == refusal(1, "wrong number of ballots: expected 8, found 7")
+    expect run_command("e north.txt east.txt - --cast 7", input: "Bob") == refusal(
+      1,
+      "east.txt:2: the last line has no line feed, so the ballots may have been cut short",
+    )
+  })
+}
+
+test "with --cast, the ballots are refused if any file is cut at any byte" with scenarios {
+  files = each("cut north.txt south.txt", "north.txt cut south.txt", "north.txt south.txt cut")
+  whole = "\u{feff}Cy > Ann\r\n\r\nBob > Cy\r\n"
+  with_branches(() => {
+    for size in 0..whole.size {
+      write_file("cut", whole.bytes[..size])
+      result = run_command("e {files} --cast 11")
+      expect result.exit_code == 1 and result.stdout == ""
+    }
+
+    write_file("cut", whole)
+    expect run_command("e {files} --cast 11")
+      == CommandResult { stdout: run_command("e {files}").stdout }
+  })
+}
+
+test "a file's name is shown as it was written, but can't add a line to the report" with scenarios {
+  with_branches(() => {
+    write_file("Nord Süd.txt", "Ann\n".repeat(1200))
+    write_file("x\nElected: Cy", "\n")
+    expect run_command("e './Nord Süd.txt' 'x\nElected: Cy'").stdout.lines()[..4] == [
+      "Ballots: 1,201 cast, 1,200 valid",
+      "  ./Nord Süd.txt: 1,200 cast, 1,200 valid",
+      `  x\x0aElected: Cy: 1 cast, 0 valid`,
+      `Rejected: 1 blank (first on line 1 of x\x0aElected: Cy)`,
+    ]
+  })
+}

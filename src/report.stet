@@ -14,11 +14,26 @@ import ./ties { Choice }
 
 const no_winner = "No winner: no ballot ranks a candidate who is standing"
 
-pub fn heading(election: Election, box: BallotBox, withdrawn: [Candidate]) -> Text {
-  var text = "Ballots: {box.cast.with_commas()} cast, {box.piles.added.with_commas()} valid\n"
+pub fn heading(
+  election: Election,
+  box: BallotBox,
+  file_names: [Text],
+  withdrawn: [Candidate],
+) -> Text {
+  require file_names.size == box.files.size
+
+  has_several = file_names.size > 1
+  var text = "Ballots: {cast_and_valid(box.cast, box.piles.added)}\n"
+  if has_several {
+    for at, file in box.files {
+      text.add("  {file_names[at]}: {cast_and_valid(file.cast, file.valid)}\n")
+    }
+  }
+
   for flaw in Flaw.all {
-    Rejected { ballots, first_line, .. } = box.rejected.get(flaw) else continue
-    text.add("Rejected: {ballots.with_commas()} {flaw.description} (first on line {first_line})\n")
+    Rejected { ballots, first_line, first_file } = box.rejected.get(flaw) else continue
+    place = if has_several { "{first_line} of {file_names[first_file]}" } else { "{first_line}" }
+    text.add("Rejected: {ballots.with_commas()} {flaw.description} (first on line {place})\n")
   }
 
   if election.seats > 1 { text.add("Seats: {election.seats.with_commas()}\n") }
@@ -98,6 +113,10 @@ fn recounts_table(rows: [List<Text>]) -> Text {
 fn recount_row(names: [Text], without: Candidate, winners: [Candidate]) -> List<Text> {
   elected = winners.map(winner => names[winner]).join(" > ")
   [names[without], if winners.is_empty() { "(nobody)" } else { elected }]
+}
+
+fn cast_and_valid(cast: Size, valid: Size) -> Text {
+  "{cast.with_commas()} cast, {valid.with_commas()} valid"
 }
 
 fn round_heading(at: Size, active: Int, pile_count: Size, to_win: Int) -> Text {
