@@ -1,4 +1,4 @@
-// Reads the ballots file on all cores, a stretch of whole lines at a time.
+// Reads a ballots file on all cores, a stretch of whole lines at a time.
 import cores
 import io
 import streams
@@ -11,6 +11,10 @@ import ./separators
 // How much is given to a core at a time, from a file and from a stream.
 const stretch_bytes = 4 << 20
 const stream_bytes = 1 << 20
+
+// One small file isn't worth sharing among the cores, but a run of them is. So those after the
+// first are given out in smaller pieces.
+const later_file_bytes = 1 << 16
 
 // How much of a stretch is read at a time. It stays in the core's cache until it's parsed.
 const buffer_bytes = 1 << 16
@@ -80,7 +84,8 @@ fn read_unchanged(file: io.File, before: io.Stat, roll: Roll, take box: BallotBo
     if before.size > stretch_bytes {
       read_file(file, before.size, roll, box, stretch_bytes)
     } else {
-      read_stream(file.reader(), roll, box, stream_bytes)
+      step = if box.files.is_empty() { stream_bytes } else { later_file_bytes }
+      read_stream(file.reader(), roll, box, step)
     }
   } catch e {
     require_unchanged(file, before)
