@@ -1329,3 +1329,63 @@ test "a file's name is shown as it was written, but can't add a line to the repo
     ]
   })
 }
+
+type Cut = Int where 0 <= it <= 30
+type FewSeats = Int where 1 <= it <= 3
+
+// Returns what follows the lines that are about the files.
+fn count_in(printed: Str) -> List<Text> {
+  lines = printed.lines()
+  lines[lines.find_where(line => line.starts_with("Ties:")) else 0..].map(line => "{line}")
+}
+
+test "how the ballots are split, and the order of the files, make no difference" (
+  cuts: [Cut; 3],
+  seat_count: FewSeats,
+  method: Method,
+  seed: u32,
+) with scenarios {
+  var rng = random.new(seed)
+  everyone = samples.everyone(6)
+  lines = List.filled_by(30, _ => line_of(rng.sample(everyone, rng.below(5))))
+  edges = [0, cuts[0], cuts[1], cuts[2], lines.size].sorted()
+  options = " --each-withdrawn" + if rng.chance(0.5) { " -w C0" } else { "" }
+  with_tool(() => {
+    write_file("e", election_of(seat_count, "C0 C1 C2 C3 C4 C5", method.name, "C3>C1>C5>C0>C2>C4"))
+    whole = run_command("e -{options}", input: lines.join(""))
+    var names = "", heading: List<Text> = [whole.stdout.lines()[0]]
+    for i in rng.sample(samples.everyone(4), 4) {
+      part = lines[edges[i]..edges[i + 1]]
+      var text = (if rng.chance(0.5) { "\u{feff}" } else { "" }) + part.join("")
+      if part.last() != "\n" and rng.chance(0.5) { text = text.trim_suffix("\n") }
+      write_file("part{i}", text)
+      names.add(" part{i}")
+      heading.push("  part{i}: {part.size} cast, {part.count(line => line != "\n")} valid")
+    }
+
+    split = run_command("e{names}{options}")
+    expect whole.exit_code == 0 and split.exit_code == 0
+    expect split.stdout.starts_with(heading.join("\n") + "\n")
+    expect count_in(split.stdout) == count_in(whole.stdout)
+  })
+}
+
+test "a later file that's written over is counted in one version, or refused" with scenarios {
+  operation = each(1..=30)
+  with_branches(() => {
+    write_file("south.txt", "Bob\n".repeat(40) + "Ann\n".repeat(60))
+    command = "e north.txt south.txt"
+    before = run_command(command)
+    (result, rewrite) = sim.pause_at_file_operation(
+      operation,
+      1m,
+      () => run_command(command),
+      _ => write_file("south.txt", "Cy\n".repeat(100) + "Bob\n".repeat(90)),
+    )
+
+    if operation == 30 { expect rewrite is none }  // So no operation was left out.
+    expect result == before
+      or result == run_command(command)
+      or result == refusal(2, `"south.txt": it has changed since it was read`)
+  })
+}
