@@ -78,12 +78,18 @@ fn find_withdrawn(declared: Election, names: [Text]) -> List<Candidate> {
 fn read_ballots(files: [cli.FileOrDash], names: [Text], expected: Int?) -> BallotBox {
   roll = Roll.new(names)
   var box = BallotBox.new(roll), censuses = List<Census>()
+  var counted_as = Map<reading.FileId, Text>()
   for file in files {
     read = reading.read_ballots(file.path(), roll, take box) catch e {
       fail match e {
         Mistake(mistake) => mistake_in(file.text(), mistake)
         io.Error(error) => unreadable(error)
       }
+    }
+
+    if read.file_id is some(id) and read.seen.lines() > 0 {
+      if counted_as.get(id) is some(earlier) { fail named_twice(file.text(), earlier) }
+      counted_as[id] = file.text()
     }
 
     censuses.push(read.seen)
@@ -95,6 +101,13 @@ fn read_ballots(files: [cli.FileOrDash], names: [Text], expected: Int?) -> Ballo
   }
 
   box
+}
+
+fn named_twice(file: Str, earlier: Str) -> Failure {
+  Failure {
+    trouble: :bad_option,
+    message: "{file}: it's the same file as {earlier}, so its ballots would be counted twice",
+  }
 }
 
 fn incomplete(files: [cli.FileOrDash], why: Incomplete) -> Failure {

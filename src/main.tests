@@ -1389,3 +1389,16 @@ test "a later file that's written over is counted in one version, or refused" wi
       or result == refusal(2, `"south.txt": it has changed since it was read`)
   })
 }
+
+test "no ballot is counted twice because its file is named twice" with scenarios {
+  again = each("north.txt", "./north.txt")
+  with_branches(() => {
+    expect run_command("e north.txt south.txt {again}") == refusal(
+      2,
+      "{again}: it's the same file as north.txt, so its ballots would be counted twice",
+    )
+
+    write_file("empty", "")
+    expect run_command("e empty north.txt empty").stdout.starts_with("Ballots: 4 cast, 4 valid\n")
+  })
+}

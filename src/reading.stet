@@ -62,14 +62,25 @@ pub fn read_ballots(path: Path?, roll: Roll, take box: BallotBox) -> Reading {
 
   stat = file.stat()
   if stat.kind is :file {
-    read_unchanged(file, stat, roll, box).confirmed()
+    Reading {
+      ..read_unchanged(file, stat, roll, box),
+      file_id: (stat.device, stat.inode),
+    }.confirmed()
   } else {
     read_stream(file.into_reader(), roll, box, stream_bytes).confirmed()
   }
 }
 
 // A box whose last file is an input of `size` bytes, and the second count of that input's lines.
-pub data Reading { box: BallotBox, seen: Census, size: Size }
+pub data Reading {
+  box: BallotBox,
+  seen: Census,
+  size: Size,
+  file_id: FileId? = none,  // A pipe has none, as it never gives the same bytes twice.
+}
+
+// It's the same for all of a file's names.
+pub type FileId = (Int, Int)
 
 fn Reading.confirmed(take self) -> Reading {
   @seen.confirm(@size, @box.files[@box.files.size - 1].cast)
