@@ -56,12 +56,19 @@ pub fn BallotBox.new(roll: Roll) -> BallotBox {
 
 pub fn BallotBox.into_piles(take self) -> Piles { take @piles }
 
+// Whether it has one more file than it had, and the earlier files' figures are as they were.
+pub spec fn BallotBox.follows(self, before: BallotBox) -> Bool {
+  @files.size == before.files.size + 1 and @files[..before.files.size] == before.files
+}
+
 // The lines that are added from now on are another file's, and are numbered from 1.
 pub fn BallotBox.begin_file(edit self) { @files.push(FileFigures {}) }
 
 // Takes the file's next lines. It fails if one has a name that isn't a candidate's.
 pub fn BallotBox.add(edit self, batch: Batch, growth: Growth = section.usual_growth) {
   require not @files.is_empty()
+  claim @files.size == (old @files).size
+  claim @files[..@files.size - 1] == (old @files)[..@files.size - 1]
 
   file = @files.size - 1
   so_far = @files[file]

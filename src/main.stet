@@ -76,10 +76,21 @@ fn find_withdrawn(declared: Election, names: [Text]) -> List<Candidate> {
 // Reads the files in turn, so the first that has a mistake is the one that's reported. If a number
 // of ballots is expected, it fails unless they're all there.
 fn read_ballots(files: [cli.FileOrDash], names: [Text], expected: Int?) -> BallotBox {
+  claim if succeeds { result.files.size == files.size }
+  claim if succeeds and expected is some(number) {
+    result.cast == number and census.require_complete(expected: number) returned _
+  }
+
+  // The check for a cut is given a census for each file.
+  claim before census.require_complete(given, _) { given.size == files.size }
+
   roll = Roll.new(names)
   var box = BallotBox.new(roll), censuses = List<Census>()
   var counted_as = Map<reading.FileId, Text>()
-  for file in files {
+  for at, file in files {
+    invariant box.files.size == at and censuses.size == at
+    invariant box.cast == censuses.sum(each => each.lines())
+
     read = reading.read_ballots(file.path(), roll, take box) catch e {
       fail match e {
         Mistake(mistake) => mistake_in(file.text(), mistake)

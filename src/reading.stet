@@ -35,7 +35,7 @@ pub fn read_ballots(path: Path?, roll: Roll, take box: BallotBox) -> Reading {
 
   // The box gains a file, with a ballot for each line in the census that was confirmed.
   claim if succeeds {
-    result.box.files.size == (old box).files.size + 1
+    result.box.follows(old box)
       and result.box.cast == (old box).cast + result.seen.lines()
       and Census.confirm(result.seen, cast: result.box.cast - (old box).cast) returned _
   }
@@ -90,6 +90,8 @@ fn Reading.confirmed(take self) -> Reading {
 // Fails if the file changes meanwhile. What was read may then be a mix of two versions, so even a
 // mistake that was found in it isn't reported.
 fn read_unchanged(file: io.File, before: io.Stat, roll: Roll, take box: BallotBox) -> Reading {
+  claim if succeeds { result.box.follows(old box) }
+
   reading = {
     // A small file is read to its end, as those in /proc aren't the size that they say.
     if before.size > stretch_bytes {
@@ -120,6 +122,7 @@ fn read_file(
   take box: BallotBox,
   step: Size,
 ) -> Reading {
+  claim if succeeds { result.box.follows(old box) }
   claim if succeeds {
     result.size == file_size or result.size == file_size - byte_order_mark.size
   }
@@ -179,6 +182,8 @@ fn read_piece(piece: [u8], roll: Roll) -> Batch {
 
 // The cores take turns to read from the stream.
 fn read_stream(take reader: io.Reader, roll: Roll, take box: BallotBox, step: Size) -> Reading {
+  claim if succeeds { result.box.follows(old box) }
+
   _ = reader.fill(byte_order_mark.size)
   if reader.buffered().starts_with(byte_order_mark) { reader.skip(byte_order_mark.size) }
 
@@ -188,6 +193,8 @@ fn read_stream(take reader: io.Reader, roll: Roll, take box: BallotBox, step: Si
 
   // A short input takes less time to read than the cores do to start.
   while stream.lines.at < step {
+    invariant box.follows(old box)
+
     piece = stream.next() else return stream.finish(box)
     box.add(read_piece(piece, roll))
   }
