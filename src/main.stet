@@ -81,8 +81,12 @@ fn read_ballots(files: [cli.FileOrDash], names: [Text], expected: Int?) -> Ballo
     result.cast == number and census.require_complete(expected: number) returned _
   }
 
-  // The check for a cut is given a census for each file.
-  claim before census.require_complete(given, _) { given.size == files.size }
+  // The check for a cut is given each file's own census, which has been confirmed.
+  claim before census.require_complete(given, _) {
+    given.size == files.size and every reading.read_ballots(_, _, _) returned file_read {
+      given.get(file_read.box.files.size - 1) == file_read.seen
+    }
+  }
 
   roll = Roll.new(names)
   var box = BallotBox.new(roll), censuses = List<Census>()
@@ -90,6 +94,9 @@ fn read_ballots(files: [cli.FileOrDash], names: [Text], expected: Int?) -> Ballo
   for at, file in files {
     invariant box.files.size == at and censuses.size == at
     invariant box.cast == censuses.sum(each => each.lines())
+    invariant every reading.read_ballots(_, _, _) returned file_read {
+      censuses.get(file_read.box.files.size - 1) == file_read.seen
+    }
 
     read = reading.read_ballots(file.path(), roll, take box) catch e {
       fail match e {
