@@ -6,6 +6,7 @@ Counts a ranked-choice election for one seat or for [several](#several-seats), a
     tmp/pilecount example/election.txt example/ballots.txt --cast 21
     tmp/pilecount example/election.txt example/ballots.txt --withdraw "Bo Chen"
     tmp/pilecount example/election.txt - --each-withdrawn < example/ballots.txt
+    tmp/pilecount election.txt north.txt south.txt
 
 The first count prints [example/report.txt](example/report.txt), which ends:
 
@@ -27,7 +28,7 @@ The first count prints [example/report.txt](example/report.txt), which ends:
 
     Elected: Bo Chen
 
-**Give `--cast N` for any real count,** where N is the number of ballots that were received, valid and rejected together. The count then stops if there are more or fewer, or if the last line doesn't end in a line feed, as it may have been cut short. Otherwise the report is the same. Without `--cast`, a cut goes unnoticed: a copy or a pipe that has lost its end is counted as far as it goes, and can elect the wrong person. A cut within the last ballot is also missed if an editor or a filter has since added a line feed.
+**Give `--cast N` for any real count,** where N is the number of ballots that were received, valid and rejected, in all the files together. The count then stops if there are more or fewer, or if any file's last line doesn't end in a line feed, as it may have been cut short. Otherwise the report is the same. Without `--cast`, a cut goes unnoticed: a copy or a pipe that has lost its end is counted as far as it goes, and can elect the wrong person. A cut within the last ballot is also missed if an editor or a filter has since added a line feed.
 
 `--withdraw NAME` counts as if that candidate hadn't stood, and can be repeated. `--each-withdrawn` also recounts without each candidate in turn, from the piles that are already in memory, and lists who would win.
 
@@ -51,6 +52,16 @@ The lot ranks every candidate. It also settles a tie that no round separates. Wh
 
 ## The ballots file
 Each line is one ballot, with the first preference first, as in `Ann Lee > Bo Chen`. It needn't rank everyone, and a skipped rank (`Ann Lee > > Bo Chen`) is passed over. A ballot is rejected, and reported, if it's blank, ranks someone twice or has equal ranks (`Ann Lee = Bo Chen`). Names have to be spelled exactly as they were declared, and any other name stops the count. The message writes an invisible character or an unusual space as its code, as in `"<U+FEFF>Ann Lee"`.
+
+## Several ballots files
+Name each branch's file after the election file, and they're counted as one election. One of them may be `-`, for standard input. Each may begin with a byte-order mark, or be empty. Its last ballot ends where the file does, and needs a line feed only with `--cast`. The report has a line for each file, to check against that branch's return:
+
+    Ballots: 7 cast, 6 valid
+      north.txt: 4 cast, 4 valid
+      south.txt: 3 cast, 2 valid
+    Rejected: 1 blank (first on line 2 of south.txt)
+
+Lines are numbered from 1 in each file. If several files have a mistake or can't be read, the one that was named first is reported. A file with ballots in it can't be named twice, even by another path. A copy of a file isn't noticed, though `--cast` would find too many ballots.
 
 ## Several seats
 Two or more seats are shared in proportion, by transferable vote. The quota is the first round's active ballots divided by one more than the seats, rounded down, plus 1. Every ballot begins with a value of 1. Each round shows its figures, and then:
@@ -86,12 +97,14 @@ On one four-core machine with AVX-512, and the file already in memory:
 |-|-|-|
 | 8,000,000 for 20 candidates, in 1,030,000 piles (730 MB) | 0.20 s, in 34 MB | 0.23 s, in 39 MB |
 | 900,000 that rank all of 24 candidates, all different (333 MB) | 0.26 s, in 49 MB | 0.35 s, in 54 MB |
+| 200 files of 4,000 for 20 candidates (82 MB) | 0.08 s, in 16 MB | 0.12 s, in 17 MB |
+| 200 files of 4,000 that rank all of 20 candidates, all different (251 MB) | 0.25 s, in 46 MB | 0.26 s, in 47 MB |
 | Five seats: 800,000 for 20 candidates, in 220,000 piles (82 MB) | 0.02 s, in 15 MB | 0.11 s, in 46 MB |
 | Five seats: 800,000 that rank all of 20 candidates, all different (254 MB) | 0.14 s, in 46 MB | 1.4 s, in 181 MB |
 
-Without AVX-512 it takes about 40% longer. The machine is shared, and took twice as long when it was busy. [slow/leadership.py](slow/leadership.py) makes the first file, and [test/seats.py](test/seats.py) the third.
+Without AVX-512 it takes about 40% longer. The machine is shared, and took twice as long when it was busy. [slow/leadership.py](slow/leadership.py) makes the first file, [test/branches.py](test/branches.py) files like the third row's, and [test/seats.py](test/seats.py) the first for five seats.
 
-- **Reading** is done on all cores. It's quickest with up to 127 candidates, names of up to 61 bytes, and ranks separated by ` > ` or `>`. Any other line goes to a plain parser, which is several times slower.
+- **Reading** is done on all cores, one file after another. It's quickest with up to 127 candidates, names of up to 61 bytes, and ranks separated by ` > ` or `>`. Any other line goes to a plain parser, which is several times slower.
 - **A ranking** is kept in its hash slot, with its count, if it fits in 63 bits. That's any ranking of up to 15 candidates, or 12 preferences among up to 31. Longer ones go in a side array, and a large pile keeps most of its count beside the table.
 - **Every round** visits every pile, with a core to each section. A count of 2,000 candidates takes over a second.
 - **A recount for one seat** moves no piles. It looks each round's votes up in the shared copy, or takes them from a rehearsal of the plain count on that copy, if that had the same candidates standing. Recounting for each of hundreds of candidates is slow: on 300,000 ballots it took 2 s for 100 candidates, 11 s for 200 and 50 s for 400.
@@ -124,9 +137,11 @@ Both lists stop at the figures, and don't say that they're the ballots' true vot
 
 **A ballot's new value** is never more than its old one. After a surplus it's the exact share, cut to five decimals, and after an elimination it's the same. That each ballot is then given that value is only tested.
 
+**The files' figures,** as they're given to the report, add up to the ballots cast and to the valid ones. There's a pair for each file that was named, and reading one file never changes an earlier one's. That each is printed beside the right name is only tested.
+
 **With `--cast`:**
-- No report is printed unless that many ballots were read, and the check for a cut has passed.
-- That check passes just when the bytes that it's shown have that many lines, and are empty or end in a line feed. So given the true number, it refuses ballots that were cut at any byte. That it's shown the input's own bytes is only tested.
+- No report is printed unless that many ballots were read in all, and the check for a cut has passed, with every file included.
+- That check passes just when the inputs that it's shown have that many lines between them, and each is empty or ends in a line feed. So given the true number, it refuses ballots that were cut at any byte, in one file or in several. That it's shown the files' own bytes is only tested.
 
 **A ranking** of any length, for any number of candidates, if it has nobody twice:
 - Packing keeps its preferences in order, and two rankings have the same words exactly when they agree.
@@ -144,7 +159,7 @@ Each of those is about one step, given well-formed rankings. That each step is g
 
 ### Checked on every count
 If a check fails, it stops with exit code 101 and prints no result.
-- The ballots cast equal the input's lines, which are counted again from its raw bytes. It's proved that this second count is right for the bytes that it's shown, and that reading can't succeed without the check. For a file of over 4 MiB that doesn't change, it's also proved that the check covers the file's whole size, less a real byte-order mark. A line that's dropped and another that's read twice would cancel out.
+- Each file's ballots cast equal its lines, which are counted again from its raw bytes. It's proved that this second count is right for the bytes that it's shown, and that reading can't succeed without the check. For a file of over 4 MiB that doesn't change, it's also proved that the check covers the file's whole size, less a real byte-order mark. A line that's dropped and another that's read twice would cancel out.
 - The valid and rejected ballots add up to those cast, and in every round, active and exhausted ballots add up to the valid ones. With several seats, it's the candidates' votes, the exhausted and the rounding that add up to them, exactly. It's proved that no figures get past these checks without adding up.
 - The lot has every candidate.
 - For one seat, the piles hold exactly the last round's votes. For several, that's checked as each round begins, in recounts too, except that a winner with just the quota has no votes left in the piles.
@@ -154,6 +169,8 @@ If a check fails, it stops with exit code 101 and prints no result.
 - That the votes and transfers, with or without withdrawals, equal those of a count done one ballot at a time. They're compared on generated elections, and through the built program on 500,000 ballots and on untidy files with up to 130 candidates. For several seats, so are the active ballots, the piles and the rounding, and the built program's rounds are compared line by line on 600 close elections and on 800,000 ballots.
 - That voters who put one slate first win a seat for each quota that they have. That's tested on small elections, where the rounding never comes to a whole vote.
 - That reading many lines at once, on any number of cores, gives what the plain parser does a line at a time, and which ballots that parser rejects.
+- That the rounds and the result are the same however the ballots are split among files, and in whatever order those are named. That's compared on generated elections, and through the built program on 800,000 ballots in up to 200 files.
+- Each file's number of valid ballots, the file and line that are given for a mistake or a rejected ballot, and refusing a file that's named twice.
 - That a smaller file or a pipe is read to its end, and loses only a real byte-order mark from its start.
 - That ballots that pass `--cast` get the same report as without it, and which mistake is reported first.
 - That a ballots file that changes while it's read is either counted as one whole version or refused.
