@@ -61,7 +61,7 @@ Name each branch's file after the election file, and they're counted as one elec
       south.txt: 3 cast, 2 valid
     Rejected: 1 blank (first on line 2 of south.txt)
 
-Lines are numbered from 1 in each file. If several files have a mistake or can't be read, the one that was named first is reported. A file with ballots in it can't be named twice, even by another path. A copy of a file isn't noticed, though `--cast` would find too many ballots.
+Lines are numbered from 1 in each file. If several files have a mistake or can't be read, the one that was named first is reported. A file with ballots in it can't be named twice, even by another path. A copy of a file is counted like any other, and `--cast` catches that only if it makes the total wrong.
 
 ## Several seats
 Two or more seats are shared in proportion, by transferable vote. The quota is the first round's active ballots divided by one more than the seats, rounded down, plus 1. Every ballot begins with a value of 1. Each round shows its figures, and then:
@@ -114,7 +114,7 @@ Without AVX-512 it takes about 40% longer. The machine is shared, and took twice
 That a count equals one done a ballot at a time isn't proved from end to end. The counting rules and several steps beneath them are, and the joins between those are checked or tested.
 
 ### Proved
-These are about calls that finish.
+These hold whenever a count finishes. It isn't proved that every count does.
 
 **The rounds for one seat,** as they're given to the report, and those of every recount:
 - Nobody is eliminated while any rival has fewer votes, or once someone has a majority.
@@ -130,37 +130,42 @@ These are about calls that finish.
 - The quota is worked out from the first round's votes and the seats that were read from the election file.
 - Each round elects just those who are standing and have the quota, and then takes the first of the other steps that applies. Nobody is eliminated while a winner has a surplus, or while a rival who is standing has fewer votes.
 - The order of election, the surplus that moves and who is eliminated all go by the declared tie rule.
-- A round's transfers are exactly the difference between its figures and the next round's. A winner whose surplus moves keeps just the quota, and only those who are standing get any votes.
+- A round's transfers are exactly the difference between its figures and the next round's. A winner whose surplus moves keeps just the quota.
 - The withdrawn are in no round, and everyone else is in the first. `--each-withdrawn` has one recount for each of those, with that candidate out too and a quota of its own.
 
-Both lists stop at the figures, and don't say that they're the ballots' true votes. Which round is said to have settled a tie is only tested, and so is who a `Tied:` line names when there are several seats.
+Both lists say that the right decisions are made from each round's figures. These parts are only tested:
+- That the figures are the ballots' true votes, and include every declared candidate.
+- That `seats:` picks the right kind of count, and `--withdraw` the right candidates.
+- Which round is said to have settled a tie, and who a `Tied:` line names when there are several seats.
 
 **A ballot's new value** is never more than its old one. After a surplus it's the exact share, cut to five decimals, and after an elimination it's the same. That each ballot is then given that value is only tested.
 
-**The files' figures,** as they're given to the report, add up to the ballots cast and to the valid ones. There's a pair for each file that was named, and reading one file never changes an earlier one's. That each is printed beside the right name is only tested.
+**The files' figures,** as they're given to the report, add up to the ballots cast and to the valid ones. Each file that was named has its own figures, and reading a later file never changes them. That they're printed beside the right name is only tested.
 
 **With `--cast`:**
 - No report is printed unless that many ballots were read in all, and the check for a cut has passed, with every file included.
 - That check passes just when the inputs that it's shown have that many lines between them, and each is empty or ends in a line feed. So given the true number, it refuses ballots that were cut at any byte, in one file or in several. That it's shown the files' own bytes is only tested.
 
 **A ranking** of any length, for any number of candidates, if it has nobody twice:
-- Packing keeps its preferences in order, and two rankings have the same words exactly when they agree.
-- Striking a name takes out just that name, keeps the others in order, and leaves the rankings stored after it alone.
+- The plain parser packs its preferences in order, and two rankings have the same packed form exactly when they agree.
+- Striking a name out of it removes just that name, keeps the others in order, and leaves the rankings stored after it alone.
 
-**A short ranking,** which is one that fits in a word:
-- Packing it from the quick reader's codes keeps its preferences too. It splits into its first preference and its later ones without loss, and those fit in a slot.
-- Its ballots are sent to its first preference, and the number that's reported as sent is what those piles hold.
+**A short ranking,** which is one that fits in a hash slot, as all do with up to 15 candidates:
+- The quick reader, which takes most lines, also packs its preferences in order.
+- It splits into its first preference and its later ones without loss.
+- When its ballots are put in a batch for the table, they all go under its first preference.
 - A search of it for the first preference who is standing finds the right one.
 - It never has two slots in a section of the table.
 - Adding a batch that has only short rankings to a section gives each just its own ballots.
-- In a section that has only short rankings, striking a name leaves each ranking with the ballots of just those that come to it once the name is out. With up to 15 candidates, all rankings are short.
+- Striking a name from a section that has only short rankings merges just the piles that then agree, and loses no ballot.
 
-Each of those is about one step, given well-formed rankings. That each step is given them, and passes them on to the next, is only tested.
+Each rule about rankings covers one step, given well-formed rankings. That each step is given them, and passes them on to the next, is only tested.
 
 ### Checked on every count
 If a check fails, it stops with exit code 101 and prints no result.
 - Each file's ballots cast equal its lines, which are counted again from its raw bytes. It's proved that this second count is right for the bytes that it's shown, and that reading can't succeed without the check. For a file of over 4 MiB that doesn't change, it's also proved that the check covers the file's whole size, less a real byte-order mark. A line that's dropped and another that's read twice would cancel out.
 - The valid and rejected ballots add up to those cast, and in every round, active and exhausted ballots add up to the valid ones. With several seats, it's the candidates' votes, the exhausted and the rounding that add up to them, exactly. It's proved that no figures get past these checks without adding up.
+- Votes are transferred only to candidates who are standing.
 - The lot has every candidate.
 - For one seat, the piles hold exactly the last round's votes. For several, that's checked as each round begins, in recounts too, except that a winner with just the quota has no votes left in the piles.
 - With `--each-withdrawn` for one seat, each recount's last round has the votes that a plain walk through the piles gives. The shared copy also has to give every round of the plain count exactly, which covers the rounds that recounts reuse. A recount's other rounds are only checked to add up, so these checks could miss a wrong elimination there, and the wrong winner that followed. `--withdraw` counts by moving the piles, and so gives a second opinion.
@@ -174,8 +179,8 @@ If a check fails, it stops with exit code 101 and prints no result.
 - That a smaller file or a pipe is read to its end, and loses only a real byte-order mark from its start.
 - That ballots that pass `--cast` get the same report as without it, and which mistake is reported first.
 - That a ballots file that changes while it's read is either counted as one whole version or refused.
-- Storing and merging long rankings, and adding a batch or striking a section that has any.
-- Dealing out an eliminated candidate's section, and the number of piles that's printed.
+- Packing long rankings in the quick reader, storing and merging them, and adding a batch or striking a section that has any.
+- Dealing out a candidate's piles, adding them up into the transfers that are reported, and the number of piles that's printed.
 - Making the recounts' copy, and looking votes up in it.
 - That reordering the ballots or the table changes neither the eliminations nor the winner.
 - Reading the election file and the options, showing what's hidden in an unknown name, and wording the report. Every line of the rounds is compared with a model's, under each tie rule.
