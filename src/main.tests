@@ -1,6 +1,7 @@
 // These tests run the real main on a simulated machine.
 import random
 import sim
+import tasks
 import server/scenarios { CommandResult, run_command, start_command, write_file }
 import ./model
 import ./samples
@@ -1400,5 +1401,32 @@ test "no ballot is counted twice because its file is named twice" with scenarios
 
     write_file("empty", "")
     expect run_command("e empty north.txt empty").stdout.starts_with("Ballots: 4 cast, 4 valid\n")
+  })
+}
+
+fn changed(file: Str) -> CommandResult {
+  refusal(2, "\"{file}\": it has changed since it was read")
+}
+
+// Does something while a count waits for standard input, which then ends with no ballots.
+fn run_interrupted(arguments: Str, meanwhile: fn()) -> CommandResult {
+  process = start_command(arguments)
+  _ = tasks.sleep(1s)
+  meanwhile()
+  process.close_input()
+  exit_code = process.wait_for_exit(1m) else panic("the count never ended")
+  CommandResult { exit_code, stdout: process.stdout(), stderr: process.stderr() }
+}
+
+test "two files that are swapped between their readings aren't counted" with scenarios {
+  with_branches(() => {
+    write_file("north", "Ann\nAnn\nBob\n")
+    write_file("south", "Bob\nBob\nBob\n")
+    result = run_interrupted("e north - south --cast 6", () => {
+      write_file("north", "Bob\nBob\nBob\n")
+      write_file("south", "Ann\nAnn\nBob\n")
+    })
+
+    expect result == changed("north")
   })
 }
