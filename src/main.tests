@@ -2,7 +2,9 @@
 import random
 import sim
 import tasks
-import server/scenarios { CommandResult, run_command, start_command, write_file }
+import server/scenarios {
+  CommandResult, read_file, remove_file, run_command, start_command, write_file,
+}
 import ./model
 import ./samples
 import ./ties { Method }
@@ -1428,5 +1430,62 @@ test "two files that are swapped between their readings aren't counted" with sce
     })
 
     expect result == changed("north")
+  })
+}
+
+type Change = left_alone | written_over | added_to | replaced | removed
+
+fn Change.apply(self, file: Str) {
+  before = read_file(file) else panic("the file is there")
+  match self {
+    :left_alone => {}
+    :written_over => write_file(file, before.replace("Ann", "Bob"))
+    :added_to => write_file(file, before + "Cy\n")
+    :replaced => {
+      remove_file(file)
+      write_file(file, before)
+    }
+    :removed => remove_file(file)
+  }
+}
+
+// A file may be named twice, be empty or have a mistake, and --cast may be wrong.
+test "the first file that changed after it was opened stops the count, and no other does" (
+  changes: [Change; 4],
+  seed: u32,
+) with scenarios {
+  var rng = random.new(seed)
+  files: List<Text> = ["north.txt", "south.txt", "empty", "typo"]
+  earlier = rng.sample(files[..3], rng.below(4))
+  later = List.filled_by(rng.below(3), _ => files[rng.below(4)])
+  command = "e {earlier.join(" ")} - {later.join(" ")}{each("", " --cast 8")}"
+  with_branches(() => {
+    write_file("empty", "")
+    write_file("typo", "Anne\n")
+    result = run_interrupted(command, () => {
+      for at, change in changes { change.apply(files[at]) }
+    })
+
+    first = earlier.first_where(file => files.find(file) is some(at) and changes[at] != :left_alone)
+    expect result == if first is some(file) { changed(file) } else { run_command(command) }
+  })
+}
+
+test "whenever the files change, what's counted is what they all held at one moment"
+    with scenarios {
+  operation = each(1..=40)
+  (one, other) = each(("a", "b"), ("a", "c"), ("b", "c"))
+  with_branches(() => {
+    for (file, text) in [("a", "Ann\n"), ("b", "Bob\n"), ("c", "Cy \n")] { write_file(file, text) }
+    before = run_command("e a b c")
+    (result, rewrite) = sim.pause_at_file_operation(
+      operation,
+      1m,
+      () => run_command("e a b c"),
+      _ => for file in [one, other] { write_file(file, "   \n") },
+    )
+
+    if operation == 40 { expect rewrite is none }  // So no operation was left out.
+    expect [before, run_command("e a b c"), changed(one), changed(other)].has(result)
   })
 }
