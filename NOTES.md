@@ -20,6 +20,7 @@
 13. The rounds and the result are the same however the ballots are split among the files, and in whatever order those are named.
 14. The files' figures add up to those in the `Ballots:` line.
 15. With one ballots file, the report and the messages have nothing that's meant for several, and the count is no slower for them.
+16. The ballots that are counted are those that the files all held at one moment, as far as each file's size, time and identity show.
 
 ## Other rules
 - A flawed ballot is rejected whole, and isn't counted as far as its mistake.
@@ -37,10 +38,10 @@
 - A declared name may have hidden characters, since some scripts need them.
 - Two declared names can't differ only in case, or in how an accent is encoded.
 - Candidates are listed in the order that they were declared, and those in a tie in the lot's order.
-- A ballots file that's written over, added to or cut while it's read stops the count. That's judged by its size and modification time, so it isn't noticed through a pipe, or on standard input that something else has begun to read.
+- A ballots file, even an empty one, stops the count if it's written over, added to, cut, replaced or removed between its opening and the end of the last file. That isn't noticed through a pipe, or on standard input that something else has begun to read. The election file is read whole at the start, and isn't looked at again.
 - `--cast` takes a whole number, 0 or more, without commas. One that doesn't fit in 63 bits is a wrong option too.
-- The files are read in the order that they were named, and the first that can't be read, has changed, has an unknown name or repeats an earlier one stops the count. A change is reported ahead of an unknown name in the same file.
-- `--cast` is checked once every file has been read. More or fewer ballots than that are reported first, with no file's name if there are several, and then the first file whose last line has no line feed.
+- The files are read in the order that they were named, and the first that can't be read, has changed, has an unknown name or repeats an earlier one stops the count. So a change is reported ahead of anything that's wrong with a later file. A change to a file's contents is also reported ahead of an unknown name in it.
+- `--cast` is checked once every file has been read, and found unchanged. More or fewer ballots than that are reported first, with no file's name if there are several, and then the first file whose last line has no line feed.
 - A file with ballots in it that's named twice is a wrong option, even by another path, through a link or as `- < FILE`. Two files that only have the same contents are both counted.
 - A `Rejected:` line gives the first such ballot in the first file that has one.
 - The report writes a control character, a direction mark or a byte that isn't UTF-8 in a file's name as an escape, as messages do, so a name can't add a line to it.

@@ -13,6 +13,7 @@ import ./reading
 import ./recount
 import ./report
 import ./seats
+import ./watch { Watch }
 
 // Counts a ranked-choice election, and prints every round's votes and transfers.
 data Options {
@@ -73,8 +74,8 @@ fn find_withdrawn(declared: Election, names: [Text]) -> List<Candidate> {
   withdrawn.sorted()
 }
 
-// Reads the files in turn, so the first that has a mistake is the one that's reported. If a number
-// of ballots is expected, it fails unless they're all there.
+// Reads the files in turn, so the first that has a mistake or has changed is the one that's
+// reported. If a number of ballots is expected, it fails unless they're all there.
 fn read_ballots(files: [cli.FileOrDash], names: [Text], expected: Int?) -> BallotBox {
   claim if succeeds { result.files.size == files.size }
   claim if succeeds and expected is some(number) {
@@ -90,7 +91,7 @@ fn read_ballots(files: [cli.FileOrDash], names: [Text], expected: Int?) -> Ballo
 
   roll = Roll.new(names)
   var box = BallotBox.new(roll), censuses = List<Census>()
-  var counted_as = Map<reading.FileId, Text>()
+  var watches = List<Watch>(), counted_as = Map<watch.FileId, Text>()
   for at, file in files {
     invariant box.files.size == at and censuses.size == at
     invariant box.cast == censuses.sum(each => each.lines())
@@ -99,26 +100,42 @@ fn read_ballots(files: [cli.FileOrDash], names: [Text], expected: Int?) -> Ballo
     }
 
     read = reading.read_ballots(file.path(), roll, take box) catch e {
+      require_unchanged(watches)
       fail match e {
         Mistake(mistake) => mistake_in(file.text(), mistake)
         io.Error(error) => unreadable(error)
       }
     }
 
-    if read.file_id is some(id) and read.seen.lines() > 0 {
-      if counted_as.get(id) is some(earlier) { fail named_twice(file.text(), earlier) }
-      counted_as[id] = file.text()
+    if take read.watch is some(watched) {
+      id = watched.file_id()
+      watches.push(watched)
+      if read.seen.lines() > 0 {
+        if counted_as.get(id) is some(earlier) {
+          require_unchanged(watches)  // A new file may have the id of one that's gone.
+          fail named_twice(file.text(), earlier)
+        }
+
+        counted_as[id] = file.text()
+      }
     }
 
     censuses.push(read.seen)
     box = take read.box
   }
 
+  require_unchanged(watches)
   if expected is some(number) {
     census.require_complete(censuses, number) catch e { fail incomplete(files, e) }
   }
 
   box
+}
+
+fn require_unchanged(watches: [Watch]) {
+  for watched in watches {
+    watched.require_unchanged() catch e { fail unreadable(e) }
+  }
 }
 
 fn named_twice(file: Str, earlier: Str) -> Failure {

@@ -7,6 +7,7 @@ import ./ballots { BallotBox, Batch, Clerk, Roll }
 import ./census { Census }
 import ./section
 import ./separators
+import ./watch { Watch, version_of }
 
 // How much is given to a core at a time, from a file and from a stream.
 const stretch_bytes = 4 << 20
@@ -60,12 +61,11 @@ pub fn read_ballots(path: Path?, roll: Roll, take box: BallotBox) -> Reading {
     io.open_stdin() else return read_stream(io.stdin(), roll, box, stream_bytes).confirmed()
   }
 
+  version = version_of(file)
   stat = file.stat()
   if stat.kind is :file {
-    Reading {
-      ..read_unchanged(file, stat, roll, box),
-      file_id: (stat.device, stat.inode),
-    }.confirmed()
+    reading = read_unchanged(file, stat, roll, box)
+    Reading { ..reading, watch: Watch.new(path, file, version) }.confirmed()
   } else {
     read_stream(file.into_reader(), roll, box, stream_bytes).confirmed()
   }
@@ -76,11 +76,8 @@ pub data Reading {
   box: BallotBox,
   seen: Census,
   size: Size,
-  file_id: FileId? = none,  // A pipe has none, as it never gives the same bytes twice.
+  watch: Watch? = none,  // A pipe has none, as its bytes can't be changed or read twice.
 }
-
-// It's the same for all of a file's names.
-pub type FileId = (Int, Int)
 
 fn Reading.confirmed(take self) -> Reading {
   @seen.confirm(@size, @box.files[@box.files.size - 1].cast)

@@ -104,9 +104,10 @@ test "a first letter whose bytes are nearly a byte-order mark's is kept" {
 test "an end of the file that wasn't read stops the count" {
   sim.allow_panics(1)
   io.save("ballots", "Ann\nBo\nBo\n")
-  part = read_file(io.open("ballots"), 4, sample_roll(), BallotBox.new(sample_roll()), 4)
+  Reading { box, seen, .. } =
+    read_file(io.open("ballots"), 4, sample_roll(), BallotBox.new(sample_roll()), 4)
   expect tasks.isolated(
-    () => Reading { ..part, size: 10 }.confirmed().box.cast
+    () => Reading { box, seen, size: 10 }.confirmed().box.cast
   ) fails tasks.StopReport { .. }
 }
 
@@ -147,8 +148,9 @@ test "a line may be longer than the buffer, and than a stretch" {
   text = "Bo\nAnn >{" ".repeat(2 * buffer_bytes)}Bo\nAnn\n"
   io.save("ballots", text)
   step = each(50_000, stretch_bytes)
-  box = read_file(io.open("ballots"), text.size, sample_roll(), BallotBox.new(sample_roll()), step)
-    .confirmed().box
+  read = read_file(io.open("ballots"), text.size, sample_roll(), BallotBox.new(sample_roll()), step)
+    .confirmed()
+  box = read.box
   expect box.cast == 3 and box.piles.size() == 3 and box.piles.first_preferences() == [2, 1]
 }
 

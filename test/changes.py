@@ -42,6 +42,31 @@ def check_replaced_files():
     assert run("north pause south", lambda: os.replace("north", "south")) == changed("north")
 
 
+def check_every_change():
+    """Each kind of change is made to a file that's given in each way."""
+    north = pathlib.Path("north")
+    for change in [lambda: north.write_text(BALLOTS["south"]), lambda: os.truncate(north, 8),
+                   lambda: replace(north), north.unlink]:
+        for name, shown in [("north", "north"), ("link", "link"), ("-", "standard input")]:
+            write_files()
+            with open(north) as stdin:
+                assert run(f"{name} pause south --cast 1", change, stdin) == changed(shown)
+
+
+def check_harmless_changes():
+    """A file may gain a name or a new mode, and one on standard input needn't have a name."""
+    write_files()
+    with open("south") as stdin:
+        os.remove("south")
+        code, printed, _ = run("north - pause",
+                               lambda: (os.link("north", "kept"), os.chmod("north", 0o600)), stdin)
+    os.remove("kept")
+    assert code == 0 and printed.endswith("Elected: Bob\n")
+
+
 pathlib.Path("e").write_text("candidate: Ann\ncandidate: Bob\nties: lot\nlot: Ann > Bob\n")
 os.mkfifo("pause")
+os.symlink("north", "link")
 check_replaced_files()
+check_every_change()
+check_harmless_changes()

@@ -1,0 +1,47 @@
+// Notices a ballots file that's changed, replaced or removed after it was opened. If none has been
+// by the time that the last is read, what was read is what they all held at that moment.
+import file_details
+import io
+import system
+import unix
+
+// It's the same for all of a file's names. Once the file is removed, a new one may be given it.
+pub type FileId = (Int, Int)
+
+// A file that's open lives on when it's replaced or removed, and only loses its name.
+pub type Version { id: FileId, size: Int, modified: system.FileTime, has_name: Bool }
+
+fn Version.new(found: unix.Metadata) -> Version {
+  Version {
+    id: (found.device, found.inode),
+    size: found.size,
+    modified: found.modified,
+    has_name: found.links > 0,
+  }
+}
+
+pub fn version_of(file: io.File) -> Version { Version.new(file_details.metadata_of(file)) }
+
+// A path is looked up again, as it may lead to another file by then. There may also be too many
+// files to keep them open.
+type Source = named(Path) | redirected(io.File)
+
+pub type Watch { source: Source, opened: Version }
+
+// There's no path for standard input.
+pub fn Watch.new(path: Path?, take file: io.File, opened: Version) -> Watch {
+  Watch { source: if path is some(named) { :named(named) } else { :redirected(file) }, opened }
+}
+
+pub fn Watch.file_id(self) -> FileId { @opened.id }
+
+pub fn Watch.require_unchanged(self) {
+  match @source {
+    :named(path) => if not @is_at(path) { fail io.error(path, :changed) }
+    :redirected(file) => if version_of(file) != @opened { fail file.error(:changed) }
+  }
+}
+
+fn Watch.is_at(self, path: Path) -> Bool {
+  file_details.metadata(path, follow: true) is some(found) and Version.new(found) == @opened
+}
