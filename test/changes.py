@@ -4,6 +4,7 @@ import os
 import pathlib
 import shutil
 import subprocess
+import time
 
 BALLOTS = {"north": "Ann\nAnn\nBob\n", "south": "Bob\nBob\nBob\n"}
 
@@ -14,19 +15,32 @@ def write_files():
         os.utime(name, (0, 0))  # So a change shows, however soon it comes.
 
 
-def run(arguments, meanwhile=None, stdin=subprocess.DEVNULL):
-    """Calls `meanwhile` when the count has come to the named pipe "pause", which has no ballots."""
-    count = subprocess.Popen([os.environ["PROGRAM"], "e", *arguments.split()], stdin=stdin,
-                             stdout=subprocess.PIPE, stderr=subprocess.PIPE, encoding="utf-8")
-    if meanwhile:
-        with open("pause", "w"):
-            meanwhile()
+def start(arguments, stdin):
+    return subprocess.Popen([os.environ["PROGRAM"], "e", *arguments.split()], stdin=stdin,
+                            stdout=subprocess.PIPE, stderr=subprocess.PIPE, encoding="utf-8")
+
+
+def finish(count):
     printed, message = count.communicate()
     return count.returncode, printed, message
 
 
+def run(arguments, meanwhile=None, stdin=subprocess.DEVNULL):
+    """Calls `meanwhile` when the count has come to the named pipe "pause", which has no ballots."""
+    count = start(arguments, stdin)
+    if meanwhile:
+        with open("pause", "w"):
+            meanwhile()
+    return finish(count)
+
+
 def changed(name):
     return 2, "", f'pilecount: "{name}": it has changed since it was read\n'
+
+
+def same_file(later, earlier):
+    return 2, "", (f"pilecount: {later}: it's the same file as {earlier}, "
+                   "so its ballots would be counted twice\n")
 
 
 def replace(*names):
@@ -64,9 +78,32 @@ def check_harmless_changes():
     assert code == 0 and printed.endswith("Elected: Bob\n")
 
 
+def check_writable_input():
+    """Mode r+ is a shell's <>."""
+    write_files()
+    with open("north", "r+") as stdin:
+        assert run("north south -", stdin=stdin) == same_file("-", "north")
+
+    # It's cut once the count has begun to read it: after a ballot, or within a name.
+    for size in [40_000_000, 40_000_002]:
+        pathlib.Path("big").write_text("Ann\n" * 10_000_000 + "Bob\n" * 10_000_001)
+        with open("big", "r+") as stdin:
+            count = start("- pause", stdin)
+            while os.lseek(stdin.fileno(), 0, os.SEEK_CUR) == 0 and count.poll() is None:
+                time.sleep(0.001)
+            stdin.truncate(size)
+
+            # The pipe holds up a count that was too quick for the cut. Others never open it.
+            with subprocess.Popen(["sh", "-c", ": > pause"]) as writer:
+                result = finish(count)
+                writer.kill()
+            assert result == changed("standard input")
+
+
 pathlib.Path("e").write_text("candidate: Ann\ncandidate: Bob\nties: lot\nlot: Ann > Bob\n")
 os.mkfifo("pause")
 os.symlink("north", "link")
 check_replaced_files()
 check_every_change()
 check_harmless_changes()
+check_writable_input()
