@@ -15,6 +15,16 @@ def write_files():
         os.utime(name, (0, 0))  # So a change shows, however soon it comes.
 
 
+def each_opening(name):
+    """Opens a fresh file in each mode that can be read, at its start and after its first line."""
+    for mode in ["rb", "r+b", "a+b"]:
+        for offset in [0, 4]:
+            write_files()
+            with open(name, mode, buffering=0) as file:
+                file.seek(offset)
+                yield file
+
+
 def start(arguments, stdin):
     return subprocess.Popen([os.environ["PROGRAM"], "e", *arguments.split()], stdin=stdin,
                             stdout=subprocess.PIPE, stderr=subprocess.PIPE, encoding="utf-8")
@@ -62,9 +72,22 @@ def check_every_change():
     for change in [lambda: north.write_text(BALLOTS["south"]), lambda: os.truncate(north, 8),
                    lambda: replace(north), north.unlink]:
         for name, shown in [("north", "north"), ("link", "link"), ("-", "standard input")]:
-            write_files()
-            with open(north) as stdin:
-                assert run(f"{name} pause south --cast 1", change, stdin) == changed(shown)
+            for stdin in each_opening(north):
+                result = run(f"{name} pause south --cast 1", change, stdin)
+                assert result == changed(shown), (name, stdin.mode, result)
+
+
+def check_every_opening():
+    """However it's open, a file is counted from where it stands, as a pipe is, but never twice."""
+    for stdin in each_opening("north"):
+        rest = BALLOTS["north"][stdin.tell():]
+        piped = subprocess.check_output([os.environ["PROGRAM"], "e", "-", "south"], input=rest,
+                                        encoding="utf-8")
+        assert run("- south", stdin=stdin) == (0, piped, ""), stdin.mode
+    for earlier, later in [("north", "-"), ("-", "north"), ("link", "-")]:
+        for stdin in each_opening("north"):
+            result = run(f"{earlier} south {later}", stdin=stdin)
+            assert result == same_file(later, earlier), (stdin.mode, result)
 
 
 def check_harmless_changes():
@@ -105,5 +128,6 @@ os.mkfifo("pause")
 os.symlink("north", "link")
 check_replaced_files()
 check_every_change()
+check_every_opening()
 check_harmless_changes()
 check_writable_input()
