@@ -38,11 +38,11 @@
 - A declared name may have hidden characters, since some scripts need them.
 - Two declared names can't differ only in case, or in how an accent is encoded.
 - Candidates are listed in the order that they were declared, and those in a tie in the lot's order.
-- A ballots file, even an empty one, stops the count if it's written over, added to, cut, replaced or removed between its opening and the end of the last file. That isn't noticed through a pipe, or on standard input that something else has begun to read. The election file is read whole at the start, and isn't looked at again.
+- A ballots file, even an empty one, stops the count if it's written over, added to, cut, replaced or removed between its opening and the end of the last file. That isn't noticed through a pipe. The election file is read whole at the start, and isn't looked at again.
 - `--cast` takes a whole number, 0 or more, without commas. One that doesn't fit in 63 bits is a wrong option too.
 - The files are read in the order that they were named, and the first that can't be read, has changed, has an unknown name or repeats an earlier one stops the count. So a change is reported ahead of anything that's wrong with a later file. A change to a file's contents is also reported ahead of an unknown name in it.
 - `--cast` is checked once every file has been read, and found unchanged. More or fewer ballots than that are reported first, with no file's name if there are several, and then the first file whose last line has no line feed.
-- A file with ballots in it that's named twice is a wrong option, even by another path, through a link or as `- < FILE`. Two files that only have the same contents are both counted.
+- A file with ballots in it that's named twice is a wrong option, even by another path, through a link or on standard input, and even if something else has read part of it there. Two files that only have the same contents are both counted.
 - A `Rejected:` line gives the first such ballot in the first file that has one.
 - The report writes a control character, a direction mark or a byte that isn't UTF-8 in a file's name as an escape, as messages do, so a name can't add a line to it.
 - An input that's empty, or has only a byte-order mark, has no last line, and so passes `--cast 0`.

@@ -1489,3 +1489,11 @@ test "whenever the files change, what's counted is what they all held at one mom
     expect [before, run_command("e a b c"), changed(one), changed(other)].has(result)
   })
 }
+
+test "a pipe is counted even where /dev/stdin is forbidden" with scenarios {
+  with_tool(() => {
+    scenarios.main_host().edit_disk(disk => disk.denied.push("/dev/stdin"))
+    expect run_command("election -", input: example_ballots)
+      == CommandResult { stdout: example_report }
+  })
+}

@@ -23,8 +23,8 @@ fn Version.new(found: unix.Metadata) -> Version {
 pub fn version_of(file: io.File) -> Version { Version.new(file_details.metadata_of(file)) }
 
 // A path is looked up again, as it may lead to another file by then. There may also be too many
-// files to keep them open.
-type Source = named(Path) | redirected(io.File)
+// files to keep them open. The other two are standard input, with and without a file of its own.
+type Source = named(Path) | redirected(io.File) | streamed
 
 pub type Watch { source: Source, opened: Version }
 
@@ -33,15 +33,27 @@ pub fn Watch.new(path: Path?, take file: io.File, opened: Version) -> Watch {
   Watch { source: if path is some(named) { :named(named) } else { :redirected(file) }, opened }
 }
 
+// Standard input is read as a stream if it's open for writing too, or has been partly read, but it
+// may still be a file. If /dev/stdin is missing or forbidden, that can't be told from a pipe.
+pub fn Watch.of_streamed_stdin() -> Watch? {
+  found = try (look_up("/dev/stdin") catch io.Error { reason: :denied, .. } { none })
+  if found.kind is :file { Watch { source: :streamed, opened: Version.new(found) } } else { none }
+}
+
 pub fn Watch.file_id(self) -> FileId { @opened.id }
 
 pub fn Watch.require_unchanged(self) {
   match @source {
     :named(path) => if not @is_at(path) { fail io.error(path, :changed) }
     :redirected(file) => if version_of(file) != @opened { fail file.error(:changed) }
+    :streamed => if not @is_at("/dev/stdin") {
+      fail io.Error { path: "standard input", reason: :changed }
+    }
   }
 }
 
 fn Watch.is_at(self, path: Path) -> Bool {
-  file_details.metadata(path, follow: true) is some(found) and Version.new(found) == @opened
+  look_up(path) is some(found) and Version.new(found) == @opened
 }
+
+fn look_up(path: Path) -> unix.Metadata? { file_details.metadata(path, follow: true) }
