@@ -1,0 +1,56 @@
+#!/usr/bin/env python3
+"""Times the built program, $PROGRAM, on voters who agree, against as many who rank at random."""
+import os
+import random
+import resource
+import string
+import subprocess
+
+import by_hand
+
+# Slates take up to about twice as long, since all of their ballots move at each surplus.
+MOST_TIMES_SLOWER = 4
+NAMES = string.ascii_uppercase + string.digits
+rng = random.Random(1)
+
+
+def make_lines(count, names, slate, further):
+    """Joins each of a few first halves to each of a few second ones, as drawing is slow."""
+    others, half, lines = [name for name in names if name not in slate], further // 2, []
+    while len(lines) < count:
+        chosen = rng.sample(others, further)
+        starts = [">".join([*slate, *rng.sample(chosen[:half], half), ""]) for _ in range(16)]
+        ends = [">".join(rng.sample(chosen[half:], further - half)) for _ in range(16)]
+        lines += [start + end for start in starts for end in ends]
+    return lines[:count]
+
+
+def seconds(file, options):
+    """It's the processor's time, which other work on the machine affects least."""
+    before = resource.getrusage(resource.RUSAGE_CHILDREN)
+    subprocess.check_output([os.environ["PROGRAM"], "election.txt", file, *options])
+    after = resource.getrusage(resource.RUSAGE_CHILDREN)
+    return after.ru_utime + after.ru_stime - before.ru_utime - before.ru_stime
+
+
+def check_speed(names, lines, seats, *options):
+    rules = f"seats: {seats}\nties: lot\nlot: {' > '.join(names)}\n"
+    by_hand.write_files(names, make_lines(len(lines), names, "", lines[0].count(">") + 1), rules)
+    os.replace("ballots.txt", "random.txt")
+    by_hand.write_files(names, lines, rules)
+    runs = [(seconds("ballots.txt", options), seconds("random.txt", options)) for _ in range(3)]
+    taken, usual = map(min, zip(*runs))
+    print(f"{taken:.2f} s against {usual:.2f} s for {len(lines):,} such as {lines[0]},",
+          f"seats: {seats}", *options, flush=True)
+    assert taken < MOST_TIMES_SLOWER * usual
+
+
+def check_one_slate():
+    fifteen, twenty = NAMES[:15], NAMES[:20]
+    lines = make_lines(1_600_000, fifteen, "AB", 13)
+    check_speed(fifteen, lines, 5)
+    check_speed(fifteen, lines, 1, "--withdraw", "A")
+    check_speed(twenty, make_lines(800_000, twenty, "ABCD", 8), 5, "--each-withdrawn")
+
+
+check_one_slate()
