@@ -53,4 +53,22 @@ def check_one_slate():
     check_speed(twenty, make_lines(800_000, twenty, "ABCD", 8), 5, "--each-withdrawn")
 
 
-check_one_slate()
+def check_drawn_slates(count):
+    """The slates differ in length and support, and the rankings may be too long for a slot."""
+    for candidate_count, length in [(15, 15), (26, 12), (20, 20), (36, 24)]:
+        for slate_count in [1, rng.randint(2, 3)]:
+            names, lines = NAMES[:candidate_count], []
+            slates = [rng.sample(names, rng.randint(2, 4)) for _ in range(slate_count)]
+            for slate in slates:
+                share = 1 if slate is slates[-1] else rng.uniform(0.5, 0.9)
+                lines += make_lines(int(share * (count - len(lines))), names, slate,
+                                    length - len(slate))
+            rng.choice([rng.shuffle, list.sort])(lines)
+            seats = rng.choice([1, 3, 5])
+            withdrawn = slates[0][:rng.randint(1 if seats == 1 else 0, 2)]
+            check_speed(names, lines, seats, *(f"--withdraw={name}" for name in withdrawn))
+
+
+if __name__ == "__main__":
+    check_drawn_slates(1_200_000)
+    check_one_slate()
