@@ -21,6 +21,7 @@
 14. The files' figures add up to those in the `Ballots:` line.
 15. With one ballots file, the report and the messages have nothing that's meant for several, and the count is no slower for them.
 16. The ballots that are counted are those that the files all held at one moment, as far as each file's size, time and identity show.
+17. Twice the ballots take about twice the time, however the voters agree.
 
 ## Other rules
 - A flawed ballot is rejected whole, and isn't counted as far as its mistake.

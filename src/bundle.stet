@@ -30,6 +30,8 @@ pub type Packet {
       + @large.sum(pile => pile.ballots)
       + @long.sum(pile => pile.ballots)
 
+pub fn Packet.pile_count(self) -> Int { @small.size + @large.size + @long.size }
+
 // How many of the ballots in some small piles, or in a table's slots, have these later preferences.
 pub spec fn ballots_in(piles: [u64], later: u64) -> Int {
   piles.sum(pile => if pile >> count_bits == later { Int(pile & count_mask) } else { 0 })

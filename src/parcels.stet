@@ -3,7 +3,7 @@
 // A parcel is the piles that one candidate holds at one value. Each is a section of its own, so
 // piles merge just when their holders, their values and their later preferences agree.
 import parallel
-import ./piles { Piles, deal_out, min_shared_piles }
+import ./piles { Piles, deal_out, min_shared_piles, receive }
 import ./ranking { Candidate, Packing }
 import ./section { Section }
 
@@ -112,11 +112,9 @@ pub fn Parcels.move_on(edit self, holder: Candidate, kept: Votes) -> Moves {
     per_core = if parcel.pile_count() < min_shared_piles { candidate_count } else { 1 }
     @held.parallel_chunks(per_core, (start, edit chunk) => {
       for i, edit parcels in chunk {
-        for dealt in deals {
-          packet = dealt.passed_on.packets[start + i]
-          if packet.ballots == 0 { continue }
-          parcels.get_or_insert_by(value, () => Section.new(packing, start + i)).add(packet)
-        }
+        to = start + i
+        if deals.all(dealt => dealt.passed_on.packets[to].ballots == 0) { continue }
+        receive(edit parcels.get_or_insert_by(value, () => Section.new(packing, to)), deals, to)
       }
     })
   }

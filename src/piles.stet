@@ -93,7 +93,7 @@ pub fn Piles.strike(edit self, candidate: Candidate) -> Transfers {
   @sections.parallel_chunks(per_core, (start, edit chunk) => {
     for i, edit each in chunk {
       if each.pile_count() > 0 { each.strike(candidate) }
-      for dealt in deals { each.add(dealt.passed_on.packets[start + i]) }
+      receive(edit each, deals, start + i)
     }
   })
 
@@ -112,6 +112,14 @@ pub fn deal_out(leaving: Section, candidate: Candidate, candidate_count: Size) -
   parallel.filled_by(leaving.block_count().ceil_div(blocks_per_deal), part => {
     deal(leaving, candidate, part * blocks_per_deal, Bundle.new(candidate_count))
   })
+}
+
+// Adds what was dealt to one candidate. The piles come in the order of their old hashes, which
+// shows through in their new ones, so those of one deal have their homes close together. A table
+// that grew as they came would be crowded there, and so it first makes room for them all.
+pub fn receive(edit receiver: Section, deals: [Deal], candidate: Candidate) {
+  receiver.reserve(deals.sum(dealt => dealt.passed_on.packets[candidate].pile_count()))
+  for dealt in deals { receiver.add(dealt.passed_on.packets[candidate]) }
 }
 
 // Deals some of a candidate's piles to their next preferences.

@@ -108,7 +108,7 @@ pub fn Section.add(edit self, packet: Packet, growth: Growth = usual_growth) {
     }
   }
 
-  @reserve(packet.small.size + packet.large.size + packet.long.size, growth)
+  @reserve(packet.pile_count(), growth)
 
   // The table isn't in this core's cache, so the buckets are all fetched before they're needed.
   for pile in packet.small { @prefetch(short_hash(pile >> count_bits)) }
@@ -263,7 +263,7 @@ fn Section.add_surplus(edit self, slot: u64, ballots: Size) {
 }
 
 // Keeps a sixth of the slots vacant, even if all of these piles are new.
-inline fn Section.reserve(edit self, more: Size, growth: Growth) {
+pub inline fn Section.reserve(edit self, more: Size, growth: Growth = least_growth) {
   if 6 * (@used + more) <= 5 * @slots.size { return }
   @resize(6 * (@used + more) * growth / (5 * 100) + 1)
   @long_rankings.reserve(@long_rankings.size * (growth - 100) / 100)
