@@ -88,7 +88,9 @@ pub inline fn Section.each_short(self, from_block: Size, to_block: Size, f: fn(u
 pub inline fn Section.each_long(self, from_block: Size, to_block: Size, f: fn([u64], Size)) {
   for number in from_block..to_block {
     block = @slots.chunk(number, block_slots)
-    each_bit(long_slots(block), k => f(@ranking_at(place_of(block[k])), count_of(block[k])))
+    longs = long_slots(block)
+    each_bit(longs, k => @long_rankings.prefetch(place_of(block[k])))
+    each_bit(longs, k => f(@ranking_at(place_of(block[k])), count_of(block[k])))
   }
 
   if from_block > 0 { return }
