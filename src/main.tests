@@ -1497,3 +1497,106 @@ test "a pipe is counted even where /dev/stdin is forbidden" with scenarios {
       == CommandResult { stdout: example_report }
   })
 }
+
+test "a slate's ballots all pass through each of its winners" with scenarios {
+  with_tool(() => {
+    write_file("e", election_of(3, "Ann Amy Bob Cy Dee", "lot", "Ann > Amy > Bob > Cy > Dee"))
+    write_file(
+      "north",
+      """
+        Ann > Amy > Bob > Cy > Dee
+        Ann > Amy > Bob > Dee > Cy
+        Ann > Amy > Cy > Bob > Dee
+        Ann > Amy > Cy > Dee > Bob
+        Ann > Amy > Dee > Cy > Bob
+        Ann > Amy > Bob > Cy > Dee
+
+        """,
+    )
+    write_file("south", "Ann > Amy > Cy > Dee\nAnn > Amy > Dee > Cy\nAnn > Amy > Bob\nAnn > Amy\n")
+    expect run_command("e north south --cast 10 --each-withdrawn") == CommandResult {
+      stdout: """
+        Ballots: 10 cast, 10 valid
+          north: 6 cast, 6 valid
+          south: 4 cast, 4 valid
+        Seats: 3
+        Ties: lot
+        Lot: Ann > Amy > Bob > Cy > Dee
+
+        Round 1: 10 active ballots in 9 piles, 3 to win
+          Ann          10.00000
+          Amy           0.00000
+          Bob           0.00000
+          Cy            0.00000
+          Dee           0.00000
+          (exhausted)   0.00000
+          (rounding)    0.00000
+          (valid)      10.00000
+        Reached the quota: Ann
+        Surplus: Ann, 7.00000 of 10.00000
+          to Amy  7.00000
+
+        Round 2: 10 active ballots in 9 piles, 3 to win
+          Ann           3.00000
+          Amy           7.00000
+          Bob           0.00000
+          Cy            0.00000
+          Dee           0.00000
+          (exhausted)   0.00000
+          (rounding)    0.00000
+          (valid)      10.00000
+        Reached the quota: Amy
+        Surplus: Amy, 4.00000 of 7.00000
+          to Bob       1.60000
+          to Cy        1.20000
+          to Dee       0.80000
+          (exhausted)  0.40000
+
+        Round 3: 9 active ballots in 8 piles, 3 to win
+          Ann           3.00000
+          Amy           3.00000
+          Bob           1.60000
+          Cy            1.20000
+          Dee           0.80000
+          (exhausted)   0.40000
+          (rounding)    0.00000
+          (valid)      10.00000
+        Eliminated: Dee
+          to Cy  0.80000
+
+        Round 4: 9 active ballots in 4 piles, 3 to win
+          Ann           3.00000
+          Amy           3.00000
+          Bob           1.60000
+          Cy            2.00000
+          (exhausted)   0.40000
+          (rounding)    0.00000
+          (valid)      10.00000
+        Eliminated: Bob
+          to Cy        1.20000
+          (exhausted)  0.40000
+
+        Round 5: 8 active ballots in 1 pile, 3 to win
+          Ann           3.00000
+          Amy           3.00000
+          Cy            3.20000
+          (exhausted)   0.80000
+          (rounding)    0.00000
+          (valid)      10.00000
+        Reached the quota: Cy
+
+        Elected: Ann
+        Elected: Amy
+        Elected: Cy
+
+        If withdrawn  Elected
+        Ann           Amy > Cy > Bob
+        Amy           Ann > Cy > Bob
+        Bob           Ann > Amy > Cy
+        Cy            Ann > Amy > Bob
+        Dee           Ann > Amy > Cy
+
+        """,
+    }
+  })
+}
