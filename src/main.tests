@@ -1600,3 +1600,77 @@ test "a slate's ballots all pass through each of its winners" with scenarios {
     }
   })
 }
+
+test "a name may have a direction mark, which is printed and takes no width" with scenarios {
+  declared = """
+    candidate: Ann\u{200f}
+    candidate: \u{200e}Bob
+    candidate: Cy\u{61c} Diaz
+    candidate: Dee
+    ties: lot
+    lot: Ann\u{200f} > \u{200e}Bob > Cy\u{61c} Diaz > Dee
+
+    """
+  ballots = """
+    Ann\u{200f}
+    Ann\u{200f} > \u{200e}Bob
+    \u{200e}Bob
+    \u{200e}Bob > Dee
+    Cy\u{61c} Diaz > Dee > Ann\u{200f}
+
+    """
+  expect report_of(declared, ballots, "--withdraw 'Cy\u{61c} Diaz' --each-withdrawn") == """
+    Ballots: 5 cast, 5 valid
+    Ties: lot
+    Lot: Ann\u{200f} > \u{200e}Bob > Cy\u{61c} Diaz > Dee
+    Withdrawn: Cy\u{61c} Diaz
+
+    Round 1: 5 active ballots in 5 piles, 3 to win
+      Ann\u{200f}          2
+      \u{200e}Bob          2
+      Dee          1
+      (exhausted)  0
+      (valid)      5
+    Eliminated: Dee
+      to Ann\u{200f}  1
+
+    Round 2: 5 active ballots in 3 piles, 3 to win
+      Ann\u{200f}          3
+      \u{200e}Bob          2
+      (exhausted)  0
+      (valid)      5
+
+    Elected: Ann\u{200f}
+
+    If withdrawn  Elected
+    Ann\u{200f}           \u{200e}Bob
+    \u{200e}Bob           Ann\u{200f}
+    Dee           Ann\u{200f}
+
+    """
+}
+
+// The lot has them in the same order.
+fn election_among(names: [Text]) -> Text {
+  names.map(name => "candidate: {name}\n").join("") + "ties: lot\nlot: {names.join(" > ")}\n"
+}
+
+fn count_among(names: [Text], ballots: Str, options: Str = "") -> CommandResult {
+  write_file("e", election_among(names))
+  write_file("b", ballots)
+  run_command("e b {options}")
+}
+
+test "a ballot needs a name's direction mark too" with scenarios {
+  with_tool(() => {
+    expect count_among(["Ann\u{200f}", "Bob"], "Ann\u{200f}\nBob > Ann\n")
+      == refusal(1, `b:2: "Ann" isn't a candidate`)
+  })
+}
+
+test "a name that overrides the direction is refused, and shown" with scenarios {
+  with_tool(() => {
+    expect count_among(["Bob", "Ann\u{202e}"], "Bob\n")
+      == refusal(1, `e:2: a name can't have >, = or a control character in it: "Ann<U+202E>"`)
+  })
+}
