@@ -1674,3 +1674,64 @@ test "a name that overrides the direction is refused, and shown" with scenarios 
       == refusal(1, `e:2: a name can't have >, = or a control character in it: "Ann<U+202E>"`)
   })
 }
+
+// It gives both ends of each range, and all of a short one.
+fn hidden_characters() -> List<Char> {
+  var all = List<Char>()
+  for (first, last) in hidden_ranges {
+    for code in first..=last {
+      if code < first + 16 or code == last {
+        all.push(Char.of(u32(code)) else panic("it's a character"))
+      }
+    }
+  }
+
+  all
+}
+
+fn code_of(c: Char) -> Text { "<U+{Int(c).hex(4).upper_ascii()}>" }
+
+// These end a line, or change the direction of what follows the name.
+fn is_layout_control(c: Char) -> Bool { c is '\u{2028}'..='\u{202e}' | '\u{2066}'..='\u{2069}' }
+
+test "a hidden character in a declared name is kept in the report, and shown in any message"
+    with scenarios {
+  set_time_limit(120s)
+  with_tool(() => {
+    for c in hidden_characters() {
+      (name, shown) = ("A{c}x", "\"A{code_of(c)}x\"")
+      if is_layout_control(c) {
+        expect count_among([name], "")
+          == refusal(1, "e:1: a name can't have >, = or a control character in it: {shown}")
+        continue
+      }
+
+      for (rest, message) in [
+        ("candidate: {name}", "is declared twice"),
+        ("lot: {name} > {name}", "is in the lot twice"),
+        ("lot: Bob", "isn't in the lot"),
+      ] {
+        write_file("e", "candidate: {name}\ncandidate: Bob\nties: lot\n{rest}")
+        expect run_command("e -") == refusal(1, "e:4: {shown} {message}")
+      }
+
+      for seat_count in 1..=2 {
+        (printed, plain) = (report_naming(name, seat_count), report_naming("Ax", seat_count))
+        expect printed.replace(" ", "") == plain.replace("Ax", name).replace(" ", "")
+        if c is '\u{200e}' | '\u{200f}' | '\u{61c}' { expect printed == plain.replace("Ax", name) }
+      }
+    }
+  })
+}
+
+// Returns a report that has the name in each kind of table.
+fn report_naming(name: Str, seat_count: Int) -> Text {
+  write_file("e", "seats: {seat_count}\n" + election_among([name, "Bob", "Cy"]))
+  result = run_command("e - --each-withdrawn", input: ballots_of([
+    (3, name),
+    (4, "Bob"),
+    (2, "Cy > {name}"),
+  ]))
+  expect result.stdout.contains("  to {name}  ")
+  result.stdout
+}
