@@ -35,8 +35,8 @@
 - A ballot that ranks only withdrawn candidates is valid, and is exhausted from the first round.
 - If no ballot is active in the first round, nobody is elected, even a sole candidate, and the exit code is 0. With several seats, there's then no `Unfilled seats:` line.
 - A byte-order mark is dropped only at the start of a file. One further on, as in files that were joined, is part of a name and stops the count.
-- Wherever a name is said not to be a candidate's (on a ballot, in the lot or after `--withdraw`), each default-ignorable character in it, and each space but the ordinary one, is written as its code: `"<U+FEFF>Ann"`. That includes direction marks and the line and paragraph separators, but no control character, such as a tab.
-- A declared name may have hidden characters, since some scripts need them.
+- Wherever a message gives a name from a ballot, the election file or `--withdraw`, each default-ignorable character in it, and each space but the ordinary one, is written as its code: `"<U+FEFF>Ann"`. That includes direction marks and the line and paragraph separators, but no control character, such as a tab.
+- A declared name may have hidden characters, since some scripts need them, and is printed with them. It can't have a line or paragraph separator, or a direction override, embedding or isolate (U+2028 to U+202E, and U+2066 to U+2069).
 - Two declared names can't differ only in case, or in how an accent is encoded.
 - Candidates are listed in the order that they were declared, and those in a tie in the lot's order.
 - A ballots file, even an empty one, stops the count if it's written over, added to, cut, replaced or removed between its opening and the end of the last file. That isn't noticed through a pipe. The election file is read whole at the start, and isn't looked at again.

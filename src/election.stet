@@ -88,16 +88,26 @@ fn parse_seats(text: Str) -> Seats? { Seats.of(try text.parse_digits(10)) }
 fn Draft.add_candidate(edit self, line: Int, name: Str) {
   key = unicode.name_key(name)
   if key.is_empty() { fail Mistake { line, message: "the candidate has no name" } }
-  if name.chars.any(c => c is '>' | '=' | '\t' or c.is_unsafe_to_print()) {
-    fail Mistake { line, message: "a name can't have >, = or a control character in it" }
+  if name.chars.any(is_refused) {
+    fail Mistake {
+      line,
+      message: "a name can't have >, = or a control character in it: {quoted(name)}",
+    }
   }
 
   if not @name_keys.add(key) {
-    fail Mistake { line, message: "\"{name}\" is declared twice" }
+    fail Mistake { line, message: "{quoted(name)} is declared twice" }
   }
 
   @names.push(name)
 }
+
+fn is_refused(c: Char) -> Bool {
+  c is '>' | '=' or (c.is_unsafe_to_print() and not is_direction_mark(c))
+}
+
+// Hebrew and Arabic names often have one. It acts as an invisible letter, and overrides nothing.
+pub fn is_direction_mark(c: Char) -> Bool { c is '\u{200e}' | '\u{200f}' | '\u{61c}' }
 
 fn parse_lot(line: Int, text: Str, names: [Text]) -> List<Candidate> {
   claim if succeeds {
@@ -109,7 +119,7 @@ fn parse_lot(line: Int, text: Str, names: [Text]) -> List<Candidate> {
     name = part.trim()
     candidate = names.find_where(declared => declared == name) else fail unknown_name(line, name)
     if lot.has(candidate) {
-      fail Mistake { line, message: "\"{name}\" is in the lot twice" }
+      fail Mistake { line, message: "{quoted(name)} is in the lot twice" }
     }
 
     lot.push(candidate)
@@ -117,7 +127,7 @@ fn parse_lot(line: Int, text: Str, names: [Text]) -> List<Candidate> {
 
   for candidate, name in names {
     if not lot.has(candidate) {
-      fail Mistake { line, message: "\"{name}\" isn't in the lot" }
+      fail Mistake { line, message: "{quoted(name)} isn't in the lot" }
     }
   }
 
@@ -128,14 +138,16 @@ pub fn unknown_name(line: Int, name: [u8]) -> Mistake {
   Mistake { line, message: not_a_candidate(name.utf8_lossy()) }
 }
 
-// The name may look just like a candidate's, so what's hidden in it is written as its code.
-pub fn not_a_candidate(name: Str) -> Text {
+pub fn not_a_candidate(name: Str) -> Text { "{quoted(name)} isn't a candidate" }
+
+// A name in a message may look just like another, so what's hidden in it is written as its code.
+fn quoted(name: Str) -> Text {
   var shown = ""
   for c in name.chars {
     if is_hidden(c) { shown.add("<U+{Int(c).hex(4).upper_ascii()}>") } else { shown.push_char(c) }
   }
 
-  "\"{shown}\" isn't a candidate"
+  "\"{shown}\""
 }
 
 // Control characters are left to the log, though some of them count as spaces.

@@ -46,8 +46,9 @@ test "an unclear declaration is refused" {
 test "a name that a ballot couldn't give, or that could be taken for another, is refused" {
   expect mistake_in("candidate: ") == "1: the candidate has no name"
   expect mistake_in("candidate: Ann\ncandidate: ANN") == `2: "ANN" is declared twice`
-  expect mistake_in("candidate: A{each(">", "=", "\t", "\u{1b}")}B")
-    == "1: a name can't have >, = or a control character in it"
+  name = "A{each(">", "=", "\t", "\u{1b}")}B"
+  expect mistake_in("candidate: {name}")
+    == "1: a name can't have >, = or a control character in it: \"{name}\""
 }
 
 test "the lot has every candidate once" {

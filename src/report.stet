@@ -2,7 +2,7 @@
 import unicode
 import ./ballots { BallotBox, Flaw, Rejected }
 import ./count { Count, Elimination }
-import ./election { Election }
+import ./election { Election, is_direction_mark }
 import ./parcels { Moves, Votes }
 import ./piles { Transfers }
 import ./ranking { Candidate }
@@ -105,14 +105,14 @@ pub fn seats_recounts(names: [Text], results: [seats.Recount]) -> Text {
   recounts_table(results.map(recount => recount_row(names, recount.without, recount.winners)))
 }
 
-fn recounts_table(rows: [List<Text>]) -> Text {
-  titles: List<Text> = ["If withdrawn", "Elected"]
-  "\n" + unicode.format_table([titles] + rows, [])
+fn recounts_table(rows: [(Text, Text)]) -> Text {
+  titles: (Text, Text) = ("If withdrawn", "Elected")
+  "\n" + two_columns([titles] + rows)
 }
 
-fn recount_row(names: [Text], without: Candidate, winners: [Candidate]) -> List<Text> {
+fn recount_row(names: [Text], without: Candidate, winners: [Candidate]) -> (Text, Text) {
   elected = winners.map(winner => names[winner]).join(" > ")
-  [names[without], if winners.is_empty() { "(nobody)" } else { elected }]
+  (names[without], if winners.is_empty() { "(nobody)" } else { elected })
 }
 
 fn cast_and_valid(cast: Size, valid: Size) -> Text {
@@ -177,13 +177,29 @@ fn moves_table(names: [Text], moves: Moves) -> Text {
   figures(rows)
 }
 
-// The empty first column indents the table.
+// The table is indented, and its numbers are aligned on the right.
 fn figures<N: Shown>(rows: [(Text, N)]) -> Text {
-  unicode.format_table(rows.map(((label, n)) => ["", label, "{n}".with_commas()]), [
-    :left,
-    :left,
-    :right,
-  ])
+  cells = rows.map(((label, n)) => ("  {label}", "{n}".with_commas()))
+  widest = cells.map(((_, number)) => number.size).max() else 0
+  two_columns(cells.map(((label, number)) => (label, number.pad_start(widest))))
+}
+
+// `unicode.format_table` would leave the direction marks out of the names.
+fn two_columns(rows: [(Text, Text)]) -> Text {
+  widths = rows.map(((left, _)) => width_of(left))
+  widest = widths.max() else 0
+  var text = ""
+  for at, (left, right) in rows {
+    text.add("{left}{" ".repeat(widest - widths[at])}  {right}\n")
+  }
+
+  text
+}
+
+// `unicode.display_width` would give U+061C a column.
+fn width_of(cell: Str) -> Int {
+  if cell.is_ascii() { return cell.size }
+  unicode.display_width(unicode.split_where(cell, is_direction_mark).join(""))
 }
 
 fn counted(n: Int, noun: Str) -> Text { "{n.with_commas()} {noun}{if n == 1 { "" } else { "s" }}" }
