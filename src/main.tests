@@ -1735,3 +1735,43 @@ fn report_naming(name: Str, seat_count: Int) -> Text {
   expect result.stdout.contains("  to {name}  ")
   result.stdout
 }
+
+test "a name that looks like an earlier one, or like nothing, is refused" with scenarios {
+  with_tool(() => {
+    expect count_among(["Ann", "Ann\u{200b}", "Bob"], ballots_of([
+      (2, "Ann"),
+      (2, "Ann\u{200b}"),
+      (3, "Bob"),
+    ])) == refusal(1, `e:2: "Ann<U+200B>" is declared twice`)
+    expect count_among(["Ann Lee", "Bob", "ann \u{200e}\u{a0}Lee"], "Bob\n")
+      == refusal(1, `e:3: "ann <U+200E><U+00A0>Lee" is declared twice`)
+    expect count_among(["Bob", "\u{200b}"], "Bob\n") == refusal(1, "e:2: the candidate has no name")
+  })
+}
+
+test "a space between words still tells two names apart, and may be of any kind" with scenarios {
+  ballots = "AnnLee\nAnn Lee\nAnnLee > Ann Lee\nBo\u{a0}Chen > AnnLee\nAnn Lee > AnnLee\n"
+  expect report_of(election_among(["Ann Lee", "AnnLee", "Bo\u{a0}Chen"]), ballots) == """
+    Ballots: 5 cast, 5 valid
+    Ties: lot
+    Lot: Ann Lee > AnnLee > Bo\u{a0}Chen
+
+    Round 1: 5 active ballots in 5 piles, 3 to win
+      Ann Lee      2
+      AnnLee       2
+      Bo\u{a0}Chen      1
+      (exhausted)  0
+      (valid)      5
+    Eliminated: Bo\u{a0}Chen
+      to AnnLee  1
+
+    Round 2: 5 active ballots in 4 piles, 3 to win
+      Ann Lee      2
+      AnnLee       3
+      (exhausted)  0
+      (valid)      5
+
+    Elected: AnnLee
+
+    """
+}
