@@ -1775,3 +1775,69 @@ test "a space between words still tells two names apart, and may be of any kind"
 
     """
 }
+
+// Puts invisible characters anywhere in a name, and any spaces for each space and at its ends.
+fn disguise(name: Str, edit rng: random.Rng) -> Text {
+  allowed = hidden_characters().filter(c => not is_layout_control(c)) + [' ']
+  (spaces, invisible) = (allowed.filter(c => c.is_space()), allowed.filter(c => not c.is_space()))
+  var chars = rng.sample(allowed, rng.below(3))
+  for c in name.chars {
+    if c == ' ' {
+      for _ in 0..=rng.below(3) {
+        chars += rng.sample(spaces, 1) + rng.sample(invisible, rng.below(2))
+      }
+    } else {
+      chars += [c] + rng.sample(invisible, rng.below(2))
+    }
+  }
+
+  chars += rng.sample(spaces, rng.below(2)) + rng.sample(invisible, rng.below(2))
+  chars.map(c => "{c}").join("")
+}
+
+// The names in a row look alike, apart from case, and no others do.
+const lookalikes: List<List<Text>> = [
+  ["Ann Lee", "ANN lee"],
+  ["AnnLee"],
+  ["An n Lee"],
+  ["Ann"],
+  ["Zo\u{eb}", "Zoe\u{308}"],
+  ["Zoe"],
+]
+
+test "however two names are disguised, both can stand just when they look different" (seed: u32)
+    with scenarios {
+  var rng = random.new(seed)
+  one = lookalikes[rng.below(lookalikes.size)]
+  other = if rng.chance(0.5) { one } else { lookalikes[rng.below(lookalikes.size)] }
+  first = disguise(one[rng.below(one.size)], edit rng)
+  second = disguise(other[rng.below(other.size)], edit rng)
+  blank = disguise(" ".repeat(rng.below(3)), edit rng)
+  hidden = hidden_characters()
+  shown =
+    second.trim().char_list().map(c => if hidden.has(c) { code_of(c) } else { "{c}" }).join("")
+  with_tool(() => {
+    expect count_among([first, blank], "") == refusal(1, "e:2: the candidate has no name")
+    result = count_among([first, second], "\n{second}\n")
+    if one == other {
+      expect result == refusal(1, "e:2: \"{shown}\" is declared twice")
+    } else {
+      expect result.stdout.ends_with("\nElected: {second.trim()}\n")
+    }
+  })
+}
+
+test "ballots, the lot and --withdraw need a name's exact spelling" with scenarios {
+  (name, shown) = each(
+    ("Ann Lee\u{200b}", "Ann Lee<U+200B>"),
+    ("Ann\u{a0}Lee", "Ann<U+00A0>Lee"),
+    ("Ann  Lee", "Ann  Lee"),
+  )
+  message = "\"{shown}\" isn't a candidate"
+  with_tool(() => {
+    expect count_among(["Ann Lee"], name) == refusal(1, "b:1: {message}")
+    expect count_among(["Ann Lee"], "", "-w '{name}'") == refusal(2, "--withdraw: {message}")
+    write_file("e", "candidate: Ann Lee\nties: lot\nlot: {name}\n")
+    expect run_command("e b") == refusal(1, "e:3: {message}")
+  })
+}
