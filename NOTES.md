@@ -22,6 +22,7 @@
 15. With one ballots file, the report and the messages have nothing that's meant for several, and the count is no slower for them.
 16. The ballots that are counted are those that the files all held at one moment, as far as each file's size, time and identity show.
 17. Twice the ballots take about twice the time, however the voters agree.
+18. No two candidates differ only in invisible characters, or in the kind or number of spaces between words.
 
 ## Other rules
 - A flawed ballot is rejected whole, and isn't counted as far as its mistake.
@@ -37,7 +38,7 @@
 - A byte-order mark is dropped only at the start of a file. One further on, as in files that were joined, is part of a name and stops the count.
 - Wherever a message gives a name from a ballot, the election file or `--withdraw`, each default-ignorable character in it, and each space but the ordinary one, is written as its code: `"<U+FEFF>Ann"`. That includes direction marks and the line and paragraph separators, but no control character, such as a tab.
 - A declared name may have hidden characters, since some scripts need them, and is printed with them. It can't have a line or paragraph separator, or a direction override, embedding or isolate (U+2028 to U+202E, and U+2066 to U+2069).
-- Two declared names can't differ only in case, or in how an accent is encoded.
+- Two declared names can't differ only in case, in how an accent is encoded, or in spaces at either end. A name that has only invisible characters and spaces is reported as no name, even if one of them is a refused character.
 - Candidates are listed in the order that they were declared, and those in a tie in the lot's order.
 - A ballots file, even an empty one, stops the count if it's written over, added to, cut, replaced or removed between its opening and the end of the last file. That isn't noticed through a pipe. The election file is read whole at the start, and isn't looked at again.
 - `--cast` takes a whole number, 0 or more, without commas. One that doesn't fit in 63 bits is a wrong option too.

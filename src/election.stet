@@ -86,7 +86,7 @@ fn Draft.read(edit self, line: Int, text: Str) {
 fn parse_seats(text: Str) -> Seats? { Seats.of(try text.parse_digits(10)) }
 
 fn Draft.add_candidate(edit self, line: Int, name: Str) {
-  key = unicode.name_key(name)
+  key = unicode.name_key(as_seen(name))
   if key.is_empty() { fail Mistake { line, message: "the candidate has no name" } }
   if name.chars.any(is_refused) {
     fail Mistake {
@@ -100,6 +100,12 @@ fn Draft.add_candidate(edit self, line: Int, name: Str) {
   }
 
   @names.push(name)
+}
+
+// Returns a name without its invisible characters, and with one ordinary space between its words.
+fn as_seen(name: Str) -> Text {
+  visible = unicode.split_where(name, unicode.is_default_ignorable).join("")
+  unicode.words(visible).join(" ")
 }
 
 fn is_refused(c: Char) -> Bool {
