@@ -89,6 +89,13 @@ fn read_ballots(files: [cli.FileOrDash], names: [Text], expected: Int?) -> Ballo
     }
   }
 
+  // The check for a change comes after the last file has been read, and ahead of --cast's.
+  claim if succeeds {
+    after reading.read_ballots(_, _, _) returned _ { require_unchanged returned _ }
+  }
+
+  claim before census.require_complete(_, _) { require_unchanged returned _ }
+
   roll = Roll.new(names)
   var box = BallotBox.new(roll), censuses = List<Census>()
   var watches = List<Watch>(), counted_as = Map<watch.FileId, Text>()

@@ -113,6 +113,8 @@ fn require_unchanged(file: io.File, before: io.Stat) {
 
 // If it's a file, a change is reported ahead of a mistake here too.
 fn read_streamed_stdin(roll: Roll, take box: BallotBox) -> Reading {
+  claim if succeeds { result.box.follows(old box) }
+
   watch = Watch.of_streamed_stdin()
   reading = read_stream(io.stdin(), roll, box, stream_bytes) catch e {
     if watch is some(watched) { watched.require_unchanged() }
