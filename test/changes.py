@@ -76,6 +76,10 @@ def check_every_change():
                 result = run(f"{name} pause south --cast 1", change, stdin)
                 assert result == changed(shown), (name, stdin.mode, result)
 
+        # Standard input is open from the start, and not just from its turn.
+        for stdin in each_opening(north):
+            assert run("pause - north", change, stdin) == changed("standard input"), stdin.mode
+
 
 def check_every_opening():
     """However it's open, a file is counted from where it stands, as a pipe is, but never twice."""
