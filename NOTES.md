@@ -40,7 +40,7 @@
 - A declared name may have hidden characters, since some scripts need them, and is printed with them. It can't have a line or paragraph separator, or a direction override, embedding or isolate (U+2028 to U+202E, and U+2066 to U+2069).
 - Two declared names can't differ only in case, in how an accent is encoded, or in spaces at either end. A name that has only invisible characters and spaces is reported as no name, even if one of them is a refused character.
 - Candidates are listed in the order that they were declared, and those in a tie in the lot's order.
-- A ballots file, even an empty one, stops the count if it's written over, added to, cut, replaced or removed between its opening and the end of the last file. That isn't noticed through a pipe. The election file is read whole at the start, and isn't looked at again.
+- A ballots file, even an empty one, stops the count if it's written over, added to, cut, replaced or removed between its opening and the end of the last file. One on standard input counts as opened once the election file has been read. No change is noticed through a pipe. The election file is read whole at the start, and isn't looked at again.
 - `--cast` takes a whole number, 0 or more, without commas. One that doesn't fit in 63 bits is a wrong option too.
 - The files are read in the order that they were named, and the first that can't be read, has changed, has an unknown name or repeats an earlier one stops the count. So a change is reported ahead of anything that's wrong with a later file. A change to a file's contents is also reported ahead of an unknown name in it.
 - `--cast` is checked once every file has been read, and found unchanged. More or fewer ballots than that are reported first, with no file's name if there are several, and then the first file whose last line has no line feed.

@@ -98,7 +98,7 @@ fn read_ballots(files: [cli.FileOrDash], names: [Text], expected: Int?) -> Ballo
 
   roll = Roll.new(names)
   var box = BallotBox.new(roll), censuses = List<Census>()
-  var watches = List<Watch>(), counted_as = Map<watch.FileId, Text>()
+  var watches = files.map(file => watch_if_open(file)), counted_as = Map<watch.FileId, Text>()
   for at, file in files {
     invariant box.files.size == at and censuses.size == at
     invariant box.cast == censuses.sum(each => each.lines())
@@ -107,24 +107,21 @@ fn read_ballots(files: [cli.FileOrDash], names: [Text], expected: Int?) -> Ballo
     }
 
     read = reading.read_ballots(file.path(), roll, take box) catch e {
-      require_unchanged(watches)
+      require_unchanged(watches[..at + 1])
       fail match e {
         Mistake(mistake) => mistake_in(file.text(), mistake)
         io.Error(error) => unreadable(error)
       }
     }
 
-    if take read.watch is some(watched) {
-      id = watched.file_id()
-      watches.push(watched)
-      if read.seen.lines() > 0 {
-        if counted_as.get(id) is some(earlier) {
-          require_unchanged(watches)  // A new file may have the id of one that's gone.
-          fail named_twice(file.text(), earlier)
-        }
-
-        counted_as[id] = file.text()
+    if watches[at] is none { watches[at] = take read.watch }
+    if watches[at]?.file_id() is some(id) and read.seen.lines() > 0 {
+      if counted_as.get(id) is some(earlier) {
+        require_unchanged(watches[..at + 1])  // A new file may have the id of one that's gone.
+        fail named_twice(file.text(), earlier)
       }
+
+      counted_as[id] = file.text()
     }
 
     censuses.push(read.seen)
@@ -139,8 +136,16 @@ fn read_ballots(files: [cli.FileOrDash], names: [Text], expected: Int?) -> Ballo
   box
 }
 
-fn require_unchanged(watches: [Watch]) {
-  for watched in watches {
+// Standard input is open from the start, but any other file only once its turn has come.
+fn watch_if_open(file: cli.FileOrDash) -> Watch? {
+  if file.path() is not none { return none }
+  Watch.of_stdin() catch e { fail unreadable(e) }
+}
+
+// A pipe has no watch, as its bytes can't be changed or read twice.
+fn require_unchanged(watches: [Watch?]) {
+  for each in watches {
+    some(watched) = each else continue
     watched.require_unchanged() catch e { fail unreadable(e) }
   }
 }

@@ -58,7 +58,7 @@ pub fn read_ballots(path: Path?, roll: Roll, take box: BallotBox) -> Reading {
   file = if path is some(named) {
     io.open(named)
   } else {
-    io.open_stdin() else return read_streamed_stdin(roll, box).confirmed()
+    io.open_stdin() else return read_stream(io.stdin(), roll, box, stream_bytes).confirmed()
   }
 
   version = version_of(file)
@@ -76,7 +76,7 @@ pub data Reading {
   box: BallotBox,
   seen: Census,
   size: Size,
-  watch: Watch? = none,  // A pipe has none, as its bytes can't be changed or read twice.
+  watch: Watch? = none,  // There's none unless it was opened as a regular file.
 }
 
 fn Reading.confirmed(take self) -> Reading {
@@ -109,19 +109,6 @@ fn read_unchanged(file: io.File, before: io.Stat, roll: Roll, take box: BallotBo
 fn require_unchanged(file: io.File, before: io.Stat) {
   now = file.stat()
   if now.size != before.size or now.modified != before.modified { fail file.error(:changed) }
-}
-
-// If it's a file, a change is reported ahead of a mistake here too.
-fn read_streamed_stdin(roll: Roll, take box: BallotBox) -> Reading {
-  claim if succeeds { result.box.follows(old box) }
-
-  watch = Watch.of_streamed_stdin()
-  reading = read_stream(io.stdin(), roll, box, stream_bytes) catch e {
-    if watch is some(watched) { watched.require_unchanged() }
-    fail e
-  }
-
-  Reading { ..reading, watch }
 }
 
 // Each core reads its own stretches.

@@ -23,21 +23,21 @@ fn Version.new(found: unix.Metadata) -> Version {
 pub fn version_of(file: io.File) -> Version { Version.new(file_details.metadata_of(file)) }
 
 // A path is looked up again, as it may lead to another file by then. There may also be too many
-// files to keep them open. The other two are standard input, with and without a file of its own.
-type Source = named(Path) | redirected(io.File) | streamed
+// files to keep them open. Standard input is kept open in case there's no /dev/stdin.
+type Source = named(Path) | dev_stdin | kept_open(io.File)
 
 pub type Watch { source: Source, opened: Version }
 
 // There's no path for standard input.
 pub fn Watch.new(path: Path?, take file: io.File, opened: Version) -> Watch {
-  Watch { source: if path is some(named) { :named(named) } else { :redirected(file) }, opened }
+  Watch { source: if path is some(named) { :named(named) } else { :kept_open(file) }, opened }
 }
 
-// Standard input is read as a stream if it's open for writing too, or has been partly read, but it
-// may still be a file. If /dev/stdin is missing or forbidden, that can't be told from a pipe.
-pub fn Watch.of_streamed_stdin() -> Watch? {
+// Returns none for a pipe, or if /dev/stdin is missing or forbidden. Unlike `io.open_stdin`, it
+// also finds a file that's open for writing too, or has been partly read.
+pub fn Watch.of_stdin() -> Watch? {
   found = try (look_up("/dev/stdin") catch io.Error { reason: :denied, .. } { none })
-  if found.kind is :file { Watch { source: :streamed, opened: Version.new(found) } } else { none }
+  if found.kind is :file { Watch { source: :dev_stdin, opened: Version.new(found) } } else { none }
 }
 
 pub fn Watch.file_id(self) -> FileId { @opened.id }
@@ -45,8 +45,8 @@ pub fn Watch.file_id(self) -> FileId { @opened.id }
 pub fn Watch.require_unchanged(self) {
   match @source {
     :named(path) => if not @is_at(path) { fail io.error(path, :changed) }
-    :redirected(file) => if version_of(file) != @opened { fail file.error(:changed) }
-    :streamed => if not @is_at("/dev/stdin") {
+    :kept_open(file) => if version_of(file) != @opened { fail file.error(:changed) }
+    :dev_stdin => if not @is_at("/dev/stdin") {
       fail io.Error { path: "standard input", reason: :changed }
     }
   }
