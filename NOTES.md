@@ -1,8 +1,7 @@
 # Notes
 
 ## Open questions
-- Should `--cast` accept a file with no line feed after its last ballot? The ticket on the branches' files lets any file end that way, but it can't be told from one that was cut short, which rule 8 forbids counting. So it's counted without `--cast`, and refused with it, as a single file always was.
-- Should a file that's named twice be counted twice? That ticket only rules out a second `-`. By rule 1 it's refused.
+None.
 
 ## Rules that must always hold
 1. No ballot is lost or counted twice: in every round, active and exhausted ballots add up to the valid ballots cast. With several seats, it's the candidates' votes, the exhausted and the rounding that add up to them, exactly.

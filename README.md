@@ -28,14 +28,14 @@ The first count prints [example/report.txt](example/report.txt), which ends:
 
     Elected: Bo Chen
 
-**Give `--cast N` for any real count,** where N is the number of ballots that were received, valid and rejected, in all the files together. The count then stops if there are more or fewer, or if any file's last line doesn't end in a line feed, as it may have been cut short. Otherwise the report is the same. Without `--cast`, a cut goes unnoticed: a copy or a pipe that has lost its end is counted as far as it goes, and can elect the wrong person. A cut within the last ballot is also missed if an editor or a filter has since added a line feed.
+**Give `--cast N` for any real count,** where N is the number of ballots that were received, valid and rejected, in all the files together. The count then stops if there are more or fewer, or if any file's last line doesn't end in a line feed, as it may have been cut short. Otherwise the report is the same. Without `--cast`, a cut goes unnoticed: a copy or a pipe that has lost its end is counted as far as it goes, and can elect the wrong person. A cut within the last ballot is also missed if an editor or a filter has since added a line feed. An empty line is a ballot, also for `--cast`, so a stray one can hide the loss of another. If `--cast` is given more than once, the last is the one that counts.
 
 `--withdraw NAME` counts as if that candidate hadn't stood, and can be repeated. `--each-withdrawn` also recounts without each candidate in turn, from the piles that are already in memory, and lists who would win.
 
-The exit code is 1 for a mistake in a file or ballots that don't pass `--cast`, 2 for a wrong option or a file that can't be read or that changes during the count, and 3 if output was lost.
+The exit code is 1 for a mistake in a file or ballots that don't pass `--cast`, 2 for a wrong option, a file that can't be read or a ballots file that [changes](#files-that-change), and 3 if output was lost.
 
 ## The election file
-Write it before the vote. A name can't contain `>` or `=`, and a line that begins with `#` is a comment. There's one seat, unless a line such as `seats: 3` gives more.
+Write it before the vote. A name can't contain `>` or `=`, and a line that begins with `#` is a comment. There's one seat, unless a line such as `seats: 3` gives more. A cut in the election file can go unnoticed, even with `--cast`, as when a last line of `seats: 12` becomes `seats: 1`.
 
     candidate: Ann Lee
     candidate: Bo Chen
@@ -50,6 +50,8 @@ Write it before the vote. A name can't contain `>` or `=`, and a line that begin
 
 The lot ranks every candidate. It also settles a tie that no round separates. Where several seats call for the strongest of some equals, the rule is turned round: it's whoever had the most in that round, or is first in the lot.
 
+A name may have invisible characters, including the direction marks U+200E, U+200F and U+061C, and is printed as it was declared. It can't have a control character or a direction override. No two names may differ only in case, in invisible (default-ignorable) characters, or in the kind or number of spaces between words. U+FEFF at a file's start is always a byte-order mark, so no name should begin with it.
+
 ## The ballots file
 Each line is one ballot, with the first preference first, as in `Ann Lee > Bo Chen`. It needn't rank everyone, and a skipped rank (`Ann Lee > > Bo Chen`) is passed over. A ballot is rejected, and reported, if it's blank, ranks someone twice or has equal ranks (`Ann Lee = Bo Chen`). Names have to be spelled exactly as they were declared, and any other name stops the count. The message writes an invisible character or an unusual space as its code, as in `"<U+FEFF>Ann Lee"`.
 
@@ -63,6 +65,13 @@ Name each branch's file after the election file, and they're counted as one elec
 
 Lines are numbered from 1 in each file. If several files have a mistake or can't be read, the one that was named first is reported. A file with ballots in it can't be named twice, even by another path. A copy of a file is counted like any other, and `--cast` catches that only if it makes the total wrong.
 
+## Files that change
+The ballots that are counted are those that the files all held at one moment, as far as each file's size, modification time and identity show. Once all of them have been read, any that was changed, replaced or removed after it was opened stops the count, ahead of `--cast`'s checks. The first such file is named.
+
+That includes a file on standard input, by `<` or `<>`, but not what comes through a pipe. Standard input has two limits:
+- Its name isn't known, so it's only seen to be replaced or removed once it has no name left. Moving it aside, as `sed -i.bak` does, isn't noticed.
+- If it's open for writing too, or has been partly read, it takes /dev/stdin to tell it from a pipe. That has only been tried on Linux.
+
 ## Several seats
 Two or more seats are shared in proportion, by transferable vote. The quota is the first round's active ballots divided by one more than the seats, rounded down, plus 1. Every ballot begins with a value of 1. Each round shows its figures, and then:
 
@@ -70,6 +79,8 @@ Two or more seats are shared in proportion, by transferable vote. The quota is t
 2. If the seats are full, the count ends. If no more stand than there are seats left, they're all elected, and it ends.
 3. Otherwise the winner with the largest surplus keeps just the quota, and all of that winner's ballots move on. Each one's value is multiplied by the surplus, divided by the winner's votes, and then cut to five decimals. What the cuts lose is shown as `(rounding)`.
 4. If there's no surplus, the weakest is eliminated, and those ballots move on at their values.
+
+Rounding can cost a slate with barely enough votes a seat. With 600,000 ballots for a slate of three and 199,999 for one rival, the slate has exactly three quotas, but the cuts take 8 votes, and the rival wins the third seat.
 
 For three seats, with 11 ballots of `Ann > Amy > Abe` and 9 of `Bob > Bea`, it begins:
 
@@ -106,6 +117,7 @@ Without AVX-512 it takes about 40% longer. The machine is shared, and took twice
 
 - **Reading** is done on all cores, one file after another. It's quickest with up to 127 candidates, names of up to 61 bytes, and ranks separated by ` > ` or `>`. Any other line goes to a plain parser, which is several times slower.
 - **A ranking** is kept in its hash slot, with its count, if it fits in 63 bits. That's any ranking of up to 15 candidates, or 12 preferences among up to 31. Longer ones go in a side array, and a large pile keeps most of its count beside the table.
+- **Slates** take up to about twice as long as random rankings, since all of a slate's ballots move at each of its surpluses. Five seats on 8,000,000 that rank all of 15 candidates took 1.7 s and 280 MB with one slate first, against 1.5 s and 150 MB with none.
 - **Every round** visits every pile, with a core to each section. A count of 2,000 candidates takes over a second.
 - **A recount for one seat** moves no piles. It looks each round's votes up in the shared copy, or takes them from a rehearsal of the plain count on that copy, if that had the same candidates standing. Recounting for each of hundreds of candidates is slow: on 300,000 ballots it took 2 s for 100 candidates, 11 s for 200 and 50 s for 400.
 - **A recount for several seats** is a whole count of its own copy of the piles, with one on each core, since a ballot's value depends on the rounds before. On 300,000 ballots it took 5 s for 100 candidates.
@@ -141,6 +153,8 @@ Both lists say that the right decisions are made from each round's figures. Thes
 **A ballot's new value** is never more than its old one. After a surplus it's the exact share, cut to five decimals, and after an elimination it's the same. That each ballot is then given that value is only tested.
 
 **The files' figures,** as they're given to the report, add up to the ballots cast and to the valid ones. Each file that was named has its own figures, and reading a later file never changes them. That they're printed beside the right name is only tested.
+
+**The check for changed files** is made after the last file has been read, and the ballots are counted only if it passes. That it looks at every file, and notices a change, is only tested.
 
 **With `--cast`:**
 - No report is printed unless that many ballots were read in all, and the check for a cut has passed, with every file included.
@@ -178,9 +192,10 @@ If a check fails, it stops with exit code 101 and prints no result.
 - Each file's number of valid ballots, the file and line that are given for a mistake or a rejected ballot, and refusing a file that's named twice.
 - That a smaller file or a pipe is read to its end, and loses only a real byte-order mark from its start.
 - That ballots that pass `--cast` get the same report as without it, and which mistake is reported first.
-- That a ballots file that changes while it's read is either counted as one whole version or refused.
+- That ballots files that change are either counted as they all were at one moment or refused, and which of them is named. That's tried at each file operation on a simulated disk, and through the built program on real files, with standard input open in each way.
+- That drawn slates take less than four times the processor time of random rankings: on 1,200,000 ballots in [test/slates.py](test/slates.py), and on 8,000,000 in [slow/slates.py](slow/slates.py).
 - Packing long rankings in the quick reader, storing and merging them, and adding a batch or striking a section that has any.
 - Dealing out a candidate's piles, adding them up into the transfers that are reported, and the number of piles that's printed.
 - Making the recounts' copy, and looking votes up in it.
 - That reordering the ballots or the table changes neither the eliminations nor the winner.
-- Reading the election file and the options, showing what's hidden in an unknown name, and wording the report. Every line of the rounds is compared with a model's, under each tie rule.
+- Reading the election file and the options, refusing names that look alike, showing what's hidden in a name, and wording the report. Every line of the rounds is compared with a model's, under each tie rule.

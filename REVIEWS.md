@@ -1,4 +1,5 @@
 # Reviews
+Bugs 1 to 4 have been fixed. The owner has settled both reviews' questions: names that differ only in a hidden character are refused, and the rest stay as they were.
 
 ## 2027-01-08, at b792616
 Two bugs, both in noticing that a file has changed or is given twice. None was found in the count itself.
