@@ -128,7 +128,7 @@ fn read_ballots(files: [cli.FileOrDash], names: [Text], expected: Int?) -> Ballo
     box = take read.box
   }
 
-  prove box.files.size == files.size
+  prove box.files.size == files.size  // Without this, the first claim needs a long search.
   require_unchanged(watches)
   if expected is some(number) {
     census.require_complete(censuses, number) catch e { fail incomplete(files, e) }
