@@ -63,13 +63,12 @@ test "every round equals a count done one ballot at a time" (
   expect count_of(ballots, rule).outcome() == model.count(ballots, method.name, rule.lot)
 }
 
-// With a few short ballots for each candidate, most rounds have a tie.
 test "close elections equal a count done one ballot at a time" {
   method = each(Method.all)
   for seed in 0..100 {
     var rng = random.new(seed)
-    ballots = List.filled_by(24, _ => rng.sample(samples.everyone(8), 1 + rng.below(4)))
-    rule = drawn_rule(method, 8, seed)
+    ballots = samples.close_ballots(edit rng)
+    rule = drawn_rule(method, samples.close_candidate_count, seed)
     expect count_of(ballots, rule).outcome() == model.count(ballots, method.name, rule.lot)
   }
 }

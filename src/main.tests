@@ -497,14 +497,13 @@ fn settled_by(earlier: [model.Round], method: Method, tied: [Candidate], loser: 
   "the lot"
 }
 
-// With a few short ballots for each candidate, most rounds have a tie.
 test "what's printed is a count done one ballot at a time, under each tie rule" with scenarios {
   method = each(Method.all)
   with_tool(() => {
     for seed in 0..20 {
       var rng = random.new(seed)
-      everyone = samples.everyone(8)
-      ballots = List.filled_by(24, _ => rng.sample(everyone, 1 + rng.below(4)))
+      everyone = samples.everyone(samples.close_candidate_count)
+      ballots = samples.close_ballots(edit rng)
       lot = rng.sample(everyone, everyone.size)
       withdrawn = rng.sample(everyone, rng.below(3))
       var expected =

@@ -25,6 +25,13 @@ pub fn ballots(candidate_count: Size, ballot_count: Size, seed: Int) -> List<Lis
   })
 }
 
+pub const close_candidate_count = 8
+
+// With a few short ballots for each candidate, most rounds have a tie.
+pub fn close_ballots(edit rng: random.Rng) -> List<List<Candidate>> {
+  List.filled_by(24, _ => rng.sample(everyone(close_candidate_count), 1 + rng.below(4)))
+}
+
 pub fn drawn_rule(method: Method, candidate_count: Size, seed: Int) -> TieRule {
   var rng = random.stream(seed, 1)
   TieRule { method, lot: rng.sample(everyone(candidate_count), candidate_count) }

@@ -56,13 +56,12 @@ test "every round equals a count done one ballot at a time" (
   check_count(ballots, drawn_rule(method, candidate_count, seed), seats)
 }
 
-// With a few short ballots for each candidate, most rounds have a tie.
 test "so does every round of a close election" {
   method = each(Method.all)
   for seed in 0..100 {
     var rng = random.new(seed)
-    ballots = List.filled_by(24, _ => rng.sample(samples.everyone(8), 1 + rng.below(4)))
-    check_count(ballots, drawn_rule(method, 8, seed), seats: 2 + seed % 6)
+    rule = drawn_rule(method, samples.close_candidate_count, seed)
+    check_count(samples.close_ballots(edit rng), rule, seats: 2 + seed % 6)
   }
 }
 
