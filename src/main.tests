@@ -1,9 +1,14 @@
 // These tests run the real main on a simulated machine.
+import arrays
 import random
 import sim
 import tasks
 import server/scenarios {
   CommandResult, read_file, remove_file, run_command, start_command, write_file,
+}
+import ./end_to_end/helpers {
+  ballots_of, election_of, names_of, ranking_of, refusal, rounds_in, run_count, success,
+  with_branches,
 }
 import ./model
 import ./samples
@@ -13,10 +18,7 @@ const example_election: Str = embed "../example/election.txt"
 const example_ballots: Str = embed "../example/ballots.txt"
 const example_report: Str = embed "../example/report.txt"
 
-const three_candidates =
-  "candidate: Ann\ncandidate: Bob\ncandidate: Cyd\nties: lot\nlot: Ann > Bob > Cyd\n"
-
-fn with_tool(scene: fn()) {
+pub fn with_tool(scene: fn()) {
   scenarios.run(
     main,
     autostart: false,
@@ -25,16 +27,11 @@ fn with_tool(scene: fn()) {
   )
 }
 
-fn refusal(exit_code: u8, message: Str) -> CommandResult {
-  CommandResult { exit_code, stderr: "pilecount: {message}\n" }
-}
-
 test "the example, from a file and from standard input" with scenarios {
   with_tool(() => {
-    expect run_command("election ballots") == CommandResult { stdout: example_report }
+    expect run_command("election ballots") == success(example_report)
     from_windows = "\u{feff}" + example_ballots.trim_end().replace("\n", "\r\n")
-    expect run_command("election -", input: from_windows)
-      == CommandResult { stdout: example_report }
+    expect run_command("election -", input: from_windows) == success(example_report)
   })
 }
 
@@ -68,28 +65,26 @@ test "an empty file that was saved with a byte-order mark has no ballots" with s
 // The larger file is read in stretches.
 test "a name that begins with a byte-order mark's first byte is read whole" with scenarios {
   with_tool(() => {
-    write_file("kana", "candidate: ｱﾝ\ncandidate: Bob\nties: lot\nlot: ｱﾝ > Bob\n")
+    write_file("kana", election_of(["ｱﾝ", "Bob"]))
     ballots = "ｱﾝ > Bob\nBob\nｱﾝ\n"
     write_file("few", ballots)
-    expect run_command("kana few") == CommandResult {
-      stdout: """
-        Ballots: 3 cast, 3 valid
-        Ties: lot
-        Lot: ｱﾝ > Bob
+    expect run_command("kana few") == success("""
+      Ballots: 3 cast, 3 valid
+      Ties: lot
+      Lot: ｱﾝ > Bob
 
-        Round 1: 3 active ballots in 3 piles, 2 to win
-          ｱﾝ           2
-          Bob          1
-          (exhausted)  0
-          (valid)      3
+      Round 1: 3 active ballots in 3 piles, 2 to win
+        ｱﾝ           2
+        Bob          1
+        (exhausted)  0
+        (valid)      3
 
-        Elected: ｱﾝ
+      Elected: ｱﾝ
 
-        """,
-    }
+      """)
 
     write_file("many", ballots.repeat(200_000))
-    expect rounds_in(run_command("kana many").stdout) == [
+    expect rounds_in(run_command("kana many")) == [
       "Round 1: 600,000 active ballots in 3 piles, 300,001 to win",
       "ｱﾝ 400,000",
       "Bob 200,000",
@@ -113,12 +108,9 @@ test "a mistake in a file stops the count, and nothing is printed" with scenario
 }
 
 test "the mark in the middle of two files that were joined is shown" with scenarios {
-  with_tool(() => {
-    write_file("three", three_candidates)
-    joined = "\u{feff}Ann > Bob\r\nBob\r\n" + "\u{feff}Ann\r\nCyd > Ann\r\n"
-    expect run_command("three -", input: joined)
-      == refusal(1, `-:3: "<U+FEFF>Ann" isn't a candidate`)
-  })
+  joined = "\u{feff}Ann > Bob\r\nBob\r\n" + "\u{feff}Ann\r\nCyd > Ann\r\n"
+  expect run_count(election_of(["Ann", "Bob", "Cyd"]), joined)
+    == refusal(1, `b:3: "<U+FEFF>Ann" isn't a candidate`)
 }
 
 // The first and last code of each range, copied from Unicode's lists. The spaces are its white
@@ -165,14 +157,14 @@ fn check_unknown_name(codes: [Int]) {
     if c is '\n' | '>' | '=' | '\'' | '\u{0}' | '\u{10fe80}'..='\u{10feff}' { continue }
     is_hidden = hidden_ranges.any(((first, last)) => first <= code <= last)
     name.push_char(c)
-    shown.add(if is_hidden { "<U+{code.hex(4).upper_ascii()}>" } else { "{c}" })
+    shown.add(if is_hidden { code_of(c) } else { "{c}" })
   }
 
   message = "{system.unquoted_line("\"{shown}x\" isn't a candidate")}"
   with_tool(() => {
     expect run_command("election -", input: "{name}x\n") == refusal(1, "-:1: {message}")
     expect run_command("election -", input: "Bo Chen = {name}x") == refusal(1, "-:1: {message}")
-    write_file("odd", "candidate: Ann\nties: lot\nlot: Ann > {name}x\n")
+    write_file("odd", election_of(["Ann"], lot: "Ann > {name}x"))
     expect run_command("odd ballots") == refusal(1, "odd:3: {message}")
     expect run_command("election ballots -w '{name}x'") == refusal(2, "--withdraw: {message}")
   })
@@ -206,7 +198,7 @@ test "ballots that are written over during the count aren't mixed with the new o
     if operation == 20 { expect rewrite is none }  // So no operation was left out.
     expect result.stdout.ends_with("Elected: Ann Lee\n")
       or result.stdout.ends_with("Elected: Cy Diaz\n")
-      or result == refusal(2, `"ballots": it has changed since it was read`)
+      or result == changed("ballots")
   })
 }
 
@@ -244,7 +236,7 @@ test "whenever the ballots change, one version is counted whole, or the count sa
       _ => write_file("ballots", after),
     )
 
-    expect result == refusal(2, `"ballots": it has changed since it was read`)
+    expect result == changed("ballots")
       or result == run_command("election before")
       or result == run_command("election ballots")
   })
@@ -253,72 +245,65 @@ test "whenever the ballots change, one version is counted whole, or the count sa
 const seven_ballots = "Ann\nAnn\nAnn\nBob\nBob\nBob\nCyd > Bob\n"
 
 test "ballots that are all there pass --cast" with scenarios {
-  with_tool(() => {
-    write_file("three", three_candidates)
-    write_file("seven", seven_ballots)
-    expect run_command("three seven --cast 7") == CommandResult {
-      stdout: """
-        Ballots: 7 cast, 7 valid
-        Ties: lot
-        Lot: Ann > Bob > Cyd
+  declared = election_of(["Ann", "Bob", "Cyd"])
+  expect run_count(declared, seven_ballots, "--cast 7") == success("""
+    Ballots: 7 cast, 7 valid
+    Ties: lot
+    Lot: Ann > Bob > Cyd
 
-        Round 1: 7 active ballots in 3 piles, 4 to win
-          Ann          3
-          Bob          3
-          Cyd          1
-          (exhausted)  0
-          (valid)      7
-        Eliminated: Cyd
-          to Bob  1
+    Round 1: 7 active ballots in 3 piles, 4 to win
+      Ann          3
+      Bob          3
+      Cyd          1
+      (exhausted)  0
+      (valid)      7
+    Eliminated: Cyd
+      to Bob  1
 
-        Round 2: 7 active ballots in 2 piles, 4 to win
-          Ann          3
-          Bob          4
-          (exhausted)  0
-          (valid)      7
+    Round 2: 7 active ballots in 2 piles, 4 to win
+      Ann          3
+      Bob          4
+      (exhausted)  0
+      (valid)      7
 
-        Elected: Bob
+    Elected: Bob
 
-        """,
-    }
+    """)
 
-    write_file("empty", each("", "\u{feff}"))
-    expect run_command("three empty --cast 0") == run_command("three empty")
-  })
+  empty = each("", "\u{feff}")
+  expect run_count(declared, empty, "--cast 0") == run_count(declared, empty)
 }
 
 test "--cast includes the rejected ballots, and works with the other options" with scenarios {
   with_tool(() => {
-    write_file("three", three_candidates)
+    write_file("three", election_of(["Ann", "Bob", "Cyd"]))
     write_file(
       "untidy",
       "\u{feff}Ann > Cyd\r\n\r\nAnn = Bob\r\nBob > Cyd\r\nCyd\r\nBob > Ann > Bob\r\nCyd > Ann\r\n",
     )
 
-    expect run_command("--cast 7 --withdraw Bob --each-withdrawn three untidy") == CommandResult {
-      stdout: """
-        Ballots: 7 cast, 4 valid
-        Rejected: 1 blank (first on line 2)
-        Rejected: 1 with a candidate ranked twice (first on line 6)
-        Rejected: 1 with candidates ranked equally (first on line 3)
-        Ties: lot
-        Lot: Ann > Bob > Cyd
-        Withdrawn: Bob
+    expect run_command("--cast 7 --withdraw Bob --each-withdrawn three untidy") == success("""
+      Ballots: 7 cast, 4 valid
+      Rejected: 1 blank (first on line 2)
+      Rejected: 1 with a candidate ranked twice (first on line 6)
+      Rejected: 1 with candidates ranked equally (first on line 3)
+      Ties: lot
+      Lot: Ann > Bob > Cyd
+      Withdrawn: Bob
 
-        Round 1: 4 active ballots in 3 piles, 3 to win
-          Ann          1
-          Cyd          3
-          (exhausted)  0
-          (valid)      4
+      Round 1: 4 active ballots in 3 piles, 3 to win
+        Ann          1
+        Cyd          3
+        (exhausted)  0
+        (valid)      4
 
-        Elected: Cyd
+      Elected: Cyd
 
-        If withdrawn  Elected
-        Ann           Cyd
-        Cyd           Ann
+      If withdrawn  Elected
+      Ann           Cyd
+      Cyd           Ann
 
-        """,
-    }
+      """)
   })
 }
 
@@ -333,20 +318,15 @@ test "--cast reports an unknown name, then a wrong number, then a cut" with scen
     ("b\n", 8, `:7: "Bo" isn't a candidate`),
   )
 
-  input = seven_ballots.trim_suffix(lost)
-  with_tool(() => {
-    write_file("three", three_candidates)
-    write_file("cut", input)
-    expect run_command("three cut --cast {cast}") == refusal(1, "cut{message}")
-    expect run_command("three - --cast {cast}", input: input) == refusal(1, "-{message}")
-  })
+  ballots = seven_ballots.trim_suffix(lost)
+  expect run_count(election_of(["Ann", "Bob", "Cyd"]), ballots, "--cast {cast}")
+    == refusal(1, "b{message}")
 }
 
 test "with --cast, the example is refused if it's cut at any byte" with scenarios {
   whole = "\u{feff}" + example_ballots.replace("\n", "\r\n")
   with_tool(() => {
-    expect run_command("election - --cast 21", input: whole)
-      == CommandResult { stdout: example_report }
+    expect run_command("election - --cast 21", input: whole) == success(example_report)
     for size in 0..whole.size {
       result = run_command("election - --cast 21", input: whole.bytes[..size])
       expect result.exit_code == 1 and result.stdout == ""
@@ -373,7 +353,7 @@ test "a file that changed is reported ahead of a wrong number" with scenarios {
     if results[0].exit_code == 0 {
       expect results[1].exit_code == 1 and results[1].stderr.contains("expected 1,")
     } else {
-      expect results[1] == refusal(2, `"ballots": it has changed since it was read`)
+      expect results[1] == changed("ballots")
     }
   })
 }
@@ -437,13 +417,7 @@ test "--each-withdrawn lists who would win without each candidate" with scenario
   })
 }
 
-// Returns the report from its first round on, with one space wherever it has several.
-fn rounds_in(printed: Str) -> List<Text> {
-  lines = printed.lines().map(line => line.words().list().join(" ")).filter(line => line != "")
-  lines[lines.find_where(line => line.starts_with("Round 1:")) else 0..].list()
-}
-
-// Words the model's count as README.md does. Each candidate's name is "C" and a number.
+// Words the model's count as README.md does.
 fn expected_rounds(
   outcome: model.Outcome,
   method: Method,
@@ -499,63 +473,33 @@ fn settled_by(earlier: [model.Round], method: Method, tied: [Candidate], loser: 
 
 test "what's printed is a count done one ballot at a time, under each tie rule" with scenarios {
   method = each(Method.all)
-  with_tool(() => {
-    for seed in 0..20 {
-      var rng = random.new(seed)
-      everyone = samples.everyone(samples.close_candidate_count)
-      ballots = samples.close_ballots(edit rng)
-      lot = rng.sample(everyone, everyone.size)
-      withdrawn = rng.sample(everyone, rng.below(3))
-      var expected =
-        expected_rounds(model.count(ballots, method.name, lot, withdrawn), method, lot, withdrawn)
-      options = withdrawn.map(each => " -w C{each}").join("")
-      input = ballots.map(ballot => line_of(ballot)).join("")
-      declared = everyone.map(each => "candidate: C{each}\n").join("")
-      write_file("close", "{declared}ties: {method.name}\nlot: {line_of(lot)}")
-      expect rounds_in(run_command("close -{options}", input: input).stdout) == expected
+  for seed in 0..20 {
+    var rng = random.new(seed)
+    everyone = samples.everyone(samples.close_candidate_count)
+    ballots = samples.close_ballots(edit rng)
+    lot = rng.sample(everyone, everyone.size)
+    withdrawn = rng.sample(everyone, rng.below(3))
+    var expected =
+      expected_rounds(model.count(ballots, method.name, lot, withdrawn), method, lot, withdrawn)
+    options = withdrawn.map(each => " -w C{each}").join("")
+    input = ballots.map(ballot => ranking_of(ballot) + "\n").join("")
+    declared = election_of(names_of(everyone), ties: method.name, lot: ranking_of(lot))
+    expect rounds_in(run_count(declared, input, options)) == expected
 
-      expected.push("If withdrawn Elected")
-      for without in everyone.filter(each => not withdrawn.has(each)) {
-        winner = model.count(ballots, method.name, lot, withdrawn + [without]).winner
-        expected.push("C{without} {winner.map(each => "C{each}") else "(nobody)"}")
-      }
-
-      expect rounds_in(run_command("close - --each-withdrawn{options}", input: input).stdout)
-        == expected
+    expected.push("If withdrawn Elected")
+    for without in everyone.filter(each => not withdrawn.has(each)) {
+      winner = model.count(ballots, method.name, lot, withdrawn + [without]).winner
+      expected.push("C{without} {winner.map(each => "C{each}") else "(nobody)"}")
     }
-  })
-}
 
-fn line_of(ranking: [Candidate]) -> Text { ranking.map(each => "C{each}").join(" > ") + "\n" }
-
-// The candidates are separated by spaces.
-fn election_of(seats: Int, candidates: Str, method: Str, lot: Str) -> Text {
-  declared = candidates.words().map(name => "candidate: {name}\n").join("")
-  "seats: {seats}\n{declared}ties: {method}\nlot: {lot}\n"
-}
-
-fn ballots_of(piles: [(Int, Str)]) -> Text {
-  piles.map(((ballots, line)) => "{line}\n".repeat(ballots)).join("")
-}
-
-// Expects a count to succeed, with the same report from a file and from standard input.
-fn report_of(declared: Str, ballots: Str, options: Str = "") -> Text {
-  var printed = ""
-  with_tool(() => {
-    write_file("election", declared)
-    write_file("ballots", ballots)
-    printed = run_command("election ballots {options}").stdout
-    expect run_command("election ballots {options}") == CommandResult { stdout: printed }
-    expect run_command("election - {options}", input: ballots) == CommandResult { stdout: printed }
-  })
-
-  printed
+    expect rounds_in(run_count(declared, input, "--each-withdrawn{options}")) == expected
+  }
 }
 
 test "a slate with 55% of the ballots takes two seats of three" with scenarios {
-  declared = election_of(3, "Ann Amy Abe Bob Bea", "backwards", "Ann > Amy > Abe > Bob > Bea")
+  declared = election_of(["Ann", "Amy", "Abe", "Bob", "Bea"], seats: 3, ties: "backwards")
   ballots = ballots_of([(11, "Ann > Amy > Abe"), (9, "Bob > Bea")])
-  expect report_of(declared, ballots) == """
+  expect run_count(declared, ballots) == success("""
     Ballots: 20 cast, 20 valid
     Seats: 3
     Ties: backwards
@@ -624,11 +568,16 @@ test "a slate with 55% of the ballots takes two seats of three" with scenarios {
     Elected: Bob
     Elected: Amy
 
-    """
+    """)
 }
 
 test "a ballot's value is cut again at each surplus" with scenarios {
-  declared = election_of(3, "Ann Bob Cyd Dee Eve", "backwards", "Eve > Dee > Cyd > Bob > Ann")
+  declared = election_of(
+    ["Ann", "Bob", "Cyd", "Dee", "Eve"],
+    seats: 3,
+    ties: "backwards",
+    lot: "Eve > Dee > Cyd > Bob > Ann",
+  )
   ballots = ballots_of([
     (9, "Ann > Bob > Dee"),
     (2, "Ann > Cyd"),
@@ -639,7 +588,7 @@ test "a ballot's value is cut again at each surplus" with scenarios {
     (2, "Dee"),
     (3, "Eve"),
   ])
-  expect report_of(declared, ballots) == """
+  expect run_count(declared, ballots) == success("""
     Ballots: 24 cast, 24 valid
     Seats: 3
     Ties: backwards
@@ -713,12 +662,16 @@ test "a ballot's value is cut again at each surplus" with scenarios {
     Elected: Bob
     Elected: Dee
 
-    """
+    """)
 }
 
 test "winners who are level go by the lot, and one with no surplus keeps the ballots"
     with scenarios {
-  declared = election_of(4, "Ann Bob Cyd Dee Eve Fay", "lot", "Fay > Bob > Ann > Eve > Dee > Cyd")
+  declared = election_of(
+    ["Ann", "Bob", "Cyd", "Dee", "Eve", "Fay"],
+    seats: 4,
+    lot: "Fay > Bob > Ann > Eve > Dee > Cyd",
+  )
   ballots = ballots_of([
     (8, "Ann > Bob > Dee"),
     (8, "Bob > Ann > Eve"),
@@ -727,7 +680,7 @@ test "winners who are level go by the lot, and one with no surplus keeps the bal
     (1, "Eve > Dee"),
     (3, "Fay"),
   ])
-  expect report_of(declared, ballots) == """
+  expect run_count(declared, ballots) == success("""
     Ballots: 27 cast, 27 valid
     Seats: 4
     Ties: lot
@@ -805,11 +758,11 @@ test "winners who are level go by the lot, and one with no surplus keeps the bal
     Elected: Cyd
     Elected: Fay
 
-    """
+    """)
 }
 
 test "winners who are level go by an earlier round" with scenarios {
-  declared = election_of(3, "Ann Bob Cyd Dee Eve", "forwards", "Ann > Bob > Cyd > Dee > Eve")
+  declared = election_of(["Ann", "Bob", "Cyd", "Dee", "Eve"], seats: 3, ties: "forwards")
   ballots = ballots_of([
     (6, "Ann > Dee"),
     (7, "Bob > Eve"),
@@ -818,7 +771,7 @@ test "winners who are level go by an earlier round" with scenarios {
     (6, "Dee"),
     (6, "Eve"),
   ])
-  expect report_of(declared, ballots) == """
+  expect run_count(declared, ballots) == success("""
     Ballots: 30 cast, 30 valid
     Seats: 3
     Ties: forwards
@@ -889,13 +842,13 @@ test "winners who are level go by an earlier round" with scenarios {
     Elected: Ann
     Elected: Dee
 
-    """
+    """)
 }
 
 test "one seat is counted as it is without a seats line" with scenarios {
-  declared = election_of(1, "Ann Bob Cyd", "lot", "Ann > Bob > Cyd")
+  declared = election_of(["Ann", "Bob", "Cyd"], seats: 1)
   ballots = ballots_of([(3, "Ann"), (3, "Bob"), (1, "Cyd > Bob")])
-  expect report_of(declared, ballots) == """
+  expect run_count(declared, ballots) == success("""
     Ballots: 7 cast, 7 valid
     Ties: lot
     Lot: Ann > Bob > Cyd
@@ -917,20 +870,17 @@ test "one seat is counted as it is without a seats line" with scenarios {
 
     Elected: Bob
 
-    """
+    """)
 }
 
 test "a mistake in the seats stops the count" with scenarios {
-  with_tool(() => {
-    write_file("none", election_of(0, "Ann Bob", "lot", "Ann > Bob"))
-    expect run_command("none -", input: "Ann\n")
-      == refusal(1, "none:1: the seats have to be a whole number, 1 or more")
-  })
+  expect run_count(election_of(["Ann", "Bob"], seats: 0), "Ann\n")
+    == refusal(1, "e:1: the seats have to be a whole number, 1 or more")
 }
 
 test "with no active ballot, no seat is filled" with scenarios {
-  declared = election_of(2, "Ann Bob", "lot", "Ann > Bob")
-  expect rounds_in(report_of(declared, "Bob\n".repeat(1204), "-w Bob")) == [
+  declared = election_of(["Ann", "Bob"], seats: 2)
+  expect rounds_in(run_count(declared, "Bob\n".repeat(1204), "-w Bob")) == [
     "Round 1: 0 active ballots in 0 piles, 1 to win",
     "Ann 0.00000",
     "(exhausted) 1,204.00000",
@@ -941,21 +891,25 @@ test "with no active ballot, no seat is filled" with scenarios {
 }
 
 test "there can be far more seats than candidates" with scenarios {
-  expect report_of(election_of(Int.max_value(), "Ann", "lot", "Ann"), "Ann\n").ends_with(
+  result = run_count(election_of(["Ann"], seats: Int.max_value()), "Ann\n")
+  expect result == success(result.stdout)
+  expect result.stdout.ends_with(
     "Reached the quota: Ann\n\nElected: Ann\nUnfilled seats: 9,223,372,036,854,775,806\n"
   )
 }
 
 test "--cast refuses ballots for several seats that were cut short" with scenarios {
-  with_tool(() => {
-    write_file("two", "seats: 2\n" + three_candidates)
-    expect run_command("two - --cast 8", input: seven_ballots)
-      == refusal(1, "-: wrong number of ballots: expected 8, found 7")
-  })
+  expect run_count(election_of(["Ann", "Bob", "Cyd"], seats: 2), seven_ballots, "--cast 8")
+    == refusal(1, "b: wrong number of ballots: expected 8, found 7")
 }
 
 test "each recount for several seats has its own quota" with scenarios {
-  declared = election_of(2, "Ann Bob Cyd Dee", "backwards", "Dee > Cyd > Bob > Ann")
+  declared = election_of(
+    ["Ann", "Bob", "Cyd", "Dee"],
+    seats: 2,
+    ties: "backwards",
+    lot: "Dee > Cyd > Bob > Ann",
+  )
   ballots = ballots_of([
     (3, "Dee"),
     (1, "Ann = Bob"),
@@ -964,7 +918,7 @@ test "each recount for several seats has its own quota" with scenarios {
     (3, "Bob"),
     (2, "Cyd > Bob"),
   ])
-  expect report_of(declared, ballots, "--withdraw Dee --each-withdrawn --cast 15") == """
+  expect run_count(declared, ballots, "--withdraw Dee --each-withdrawn --cast 15") == success("""
     Ballots: 15 cast, 14 valid
     Rejected: 1 with candidates ranked equally (first on line 4)
     Seats: 2
@@ -1010,13 +964,13 @@ test "each recount for several seats has its own quota" with scenarios {
     Bob           Ann > Cyd
     Cyd           Ann > Bob
 
-    """
+    """)
 }
 
 test "seats are left unfilled if too few stand" with scenarios {
-  declared = election_of(4, "Ann Bob Cyd Dee", "lot", "Dee > Cyd > Bob > Ann")
+  declared = election_of(["Ann", "Bob", "Cyd", "Dee"], seats: 4, lot: "Dee > Cyd > Bob > Ann")
   ballots = ballots_of([(3, "Ann"), (1, "Dee")])
-  expect report_of(declared, ballots, "--withdraw Dee --each-withdrawn") == """
+  expect run_count(declared, ballots, "--withdraw Dee --each-withdrawn") == success("""
     Ballots: 4 cast, 4 valid
     Seats: 4
     Ties: lot
@@ -1044,54 +998,37 @@ test "seats are left unfilled if too few stand" with scenarios {
     Bob           Ann > Cyd
     Cyd           Ann > Bob
 
-    """
-}
-
-const north_ballots = "Ann\nAnn > Bob\nCy > Bob\nAnn\n"
-const south_ballots = "Bob\nBob > Cy\nCy > Bob\nBob\n"
-
-// The election file "e" is for one seat, and "e2" for two.
-fn with_branches(scene: fn()) {
-  declared = "candidate: Ann\ncandidate: Bob\ncandidate: Cy\nties: backwards\nlot: Ann > Bob > Cy\n"
-  with_tool(() => {
-    write_file("e", declared)
-    write_file("e2", "seats: 2\n" + declared)
-    write_file("north.txt", north_ballots)
-    write_file("south.txt", south_ballots)
-    scene()
-  })
+    """)
 }
 
 test "the branches' files are counted together, and each has its own line" with scenarios {
   with_branches(() => {
     result = run_command("e north.txt south.txt")
-    expect result == CommandResult {
-      stdout: """
-        Ballots: 8 cast, 8 valid
-          north.txt: 4 cast, 4 valid
-          south.txt: 4 cast, 4 valid
-        Ties: backwards
-        Lot: Ann > Bob > Cy
+    expect result == success("""
+      Ballots: 8 cast, 8 valid
+        north.txt: 4 cast, 4 valid
+        south.txt: 4 cast, 4 valid
+      Ties: backwards
+      Lot: Ann > Bob > Cy
 
-        Round 1: 8 active ballots in 5 piles, 5 to win
-          Ann          3
-          Bob          3
-          Cy           2
-          (exhausted)  0
-          (valid)      8
-        Eliminated: Cy
-          to Bob  2
+      Round 1: 8 active ballots in 5 piles, 5 to win
+        Ann          3
+        Bob          3
+        Cy           2
+        (exhausted)  0
+        (valid)      8
+      Eliminated: Cy
+        to Bob  2
 
-        Round 2: 8 active ballots in 3 piles, 5 to win
-          Ann          3
-          Bob          5
-          (exhausted)  0
-          (valid)      8
+      Round 2: 8 active ballots in 3 piles, 5 to win
+        Ann          3
+        Bob          5
+        (exhausted)  0
+        (valid)      8
 
-        Elected: Bob
+      Elected: Bob
 
-        """,
-    }
+      """)
   })
 }
 
@@ -1101,29 +1038,27 @@ test "a rejected ballot is placed in its own file, and a file may be empty" with
     write_file("west.txt", "")
     write_file("returns/south.txt", "Bob\n\nAnn = Cy\nCy > Ann > Cy\n")
     result = run_command("e north.txt west.txt returns/south.txt")
-    expect result == CommandResult {
-      stdout: """
-        Ballots: 7 cast, 3 valid
-          north.txt: 3 cast, 2 valid
-          west.txt: 0 cast, 0 valid
-          returns/south.txt: 4 cast, 1 valid
-        Rejected: 1 blank (first on line 2 of returns/south.txt)
-        Rejected: 2 with a candidate ranked twice (first on line 2 of north.txt)
-        Rejected: 1 with candidates ranked equally (first on line 3 of returns/south.txt)
-        Ties: backwards
-        Lot: Ann > Bob > Cy
+    expect result == success("""
+      Ballots: 7 cast, 3 valid
+        north.txt: 3 cast, 2 valid
+        west.txt: 0 cast, 0 valid
+        returns/south.txt: 4 cast, 1 valid
+      Rejected: 1 blank (first on line 2 of returns/south.txt)
+      Rejected: 2 with a candidate ranked twice (first on line 2 of north.txt)
+      Rejected: 1 with candidates ranked equally (first on line 3 of returns/south.txt)
+      Ties: backwards
+      Lot: Ann > Bob > Cy
 
-        Round 1: 3 active ballots in 2 piles, 2 to win
-          Ann          2
-          Bob          1
-          Cy           0
-          (exhausted)  0
-          (valid)      3
+      Round 1: 3 active ballots in 2 piles, 2 to win
+        Ann          2
+        Bob          1
+        Cy           0
+        (exhausted)  0
+        (valid)      3
 
-        Elected: Ann
+      Elected: Ann
 
-        """,
-    }
+      """)
   })
 }
 
@@ -1132,105 +1067,102 @@ test "each file may begin with a mark, and its last ballot never runs on" with s
     write_file("north.txt", "Cy > Bob\nBob\nAnn >")
     write_file("south.txt", "\u{feff}Bob\r\nCy > Ann\r\nAnn > Bob")
     result = run_command("e north.txt south.txt")
-    expect result == CommandResult {
-      stdout: """
-        Ballots: 6 cast, 6 valid
-          north.txt: 3 cast, 3 valid
-          south.txt: 3 cast, 3 valid
-        Ties: backwards
-        Lot: Ann > Bob > Cy
+    expect result == success("""
+      Ballots: 6 cast, 6 valid
+        north.txt: 3 cast, 3 valid
+        south.txt: 3 cast, 3 valid
+      Ties: backwards
+      Lot: Ann > Bob > Cy
 
-        Round 1: 6 active ballots in 5 piles, 4 to win
-          Ann          2
-          Bob          2
-          Cy           2
-          (exhausted)  0
-          (valid)      6
-        Tied: Ann = Bob = Cy, settled by the lot
-        Eliminated: Cy
-          to Ann  1
-          to Bob  1
+      Round 1: 6 active ballots in 5 piles, 4 to win
+        Ann          2
+        Bob          2
+        Cy           2
+        (exhausted)  0
+        (valid)      6
+      Tied: Ann = Bob = Cy, settled by the lot
+      Eliminated: Cy
+        to Ann  1
+        to Bob  1
 
-        Round 2: 6 active ballots in 3 piles, 4 to win
-          Ann          3
-          Bob          3
-          (exhausted)  0
-          (valid)      6
-        Tied: Ann = Bob, settled by the lot
-        Eliminated: Bob
-          (exhausted)  3
+      Round 2: 6 active ballots in 3 piles, 4 to win
+        Ann          3
+        Bob          3
+        (exhausted)  0
+        (valid)      6
+      Tied: Ann = Bob, settled by the lot
+      Eliminated: Bob
+        (exhausted)  3
 
-        Round 3: 3 active ballots in 1 pile, 2 to win
-          Ann          3
-          (exhausted)  3
-          (valid)      6
+      Round 3: 3 active ballots in 1 pile, 2 to win
+        Ann          3
+        (exhausted)  3
+        (valid)      6
 
-        Elected: Ann
+      Elected: Ann
 
-        """,
-    }
+      """)
   })
 }
 
 test "standard input can be among the files, with seats, --cast and recounts" with scenarios {
   with_branches(() => {
+    write_file("e", election_of(["Ann", "Bob", "Cy"], seats: 2, ties: "backwards"))
     result = run_command(
-      "e2 north.txt - south.txt --cast 11 --each-withdrawn",
+      "e north.txt - south.txt --cast 11 --each-withdrawn",
       input: "Ann > Cy\n\nAnn > Cy\n",
     )
-    expect result == CommandResult {
-      stdout: """
-        Ballots: 11 cast, 10 valid
-          north.txt: 4 cast, 4 valid
-          -: 3 cast, 2 valid
-          south.txt: 4 cast, 4 valid
-        Rejected: 1 blank (first on line 2 of -)
-        Seats: 2
-        Ties: backwards
-        Lot: Ann > Bob > Cy
+    expect result == success("""
+      Ballots: 11 cast, 10 valid
+        north.txt: 4 cast, 4 valid
+        -: 3 cast, 2 valid
+        south.txt: 4 cast, 4 valid
+      Rejected: 1 blank (first on line 2 of -)
+      Seats: 2
+      Ties: backwards
+      Lot: Ann > Bob > Cy
 
-        Round 1: 10 active ballots in 6 piles, 4 to win
-          Ann           5.00000
-          Bob           3.00000
-          Cy            2.00000
-          (exhausted)   0.00000
-          (rounding)    0.00000
-          (valid)      10.00000
-        Reached the quota: Ann
-        Surplus: Ann, 1.00000 of 5.00000
-          to Bob       0.20000
-          to Cy        0.40000
-          (exhausted)  0.40000
+      Round 1: 10 active ballots in 6 piles, 4 to win
+        Ann           5.00000
+        Bob           3.00000
+        Cy            2.00000
+        (exhausted)   0.00000
+        (rounding)    0.00000
+        (valid)      10.00000
+      Reached the quota: Ann
+      Surplus: Ann, 1.00000 of 5.00000
+        to Bob       0.20000
+        to Cy        0.40000
+        (exhausted)  0.40000
 
-        Round 2: 8 active ballots in 5 piles, 4 to win
-          Ann           4.00000
-          Bob           3.20000
-          Cy            2.40000
-          (exhausted)   0.40000
-          (rounding)    0.00000
-          (valid)      10.00000
-        Eliminated: Cy
-          to Bob       2.00000
-          (exhausted)  0.40000
+      Round 2: 8 active ballots in 5 piles, 4 to win
+        Ann           4.00000
+        Bob           3.20000
+        Cy            2.40000
+        (exhausted)   0.40000
+        (rounding)    0.00000
+        (valid)      10.00000
+      Eliminated: Cy
+        to Bob       2.00000
+        (exhausted)  0.40000
 
-        Round 3: 6 active ballots in 2 piles, 4 to win
-          Ann           4.00000
-          Bob           5.20000
-          (exhausted)   0.80000
-          (rounding)    0.00000
-          (valid)      10.00000
-        Reached the quota: Bob
+      Round 3: 6 active ballots in 2 piles, 4 to win
+        Ann           4.00000
+        Bob           5.20000
+        (exhausted)   0.80000
+        (rounding)    0.00000
+        (valid)      10.00000
+      Reached the quota: Bob
 
-        Elected: Ann
-        Elected: Bob
+      Elected: Ann
+      Elected: Bob
 
-        If withdrawn  Elected
-        Ann           Bob > Cy
-        Bob           Ann > Cy
-        Cy            Ann > Bob
+      If withdrawn  Elected
+      Ann           Bob > Cy
+      Bob           Ann > Cy
+      Cy            Ann > Bob
 
-        """,
-    }
+      """)
   })
 }
 
@@ -1240,26 +1172,24 @@ test "two files that have the same ballots are both counted" with scenarios {
     write_file("south.txt", "Cy > Ann\nBob\n")
     write_file("east.txt", "Ann\n")
     result = run_command("e north.txt south.txt east.txt --withdraw Cy")
-    expect result == CommandResult {
-      stdout: """
-        Ballots: 5 cast, 5 valid
-          north.txt: 2 cast, 2 valid
-          south.txt: 2 cast, 2 valid
-          east.txt: 1 cast, 1 valid
-        Ties: backwards
-        Lot: Ann > Bob > Cy
-        Withdrawn: Cy
+    expect result == success("""
+      Ballots: 5 cast, 5 valid
+        north.txt: 2 cast, 2 valid
+        south.txt: 2 cast, 2 valid
+        east.txt: 1 cast, 1 valid
+      Ties: backwards
+      Lot: Ann > Bob > Cy
+      Withdrawn: Cy
 
-        Round 1: 5 active ballots in 2 piles, 3 to win
-          Ann          3
-          Bob          2
-          (exhausted)  0
-          (valid)      5
+      Round 1: 5 active ballots in 2 piles, 3 to win
+        Ann          3
+        Bob          2
+        (exhausted)  0
+        (valid)      5
 
-        Elected: Ann
+      Elected: Ann
 
-        """,
-    }
+      """)
   })
 }
 
@@ -1283,7 +1213,7 @@ test "the first file that has a mistake or can't be read is reported" with scena
 
 test "a second - is a wrong option" with scenarios {
   with_branches(() => {
-    expect run_command("e - missing.txt -", input: north_ballots)
+    expect run_command("e - missing.txt -", input: "Ann\n")
       == refusal(2, "BALLOTS: can have - only once (see --help)")
   })
 }
@@ -1314,8 +1244,7 @@ test "with --cast, the ballots are refused if any file is cut at any byte" with 
     }
 
     write_file("cut", whole)
-    expect run_command("e {files} --cast 11")
-      == CommandResult { stdout: run_command("e {files}").stdout }
+    expect run_command("e {files} --cast 11") == success(run_command("e {files}").stdout)
   })
 }
 
@@ -1349,11 +1278,11 @@ test "how the ballots are split, and the order of the files, make no difference"
 ) with scenarios {
   var rng = random.new(seed)
   everyone = samples.everyone(6)
-  lines = List.filled_by(30, _ => line_of(rng.sample(everyone, rng.below(5))))
+  lines = List.filled_by(30, _ => ranking_of(rng.sample(everyone, rng.below(5))) + "\n")
   edges = [0, cuts[0], cuts[1], cuts[2], lines.size].sorted()
   options = " --each-withdrawn" + if rng.chance(0.5) { " -w C0" } else { "" }
   with_tool(() => {
-    write_file("e", election_of(seat_count, "C0 C1 C2 C3 C4 C5", method.name, "C3>C1>C5>C0>C2>C4"))
+    write_file("e", election_of(names_of(everyone), seat_count, method.name, "C3>C1>C5>C0>C2>C4"))
     whole = run_command("e -{options}", input: lines.join(""))
     var names = "", heading: List<Text> = [whole.stdout.lines()[0]]
     for i in rng.sample(samples.everyone(4), 4) {
@@ -1386,9 +1315,7 @@ test "a later file that's written over is counted in one version, or refused" wi
     )
 
     if operation == 30 { expect rewrite is none }  // So no operation was left out.
-    expect result == before
-      or result == run_command(command)
-      or result == refusal(2, `"south.txt": it has changed since it was read`)
+    expect result == before or result == run_command(command) or result == changed("south.txt")
   })
 }
 
@@ -1492,14 +1419,13 @@ test "whenever the files change, what's counted is what they all held at one mom
 test "a pipe is counted even where /dev/stdin is forbidden" with scenarios {
   with_tool(() => {
     scenarios.main_host().edit_disk(disk => disk.denied.push("/dev/stdin"))
-    expect run_command("election -", input: example_ballots)
-      == CommandResult { stdout: example_report }
+    expect run_command("election -", input: example_ballots) == success(example_report)
   })
 }
 
 test "a slate's ballots all pass through each of its winners" with scenarios {
   with_tool(() => {
-    write_file("e", election_of(3, "Ann Amy Bob Cy Dee", "lot", "Ann > Amy > Bob > Cy > Dee"))
+    write_file("e", election_of(["Ann", "Amy", "Bob", "Cy", "Dee"], seats: 3))
     write_file(
       "north",
       """
@@ -1513,103 +1439,93 @@ test "a slate's ballots all pass through each of its winners" with scenarios {
         """,
     )
     write_file("south", "Ann > Amy > Cy > Dee\nAnn > Amy > Dee > Cy\nAnn > Amy > Bob\nAnn > Amy\n")
-    expect run_command("e north south --cast 10 --each-withdrawn") == CommandResult {
-      stdout: """
-        Ballots: 10 cast, 10 valid
-          north: 6 cast, 6 valid
-          south: 4 cast, 4 valid
-        Seats: 3
-        Ties: lot
-        Lot: Ann > Amy > Bob > Cy > Dee
+    expect run_command("e north south --cast 10 --each-withdrawn") == success("""
+      Ballots: 10 cast, 10 valid
+        north: 6 cast, 6 valid
+        south: 4 cast, 4 valid
+      Seats: 3
+      Ties: lot
+      Lot: Ann > Amy > Bob > Cy > Dee
 
-        Round 1: 10 active ballots in 9 piles, 3 to win
-          Ann          10.00000
-          Amy           0.00000
-          Bob           0.00000
-          Cy            0.00000
-          Dee           0.00000
-          (exhausted)   0.00000
-          (rounding)    0.00000
-          (valid)      10.00000
-        Reached the quota: Ann
-        Surplus: Ann, 7.00000 of 10.00000
-          to Amy  7.00000
+      Round 1: 10 active ballots in 9 piles, 3 to win
+        Ann          10.00000
+        Amy           0.00000
+        Bob           0.00000
+        Cy            0.00000
+        Dee           0.00000
+        (exhausted)   0.00000
+        (rounding)    0.00000
+        (valid)      10.00000
+      Reached the quota: Ann
+      Surplus: Ann, 7.00000 of 10.00000
+        to Amy  7.00000
 
-        Round 2: 10 active ballots in 9 piles, 3 to win
-          Ann           3.00000
-          Amy           7.00000
-          Bob           0.00000
-          Cy            0.00000
-          Dee           0.00000
-          (exhausted)   0.00000
-          (rounding)    0.00000
-          (valid)      10.00000
-        Reached the quota: Amy
-        Surplus: Amy, 4.00000 of 7.00000
-          to Bob       1.60000
-          to Cy        1.20000
-          to Dee       0.80000
-          (exhausted)  0.40000
+      Round 2: 10 active ballots in 9 piles, 3 to win
+        Ann           3.00000
+        Amy           7.00000
+        Bob           0.00000
+        Cy            0.00000
+        Dee           0.00000
+        (exhausted)   0.00000
+        (rounding)    0.00000
+        (valid)      10.00000
+      Reached the quota: Amy
+      Surplus: Amy, 4.00000 of 7.00000
+        to Bob       1.60000
+        to Cy        1.20000
+        to Dee       0.80000
+        (exhausted)  0.40000
 
-        Round 3: 9 active ballots in 8 piles, 3 to win
-          Ann           3.00000
-          Amy           3.00000
-          Bob           1.60000
-          Cy            1.20000
-          Dee           0.80000
-          (exhausted)   0.40000
-          (rounding)    0.00000
-          (valid)      10.00000
-        Eliminated: Dee
-          to Cy  0.80000
+      Round 3: 9 active ballots in 8 piles, 3 to win
+        Ann           3.00000
+        Amy           3.00000
+        Bob           1.60000
+        Cy            1.20000
+        Dee           0.80000
+        (exhausted)   0.40000
+        (rounding)    0.00000
+        (valid)      10.00000
+      Eliminated: Dee
+        to Cy  0.80000
 
-        Round 4: 9 active ballots in 4 piles, 3 to win
-          Ann           3.00000
-          Amy           3.00000
-          Bob           1.60000
-          Cy            2.00000
-          (exhausted)   0.40000
-          (rounding)    0.00000
-          (valid)      10.00000
-        Eliminated: Bob
-          to Cy        1.20000
-          (exhausted)  0.40000
+      Round 4: 9 active ballots in 4 piles, 3 to win
+        Ann           3.00000
+        Amy           3.00000
+        Bob           1.60000
+        Cy            2.00000
+        (exhausted)   0.40000
+        (rounding)    0.00000
+        (valid)      10.00000
+      Eliminated: Bob
+        to Cy        1.20000
+        (exhausted)  0.40000
 
-        Round 5: 8 active ballots in 1 pile, 3 to win
-          Ann           3.00000
-          Amy           3.00000
-          Cy            3.20000
-          (exhausted)   0.80000
-          (rounding)    0.00000
-          (valid)      10.00000
-        Reached the quota: Cy
+      Round 5: 8 active ballots in 1 pile, 3 to win
+        Ann           3.00000
+        Amy           3.00000
+        Cy            3.20000
+        (exhausted)   0.80000
+        (rounding)    0.00000
+        (valid)      10.00000
+      Reached the quota: Cy
 
-        Elected: Ann
-        Elected: Amy
-        Elected: Cy
+      Elected: Ann
+      Elected: Amy
+      Elected: Cy
 
-        If withdrawn  Elected
-        Ann           Amy > Cy > Bob
-        Amy           Ann > Cy > Bob
-        Bob           Ann > Amy > Cy
-        Cy            Ann > Amy > Bob
-        Dee           Ann > Amy > Cy
+      If withdrawn  Elected
+      Ann           Amy > Cy > Bob
+      Amy           Ann > Cy > Bob
+      Bob           Ann > Amy > Cy
+      Cy            Ann > Amy > Bob
+      Dee           Ann > Amy > Cy
 
-        """,
-    }
+      """)
   })
 }
 
 test "a name may have a direction mark, which is printed and takes no width" with scenarios {
-  declared = """
-    candidate: Ann\u{200f}
-    candidate: \u{200e}Bob
-    candidate: Cy\u{61c} Diaz
-    candidate: Dee
-    ties: lot
-    lot: Ann\u{200f} > \u{200e}Bob > Cy\u{61c} Diaz > Dee
-
-    """
+  declared = election_of(["Ann\u{200f}", "\u{200e}Bob", "Cy\u{61c} Diaz", "Dee"])
   ballots = """
     Ann\u{200f}
     Ann\u{200f} > \u{200e}Bob
@@ -1618,7 +1534,7 @@ test "a name may have a direction mark, which is printed and takes no width" wit
     Cy\u{61c} Diaz > Dee > Ann\u{200f}
 
     """
-  expect report_of(declared, ballots, "--withdraw 'Cy\u{61c} Diaz' --each-withdrawn") == """
+  expect run_count(declared, ballots, "--withdraw 'Cy\u{61c} Diaz' --each-withdrawn") == success("""
     Ballots: 5 cast, 5 valid
     Ties: lot
     Lot: Ann\u{200f} > \u{200e}Bob > Cy\u{61c} Diaz > Dee
@@ -1646,32 +1562,17 @@ test "a name may have a direction mark, which is printed and takes no width" wit
     \u{200e}Bob           Ann\u{200f}
     Dee           Ann\u{200f}
 
-    """
-}
-
-// The lot has them in the same order.
-fn election_among(names: [Text]) -> Text {
-  names.map(name => "candidate: {name}\n").join("") + "ties: lot\nlot: {names.join(" > ")}\n"
-}
-
-fn count_among(names: [Text], ballots: Str, options: Str = "") -> CommandResult {
-  write_file("e", election_among(names))
-  write_file("b", ballots)
-  run_command("e b {options}")
+    """)
 }
 
 test "a ballot needs a name's direction mark too" with scenarios {
-  with_tool(() => {
-    expect count_among(["Ann\u{200f}", "Bob"], "Ann\u{200f}\nBob > Ann\n")
-      == refusal(1, `b:2: "Ann" isn't a candidate`)
-  })
+  expect run_count(election_of(["Ann\u{200f}", "Bob"]), "Ann\u{200f}\nBob > Ann\n")
+    == refusal(1, `b:2: "Ann" isn't a candidate`)
 }
 
 test "a name that overrides the direction is refused, and shown" with scenarios {
-  with_tool(() => {
-    expect count_among(["Bob", "Ann\u{202e}"], "Bob\n")
-      == refusal(1, `e:2: a name can't have >, = or a control character in it: "Ann<U+202E>"`)
-  })
+  expect run_count(election_of(["Bob", "Ann\u{202e}"]), "Bob\n")
+    == refusal(1, `e:2: a name can't have >, = or a control character in it: "Ann<U+202E>"`)
 }
 
 // It gives both ends of each range, and all of a short one.
@@ -1696,61 +1597,48 @@ fn is_layout_control(c: Char) -> Bool { c is '\u{2028}'..='\u{202e}' | '\u{2066}
 test "a hidden character in a declared name is kept in the report, and shown in any message"
     with scenarios {
   set_time_limit(120s)
-  with_tool(() => {
-    for c in hidden_characters() {
-      (name, shown) = ("A{c}x", "\"A{code_of(c)}x\"")
-      if is_layout_control(c) {
-        expect count_among([name], "")
-          == refusal(1, "e:1: a name can't have >, = or a control character in it: {shown}")
-        continue
-      }
-
-      for (rest, message) in [
-        ("candidate: {name}", "is declared twice"),
-        ("lot: {name} > {name}", "is in the lot twice"),
-        ("lot: Bob", "isn't in the lot"),
-      ] {
-        write_file("e", "candidate: {name}\ncandidate: Bob\nties: lot\n{rest}")
-        expect run_command("e -") == refusal(1, "e:4: {shown} {message}")
-      }
-
-      for seat_count in 1..=2 {
-        (printed, plain) = (report_naming(name, seat_count), report_naming("Ax", seat_count))
-        expect printed.replace(" ", "") == plain.replace("Ax", name).replace(" ", "")
-        if c is '\u{200e}' | '\u{200f}' | '\u{61c}' { expect printed == plain.replace("Ax", name) }
-      }
+  for c in hidden_characters() {
+    (name, shown) = ("A{c}x", "\"A{code_of(c)}x\"")
+    if is_layout_control(c) {
+      expect run_count(election_of([name]), "")
+        == refusal(1, "e:1: a name can't have >, = or a control character in it: {shown}")
+      continue
     }
-  })
-}
 
-// Returns a report that has the name in each kind of table.
-fn report_naming(name: Str, seat_count: Int) -> Text {
-  write_file("e", "seats: {seat_count}\n" + election_among([name, "Bob", "Cy"]))
-  result = run_command("e - --each-withdrawn", input: ballots_of([
-    (3, name),
-    (4, "Bob"),
-    (2, "Cy > {name}"),
-  ]))
-  expect result.stdout.contains("  to {name}  ")
-  result.stdout
+    expect run_count(election_of([name, "Bob", name]), "")
+      == refusal(1, "e:3: {shown} is declared twice")
+    expect run_count(election_of([name, "Bob"], lot: "{name} > {name}"), "")
+      == refusal(1, "e:4: {shown} is in the lot twice")
+    expect run_count(election_of([name, "Bob"], lot: "Bob"), "")
+      == refusal(1, "e:4: {shown} isn't in the lot")
+
+    // These reports have the name in each kind of table.
+    for seats in 1..=2 {
+      [printed, plain] = arrays.map([name, "Ax"], first => {
+        ballots = ballots_of([(3, first), (4, "Bob"), (2, "Cy > {first}")])
+        run_count(election_of([first, "Bob", "Cy"], seats), ballots, "--each-withdrawn").stdout
+      })
+
+      expect printed.contains("  to {name}  ") and plain.contains("  to Ax  ")
+      expect printed.replace(" ", "") == plain.replace("Ax", name).replace(" ", "")
+      if c is '\u{200e}' | '\u{200f}' | '\u{61c}' { expect printed == plain.replace("Ax", name) }
+    }
+  }
 }
 
 test "a name that looks like an earlier one, or like nothing, is refused" with scenarios {
-  with_tool(() => {
-    expect count_among(["Ann", "Ann\u{200b}", "Bob"], ballots_of([
-      (2, "Ann"),
-      (2, "Ann\u{200b}"),
-      (3, "Bob"),
-    ])) == refusal(1, `e:2: "Ann<U+200B>" is declared twice`)
-    expect count_among(["Ann Lee", "Bob", "ann \u{200e}\u{a0}Lee"], "Bob\n")
-      == refusal(1, `e:3: "ann <U+200E><U+00A0>Lee" is declared twice`)
-    expect count_among(["Bob", "\u{200b}"], "Bob\n") == refusal(1, "e:2: the candidate has no name")
-  })
+  ballots = ballots_of([(2, "Ann"), (2, "Ann\u{200b}"), (3, "Bob")])
+  expect run_count(election_of(["Ann", "Ann\u{200b}", "Bob"]), ballots)
+    == refusal(1, `e:2: "Ann<U+200B>" is declared twice`)
+  expect run_count(election_of(["Ann Lee", "Bob", "ann \u{200e}\u{a0}Lee"]), "Bob\n")
+    == refusal(1, `e:3: "ann <U+200E><U+00A0>Lee" is declared twice`)
+  expect run_count(election_of(["Bob", "\u{200b}"]), "Bob\n")
+    == refusal(1, "e:2: the candidate has no name")
 }
 
 test "a space between words still tells two names apart, and may be of any kind" with scenarios {
   ballots = "AnnLee\nAnn Lee\nAnnLee > Ann Lee\nBo\u{a0}Chen > AnnLee\nAnn Lee > AnnLee\n"
-  expect report_of(election_among(["Ann Lee", "AnnLee", "Bo\u{a0}Chen"]), ballots) == """
+  expect run_count(election_of(["Ann Lee", "AnnLee", "Bo\u{a0}Chen"]), ballots) == success("""
     Ballots: 5 cast, 5 valid
     Ties: lot
     Lot: Ann Lee > AnnLee > Bo\u{a0}Chen
@@ -1772,7 +1660,7 @@ test "a space between words still tells two names apart, and may be of any kind"
 
     Elected: AnnLee
 
-    """
+    """)
 }
 
 // Puts invisible characters anywhere in a name, and any spaces for each space and at its ends.
@@ -1815,15 +1703,13 @@ test "however two names are disguised, both can stand just when they look differ
   hidden = hidden_characters()
   shown =
     second.trim().char_list().map(c => if hidden.has(c) { code_of(c) } else { "{c}" }).join("")
-  with_tool(() => {
-    expect count_among([first, blank], "") == refusal(1, "e:2: the candidate has no name")
-    result = count_among([first, second], "\n{second}\n")
-    if one == other {
-      expect result == refusal(1, "e:2: \"{shown}\" is declared twice")
-    } else {
-      expect result.stdout.ends_with("\nElected: {second.trim()}\n")
-    }
-  })
+  expect run_count(election_of([first, blank]), "") == refusal(1, "e:2: the candidate has no name")
+  result = run_count(election_of([first, second]), "\n{second}\n")
+  if one == other {
+    expect result == refusal(1, "e:2: \"{shown}\" is declared twice")
+  } else {
+    expect result.stdout.ends_with("\nElected: {second.trim()}\n")
+  }
 }
 
 test "ballots, the lot and --withdraw need a name's exact spelling" with scenarios {
@@ -1833,10 +1719,8 @@ test "ballots, the lot and --withdraw need a name's exact spelling" with scenari
     ("Ann  Lee", "Ann  Lee"),
   )
   message = "\"{shown}\" isn't a candidate"
-  with_tool(() => {
-    expect count_among(["Ann Lee"], name) == refusal(1, "b:1: {message}")
-    expect count_among(["Ann Lee"], "", "-w '{name}'") == refusal(2, "--withdraw: {message}")
-    write_file("e", "candidate: Ann Lee\nties: lot\nlot: {name}\n")
-    expect run_command("e b") == refusal(1, "e:3: {message}")
-  })
+  declared = election_of(["Ann Lee"])
+  expect run_count(declared, name) == refusal(1, "b:1: {message}")
+  expect run_count(declared, "", "-w '{name}'") == refusal(2, "--withdraw: {message}")
+  expect run_count(election_of(["Ann Lee"], lot: name), "") == refusal(1, "e:3: {message}")
 }
