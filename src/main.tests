@@ -1,7 +1,7 @@
 // These tests run the real main on a simulated machine, and try its input and output. Those in
 // end_to_end/ do the same, with a file for each other subject.
 import server/scenarios { run_command, start_command, write_file }
-import ./end_to_end/helpers { election_of, refusal, rounds_in, success }
+import ./end_to_end/helpers { election_of, refusal, rounds_in, run_count, success }
 
 const example_election: Str = embed "../example/election.txt"
 pub const example_ballots: Str = embed "../example/ballots.txt"
@@ -74,6 +74,11 @@ test "a mistake in a file stops the count, and nothing is printed" with scenario
     expect run_command("election x") == refusal(2, `"x": no such file or folder`)
     expect run_command("election").exit_code == 2
   })
+}
+
+test "a candidate who isn't in the lot stops the count" with scenarios {
+  expect run_count(election_of(["Ann", "Bob", "Cy"], lot: "Cy > Ann"), "Ann\n")
+    == refusal(1, `e:5: "Bob" isn't in the lot`)
 }
 
 test "a reader that goes away ends the tool with 141" with scenarios {

@@ -54,3 +54,15 @@ test "ballots that are worth nothing are still held, and still move" {
   _ = parcels.move_on(1, kept: 0)
   expect parcels.holdings()[2] == Holding { ballots: 2, votes: 0 }
 }
+
+test "ballots that are worth nothing pass over a leaver too" {
+  var parcels = parcels_of(4, [[0, 1, 2, 3], [0, 1, 3]])
+  parcels.pass_over(0)
+  _ = parcels.move_on(0, kept: 1.99999)
+  expect parcels.holdings()[1] == Holding { ballots: 2, votes: 0 } and parcels.pile_count() == 2
+  parcels.pass_over(2)
+  expect parcels.pile_count() == 1
+  parcels.pass_over(1)
+  _ = parcels.move_on(1, kept: 0)
+  expect parcels.holdings().map(holding => holding.ballots) == [0, 0, 0, 2]
+}

@@ -107,6 +107,18 @@ test "--cast reports a wrong total, and then the first file that may be cut" wit
   })
 }
 
+test "a file that may be cut is reported ahead of standard input that follows it" with scenarios {
+  with_tool(() => {
+    write_file("e", election_of(["Ann", "Bob", "Cy"]))
+    write_file("north", "Ann\nAnn\n")
+    write_file("south", "Bob\nCy")
+    expect run_command("e north south - --cast 5", input: "Bob") == refusal(
+      1,
+      "south:2: the last line has no line feed, so the ballots may have been cut short",
+    )
+  })
+}
+
 test "--cast refuses ballots for several seats that were cut short" with scenarios {
   expect run_count(election_of(["Ann", "Bob", "Cyd"], seats: 2), seven_ballots, "--cast 8")
     == refusal(1, "b: wrong number of ballots: expected 8, found 7")

@@ -1,4 +1,4 @@
-// Names that have hidden characters, or that look alike.
+// Names that have hidden or wide characters, or that look alike.
 import arrays
 import random
 import system
@@ -96,6 +96,49 @@ test "a name may have a direction mark, which is printed and takes no width" wit
     Ann\u{200f}           \u{200e}Bob
     \u{200e}Bob           Ann\u{200f}
     Dee           Ann\u{200f}
+
+    """)
+}
+
+test "a wide letter takes two columns, and a combining accent none" with scenarios {
+  declared = """
+    # Drawn before the vote
+    lot: Bob > Zoe\u{308} > 佐々木 小次郎
+    ties: lot
+
+    candidate: 佐々木 小次郎
+    candidate: Zoe\u{308}
+    candidate: Bob
+
+    """
+  ballots = "佐々木 小次郎\n佐々木 小次郎>Bob\nBob\n> Bob >\nZoe\u{308} > > 佐々木 小次郎\n\n"
+  expect run_count(declared, ballots, "--cast 5 --cast 6 --each-withdrawn") == success("""
+    Ballots: 6 cast, 5 valid
+    Rejected: 1 blank (first on line 6)
+    Ties: lot
+    Lot: Bob > Zoe\u{308} > 佐々木 小次郎
+
+    Round 1: 5 active ballots in 4 piles, 3 to win
+      佐々木 小次郎  2
+      Zoe\u{308}            1
+      Bob            2
+      (exhausted)    0
+      (valid)        5
+    Eliminated: Zoe\u{308}
+      to 佐々木 小次郎  1
+
+    Round 2: 5 active ballots in 3 piles, 3 to win
+      佐々木 小次郎  3
+      Bob            2
+      (exhausted)    0
+      (valid)        5
+
+    Elected: 佐々木 小次郎
+
+    If withdrawn   Elected
+    佐々木 小次郎  Bob
+    Zoe\u{308}            佐々木 小次郎
+    Bob            佐々木 小次郎
 
     """)
 }

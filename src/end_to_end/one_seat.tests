@@ -2,8 +2,8 @@
 import random
 import server/scenarios { run_command }
 import ../main { example_report, with_tool }
-import ../ranking { Candidate }
 import ../model
+import ../ranking { Candidate }
 import ../samples
 import ../ties { Method }
 import ./helpers {
@@ -32,6 +32,121 @@ test "one seat is counted as it is without a seats line" with scenarios {
       Bob          4
       (exhausted)  0
       (valid)      7
+
+    Elected: Bob
+
+    """)
+}
+
+// Bob leads Cy in round 1, is behind in round 2, and ties in round 3.
+fn seesaw_ballots() -> Text {
+  ballots_of([
+    (9, "Ann"),
+    (6, "Bob > Cy"),
+    (5, "Cy > Bob"),
+    (1, "Dee > Bob"),
+    (2, "Dee"),
+    (2, "Eve > Cy"),
+  ])
+}
+
+test "backwards, a tie goes by the latest round that separates it" with scenarios {
+  declared = election_of(["Ann", "Bob", "Cy", "Dee", "Eve"], ties: "backwards")
+  expect run_count(declared, seesaw_ballots()) == success("""
+    Ballots: 25 cast, 25 valid
+    Ties: backwards
+    Lot: Ann > Bob > Cy > Dee > Eve
+
+    Round 1: 25 active ballots in 6 piles, 13 to win
+      Ann           9
+      Bob           6
+      Cy            5
+      Dee           3
+      Eve           2
+      (exhausted)   0
+      (valid)      25
+    Eliminated: Eve
+      to Cy  2
+
+    Round 2: 25 active ballots in 6 piles, 13 to win
+      Ann           9
+      Bob           6
+      Cy            7
+      Dee           3
+      (exhausted)   0
+      (valid)      25
+    Eliminated: Dee
+      to Bob       1
+      (exhausted)  2
+
+    Round 3: 23 active ballots in 5 piles, 12 to win
+      Ann           9
+      Bob           7
+      Cy            7
+      (exhausted)   2
+      (valid)      25
+    Tied: Bob = Cy, settled by round 2
+    Eliminated: Bob
+      to Cy        6
+      (exhausted)  1
+
+    Round 4: 22 active ballots in 2 piles, 12 to win
+      Ann           9
+      Cy           13
+      (exhausted)   3
+      (valid)      25
+
+    Elected: Cy
+
+    """)
+}
+
+test "forwards, the same tie goes by the earliest" with scenarios {
+  lot = "Eve > Dee > Cy > Bob > Ann"
+  declared = election_of(["Ann", "Bob", "Cy", "Dee", "Eve"], ties: "forwards", lot: lot)
+  expect run_count(declared, seesaw_ballots()) == success("""
+    Ballots: 25 cast, 25 valid
+    Ties: forwards
+    Lot: Eve > Dee > Cy > Bob > Ann
+
+    Round 1: 25 active ballots in 6 piles, 13 to win
+      Ann           9
+      Bob           6
+      Cy            5
+      Dee           3
+      Eve           2
+      (exhausted)   0
+      (valid)      25
+    Eliminated: Eve
+      to Cy  2
+
+    Round 2: 25 active ballots in 6 piles, 13 to win
+      Ann           9
+      Bob           6
+      Cy            7
+      Dee           3
+      (exhausted)   0
+      (valid)      25
+    Eliminated: Dee
+      to Bob       1
+      (exhausted)  2
+
+    Round 3: 23 active ballots in 5 piles, 12 to win
+      Ann           9
+      Bob           7
+      Cy            7
+      (exhausted)   2
+      (valid)      25
+    Tied: Cy = Bob, settled by round 1
+    Eliminated: Cy
+      to Bob       5
+      (exhausted)  2
+
+    Round 4: 21 active ballots in 2 piles, 11 to win
+      Ann           9
+      Bob          12
+      (exhausted)   4
+      (valid)      25
 
     Elected: Bob
 
@@ -99,6 +214,31 @@ test "--each-withdrawn lists who would win without each candidate" with scenario
 
       """)
   })
+}
+
+test "withdrawals mend no ballot, and can leave none active" with scenarios {
+  ballots = "Bob > Cy\nCy\nAnn = Bob\nBob > Ann > Bob\n"
+  options = "-w Cy --withdraw Bob -w Cy --each-withdrawn"
+  expect run_count(election_of(["Ann", "Bob", "Cy"]), ballots, options) == success("""
+    Ballots: 4 cast, 2 valid
+    Rejected: 1 with a candidate ranked twice (first on line 4)
+    Rejected: 1 with candidates ranked equally (first on line 3)
+    Ties: lot
+    Lot: Ann > Bob > Cy
+    Withdrawn: Bob
+    Withdrawn: Cy
+
+    Round 1: 0 active ballots in 0 piles, 1 to win
+      Ann          0
+      (exhausted)  2
+      (valid)      2
+
+    No winner: no ballot ranks a candidate who is standing
+
+    If withdrawn  Elected
+    Ann           (nobody)
+
+    """)
 }
 
 // Words the model's count as README.md does.

@@ -222,6 +222,17 @@ test "no ballot is counted twice because its file is named twice" with scenarios
   })
 }
 
+test "a file that's named twice is reported ahead of a later mistake" with scenarios {
+  with_tool(() => {
+    write_file("e", election_of(["Ann", "Bob", "Cy"]))
+    write_file("west", "")
+    write_file("north", "Ann\nAnn\n")
+    write_file("south", "Bo\n")
+    expect run_command("e west north west ./north south --cast 1")
+      == refusal(2, "./north: it's the same file as north, so its ballots would be counted twice")
+  })
+}
+
 test "two files that have the same ballots are both counted" with scenarios {
   with_branches(() => {
     write_file("north.txt", "Cy > Ann\nBob\n")

@@ -273,6 +273,182 @@ test "a ballot's value is cut again at each surplus" with scenarios {
     """)
 }
 
+// Dee's surplus leaves the first two ballots with Eve, at value 0. They're one pile once Fay is
+// out.
+test "ballots that are worth nothing still lose a later preference" with scenarios {
+  names: List<Text> = ["Ann", "Bob", "Cy", "Dee", "Eve", "Fay", "Gus", "Hal", "Ida"]
+  ballots = ballots_of([
+    (1, "Ann > Cy > Dee > Eve > Fay"),
+    (1, "Ann > Cy > Dee > Eve"),
+    (9, "Ann"),
+    (5, "Bob > Cy"),
+    (7, "Bob"),
+    (9, "Cy"),
+    (9, "Dee"),
+    (3, "Eve"),
+    (2, "Fay"),
+    (5, "Gus"),
+    (4, "Hal"),
+    (1, "Ida > Dee"),
+  ])
+  expect run_count(election_of(names, seats: 5), ballots) == success("""
+    Ballots: 56 cast, 56 valid
+    Seats: 5
+    Ties: lot
+    Lot: Ann > Bob > Cy > Dee > Eve > Fay > Gus > Hal > Ida
+
+    Round 1: 56 active ballots in 12 piles, 10 to win
+      Ann          11.00000
+      Bob          12.00000
+      Cy            9.00000
+      Dee           9.00000
+      Eve           3.00000
+      Fay           2.00000
+      Gus           5.00000
+      Hal           4.00000
+      Ida           1.00000
+      (exhausted)   0.00000
+      (rounding)    0.00000
+      (valid)      56.00000
+    Reached the quota: Bob
+    Reached the quota: Ann
+    Surplus: Bob, 2.00000 of 12.00000
+      to Cy        0.83330
+      (exhausted)  1.16662
+      (rounding)   0.00008
+
+    Round 2: 49 active ballots in 11 piles, 10 to win
+      Ann          11.00000
+      Bob          10.00000
+      Cy            9.83330
+      Dee           9.00000
+      Eve           3.00000
+      Fay           2.00000
+      Gus           5.00000
+      Hal           4.00000
+      Ida           1.00000
+      (exhausted)   1.16662
+      (rounding)    0.00008
+      (valid)      56.00000
+    Surplus: Ann, 1.00000 of 11.00000
+      to Cy        0.18180
+      (exhausted)  0.81810
+      (rounding)   0.00010
+
+    Round 3: 40 active ballots in 10 piles, 10 to win
+      Ann          10.00000
+      Bob          10.00000
+      Cy           10.01510
+      Dee           9.00000
+      Eve           3.00000
+      Fay           2.00000
+      Gus           5.00000
+      Hal           4.00000
+      Ida           1.00000
+      (exhausted)   1.98472
+      (rounding)    0.00018
+      (valid)      56.00000
+    Reached the quota: Cy
+    Surplus: Cy, 0.01510 of 10.01510
+      to Dee       0.00026
+      (exhausted)  0.01475
+      (rounding)   0.00009
+
+    Round 4: 26 active ballots in 8 piles, 10 to win
+      Ann          10.00000
+      Bob          10.00000
+      Cy           10.00000
+      Dee           9.00026
+      Eve           3.00000
+      Fay           2.00000
+      Gus           5.00000
+      Hal           4.00000
+      Ida           1.00000
+      (exhausted)   1.99947
+      (rounding)    0.00027
+      (valid)      56.00000
+    Eliminated: Ida
+      to Dee  1.00000
+
+    Round 5: 26 active ballots in 7 piles, 10 to win
+      Ann          10.00000
+      Bob          10.00000
+      Cy           10.00000
+      Dee          10.00026
+      Eve           3.00000
+      Fay           2.00000
+      Gus           5.00000
+      Hal           4.00000
+      (exhausted)   1.99947
+      (rounding)    0.00027
+      (valid)      56.00000
+    Reached the quota: Dee
+    Surplus: Dee, 0.00026 of 10.00026
+      (exhausted)  0.00020
+      (rounding)   0.00006
+
+    Round 6: 16 active ballots in 6 piles, 10 to win
+      Ann          10.00000
+      Bob          10.00000
+      Cy           10.00000
+      Dee          10.00000
+      Eve           3.00000
+      Fay           2.00000
+      Gus           5.00000
+      Hal           4.00000
+      (exhausted)   1.99967
+      (rounding)    0.00033
+      (valid)      56.00000
+    Eliminated: Fay
+      (exhausted)  2.00000
+
+    Round 7: 14 active ballots in 4 piles, 10 to win
+      Ann          10.00000
+      Bob          10.00000
+      Cy           10.00000
+      Dee          10.00000
+      Eve           3.00000
+      Gus           5.00000
+      Hal           4.00000
+      (exhausted)   3.99967
+      (rounding)    0.00033
+      (valid)      56.00000
+    Eliminated: Eve
+      (exhausted)  3.00000
+
+    Round 8: 9 active ballots in 2 piles, 10 to win
+      Ann          10.00000
+      Bob          10.00000
+      Cy           10.00000
+      Dee          10.00000
+      Gus           5.00000
+      Hal           4.00000
+      (exhausted)   6.99967
+      (rounding)    0.00033
+      (valid)      56.00000
+    Eliminated: Hal
+      (exhausted)  4.00000
+
+    Round 9: 5 active ballots in 1 pile, 10 to win
+      Ann          10.00000
+      Bob          10.00000
+      Cy           10.00000
+      Dee          10.00000
+      Gus           5.00000
+      (exhausted)  10.99967
+      (rounding)    0.00033
+      (valid)      56.00000
+    Elected without the quota: Gus
+
+    Elected: Bob
+    Elected: Ann
+    Elected: Cy
+    Elected: Dee
+    Elected: Gus
+
+    """)
+}
+
 test "winners who are level go by the lot, and one with no surplus keeps the ballots"
     with scenarios {
   declared = election_of(
