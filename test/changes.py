@@ -66,6 +66,18 @@ def check_replaced_files():
     assert run("north pause south", lambda: os.replace("north", "south")) == changed("north")
 
 
+def check_replaced_mistake():
+    """A file that's replaced while it's read is still read whole, so its mistake is reported."""
+    for name in ["typo", "other"]:
+        pathlib.Path(name).write_text("Ann\n" * 10_000_000 + "Sy\n")
+    count = start("typo", subprocess.DEVNULL)
+    while count.poll() is None:
+        os.link("typo", "kept")
+        os.replace("other", "typo")
+        os.replace("kept", "other")
+    assert finish(count) == (1, "", "pilecount: typo:10000001: \"Sy\" isn't a candidate\n")
+
+
 def check_every_change():
     """Each kind of change is made to a file that's given in each way."""
     north = pathlib.Path("north")
@@ -131,6 +143,7 @@ pathlib.Path("e").write_text("candidate: Ann\ncandidate: Bob\nties: lot\nlot: An
 os.mkfifo("pause")
 os.symlink("north", "link")
 check_replaced_files()
+check_replaced_mistake()
 check_every_change()
 check_every_opening()
 check_harmless_changes()

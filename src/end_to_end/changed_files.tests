@@ -98,6 +98,27 @@ test "whenever the ballots change, one version is counted whole, or the count sa
   })
 }
 
+// A write that comes before the opening or after the reading leaves just the mistake.
+test "a write during the reading is reported ahead of an unknown name" with scenarios {
+  with_branches(() => {
+    var results = List<CommandResult>()
+    for operation in 1..=20 {
+      write_file("typo", "Ann\nSy\n")
+      (result, rewrite) = sim.pause_at_file_operation(
+        operation,
+        1m,
+        () => run_command("e typo"),
+        _ => Change.added_to.apply("typo"),
+      )
+
+      if operation == 20 { expect rewrite is none }  // So no operation was left out.
+      results.push_unique(result)
+    }
+
+    expect results == [refusal(1, `typo:2: "Sy" isn't a candidate`), changed("typo")]
+  })
+}
+
 // Neither version has the declared number, so only the order of the checks decides.
 test "a file that changed is reported ahead of a wrong number" with scenarios {
   operation = each(1..=20)
