@@ -1,6 +1,6 @@
 // Why a count stops, with its message and its exit code.
 import io
-import ./election
+import ./election { Mistake }
 
 pub table Trouble | exit_code: u8 {
   bad_input       | 1
@@ -11,7 +11,7 @@ pub table Trouble | exit_code: u8 {
 
 pub data Failure { trouble: Trouble, message: Text }
 
-pub fn mistake_in(file: Str, mistake: election.Mistake) -> Failure {
+pub fn mistake_in(file: Str, mistake: Mistake) -> Failure {
   place = if mistake.line is some(line) { "{file}:{line}" } else { file }
   Failure { trouble: :bad_input, message: "{place}: {mistake.message}" }
 }

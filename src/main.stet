@@ -13,7 +13,7 @@ import ./reading
 import ./recount
 import ./report
 import ./seats
-import ./failure
+import ./failure { Failure, mistake_in, unreadable }
 import ./intake
 
 // Counts a ranked-choice election, and prints every round's votes and transfers.
@@ -38,8 +38,8 @@ Options is cli.Cli {
 fn read_election(file: cli.File) -> Election {
   election.parse(io.read_text(file.path())) catch e {
     fail match e {
-      Mistake(mistake) => failure.mistake_in(file.text(), mistake)
-      io.Error(error) => failure.unreadable(error)
+      Mistake(mistake) => mistake_in(file.text(), mistake)
+      io.Error(error) => unreadable(error)
     }
   }
 }
@@ -48,7 +48,7 @@ fn read_election(file: cli.File) -> Election {
 fn find_withdrawn(declared: Election, names: [Text]) -> List<Candidate> {
   var withdrawn = List<Candidate>()
   for name in names {
-    candidate = declared.find(name) else fail failure.Failure {
+    candidate = declared.find(name) else fail Failure {
       trouble: :bad_option,
       message: "--withdraw: {election.not_a_candidate(name)}",
     }
@@ -105,7 +105,10 @@ fn run(options: Options) {
 
   declared = read_election(options.election)
   withdrawn = find_withdrawn(declared, options.withdraw)
-  box = intake.read_ballots(options.ballots, declared.names, options.cast)
+  box = intake.read_ballots(options.ballots, declared.names, options.cast) catch io.Error(error) {
+    fail unreadable(error)
+  }
+
   file_names = options.ballots.map(file => "{system.unquoted_line(file.text())}")
   var text = report.heading(declared, box, file_names, withdrawn)
 
@@ -129,7 +132,7 @@ fn run(options: Options) {
   }
 
   io.with_stdout(print => print(text)) catch e {
-    fail failure.Failure { trouble: :output_lost, message: "the output is incomplete: {e}" }
+    fail Failure { trouble: :output_lost, message: "the output is incomplete: {e}" }
   }
 }
 

@@ -7,10 +7,9 @@ import ./ballots { BallotBox, Batch, Clerk, Roll }
 import ./census { Census }
 import ./section
 import ./separators
-import ./watch { Watch, version_of }
 
 // How much is given to a core at a time, from a file and from a stream.
-const stretch_bytes = 4 << 20
+pub const stretch_bytes = 4 << 20
 const stream_bytes = 1 << 20
 
 // One small file isn't worth sharing among the cores, but a run of them is. So those after the
@@ -26,89 +25,35 @@ const peek_bytes = 4096
 // It isn't part of the input, whose offsets and size count from after it.
 const byte_order_mark = "\u{feff}"
 
-spec fn size_without_mark(contents: [u8]) -> Int {
+pub spec fn size_without_mark(contents: [u8]) -> Int {
   contents.size - if contents.starts_with([0xef, 0xbb, 0xbf]) { 3 } else { 0 }
 }
 
-// Adds a file's ballots to those in a box, or standard input's if there's no path.
-pub fn read_ballots(path: Path?, roll: Roll, take box: BallotBox) -> Reading {
-  claim never uses files except [files.read]
-
-  // The box gains a file, with a ballot for each line in the census that was confirmed.
-  claim if succeeds {
-    result.box.follows(old box)
-      and result.box.cast == (old box).cast + result.seen.lines()
-      and Census.confirm(result.seen, cast: result.box.cast - (old box).cast) returned _
-  }
-
-  // The lines of a large file are confirmed for the whole of it, whatever was read.
-  claim before Census.confirm(_, size, _) {
-    every io.File.stat(opened) returned found {
-      every contents: List<u8> {
-        if found.kind is :file
-            and found.size > stretch_bytes
-            and found.size == contents.size
-            and io.holds(opened.name, contents) {
-          size == size_without_mark(contents)
-        }
-      }
-    }
-  }
-
-  file = if path is some(named) {
-    io.open(named)
-  } else {
-    io.open_stdin() else return read_stream(io.stdin(), roll, box, stream_bytes).confirmed()
-  }
-
-  version = version_of(file)
-  stat = file.stat()
-  if stat.kind is :file {
-    reading = read_unchanged(file, stat, roll, box)
-    Reading { ..reading, watch: Watch.new(path, file, version) }.confirmed()
-  } else {
-    read_stream(file.into_reader(), roll, box, stream_bytes).confirmed()
-  }
-}
-
 // A box whose last file is an input of `size` bytes, and the second count of that input's lines.
-pub data Reading {
-  box: BallotBox,
-  seen: Census,
-  size: Size,
-  watch: Watch? = none,  // There's none unless it was opened as a regular file.
-}
+pub data Reading { box: BallotBox, seen: Census, size: Size }
 
-fn Reading.confirmed(take self) -> Reading {
+// A file that was written to meanwhile could fail this check, so the caller rules that out first.
+pub fn Reading.confirmed(take self) -> Reading {
   @seen.confirm(@size, @box.files[@box.files.size - 1].cast)
   self
 }
 
-// Fails if the file changes meanwhile. What was read may then be a mix of two versions, so even a
-// mistake that was found in it isn't reported.
-fn read_unchanged(file: io.File, before: io.Stat, roll: Roll, take box: BallotBox) -> Reading {
+// Adds the ballots in a regular file, which had this size when it was opened, to those in a box.
+pub fn from_file(file: io.File, size: Int, roll: Roll, take box: BallotBox) -> Reading {
   claim if succeeds { result.box.follows(old box) }
 
-  reading = {
-    // A small file is read to its end, as those in /proc aren't the size that they say.
-    if before.size > stretch_bytes {
-      read_file(file, before.size, roll, box, stretch_bytes)
-    } else {
-      step = if box.files.is_empty() { stream_bytes } else { later_file_bytes }
-      read_stream(file.reader(), roll, box, step)
-    }
-  } catch e {
-    require_unchanged(file, before)
-    fail e
-  }
+  if size > stretch_bytes { return read_file(file, size, roll, box, stretch_bytes) }
 
-  require_unchanged(file, before)
-  reading
+  // A small file is read to its end, as those in /proc aren't the size that they say.
+  step = if box.files.is_empty() { stream_bytes } else { later_file_bytes }
+  read_stream(file.reader(), roll, box, step)
 }
 
-fn require_unchanged(file: io.File, before: io.Stat) {
-  now = file.stat()
-  if now.size != before.size or now.modified != before.modified { fail file.error(:changed) }
+// Does the same for a pipe, or any other input that has to be read in order.
+pub fn from_pipe(take reader: io.Reader, roll: Roll, take box: BallotBox) -> Reading {
+  claim if succeeds { result.box.follows(old box) }
+
+  read_stream(reader, roll, box, stream_bytes)
 }
 
 // Each core reads its own stretches.
@@ -142,6 +87,8 @@ fn read_file(
       stretch = Stretch { from, to: min(from + step, size), size }
       var seen = Census.new(from)
       batch = stretch.read(roll, (at, edit into) => {
+        // A short read means that the file was cut, which the intake reports as a change. This
+        // failure is only seen if the size and the time show none, so a second try may work.
         if file.read_at(start + at, edit into) < into.size { fail file.error(:busy) }
         seen.see(at, into, limit: stretch.to)
       })
