@@ -35,7 +35,7 @@ pub type Section {
   // Most piles are small. When a slot's count overflows, all but one of its ballots move here,
   // under their whole ranking. So no pile is only here, even once it has lost its later
   // preferences.
-  surplus: Map<List<u64>, Size> = Map(),
+  overflow: Map<List<u64>, Size> = Map(),
 }
   // No short ranking has two slots, and a search finds the one that it has.
   claim is_in_order(@slots, @displaced)
@@ -44,7 +44,7 @@ pub type Section {
 pub spec fn Section.ballots_with(self, later: u64) -> Int {
   (if later == ranking.empty { @alone } else { 0 })
     + ballots_in(@slots, later)
-    + (@surplus.get([@whole(later)]) else 0)
+    + (@overflow.get([@whole(later)]) else 0)
 }
 
 // Whether these could be the later preferences of a short ranking in this section.
@@ -65,7 +65,7 @@ pub fn Section.block_count(self) -> Int { @slots.size / block_slots }
 pub simd fn Section.ballots(self) -> Int {
   var total = @alone
   for slot in @slots { total += Int(slot & count_mask) }
-  for _, ballots in @surplus { total += ballots }
+  for _, ballots in @overflow { total += ballots }
   total
 }
 
@@ -79,7 +79,7 @@ pub inline fn Section.each_short(self, from_block: Size, to_block: Size, f: fn(u
 
   if from_block > 0 { return }
   if @alone > 0 { f(ranking.empty, @alone) }
-  for words, ballots in @surplus {
+  for words, ballots in @overflow {
     if words.size == 1 { f(@packing.after_first(words[0]), ballots) }
   }
 }
@@ -94,7 +94,7 @@ pub inline fn Section.each_long(self, from_block: Size, to_block: Size, f: fn([u
   }
 
   if from_block > 0 { return }
-  for words, ballots in @surplus {
+  for words, ballots in @overflow {
     if words.size > 1 { f(words, ballots) }
   }
 }
@@ -231,7 +231,7 @@ inline fn Section.count_in(edit self, probe: Probe, slot: u64, ballots: Size) {
     @put(probe, (slot & ~count_mask) | u64(total))
   } else {
     @put(probe, (slot & ~count_mask) | 1)
-    @add_surplus(slot, total - 1)
+    @add_overflow(slot, total - 1)
   }
 }
 
@@ -246,11 +246,11 @@ inline fn Section.put(edit self, probe: Probe, slot: u64) {
   if probe.is_away and probe.is_new { @displaced.push(probe.at) }
 }
 
-fn Section.add_surplus(edit self, slot: u64, ballots: Size) {
+fn Section.add_overflow(edit self, slot: u64, ballots: Size) {
   claim if key_of(slot) < 1 << 56 { @has_gained_one(old self, key_of(slot), ballots) }
 
   if is_long(slot) {
-    @surplus.get_or_insert(ranking.leading(@long_rankings[place_of(slot)..]), 0) += ballots
+    @overflow.get_or_insert(ranking.leading(@long_rankings[place_of(slot)..]), 0) += ballots
   } else {
     words = [@packing.with_first(@candidate, slot >> count_bits)]
     prove words[0] == @whole(key_of(slot))
@@ -260,7 +260,7 @@ fn Section.add_surplus(edit self, slot: u64, ballots: Size) {
       same_whole(@packing.width, u64(@candidate + 1), later, key_of(slot))
     }
 
-    @surplus.get_or_insert(words[..], 0) += ballots
+    @overflow.get_or_insert(words[..], 0) += ballots
   }
 }
 

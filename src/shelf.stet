@@ -8,9 +8,10 @@ import ./ranking { Candidate, Packing }
 import ./section { Section }
 
 // An entry has the preferences in a ranking's first word that follow its group's, above a count of
-// ballots. A larger pile has several entries.
-const count_bits = 8
-const max_count = (1 << count_bits) - 1
+// ballots. A larger pile has several entries. The count has one more bit than a slot's, since an
+// entry needs no flag for a long ranking.
+const entry_ballot_bits = 8
+const max_entry_ballots = (1 << entry_ballot_bits) - 1
 
 // This many entries are compared at once.
 const row_size = 32
@@ -93,21 +94,21 @@ pub simd fn Shelf.new(packing: Packing, section: Section) -> Shelf {
   Shelf { packing, groups, entries, tails, longer_tails }
 }
 
-inline fn entry_count(ballots: Size) -> Int { ballots.ceil_div(max_count) }
+inline fn entry_count(ballots: Size) -> Int { ballots.ceil_div(max_entry_ballots) }
 
 inline fn each_entry(fields: u64, ballots: Size, f: fn(u64)) {
   var left = ballots
-  while left > max_count {
-    f((fields <<% count_bits) | max_count)
-    left -= max_count
+  while left > max_entry_ballots {
+    f((fields <<% entry_ballot_bits) | max_entry_ballots)
+    left -= max_entry_ballots
   }
 
-  f((fields <<% count_bits) | u64(left))
+  f((fields <<% entry_ballot_bits) | u64(left))
 }
 
-inline fn fields_of(entry: u64) -> u64 { entry >> count_bits }
+inline fn fields_of(entry: u64) -> u64 { entry >> entry_ballot_bits }
 
-inline fn count_of(entry: u64) -> u64 { entry & max_count }
+inline fn count_of(entry: u64) -> u64 { entry & max_entry_ballots }
 
 // Where ballots have gone, with some of the candidates standing.
 pub type Destinations {

@@ -9,7 +9,7 @@ const prefetch_distance = 16
 spec fn Section.ballots_becoming(self, later: u64, leaver: Candidate) -> Int {
   (if later == ranking.empty { @alone } else { 0 })
     + struck_in(@packing, @slots, leaver, later)
-    + struck_in_surplus(@packing, @surplus.entry_list(), leaver, @whole(later))
+    + struck_in_overflow(@packing, @overflow.entry_list(), leaver, @whole(later))
 }
 
 spec fn struck_in(packing: Packing, piles: [u64], leaver: Candidate, later: u64) -> Int {
@@ -20,28 +20,28 @@ spec fn struck_in(packing: Packing, piles: [u64], leaver: Candidate, later: u64)
   })
 }
 
-spec fn struck_in_surplus(
+spec fn struck_in_overflow(
   packing: Packing,
-  surplus: [MapEntry<List<u64>, Size>],
+  overflow: [MapEntry<List<u64>, Size>],
   leaver: Candidate,
   word: u64,
 ) -> Int {
-  surplus.sum(entry => if packing.without(entry.key.first() else 0, leaver) == word {
+  overflow.sum(entry => if packing.without(entry.key.first() else 0, leaver) == word {
     entry.value
   } else {
     0
   })
 }
 
-spec fn has_only_short(surplus: Map<List<u64>, Size>) -> Bool {
-  every words, _ in surplus { words.size == 1 and not ranking.is_continued(words[0]) }
+spec fn has_only_short(overflow: Map<List<u64>, Size>) -> Bool {
+  every words, _ in overflow { words.size == 1 and not ranking.is_continued(words[0]) }
 }
 
 // Takes another candidate out of every ranking. The piles that had that candidate are rehashed, and
 // merge with any whose remaining preferences agree.
 pub fn Section.strike(edit self, leaver: Candidate) {
   // Each short ranking ends up with the ballots of just those that differed from it by that name.
-  spec is_all_short = are_short(old @slots) and has_only_short(old @surplus)
+  spec is_all_short = are_short(old @slots) and has_only_short(old @overflow)
   claim if is_all_short {
     every later: u64 {
       if @is_later(later) {
@@ -84,7 +84,7 @@ pub fn Section.strike(edit self, leaver: Candidate) {
   proof thinning(old @slots, old @displaced, @slots)
   @used -= short.size + long.size
   move_shortened(@long_rankings, @packing, edit long, edit short)
-  @strike_from_surplus(leaver)
+  @strike_from_overflow(leaver)
   @merge_all_short(edit short.items[..short.size])
   @merge_all_long(edit long.items[..long.size])
 
@@ -259,23 +259,23 @@ simd fn move_shortened(long_rankings: [u64], packing: Packing, edit long: Tray, 
   }
 }
 
-fn Section.strike_from_surplus(edit self, leaver: Candidate) {
-  claim if has_only_short(old @surplus) {
+fn Section.strike_from_overflow(edit self, leaver: Candidate) {
+  claim if has_only_short(old @overflow) {
     every word: u64 {
-      (@surplus.get([word]) else 0)
-        == struck_in_surplus(@packing, (old @surplus).entry_list(), leaver, word)
+      (@overflow.get([word]) else 0)
+        == struck_in_overflow(@packing, (old @overflow).entry_list(), leaver, word)
     }
   }
 
   var words = List<u64>()
-  unstruck = replace(edit @surplus, Map())
+  unstruck = replace(edit @overflow, Map())
   spec var done = 0
   for before, ballots in unstruck {
     invariant 0 <= done <= unstruck.size and _rest.entry_list() == unstruck.entry_list()[done..]
     invariant if has_only_short(unstruck) {
       every word: u64 {
-        (@surplus.get([word]) else 0)
-          == struck_in_surplus(@packing, unstruck.entry_list()[..done], leaver, word)
+        (@overflow.get([word]) else 0)
+          == struck_in_overflow(@packing, unstruck.entry_list()[..done], leaver, word)
       }
     }
 
@@ -283,6 +283,6 @@ fn Section.strike_from_surplus(edit self, leaver: Candidate) {
     words.clear()
     words.extend(before)
     _ = @packing.strike(edit words, leaver)
-    @surplus.get_or_insert(ranking.leading(words), 0) += ballots
+    @overflow.get_or_insert(ranking.leading(words), 0) += ballots
   }
 }
