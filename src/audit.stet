@@ -3,14 +3,14 @@
 // The piles can answer for a round until one of its candidates is struck from them. Each check
 // waits until then, when the most piles have merged, so it usually has few to look at.
 import ./count { Papers }
-import ./piles { Piles, Transfers }
+import ./piles { Piles, OneSeatTransfers }
 import ./ranking { Candidate }
-import ./tally { Tally }
+import ./tally { OneSeatTally }
 
-pub type Audit { piles: Piles, unchecked: List<Tally> }
+pub type Audit { piles: Piles, unchecked: List<OneSeatTally> }
 
-pub fn Audit.new(take piles: Piles, rounds: [Tally]) -> Audit {
-  var unchecked = List<Tally>()
+pub fn Audit.new(take piles: Piles, rounds: [OneSeatTally]) -> Audit {
+  var unchecked = List<OneSeatTally>()
   for round in rounds { unchecked.push_unique(round) }
   Audit { piles, unchecked }
 }
@@ -20,7 +20,7 @@ pub Audit is Papers {
   fn pile_count(self) -> Size { @piles.pile_count() }
   fn votes(self) -> List<Size> { @piles.votes() }
 
-  fn take_out(edit self, leaver: Candidate) -> Transfers {
+  fn take_out(edit self, leaver: Candidate) -> OneSeatTransfers {
     for round in @unchecked {
       if round.standing[leaver] { check(@piles, round) }
     }
@@ -35,6 +35,6 @@ pub fn Audit.finish(take self) {
   for round in @unchecked { check(@piles, round) }
 }
 
-fn check(piles: Piles, round: Tally) {
+fn check(piles: Piles, round: OneSeatTally) {
   if piles.votes_among(round.standing) != round.votes { panic("the piles don't match a recount") }
 }

@@ -7,8 +7,8 @@ import ./ties { TieRule }
 // have gone to the others.
 fn count_and_check(leaver: Candidate, received: List<Size>) {
   piles = samples.piles_of(3, [[0, 1], [0, 1], [1, 0], [1, 2], [2, 0], [2, 0]])
-  var round = Tally.new(6, [2, 2, 2])
-  round.remove(leaver, Transfers { received, exhausted: 0 })
+  var round = OneSeatTally.new(6, [2, 2, 2])
+  round.remove(leaver, OneSeatTransfers { received, exhausted: 0 })
   var audit = Audit.new(piles, [round])
   _ = count.run(edit audit, TieRule { method: :lot, lot: [0, 1, 2] })
   audit.finish()

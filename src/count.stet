@@ -1,13 +1,18 @@
-// The count: it eliminates the weakest candidate in each round, until one has a majority.
-import ./piles { Piles, Transfers }
+// The count for one seat. It eliminates the weakest candidate in each round, until one has a
+// majority.
+import ./piles { Piles, OneSeatTransfers }
 import ./ranking { Candidate }
-import ./tally { Tally }
+import ./tally { OneSeatTally }
 import ./ties { TieRule, Choice }
 
-pub data Elimination { weakest: Choice, transfers: Transfers }
+pub data Elimination { weakest: Choice, transfers: OneSeatTransfers }
 
 // The first two lists have an item for each round, and every round but the last has an elimination.
-pub data Count { tallies: List<Tally>, pile_counts: List<Size>, eliminations: List<Elimination> }
+pub data OneSeatCount {
+  tallies: List<OneSeatTally>,
+  pile_counts: List<Size>,
+  eliminations: List<Elimination>,
+}
 
 // The ballots that are being counted.
 pub trait Papers {
@@ -18,18 +23,18 @@ pub trait Papers {
   votes(self) -> List<Size>
 
   // Takes a candidate out of every ranking.
-  take_out(edit self, leaver: Candidate) -> Transfers
+  take_out(edit self, leaver: Candidate) -> OneSeatTransfers
 }
 
 pub Piles is Papers {
   fn valid(self) -> Size { @added }
   fn pile_count(self) -> Size { @size() }
   fn votes(self) -> List<Size> { @first_preferences() }
-  fn take_out(edit self, leaver: Candidate) -> Transfers { @strike(leaver) }
+  fn take_out(edit self, leaver: Candidate) -> OneSeatTransfers { @strike(leaver) }
 }
 
 // There's no winner only if no ballot was active to begin with.
-pub fn Count.winner(self) -> Candidate? {
+pub fn OneSeatCount.winner(self) -> Candidate? {
   claim if @tallies.last() is some(last) {
     match result {
       some(winner) => last.standing[winner] and 2 * last.votes[winner] > last.votes.sum()
@@ -41,7 +46,7 @@ pub fn Count.winner(self) -> Candidate? {
 }
 
 // All that's claimed of a count's rounds, whichever way its ballots were dealt.
-pub spec fn Count.keeps_the_rules(
+pub spec fn OneSeatCount.keeps_the_rules(
   self,
   valid: Size,
   rule: TieRule,
@@ -81,10 +86,10 @@ pub spec fn Count.keeps_the_rules(
 }
 
 // The withdrawn leave before the first round, so their votes never count in a tie.
-pub fn run<P: Papers>(edit piles: P, rule: TieRule, withdrawn: [Candidate] = []) -> Count {
+pub fn run<P: Papers>(edit piles: P, rule: TieRule, withdrawn: [Candidate] = []) -> OneSeatCount {
   claim result.keeps_the_rules((old piles).valid(), rule, withdrawn)
 
-  var tally = Tally.new(piles.valid(), piles.votes())
+  var tally = OneSeatTally.new(piles.valid(), piles.votes())
   if not rule.ranks_all(tally.votes.size) { panic("the lot doesn't have every candidate") }
   for at, leaver in withdrawn {
     invariant every earlier in withdrawn[..at] { is_out(tally, earlier) }
@@ -93,7 +98,7 @@ pub fn run<P: Papers>(edit piles: P, rule: TieRule, withdrawn: [Candidate] = [])
     tally.remove(leaver, piles.take_out(leaver))
   }
 
-  var tallies = List<Tally>(), pile_counts = List<Size>(), eliminations = List<Elimination>()
+  var tallies = List<OneSeatTally>(), pile_counts = List<Size>(), eliminations = List<Elimination>()
   spec first = tally
   loop {
     invariant tallies.size == eliminations.size
@@ -126,14 +131,14 @@ pub fn run<P: Papers>(edit piles: P, rule: TieRule, withdrawn: [Candidate] = [])
 
   // The tally has only followed the transfers, so this would notice a pile that had gone astray.
   if piles.votes() != tally.votes { panic("the piles don't match the last round") }
-  Count { tallies, pile_counts, eliminations }
+  OneSeatCount { tallies, pile_counts, eliminations }
 }
 
-spec fn is_out(round: Tally, candidate: Candidate) -> Bool {
+spec fn is_out(round: OneSeatTally, candidate: Candidate) -> Bool {
   round.standing.get(candidate) == false
 }
 
-spec fn is_fair(round: Tally, loser: Candidate) -> Bool {
+spec fn is_fair(round: OneSeatTally, loser: Candidate) -> Bool {
   round.standing.get(loser) == true and every rival, votes in round.votes {
     if round.standing[rival] {
       round.votes[loser] <= votes and 2 * votes <= round.votes.sum()
@@ -142,9 +147,9 @@ spec fn is_fair(round: Tally, loser: Candidate) -> Bool {
 }
 
 // Only the loser leaves, and exactly the loser's votes are passed on.
-spec fn leads_to(round: Tally, elimination: Elimination, next: Tally) -> Bool {
+spec fn leads_to(round: OneSeatTally, elimination: Elimination, next: OneSeatTally) -> Bool {
   loser = elimination.weakest.candidate
-  Transfers { received, exhausted } = elimination.transfers
+  OneSeatTransfers { received, exhausted } = elimination.transfers
   next.votes.size == round.votes.size
     and received.size == round.votes.size
     and is_out(next, loser)

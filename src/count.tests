@@ -7,12 +7,16 @@ import ./ties { Method }
 
 type CandidateCount = Int where 1 <= it <= 30
 
-fn count_of(ballots: [List<Candidate>], rule: TieRule, withdrawn: [Candidate] = []) -> Count {
+fn count_of(
+  ballots: [List<Candidate>],
+  rule: TieRule,
+  withdrawn: [Candidate] = [],
+) -> OneSeatCount {
   var piles = samples.piles_of(rule.lot.size, ballots)
   run(edit piles, rule, withdrawn)
 }
 
-fn Count.outcome(self) -> model.Outcome {
+fn OneSeatCount.outcome(self) -> model.Outcome {
   rounds = List.filled_by(@tallies.size, at => {
     var round = model.Round {
       votes: @tallies[at].votes.map(n => Int(n)),
@@ -124,14 +128,14 @@ test "a lot that leaves a candidate out stops the count" {
 }
 
 // Papers that report their votes truly, and their transfers as they're told.
-type Miscounted { piles: Piles, valid_ballots: Size, reported: Transfers }
+type Miscounted { piles: Piles, valid_ballots: Size, reported: OneSeatTransfers }
 
 Miscounted is Papers {
   fn valid(self) -> Size { @valid_ballots }
   fn pile_count(self) -> Size { @piles.size() }
   fn votes(self) -> List<Size> { @piles.first_preferences() }
 
-  fn take_out(edit self, leaver: Candidate) -> Transfers {
+  fn take_out(edit self, leaver: Candidate) -> OneSeatTransfers {
     _ = @piles.strike(leaver)
     @reported
   }
@@ -139,7 +143,12 @@ Miscounted is Papers {
 
 fn miscount(valid_ballots: Size, received: List<Size>) -> Candidate? {
   piles = samples.piles_of(3, [[0], [0], [1], [1], [2, 0]])
-  var papers = Miscounted { piles, valid_ballots, reported: Transfers { received, exhausted: 0 } }
+  var papers = Miscounted {
+    piles,
+    valid_ballots,
+    reported: OneSeatTransfers { received, exhausted: 0 },
+  }
+
   run(edit papers, TieRule { method: :lot, lot: [0, 1, 2] }).winner()
 }
 

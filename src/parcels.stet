@@ -36,7 +36,7 @@ pub type Parcels { packing: Packing, held: List<Map<Value, Section>> }
 pub data Holding { ballots: Size = 0, votes: Votes = 0 }
 
 // Where a holder's votes went: to each of the others, out of the count, or in the cuts.
-pub data Moves { received: List<Votes>, exhausted: Votes, rounding: Votes }
+pub data MultiSeatTransfers { received: List<Votes>, exhausted: Votes, rounding: Votes }
 
 // Every ballot begins with a value of 1.
 pub fn Parcels.new(take piles: Piles) -> Parcels {
@@ -93,7 +93,7 @@ pub fn Parcels.pass_over(edit self, leaver: Candidate) {
 pub fn Parcels.set_aside(edit self, winner: Candidate) { @held[winner].clear() }
 
 // Moves all of a holder's ballots to their next preferences, less the votes that the holder keeps.
-pub fn Parcels.move_on(edit self, holder: Candidate, kept: Votes) -> Moves {
+pub fn Parcels.move_on(edit self, holder: Candidate, kept: Votes) -> MultiSeatTransfers {
   leaving = replace(edit @held[holder], Map())
   votes = holding_of(leaving).votes
   (packing, candidate_count) = (@packing, @held.size)
@@ -119,5 +119,5 @@ pub fn Parcels.move_on(edit self, holder: Candidate, kept: Votes) -> Moves {
     })
   }
 
-  Moves { received, exhausted, rounding: lost - kept }
+  MultiSeatTransfers { received, exhausted, rounding: lost - kept }
 }

@@ -16,7 +16,7 @@ test "a surplus is shared among all the ballots, and the cuts are rounding" {
   var parcels = parcels_of(3, [[0, 1], [0, 1, 2], [0], [1, 0], [2]])
   parcels.pass_over(0)
   expect parcels.move_on(0, kept: 2)
-    == Moves { received: [0, 0.66666, 0], exhausted: 0.33333, rounding: 0.00001 }
+    == MultiSeatTransfers { received: [0, 0.66666, 0], exhausted: 0.33333, rounding: 0.00001 }
   expect parcels.holdings()
     == [Holding {}, Holding { ballots: 3, votes: 1.66666 }, Holding { ballots: 1, votes: 1 }]
 }
@@ -31,7 +31,7 @@ test "piles merge only if they have the same value" {
   expect parcels.pile_count() == 3
   parcels.pass_over(3)
   expect parcels.move_on(3, kept: 0)
-    == Moves { received: [0, 0, 0.5, 0], exhausted: 0, rounding: 0 }
+    == MultiSeatTransfers { received: [0, 0, 0.5, 0], exhausted: 0, rounding: 0 }
   expect parcels.pile_count() == 2
 }
 
@@ -49,7 +49,7 @@ test "ballots that are worth nothing are still held, and still move" {
   var parcels = parcels_of(3, [[0, 1, 2], [0, 1, 2]])
   parcels.pass_over(0)
   expect parcels.move_on(0, kept: 1.99999)
-    == Moves { received: [0, 0, 0], exhausted: 0, rounding: 0.00001 }
+    == MultiSeatTransfers { received: [0, 0, 0], exhausted: 0, rounding: 0.00001 }
   parcels.pass_over(1)
   _ = parcels.move_on(1, kept: 0)
   expect parcels.holdings()[2] == Holding { ballots: 2, votes: 0 }

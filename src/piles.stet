@@ -20,7 +20,7 @@ pub type Piles {
 }
 
 // Where a candidate's ballots went: to each of the others, or out of the count.
-pub data Transfers { received: List<Size>, exhausted: Size }
+pub data OneSeatTransfers { received: List<Size>, exhausted: Size }
 
 pub fn Piles.new(candidate_count: Size) -> Piles {
   require candidate_count > 0
@@ -83,7 +83,7 @@ simd fn share_out(piles: Piles, first: Candidate, is_standing: [Bool]) -> List<S
 
 // Takes a candidate out of every ranking. The piles that had the candidate are rehashed, and merge
 // with any whose remaining preferences agree. A pile with no preferences left is dropped.
-pub fn Piles.strike(edit self, candidate: Candidate) -> Transfers {
+pub fn Piles.strike(edit self, candidate: Candidate) -> OneSeatTransfers {
   require candidate < @sections.size
 
   leaving = replace(edit @sections[candidate], Section.new(@packing, candidate))
@@ -97,7 +97,7 @@ pub fn Piles.strike(edit self, candidate: Candidate) -> Transfers {
     }
   })
 
-  Transfers {
+  OneSeatTransfers {
     received: List.filled_by(candidate_count, to => {
       deals.sum(dealt => dealt.passed_on.packets[to].ballots)
     }),

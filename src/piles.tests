@@ -39,7 +39,7 @@ test "the piles hold the ballots that were added" (
 
 test "piles merge when their remaining preferences agree" {
   var piles = piles_of(3, [[0, 1], [2, 0, 1], [0, 2, 1], [2, 1], [2], [2]])
-  expect piles.strike(2) == Transfers { received: [1, 1, 0], exhausted: 2 }
+  expect piles.strike(2) == OneSeatTransfers { received: [1, 1, 0], exhausted: 2 }
   piles.check_holds([[0, 1], [0, 1], [0, 1], [1]])
 }
 
@@ -55,7 +55,7 @@ fn check_strikes(candidate_count: Size, take ballots: List<List<Candidate>>, see
   var remaining = ballots, rng = random.new(seed), piles = piles_of(candidate_count, remaining)
   for struck in rng.sample(samples.everyone(candidate_count), candidate_count) {
     moving = remaining.filter(ballot => ballot[0] == struck)
-    expect piles.strike(struck) == Transfers {
+    expect piles.strike(struck) == OneSeatTransfers {
       received: List.filled_by(candidate_count, to => moving.count(ballot => ballot.get(1) == to)),
       exhausted: moving.count(ballot => ballot.size == 1),
     }

@@ -1,31 +1,40 @@
-// Recounts without each candidate in turn. They all share one read-only copy of the piles, so no
-// ballot is read, packed or moved again.
+// Recounts for one seat, without each candidate in turn. They all share one read-only copy of the
+// piles, so no ballot is read, packed or moved again. Those for several seats are in seats.stet.
 //
 // They're done before the plain count, which moves the piles themselves and so can check them.
 import parallel
 import ./audit { Audit }
-import ./count { Count, Papers }
-import ./piles { Piles, Transfers }
+import ./count { OneSeatCount, Papers }
+import ./piles { Piles, OneSeatTransfers }
 import ./ranking { Candidate }
 import ./shelf { Destinations, Shelf }
-import ./tally { Tally }
+import ./tally { OneSeatTally }
 import ./ties { TieRule }
 
 // The rehearsal has all the cores to itself, so it deals the shelves in this many parts.
 const rehearsal_parts = 16
 
 // Only the last round is kept, but the claims are about the whole count.
-pub data Recount { without: Candidate, last_round: Tally, whole: ProofOnly<Count> }
+pub data OneSeatRecount {
+  without: Candidate,
+  last_round: OneSeatTally,
+  whole: ProofOnly<OneSeatCount>,
+}
 
 // Whether its last round is that of a count by the same rules, with one more candidate withdrawn.
-spec fn Recount.is_by_the_rules(self, valid: Size, rule: TieRule, withdrawn: [Candidate]) -> Bool {
+spec fn OneSeatRecount.is_by_the_rules(
+  self,
+  valid: Size,
+  rule: TieRule,
+  withdrawn: [Candidate],
+) -> Bool {
   @whole.keeps_the_rules(valid, rule, withdrawn + [@without])
     and @whole.tallies.last() == @last_round
 }
 
 // Whether there's such a recount for each candidate who hasn't withdrawn, and for nobody else.
 pub spec fn are_recounts(
-  recounts: [Recount],
+  recounts: [OneSeatRecount],
   valid: Size,
   rule: TieRule,
   withdrawn: [Candidate],
@@ -76,7 +85,7 @@ pub fn count_and_recount(
   take piles: Piles,
   rule: TieRule,
   withdrawn: [Candidate],
-) -> (Count, List<Recount>) {
+) -> (OneSeatCount, List<OneSeatRecount>) {
   claim result.0.keeps_the_rules((old piles).added, rule, withdrawn)
   claim are_recounts(result.1, (old piles).added, rule, withdrawn)
   claim Audit.finish returned _
@@ -94,7 +103,7 @@ fn Archive.recount_each(
   self,
   rule: TieRule,
   withdrawn: [Candidate],
-) -> (List<Tally>, List<Recount>) {
+) -> (List<OneSeatTally>, List<OneSeatRecount>) {
   claim are_recounts(result.1, @valid, rule, withdrawn)
 
   rehearsal = @count(rule, withdrawn, known: [], parts: rehearsal_parts).tallies
@@ -109,12 +118,16 @@ fn Archive.recount(
   rule: TieRule,
   withdrawn: [Candidate],
   without: Candidate,
-  known: [Tally],
-) -> Recount {
+  known: [OneSeatTally],
+) -> OneSeatRecount {
   claim result.without == without and result.is_by_the_rules(@valid, rule, withdrawn)
 
   whole = @count(rule, withdrawn + [without], known, parts: 1)
-  Recount { without, last_round: whole.tallies[whole.tallies.size - 1], whole: proof_only(whole) }
+  OneSeatRecount {
+    without,
+    last_round: whole.tallies[whole.tallies.size - 1],
+    whole: proof_only(whole),
+  }
 }
 
 // `known` may have any rounds of the same ballots.
@@ -122,9 +135,9 @@ fn Archive.count(
   self,
   rule: TieRule,
   withdrawn: [Candidate],
-  known: [Tally],
+  known: [OneSeatTally],
   parts: Size,
-) -> Count {
+) -> OneSeatCount {
   claim result.keeps_the_rules(@valid, rule, withdrawn)
 
   is_standing = List.filled(@shelves.size, true)
@@ -143,7 +156,7 @@ fn Archive.count(
 // The archive, as it looks to one recount.
 type View {
   archive: read Archive,
-  known: [Tally],
+  known: [OneSeatTally],
   parts: Size,
   is_standing: List<Bool>,
   votes: List<Size>,
@@ -158,7 +171,7 @@ View is Papers {
 
   fn votes(self) -> List<Size> { @votes }
 
-  fn take_out(edit self, leaver: Candidate) -> Transfers {
+  fn take_out(edit self, leaver: Candidate) -> OneSeatTransfers {
     @is_standing[leaver] = false
 
     // Votes depend only on who is standing. Most recounts come to the plain count's rounds, once
@@ -172,7 +185,7 @@ View is Papers {
 
     @votes[leaver] = 0
     received = List<Size>.filled_by(votes.size, each => votes[each] - @votes[each])
-    transfers = Transfers { received, exhausted: exhausted - @exhausted }
+    transfers = OneSeatTransfers { received, exhausted: exhausted - @exhausted }
     (@votes, @exhausted) = (votes, exhausted)
     transfers
   }

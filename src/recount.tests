@@ -10,14 +10,14 @@ test "recounts from the same piles don't disturb each other" (method: Method, se
   rule = drawn_rule(method, 17, seed)
   (_, recounts) = count_and_recount(samples.piles_of(17, ballots), rule, [16])
   expect recounts.map(recount => recount.without) == samples.everyone(16)
-  for Recount { without, last_round, .. } in recounts {
+  for OneSeatRecount { without, last_round, .. } in recounts {
     expected = model.count(ballots, method.name, rule.lot, [16, without])
     expect last_round.winner() == expected.winner
     expect last_round.votes.map(n => Int(n)) == expected.rounds.last()?.votes
   }
 }
 
-fn moving_count(take piles: Piles, rule: TieRule, withdrawn: [Candidate]) -> Count {
+fn moving_count(take piles: Piles, rule: TieRule, withdrawn: [Candidate]) -> OneSeatCount {
   var moving = piles
   count.run(edit moving, rule, withdrawn)
 }

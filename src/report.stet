@@ -1,15 +1,15 @@
 // Puts a count into words.
 import unicode
 import ./ballots { BallotBox, Flaw, Rejected }
-import ./count { Count, Elimination }
+import ./count { OneSeatCount, Elimination }
 import ./election { Election, is_direction_mark }
-import ./parcels { Moves, Votes }
-import ./piles { Transfers }
+import ./parcels { MultiSeatTransfers, Votes }
+import ./piles { OneSeatTransfers }
 import ./ranking { Candidate }
-import ./recount { Recount }
+import ./recount { OneSeatRecount }
 import ./seats
-import ./standings { Standings }
-import ./tally { Tally }
+import ./seats_tally { MultiSeatTally }
+import ./tally { OneSeatTally }
 import ./ties { Choice }
 
 const no_winner = "No winner: no ballot ranks a candidate who is standing"
@@ -43,7 +43,7 @@ pub fn heading(
   text
 }
 
-pub fn rounds(names: [Text], count: Count) -> Text {
+pub fn rounds(names: [Text], count: OneSeatCount) -> Text {
   var text = ""
   for at, tally in count.tallies {
     text.add(round_heading(at, tally.active(), count.pile_counts[at], tally.majority()))
@@ -57,12 +57,12 @@ pub fn rounds(names: [Text], count: Count) -> Text {
   text + "\n{verdict(names, count)}\n"
 }
 
-pub fn seats_rounds(names: [Text], count: seats.Count) -> Text {
+pub fn seats_rounds(names: [Text], count: seats.MultiSeatCount) -> Text {
   var text = ""
   for at, round in count.rounds {
-    standings = count.figures[at]
+    tally = count.figures[at]
     text.add(round_heading(at, round.active, round.pile_count, count.quota.to_int(:floor)))
-    text.add(standings_table(names, standings))
+    text.add(standings_table(names, tally))
     for winner in round.reached_quota { text.add("Reached the quota: {names[winner]}\n") }
     match round.step {
       :no_ballots => return text + "\n{no_winner}\n"
@@ -71,7 +71,7 @@ pub fn seats_rounds(names: [Text], count: seats.Count) -> Text {
         text.add("Elected without the quota: {names[winner]}\n")
       }
       :move_surplus(winner) => {
-        votes = standings.votes[winner.candidate]
+        votes = tally.votes[winner.candidate]
         text.add(tie_line(names, winner) + "Surplus: {names[winner.candidate]}, ")
         text.add("{(votes - count.quota).text().with_commas()} of {votes.text().with_commas()}\n")
       }
@@ -79,7 +79,7 @@ pub fn seats_rounds(names: [Text], count: seats.Count) -> Text {
         text.add(tie_line(names, loser) + "Eliminated: {names[loser.candidate]}\n")
     }
 
-    if round.moves is some(moves) { text.add(moves_table(names, moves)) }
+    if round.transfers is some(transfers) { text.add(moves_table(names, transfers)) }
   }
 
   text.add("\n")
@@ -89,7 +89,7 @@ pub fn seats_rounds(names: [Text], count: seats.Count) -> Text {
   text
 }
 
-pub fn recounts(names: [Text], results: [Recount]) -> Text {
+pub fn recounts(names: [Text], results: [OneSeatRecount]) -> Text {
   recounts_table(results.map(recount => {
     winners: List<Candidate> = if recount.last_round.winner() is some(winner) {
       [winner]
@@ -101,7 +101,7 @@ pub fn recounts(names: [Text], results: [Recount]) -> Text {
   }))
 }
 
-pub fn seats_recounts(names: [Text], results: [seats.Recount]) -> Text {
+pub fn seats_recounts(names: [Text], results: [seats.MultiSeatRecount]) -> Text {
   recounts_table(results.map(recount => recount_row(names, recount.without, recount.winners)))
 }
 
@@ -124,12 +124,12 @@ fn round_heading(at: Size, active: Int, pile_count: Size, to_win: Int) -> Text {
     + " in {counted(pile_count, "pile")}, {to_win.with_commas()} to win\n"
 }
 
-fn verdict(names: [Text], count: Count) -> Text {
+fn verdict(names: [Text], count: OneSeatCount) -> Text {
   winner = count.winner() else return no_winner
   "Elected: {names[winner]}"
 }
 
-fn votes_table(names: [Text], tally: Tally) -> Text {
+fn votes_table(names: [Text], tally: OneSeatTally) -> Text {
   var rows = List<(Text, Int)>()
   for candidate, votes in tally.votes {
     if tally.standing[candidate] { rows.push((names[candidate], votes)) }
@@ -138,16 +138,16 @@ fn votes_table(names: [Text], tally: Tally) -> Text {
   figures(rows + [("(exhausted)", tally.exhausted), ("(valid)", tally.valid)])
 }
 
-fn standings_table(names: [Text], standings: Standings) -> Text {
+fn standings_table(names: [Text], tally: MultiSeatTally) -> Text {
   var rows = List<(Text, Votes)>()
-  for candidate, votes in standings.votes {
-    if standings.standing[candidate] or standings.winners.has(candidate) {
+  for candidate, votes in tally.votes {
+    if tally.standing[candidate] or tally.winners.has(candidate) {
       rows.push((names[candidate], votes))
     }
   }
 
-  rows.push(("(exhausted)", standings.exhausted))
-  figures(rows + [("(rounding)", standings.rounding), ("(valid)", standings.valid)])
+  rows.push(("(exhausted)", tally.exhausted))
+  figures(rows + [("(rounding)", tally.rounding), ("(valid)", tally.valid)])
 }
 
 fn tie_line(names: [Text], choice: Choice) -> Text {
@@ -156,7 +156,7 @@ fn tie_line(names: [Text], choice: Choice) -> Text {
   "Tied: {choice.tied.map(candidate => names[candidate]).join(" = ")}, settled by {how}\n"
 }
 
-fn elimination(names: [Text], leaver: Candidate, transfers: Transfers) -> Text {
+fn elimination(names: [Text], leaver: Candidate, transfers: OneSeatTransfers) -> Text {
   var rows = List<(Text, Int)>()
   for candidate, ballots in transfers.received {
     if ballots > 0 { rows.push(("to {names[candidate]}", ballots)) }
@@ -166,14 +166,14 @@ fn elimination(names: [Text], leaver: Candidate, transfers: Transfers) -> Text {
   "Eliminated: {names[leaver]}\n{figures(rows)}"
 }
 
-fn moves_table(names: [Text], moves: Moves) -> Text {
+fn moves_table(names: [Text], transfers: MultiSeatTransfers) -> Text {
   var rows = List<(Text, Votes)>()
-  for candidate, votes in moves.received {
+  for candidate, votes in transfers.received {
     if votes > 0 { rows.push(("to {names[candidate]}", votes)) }
   }
 
-  if moves.exhausted > 0 { rows.push(("(exhausted)", moves.exhausted)) }
-  if moves.rounding > 0 { rows.push(("(rounding)", moves.rounding)) }
+  if transfers.exhausted > 0 { rows.push(("(exhausted)", transfers.exhausted)) }
+  if transfers.rounding > 0 { rows.push(("(rounding)", transfers.rounding)) }
   figures(rows)
 }
 

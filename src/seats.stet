@@ -1,10 +1,10 @@
 // The count for several seats, by transferable vote.
 import parallel
 import ./election { Seats }
-import ./parcels { Moves, Parcels, Votes }
+import ./parcels { MultiSeatTransfers, Parcels, Votes }
 import ./piles { Piles }
 import ./ranking { Candidate }
-import ./standings { Standings }
+import ./seats_tally { MultiSeatTally }
 import ./steps { Step }
 import ./ties { TieRule }
 
@@ -12,22 +12,22 @@ pub data Round {
   active: Size,  // ballots, as the round begins
   pile_count: Size,
   reached_quota: List<Candidate>,
-  then: ProofOnly<Standings>,  // once those are elected
+  then: ProofOnly<MultiSeatTally>,  // once those are elected
   step: Step,
-  moves: Moves?,  // in every round but the last
+  transfers: MultiSeatTransfers?,  // in every round but the last
 }
 
 // There are figures for each round, as it begins. The winners are in order of election.
-pub data Count {
+pub data MultiSeatCount {
   seats: Seats,
   quota: Votes,
-  figures: List<Standings>,
+  figures: List<MultiSeatTally>,
   rounds: List<Round>,
   winners: List<Candidate>,
 }
 
 // All that's claimed of a count's rounds, whichever way its ballots were dealt.
-pub spec fn Count.keeps_the_rules(
+pub spec fn MultiSeatCount.keeps_the_rules(
   self,
   valid: Size,
   rule: TieRule,
@@ -71,7 +71,7 @@ pub spec fn Count.keeps_the_rules(
 }
 
 // What mustn't go wrong with the result, whatever the steps are.
-spec fn Count.seats_the_right_people(self) -> Bool {
+spec fn MultiSeatCount.seats_the_right_people(self) -> Bool {
   first = @figures.first() else return false
   is_within_the_seats = @winners.size <= @seats and @winners.all_distinct(each => each)
   only_those_who_stood = every winner in @winners { first.standing.get(winner) == true }
@@ -90,7 +90,7 @@ spec fn Count.seats_the_right_people(self) -> Bool {
 
 spec fn Round.is_decided_by(
   self,
-  figures: [Standings],
+  figures: [MultiSeatTally],
   rule: TieRule,
   seats: Seats,
   quota: Votes,
@@ -102,16 +102,21 @@ spec fn Round.is_decided_by(
 }
 
 // A winner keeps just the quota, and a loser nothing.
-spec fn Round.leads_to(self, quota: Votes, next: Standings) -> Bool {
-  moves = @moves else return false
+spec fn Round.leads_to(self, quota: Votes, next: MultiSeatTally) -> Bool {
+  transfers = @transfers else return false
   match @step {
-    :move_surplus(winner) => @then.passes_on(winner.candidate, quota, moves, next)
-    :eliminate(loser) => @then.passes_on(loser.candidate, 0, moves, next)
+    :move_surplus(winner) => @then.passes_on(winner.candidate, quota, transfers, next)
+    :eliminate(loser) => @then.passes_on(loser.candidate, 0, transfers, next)
     :no_ballots | :seats_full | :elect_the_rest(_) => false
   }
 }
 
-pub fn run(take piles: Piles, rule: TieRule, seats: Seats, withdrawn: [Candidate] = []) -> Count {
+pub fn run(
+  take piles: Piles,
+  rule: TieRule,
+  seats: Seats,
+  withdrawn: [Candidate] = [],
+) -> MultiSeatCount {
   claim result.keeps_the_rules((old piles).added, rule, seats, withdrawn)
 
   valid = Votes(piles.added)
@@ -120,7 +125,7 @@ pub fn run(take piles: Piles, rule: TieRule, seats: Seats, withdrawn: [Candidate
   if not rule.ranks_all(now.votes.size) { panic("the lot doesn't have every candidate") }
 
   quota = steps.quota_for(now.votes.sum().to_int(:floor), seats)
-  var figures = List<Standings>(), rounds = List<Round>()
+  var figures = List<MultiSeatTally>(), rounds = List<Round>()
   spec first = now
   loop {
     invariant figures.size == rounds.size and (figures.get(0) else now) == first
@@ -157,17 +162,26 @@ pub fn run(take piles: Piles, rule: TieRule, seats: Seats, withdrawn: [Candidate
     proof steps.quotas_fit(now.votes, now.winners, quota)
     prove now.winners.size <= seats
     step = steps.next(figures, now, rule, seats, quota)
-    var moves: Moves? = none
+    var transfers: MultiSeatTransfers? = none
     match step {
       :no_ballots | :seats_full => {}
       :elect_the_rest(rest) => now.elect(rest)
-      :move_surplus(winner) => moves = move_on(edit held, edit now, winner.candidate, kept: quota)
-      :eliminate(loser) => moves = take_out(edit held, edit now, loser.candidate)
+      :move_surplus(winner) =>
+        transfers = move_on(edit held, edit now, winner.candidate, kept: quota)
+      :eliminate(loser) => transfers = take_out(edit held, edit now, loser.candidate)
     }
 
-    rounds.push(Round { active, pile_count, reached_quota, then: proof_only(then), step, moves })
-    if moves is none {
-      count = Count { seats, quota, figures, rounds, winners: now.winners }
+    rounds.push(Round {
+      active,
+      pile_count,
+      reached_quota,
+      then: proof_only(then),
+      step,
+      transfers,
+    })
+
+    if transfers is none {
+      count = MultiSeatCount { seats, quota, figures, rounds, winners: now.winners }
       prove count.seats_the_right_people()
       return count
     }
@@ -175,10 +189,14 @@ pub fn run(take piles: Piles, rule: TieRule, seats: Seats, withdrawn: [Candidate
 }
 
 // Only the winners are kept, but the claims are about the whole count.
-pub data Recount { without: Candidate, winners: List<Candidate>, whole: ProofOnly<Count> }
+pub data MultiSeatRecount {
+  without: Candidate,
+  winners: List<Candidate>,
+  whole: ProofOnly<MultiSeatCount>,
+}
 
 // Whether its winners are those of a count by the same rules, with one more candidate withdrawn.
-spec fn Recount.is_by_the_rules(
+spec fn MultiSeatRecount.is_by_the_rules(
   self,
   valid: Size,
   rule: TieRule,
@@ -190,7 +208,7 @@ spec fn Recount.is_by_the_rules(
 
 // Whether there's such a recount for each candidate who hasn't withdrawn, and for nobody else.
 pub spec fn are_recounts(
-  recounts: [Recount],
+  recounts: [MultiSeatRecount],
   valid: Size,
   rule: TieRule,
   seats: Seats,
@@ -209,7 +227,7 @@ pub fn recount_each(
   rule: TieRule,
   seats: Seats,
   withdrawn: [Candidate],
-) -> List<Recount> {
+) -> List<MultiSeatRecount> {
   claim are_recounts(result, piles.added, rule, seats, withdrawn)
 
   standing = rule.lot.filter(candidate => not withdrawn.has(candidate)).sorted()
@@ -224,42 +242,47 @@ fn recount(
   seats: Seats,
   withdrawn: [Candidate],
   without: Candidate,
-) -> Recount {
+) -> MultiSeatRecount {
   claim result.without == without and result.is_by_the_rules(piles.added, rule, seats, withdrawn)
 
   whole = run(piles, rule, seats, withdrawn + [without])
-  Recount { without, winners: whole.winners, whole: proof_only(whole) }
+  MultiSeatRecount { without, winners: whole.winners, whole: proof_only(whole) }
 }
 
 // The withdrawn leave before the first round, so they affect neither the quota nor a tie.
-fn first_round(edit held: Parcels, valid: Votes, withdrawn: [Candidate]) -> Standings {
+fn first_round(edit held: Parcels, valid: Votes, withdrawn: [Candidate]) -> MultiSeatTally {
   claim result.valid == valid and result.winners.is_empty()
   claim every each, stands in result.standing { stands == not withdrawn.has(each) }
 
-  var now = Standings.new(valid, held.holdings().map(holding => holding.votes))
+  var now = MultiSeatTally.new(valid, held.holdings().map(holding => holding.votes))
   for leaver in withdrawn { _ = take_out(edit held, edit now, leaver) }
 
   now
 }
 
-fn take_out(edit held: Parcels, edit now: Standings, leaver: Candidate) -> Moves {
+fn take_out(edit held: Parcels, edit now: MultiSeatTally, leaver: Candidate) -> MultiSeatTransfers {
   claim (old now).passes_on(leaver, 0, result, now)
 
   held.pass_over(leaver)
   move_on(edit held, edit now, leaver, kept: 0)
 }
 
-fn move_on(edit held: Parcels, edit now: Standings, holder: Candidate, kept: Votes) -> Moves {
+fn move_on(
+  edit held: Parcels,
+  edit now: MultiSeatTally,
+  holder: Candidate,
+  kept: Votes,
+) -> MultiSeatTransfers {
   claim (old now).passes_on(holder, kept, result, now)
 
-  moves = held.move_on(holder, kept)
-  now.move_on(holder, kept, moves)
-  moves
+  transfers = held.move_on(holder, kept)
+  now.move_on(holder, kept, transfers)
+  transfers
 }
 
 // Returns the active ballots. The figures have only followed the transfers, so this also checks
 // them against the piles.
-fn count_active(held: Parcels, now: Standings, quota: Votes) -> Size {
+fn count_active(held: Parcels, now: MultiSeatTally, quota: Votes) -> Size {
   holdings = held.holdings()
   for candidate, votes in now.votes {
     is_settled = not now.standing[candidate] and votes == quota

@@ -14,11 +14,11 @@ fn count_of(
   rule: TieRule,
   seats: Int,
   withdrawn: [Candidate] = [],
-) -> Count {
+) -> MultiSeatCount {
   run(samples.piles_of(rule.lot.size, ballots), rule, seats, withdrawn)
 }
 
-fn Count.outcome(self) -> model.SeatsOutcome {
+fn MultiSeatCount.outcome(self) -> model.SeatsOutcome {
   rounds = List.filled_by(@rounds.size, at => {
     (round, figures) = (@rounds[at], @figures[at])
     model.SeatsRound {
@@ -33,7 +33,8 @@ fn Count.outcome(self) -> model.SeatsOutcome {
       } else {
         none
       },
-      received: round.moves.map(moves => moves.received.map(votes => votes.units)) else [],
+      received: round.transfers.map(transfers => transfers.received.map(votes => votes.units))
+        else [],
     }
   })
 
@@ -137,7 +138,7 @@ test "recounts from the same piles don't disturb each other" (
   rule = drawn_rule(method, 17, seed)
   recounts = recount_each(samples.piles_of(17, ballots), rule, seats, [16])
   expect recounts.map(recount => recount.without) == samples.everyone(16)
-  for Recount { without, winners, .. } in recounts {
+  for MultiSeatRecount { without, winners, .. } in recounts {
     expect winners == model.fill_seats(ballots, seats, method.name, rule.lot, [16, without]).winners
   }
 }
@@ -163,8 +164,8 @@ test "voters who put one slate first win a seat for each quota that they have" (
 test "figures that add up, but aren't what the piles hold, stop the count" {
   sim.allow_panics(1)
   held = Parcels.new(samples.piles_of(2, [[0], [0], [1]]))
-  expect count_active(held, Standings.new(3, [2, 1]), quota: 2) == 3
+  expect count_active(held, MultiSeatTally.new(3, [2, 1]), quota: 2) == 3
   expect tasks.isolated(
-    () => count_active(held, Standings.new(3, [1, 2]), quota: 2)
+    () => count_active(held, MultiSeatTally.new(3, [1, 2]), quota: 2)
   ) fails tasks.StopReport { .. }
 }

@@ -2,7 +2,7 @@
 import ./election { Seats }
 import ./parcels { Votes }
 import ./ranking { Candidate }
-import ./standings { Standings }
+import ./seats_tally { MultiSeatTally }
 import ./ties { Choice, TieRule }
 
 // What follows the election of those who have the quota.
@@ -23,7 +23,7 @@ pub fn quota_for(active: Size, seats: Seats) -> Votes {
 }
 
 // Returns those who are standing and have the quota in the last of the rounds, strongest first.
-pub fn with_quota(rounds: [Standings], rule: TieRule, quota: Votes) -> List<Candidate> {
+pub fn with_quota(rounds: [MultiSeatTally], rule: TieRule, quota: Votes) -> List<Candidate> {
   require not rounds.is_empty()
   claim have_the_quota(rounds, rule, quota, result)
 
@@ -34,8 +34,8 @@ pub fn with_quota(rounds: [Standings], rule: TieRule, quota: Votes) -> List<Cand
 
 // `now` is the last of the rounds, once those who have the quota are elected.
 pub fn next(
-  rounds: [Standings],
-  now: Standings,
+  rounds: [MultiSeatTally],
+  now: MultiSeatTally,
   rule: TieRule,
   seats: Seats,
   quota: Votes,
@@ -59,7 +59,7 @@ pub fn next(
 }
 
 pub spec fn have_the_quota(
-  rounds: [Standings],
+  rounds: [MultiSeatTally],
   rule: TieRule,
   quota: Votes,
   winners: [Candidate],
@@ -72,8 +72,8 @@ pub spec fn have_the_quota(
 
 // Each step is taken only when none of those before it applies.
 pub spec fn is_next(
-  rounds: [Standings],
-  now: Standings,
+  rounds: [MultiSeatTally],
+  now: MultiSeatTally,
   rule: TieRule,
   seats: Seats,
   quota: Votes,
@@ -97,7 +97,7 @@ pub spec fn is_next(
 }
 
 spec fn is_choice(
-  rounds: [Standings],
+  rounds: [MultiSeatTally],
   rule: TieRule,
   end: ties.End,
   among: [Bool],

@@ -2,7 +2,7 @@ const by_lot = TieRule { method: :lot, lot: [3, 2, 1, 0] }
 
 // Returns who has the quota in a first round with these votes, and the step that follows.
 fn decide(votes: List<Votes>, seats: Int) -> (List<Candidate>, Step) {
-  first = Standings.new(votes.sum(), votes)
+  first = MultiSeatTally.new(votes.sum(), votes)
   quota = quota_for(first.valid.to_int(:floor), seats)
   winners = with_quota([first], by_lot, quota)
   var now = copy first

@@ -1,8 +1,8 @@
-// The figures of one round: who is standing, their votes, and the ballots that are exhausted.
-import ./piles { Transfers }
+// The figures of one round for one seat: who is standing, their votes, and the exhausted ballots.
+import ./piles { OneSeatTransfers }
 import ./ranking { Candidate }
 
-pub type Tally {
+pub type OneSeatTally {
   pub readonly valid: Size,
   pub readonly standing: List<Bool>,
   pub readonly votes: List<Size>,
@@ -14,12 +14,12 @@ pub type Tally {
   claim @votes.sum() + @exhausted == @valid
   claim every candidate, votes in @votes { @standing[candidate] or votes == 0 }
 
-pub fn Tally.new(valid: Size, first_preferences: [Size]) -> Tally {
+pub fn OneSeatTally.new(valid: Size, first_preferences: [Size]) -> OneSeatTally {
   claim result.valid == valid and result.votes == first_preferences and result.exhausted == 0
   claim every is_standing in result.standing { is_standing }
 
   if first_preferences.sum() != valid { panic("the piles don't add up to the valid ballots") }
-  Tally {
+  OneSeatTally {
     valid,
     standing: List.filled(first_preferences.size, true),
     votes: first_preferences.list(),
@@ -27,20 +27,20 @@ pub fn Tally.new(valid: Size, first_preferences: [Size]) -> Tally {
   }
 }
 
-pub fn Tally.active(self) -> Int {
+pub fn OneSeatTally.active(self) -> Int {
   claim result == @votes.sum()
 
   @valid - @exhausted
 }
 
 // Returns the fewest votes that are more than half of the active ballots.
-pub fn Tally.majority(self) -> Int {
+pub fn OneSeatTally.majority(self) -> Int {
   claim 2 * result > @votes.sum() and 2 * (result - 1) <= @votes.sum()
 
   @active() / 2 + 1
 }
 
-pub fn Tally.winner(self) -> Candidate? {
+pub fn OneSeatTally.winner(self) -> Candidate? {
   claim if result is some(winner) { @standing[winner] and 2 * @votes[winner] > @votes.sum() }
   claim if result is none {
     every votes in @votes { 2 * votes <= @votes.sum() }
@@ -51,7 +51,7 @@ pub fn Tally.winner(self) -> Candidate? {
 }
 
 // Takes a candidate out of the count, and passes on exactly the votes that the candidate had.
-pub fn Tally.remove(edit self, leaver: Candidate, transfers: Transfers) {
+pub fn OneSeatTally.remove(edit self, leaver: Candidate, transfers: OneSeatTransfers) {
   require leaver < @votes.size, transfers.received.size == @votes.size
   claim @valid == old @valid and @votes.size == (old @votes).size
   claim @exhausted == old @exhausted + transfers.exhausted

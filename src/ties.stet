@@ -1,7 +1,7 @@
 // Chooses the weakest or the strongest candidate. It sees only the rounds' votes and the declared
 // rule, so the order of the piles can't affect it.
 import ./ranking { Candidate }
-import ./tally { Tally }
+import ./tally { OneSeatTally }
 
 // Which earlier rounds are looked at to separate a tie, before it goes to the lot.
 pub type Method =
@@ -31,7 +31,7 @@ pub trait Figures {
   spec score_or_zero(self, candidate: Int) -> Int
 }
 
-pub Tally is Figures {
+pub OneSeatTally is Figures {
   fn score(self, candidate: Candidate) -> Int { @votes[candidate] }
   spec fn score_or_zero(self, candidate: Int) -> Int { @votes.get(candidate) else 0 }
 }
@@ -46,7 +46,7 @@ pub data Choice {
 }
 
 // Returns the weakest of those who are standing in the last of the rounds.
-pub fn weakest(rounds: [Tally], rule: TieRule) -> Choice {
+pub fn weakest(rounds: [OneSeatTally], rule: TieRule) -> Choice {
   require not rounds.is_empty()
 
   // Nobody is eliminated twice, or while a rival has fewer votes.
@@ -159,7 +159,7 @@ fn at_end<F: Figures>(candidates: [Candidate], round: F, end: End) -> List<Candi
   found
 }
 
-pub spec fn is_weakest(rounds: [Tally], rule: TieRule, loser: Candidate) -> Bool {
+pub spec fn is_weakest(rounds: [OneSeatTally], rule: TieRule, loser: Candidate) -> Bool {
   last = rounds.last() else return false
   is_chosen(rounds, rule, :weakest, last.standing, loser)
 }

@@ -1,6 +1,8 @@
-import ./piles { Transfers }
+import ./piles { OneSeatTransfers }
 
-fn rounds_of(votes: [List<Size>]) -> List<Tally> { votes.map(row => Tally.new(row.sum(), row)) }
+fn rounds_of(votes: [List<Size>]) -> List<OneSeatTally> {
+  votes.map(row => OneSeatTally.new(row.sum(), row))
+}
 
 test "without a tie, the rule makes no difference" {
   rule = TieRule { method: each(Method.all), lot: [0, 1, 2] }
@@ -26,8 +28,8 @@ test "a candidate who has escaped a tie isn't brought back by another round or t
 }
 
 test "a candidate with no votes goes out, but not one who is out already" {
-  var tally = Tally.new(2, [1, 0, 1, 0])
-  tally.remove(3, Transfers { received: [0, 0, 0, 0], exhausted: 0 })
+  var tally = OneSeatTally.new(2, [1, 0, 1, 0])
+  tally.remove(3, OneSeatTransfers { received: [0, 0, 0, 0], exhausted: 0 })
   expect weakest([tally], TieRule { method: each(Method.all), lot: [0, 1, 2, 3] }).candidate == 1
 }
 

@@ -1,10 +1,10 @@
 // The figures of one round for several seats: who is standing, who has won, and where the votes
 // are.
-import ./parcels { Moves, Votes }
+import ./parcels { MultiSeatTransfers, Votes }
 import ./ranking { Candidate }
 import ./ties { Figures }
 
-pub type Standings {
+pub type MultiSeatTally {
   pub readonly valid: Votes,
   pub readonly standing: List<Bool>,
   pub readonly winners: List<Candidate> = [],  // in order of election
@@ -24,24 +24,24 @@ pub type Standings {
   claim @winners.all_distinct(each => each)
   claim every winner in @winners { @standing.get(winner) == false }
 
-pub Standings is Figures {
+pub MultiSeatTally is Figures {
   fn score(self, candidate: Candidate) -> Int { @votes[candidate].units }
   spec fn score_or_zero(self, candidate: Int) -> Int { @votes.get(candidate)?.units else 0 }
 }
 
-pub fn Standings.new(valid: Votes, first_preferences: [Votes]) -> Standings {
+pub fn MultiSeatTally.new(valid: Votes, first_preferences: [Votes]) -> MultiSeatTally {
   claim result.valid == valid and result.votes == first_preferences and result.winners.is_empty()
   claim every stands in result.standing { stands }
 
   if first_preferences.sum() != valid { panic("the piles don't add up to the valid ballots") }
-  Standings {
+  MultiSeatTally {
     valid,
     standing: List.filled(first_preferences.size, true),
     votes: first_preferences.list(),
   }
 }
 
-pub fn Standings.elect(edit self, winners: [Candidate]) {
+pub fn MultiSeatTally.elect(edit self, winners: [Candidate]) {
   claim (old self).elects(winners, self)
 
   for winner in winners {
@@ -52,29 +52,34 @@ pub fn Standings.elect(edit self, winners: [Candidate]) {
 }
 
 // Passes on exactly the votes that a candidate had, less those that a winner keeps.
-pub fn Standings.move_on(edit self, holder: Candidate, kept: Votes, moves: Moves) {
-  require holder < @votes.size, moves.received.size == @votes.size
+pub fn MultiSeatTally.move_on(
+  edit self,
+  holder: Candidate,
+  kept: Votes,
+  transfers: MultiSeatTransfers,
+) {
+  require holder < @votes.size, transfers.received.size == @votes.size
   require kept == 0 or @winners.has(holder)
-  claim (old self).passes_on(holder, kept, moves, self)
+  claim (old self).passes_on(holder, kept, transfers, self)
 
-  if kept + moves.received.sum() + moves.exhausted + moves.rounding != @votes[holder] {
+  if kept + transfers.received.sum() + transfers.exhausted + transfers.rounding != @votes[holder] {
     panic("the transfers don't add up to the candidate's votes")
   }
 
   @standing[holder] = false
   @votes[holder] = kept
-  @exhausted += moves.exhausted
-  @rounding += moves.rounding
-  for candidate, votes in moves.received {
+  @exhausted += transfers.exhausted
+  @rounding += transfers.rounding
+  for candidate, votes in transfers.received {
     if votes > 0 and not @standing[candidate] { panic("votes went to someone who isn't standing") }
     @votes[candidate] += votes
   }
 }
 
-pub spec fn Standings.standing_count(self) -> Int { @standing.count(stands => stands) }
+pub spec fn MultiSeatTally.standing_count(self) -> Int { @standing.count(stands => stands) }
 
 // Whether `next` differs only in that these have won, and no longer stand.
-pub spec fn Standings.elects(self, winners: [Candidate], next: Standings) -> Bool {
+pub spec fn MultiSeatTally.elects(self, winners: [Candidate], next: MultiSeatTally) -> Bool {
   (next.valid, next.votes, next.exhausted, next.rounding) == (@valid, @votes, @exhausted, @rounding)
     and next.winners == @winners + winners
     and next.standing_count() == @standing_count() - winners.size
@@ -84,16 +89,16 @@ pub spec fn Standings.elects(self, winners: [Candidate], next: Standings) -> Boo
     }
 }
 
-// Whether the moves are the whole difference from `next`. They're exactly the votes that the holder
-// doesn't keep, and only those who are still standing get any.
-pub spec fn Standings.passes_on(
+// Whether the transfers are the whole difference from `next`. They're exactly the votes that the
+// holder doesn't keep, and only those who are still standing get any.
+pub spec fn MultiSeatTally.passes_on(
   self,
   holder: Candidate,
   kept: Votes,
-  moves: Moves,
-  next: Standings,
+  transfers: MultiSeatTransfers,
+  next: MultiSeatTally,
 ) -> Bool {
-  Moves { received, exhausted, rounding } = moves
+  MultiSeatTransfers { received, exhausted, rounding } = transfers
   (next.valid, next.winners, next.votes.size) == (@valid, @winners, @votes.size)
     and holder < @votes.size
     and received.size == @votes.size
