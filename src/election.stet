@@ -5,7 +5,7 @@
 //     candidate: Bo Chen
 //     ties: backwards
 //     lot: Bo Chen > Ann Lee
-import unicode
+import ./characters { quoted }
 import ./ranking { Candidate }
 import ./ties { Method, TieRule }
 
@@ -86,9 +86,9 @@ fn Draft.read(edit self, line: Int, text: Str) {
 fn parse_seats(text: Str) -> Seats? { Seats.of(try text.parse_digits(10)) }
 
 fn Draft.add_candidate(edit self, line: Int, name: Str) {
-  key = unicode.name_key(as_seen(name))
+  key = characters.lookalike_key(name)
   if key.is_empty() { fail Mistake { line, message: "the candidate has no name" } }
-  if name.chars.any(is_refused) {
+  if name.chars.any(characters.is_refused) {
     fail Mistake {
       line,
       message: "a name can't have >, = or a control character in it: {quoted(name)}",
@@ -101,19 +101,6 @@ fn Draft.add_candidate(edit self, line: Int, name: Str) {
 
   @names.push(name)
 }
-
-// Returns a name without its invisible characters, and with one ordinary space between its words.
-fn as_seen(name: Str) -> Text {
-  visible = unicode.split_where(name, unicode.is_default_ignorable).join("")
-  unicode.words(visible).join(" ")
-}
-
-fn is_refused(c: Char) -> Bool {
-  c is '>' | '=' or (c.is_unsafe_to_print() and not is_direction_mark(c))
-}
-
-// Hebrew and Arabic names often have one. It acts as an invisible letter, and overrides nothing.
-pub fn is_direction_mark(c: Char) -> Bool { c is '\u{200e}' | '\u{200f}' | '\u{61c}' }
 
 fn parse_lot(line: Int, text: Str, names: [Text]) -> List<Candidate> {
   claim if succeeds {
@@ -145,18 +132,3 @@ pub fn unknown_name(line: Int, name: [u8]) -> Mistake {
 }
 
 pub fn not_a_candidate(name: Str) -> Text { "{quoted(name)} isn't a candidate" }
-
-// A name in a message may look just like another, so what's hidden in it is written as its code.
-fn quoted(name: Str) -> Text {
-  var shown = ""
-  for c in name.chars {
-    if is_hidden(c) { shown.add("<U+{Int(c).hex(4).upper_ascii()}>") } else { shown.push_char(c) }
-  }
-
-  "\"{shown}\""
-}
-
-// Control characters are left to the log, though some of them count as spaces.
-fn is_hidden(c: Char) -> Bool {
-  unicode.is_default_ignorable(c) or (c.is_space() and c != ' ' and unicode.category(c) != :control)
-}

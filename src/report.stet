@@ -1,8 +1,8 @@
 // Puts a count into words.
-import unicode
 import ./ballots { BallotBox, Flaw, Rejected }
+import ./characters
 import ./count { OneSeatCount, Elimination }
-import ./election { Election, is_direction_mark }
+import ./election { Election }
 import ./parcels { MultiSeatTransfers, Votes }
 import ./piles { OneSeatTransfers }
 import ./ranking { Candidate }
@@ -186,7 +186,7 @@ fn figures<N: Shown>(rows: [(Text, N)]) -> Text {
 
 // `unicode.format_table` would leave the direction marks out of the names.
 fn two_columns(rows: [(Text, Text)]) -> Text {
-  widths = rows.map(((left, _)) => width_of(left))
+  widths = rows.map(((left, _)) => characters.width_of(left))
   widest = widths.max() else 0
   var text = ""
   for at, (left, right) in rows {
@@ -194,12 +194,6 @@ fn two_columns(rows: [(Text, Text)]) -> Text {
   }
 
   text
-}
-
-// `unicode.display_width` would give U+061C a column.
-fn width_of(cell: Str) -> Int {
-  if cell.is_ascii() { return cell.size }
-  unicode.display_width(unicode.split_where(cell, is_direction_mark).join(""))
 }
 
 fn counted(n: Int, noun: Str) -> Text { "{n.with_commas()} {noun}{if n == 1 { "" } else { "s" }}" }
