@@ -2,10 +2,10 @@
 //
 // A parcel is the piles that one candidate holds at one value. Each is a section of its own, so
 // piles merge just when their holders, their values and their later preferences agree.
-import parallel
-import ./piles { Piles, deal_out, min_shared_piles, receive }
+import ./piles { Piles, deal_out, receive }
 import ./ranking { Candidate, Packing }
 import ./section { Section }
+import ./sharing
 
 pub type Votes = Decimal(5) where it >= 0
 
@@ -61,10 +61,7 @@ pub fn Parcels.pile_count(self) -> Size {
 }
 
 // Returns what each candidate holds, added up from the piles themselves.
-pub fn Parcels.holdings(self) -> List<Holding> {
-  if @pile_count() < min_shared_piles { return @held.map(holding_of) }
-  parallel.map(@held, holding_of)
-}
+pub fn Parcels.holdings(self) -> List<Holding> { sharing.map(@held, @pile_count(), holding_of) }
 
 fn holding_of(parcels: Map<Value, Section>) -> Holding {
   var holding = Holding {}
@@ -80,12 +77,9 @@ fn holding_of(parcels: Map<Value, Section>) -> Holding {
 // Takes a candidate who no longer stands out of everyone's later preferences. The candidate's own
 // ballots stay where they are.
 pub fn Parcels.pass_over(edit self, leaver: Candidate) {
-  per_core = if @pile_count() < min_shared_piles { @held.size } else { 1 }
-  @held.parallel_chunks(per_core, (start, edit chunk) => {
-    for i, edit parcels in chunk {
-      if start + i == leaver { continue }
-      for _, edit parcel in parcels { parcel.strike(leaver) }
-    }
+  sharing.edit_each(edit @held, @pile_count(), (holder, edit parcels) => {
+    if holder == leaver { return }
+    for _, edit parcel in parcels { parcel.strike(leaver) }
   })
 }
 
@@ -109,13 +103,9 @@ pub fn Parcels.move_on(edit self, holder: Candidate, kept: Votes) -> MultiSeatTr
       lost += (old_value - value) * (dealt.passed_on.ballots() + dealt.exhausted)
     }
 
-    per_core = if parcel.pile_count() < min_shared_piles { candidate_count } else { 1 }
-    @held.parallel_chunks(per_core, (start, edit chunk) => {
-      for i, edit parcels in chunk {
-        to = start + i
-        if deals.all(dealt => dealt.passed_on.packets[to].ballots == 0) { continue }
-        receive(edit parcels.get_or_insert_by(value, () => Section.new(packing, to)), deals, to)
-      }
+    sharing.edit_each(edit @held, parcel.pile_count(), (to, edit parcels) => {
+      if deals.all(dealt => dealt.passed_on.packets[to].ballots == 0) { return }
+      receive(edit parcels.get_or_insert_by(value, () => Section.new(packing, to)), deals, to)
     })
   }
 

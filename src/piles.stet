@@ -6,12 +6,10 @@ import parallel
 import ./bundle { Bundle }
 import ./ranking { Candidate, Packing }
 import ./section { Growth, Section }
+import ./sharing
 
 // How many blocks of a section a core deals out at a time.
 const blocks_per_deal = 128
-
-// With fewer piles, a pass over the table takes less time than the other cores do to start.
-pub const min_shared_piles = 2000
 
 pub type Piles {
   pub readonly added: Size,  // how many ballots were ever added
@@ -46,8 +44,7 @@ pub fn Piles.add(edit self, more: Bundle, growth: Growth = section.usual_growth)
 
 // Returns how many ballots have each candidate first.
 pub fn Piles.first_preferences(self) -> List<Size> {
-  if @size() < min_shared_piles { return @sections.map(each => Size(each.ballots())) }
-  parallel.map(@sections, each => Size(each.ballots()))
+  sharing.map(@sections, @size(), each => Size(each.ballots()))
 }
 
 // Returns the votes that each candidate would have with only some standing. It moves nothing, and
@@ -89,12 +86,9 @@ pub fn Piles.strike(edit self, candidate: Candidate) -> OneSeatTransfers {
   leaving = replace(edit @sections[candidate], Section.new(@packing, candidate))
   candidate_count = @sections.size
   deals = deal_out(leaving, candidate, candidate_count)
-  per_core = if @size() < min_shared_piles { candidate_count } else { 1 }
-  @sections.parallel_chunks(per_core, (start, edit chunk) => {
-    for i, edit each in chunk {
-      if each.pile_count() > 0 { each.strike(candidate) }
-      receive(edit each, deals, start + i)
-    }
+  sharing.edit_each(edit @sections, @size(), (first, edit each) => {
+    if each.pile_count() > 0 { each.strike(candidate) }
+    receive(edit each, deals, first)
   })
 
   OneSeatTransfers {
