@@ -3,16 +3,10 @@ import ./ballots { BallotBox, Flaw, Rejected }
 import ./characters
 import ./count { OneSeatCount, Elimination }
 import ./election { Election }
-import ./parcels { MultiSeatTransfers, Votes }
-import ./piles { OneSeatTransfers }
 import ./ranking { Candidate }
 import ./recount { OneSeatRecount }
 import ./seats
-import ./seats_tally { MultiSeatTally }
-import ./tally { OneSeatTally }
 import ./ties { Choice }
-
-const no_winner = "No winner: no ballot ranks a candidate who is standing"
 
 pub fn heading(
   election: Election,
@@ -47,14 +41,17 @@ pub fn rounds(names: [Text], count: OneSeatCount) -> Text {
   var text = ""
   for at, tally in count.tallies {
     text.add(round_heading(at, tally.active(), count.pile_counts[at], tally.majority()))
-    text.add(votes_table(names, tally))
-    if count.eliminations.get(at) is some(Elimination { weakest, transfers }) {
-      text.add(tie_line(names, weakest))
-      text.add(elimination(names, weakest.candidate, transfers))
-    }
+    text.add(votes_table(names, tally.votes, each => tally.standing[each], [
+      ("(exhausted)", tally.exhausted),
+      ("(valid)", tally.valid),
+    ]))
+
+    Elimination { weakest, transfers } = count.eliminations.get(at) else continue
+    text.add(elimination(names, weakest))
+    text.add(transfers_table(names, transfers.received, [("(exhausted)", transfers.exhausted)]))
   }
 
-  text + "\n{verdict(names, count)}\n"
+  text + verdict(names, as_list(count.winner()), seat_count: 1)
 }
 
 pub fn seats_rounds(names: [Text], count: seats.MultiSeatCount) -> Text {
@@ -62,11 +59,15 @@ pub fn seats_rounds(names: [Text], count: seats.MultiSeatCount) -> Text {
   for at, round in count.rounds {
     tally = count.figures[at]
     text.add(round_heading(at, round.active, round.pile_count, count.quota.to_int(:floor)))
-    text.add(standings_table(names, tally))
+    text.add(votes_table(names, tally.votes, each => tally.is_in_the_count(each), [
+      ("(exhausted)", tally.exhausted),
+      ("(rounding)", tally.rounding),
+      ("(valid)", tally.valid),
+    ]))
+
     for winner in round.reached_quota { text.add("Reached the quota: {names[winner]}\n") }
     match round.step {
-      :no_ballots => return text + "\n{no_winner}\n"
-      :seats_full => {}
+      :no_ballots | :seats_full => {}
       :elect_the_rest(rest) => for winner in rest {
         text.add("Elected without the quota: {names[winner]}\n")
       }
@@ -75,29 +76,22 @@ pub fn seats_rounds(names: [Text], count: seats.MultiSeatCount) -> Text {
         text.add(tie_line(names, winner) + "Surplus: {names[winner.candidate]}, ")
         text.add("{(votes - count.quota).text().with_commas()} of {votes.text().with_commas()}\n")
       }
-      :eliminate(loser) =>
-        text.add(tie_line(names, loser) + "Eliminated: {names[loser.candidate]}\n")
+      :eliminate(loser) => text.add(elimination(names, loser))
     }
 
-    if round.transfers is some(transfers) { text.add(moves_table(names, transfers)) }
+    transfers = round.transfers else continue
+    text.add(transfers_table(names, transfers.received, [
+      ("(exhausted)", transfers.exhausted),
+      ("(rounding)", transfers.rounding),
+    ]))
   }
 
-  text.add("\n")
-  for winner in count.winners { text.add("Elected: {names[winner]}\n") }
-  unfilled = count.seats - count.winners.size
-  if unfilled > 0 { text.add("Unfilled seats: {unfilled.with_commas()}\n") }
-  text
+  text + verdict(names, count.winners, count.seats)
 }
 
 pub fn recounts(names: [Text], results: [OneSeatRecount]) -> Text {
   recounts_table(results.map(recount => {
-    winners: List<Candidate> = if recount.last_round.winner() is some(winner) {
-      [winner]
-    } else {
-      []
-    }
-
-    recount_row(names, recount.without, winners)
+    recount_row(names, recount.without, as_list(recount.last_round.winner()))
   }))
 }
 
@@ -124,30 +118,20 @@ fn round_heading(at: Size, active: Int, pile_count: Size, to_win: Int) -> Text {
     + " in {counted(pile_count, "pile")}, {to_win.with_commas()} to win\n"
 }
 
-fn verdict(names: [Text], count: OneSeatCount) -> Text {
-  winner = count.winner() else return no_winner
-  "Elected: {names[winner]}"
+fn as_list(winner: Candidate?) -> List<Candidate> {
+  if winner is some(one) { [one] } else { [] }
 }
 
-fn votes_table(names: [Text], tally: OneSeatTally) -> Text {
-  var rows = List<(Text, Int)>()
-  for candidate, votes in tally.votes {
-    if tally.standing[candidate] { rows.push((names[candidate], votes)) }
+fn verdict(names: [Text], winners: [Candidate], seat_count: Int) -> Text {
+  if winners.is_empty() {
+    return "\nNo winner: no ballot ranks a candidate who is standing\n"
   }
 
-  figures(rows + [("(exhausted)", tally.exhausted), ("(valid)", tally.valid)])
-}
-
-fn standings_table(names: [Text], tally: MultiSeatTally) -> Text {
-  var rows = List<(Text, Votes)>()
-  for candidate, votes in tally.votes {
-    if tally.standing[candidate] or tally.winners.has(candidate) {
-      rows.push((names[candidate], votes))
-    }
-  }
-
-  rows.push(("(exhausted)", tally.exhausted))
-  figures(rows + [("(rounding)", tally.rounding), ("(valid)", tally.valid)])
+  var text = "\n"
+  for winner in winners { text.add("Elected: {names[winner]}\n") }
+  unfilled = seat_count - winners.size
+  if unfilled > 0 { text.add("Unfilled seats: {unfilled.with_commas()}\n") }
+  text
 }
 
 fn tie_line(names: [Text], choice: Choice) -> Text {
@@ -156,29 +140,37 @@ fn tie_line(names: [Text], choice: Choice) -> Text {
   "Tied: {choice.tied.map(candidate => names[candidate]).join(" = ")}, settled by {how}\n"
 }
 
-fn elimination(names: [Text], leaver: Candidate, transfers: OneSeatTransfers) -> Text {
-  var rows = List<(Text, Int)>()
-  for candidate, ballots in transfers.received {
-    if ballots > 0 { rows.push(("to {names[candidate]}", ballots)) }
-  }
-
-  if transfers.exhausted > 0 { rows.push(("(exhausted)", transfers.exhausted)) }
-  "Eliminated: {names[leaver]}\n{figures(rows)}"
+fn elimination(names: [Text], loser: Choice) -> Text {
+  tie_line(names, loser) + "Eliminated: {names[loser.candidate]}\n"
 }
 
-fn moves_table(names: [Text], transfers: MultiSeatTransfers) -> Text {
-  var rows = List<(Text, Votes)>()
-  for candidate, votes in transfers.received {
+// The other rows follow the candidates'.
+fn votes_table<N: Number>(
+  names: [Text],
+  votes: [N],
+  is_listed: fn(Candidate) -> Bool,
+  others: [(Text, N)],
+) -> Text {
+  var rows = List<(Text, N)>()
+  for candidate, held in votes {
+    if is_listed(candidate) { rows.push((names[candidate], held)) }
+  }
+
+  number_table(rows + others)
+}
+
+// It leaves out any row that got nothing.
+fn transfers_table<N: Number>(names: [Text], received: [N], others: [(Text, N)]) -> Text {
+  var rows = List<(Text, N)>()
+  for candidate, votes in received {
     if votes > 0 { rows.push(("to {names[candidate]}", votes)) }
   }
 
-  if transfers.exhausted > 0 { rows.push(("(exhausted)", transfers.exhausted)) }
-  if transfers.rounding > 0 { rows.push(("(rounding)", transfers.rounding)) }
-  figures(rows)
+  number_table(rows + others.filter(((_, votes)) => votes > 0))
 }
 
 // The table is indented, and its numbers are aligned on the right.
-fn figures<N: Shown>(rows: [(Text, N)]) -> Text {
+fn number_table<N: Shown>(rows: [(Text, N)]) -> Text {
   cells = rows.map(((label, n)) => ("  {label}", "{n}".with_commas()))
   widest = cells.map(((_, number)) => number.size).max() else 0
   two_columns(cells.map(((label, number)) => (label, number.pad_start(widest))))

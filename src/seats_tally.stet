@@ -41,6 +41,11 @@ pub fn MultiSeatTally.new(valid: Votes, first_preferences: [Votes]) -> MultiSeat
   }
 }
 
+// Whether a candidate has neither withdrawn nor been eliminated.
+pub fn MultiSeatTally.is_in_the_count(self, candidate: Candidate) -> Bool {
+  @standing[candidate] or @winners.has(candidate)
+}
+
 pub fn MultiSeatTally.elect(edit self, winners: [Candidate]) {
   claim (old self).elects(winners, self)
 
