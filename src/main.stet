@@ -4,17 +4,13 @@
 import cli
 import io
 import system
-import ./ballots { BallotBox, Roll }
-import ./census { Census, Incomplete }
-import ./count
 import ./election { Election, Mistake }
-import ./ranking { Candidate }
-import ./reading
-import ./recount
-import ./report
-import ./seats
 import ./failure { Failure, mistake_in, unreadable }
 import ./intake
+import ./outcome
+import ./ranking { Candidate }
+import ./report
+import ./census
 
 // Counts a ranked-choice election, and prints every round's votes and transfers.
 data Options {
@@ -62,36 +58,11 @@ fn find_withdrawn(declared: Election, names: [Text]) -> List<Candidate> {
 // Nothing is printed until the count has finished and passed its checks.
 fn run(options: Options) {
   // The rounds that are reported add up to the valid ballots that were read, and keep the rules.
-  claim before report.rounds(_, reported) {
+  claim before report.body(_, reported) {
     last read_election returned election_read
       and last find_withdrawn returned leavers
       and last intake.read_ballots returned box_read
-      and reported.keeps_the_rules(box_read.piles.added, election_read.rule, leavers)
-  }
-
-  claim before report.recounts(_, reported) {
-    last read_election returned election_read
-      and last find_withdrawn returned leavers
-      and last intake.read_ballots returned box_read
-      and recount.are_recounts(reported, box_read.piles.added, election_read.rule, leavers)
-  }
-
-  claim before report.seats_rounds(_, reported) {
-    last read_election returned election_read
-      and last find_withdrawn returned leavers
-      and last intake.read_ballots returned box_read
-      and reported.keeps_the_rules(
-        box_read.piles.added, election_read.rule, election_read.seats, leavers,
-      )
-  }
-
-  claim before report.seats_recounts(_, reported) {
-    last read_election returned election_read
-      and last find_withdrawn returned leavers
-      and last intake.read_ballots returned box_read
-      and seats.are_recounts(
-        reported, box_read.piles.added, election_read.rule, election_read.seats, leavers,
-      )
+      and reported.keeps_the_rules(box_read.piles.added, election_read, leavers)
   }
 
   // With --cast, nothing is printed unless that many ballots were read, and none was cut short.
@@ -110,27 +81,9 @@ fn run(options: Options) {
   }
 
   file_names = options.ballots.map(file => "{system.unquoted_line(file.text())}")
-  var text = report.heading(declared, box, file_names, withdrawn)
-
-  var piles = box.into_piles()
-  if declared.seats > 1 {
-    // The recounts are done first, so that the count can use up the piles.
-    table = if options.each_withdrawn {
-      recounts = seats.recount_each(piles, declared.rule, declared.seats, withdrawn)
-      report.seats_recounts(declared.names, recounts)
-    } else {
-      ""
-    }
-
-    result = seats.run(take piles, declared.rule, declared.seats, withdrawn)
-    text.add(report.seats_rounds(declared.names, result) + table)
-  } else if options.each_withdrawn {
-    (result, recounts) = recount.count_and_recount(piles, declared.rule, withdrawn)
-    text.add(report.rounds(declared.names, result) + report.recounts(declared.names, recounts))
-  } else {
-    text.add(report.rounds(declared.names, count.run(edit piles, declared.rule, withdrawn)))
-  }
-
+  heading = report.heading(declared, box, file_names, withdrawn)
+  decided = outcome.decide(box.into_piles(), declared, withdrawn, options.each_withdrawn)
+  text = heading + report.body(declared.names, decided)
   io.with_stdout(print => print(text)) catch e {
     fail Failure { trouble: :output_lost, message: "the output is incomplete: {e}" }
   }

@@ -3,9 +3,9 @@ import ./ballots { BallotBox, Flaw, Rejected }
 import ./characters
 import ./count { OneSeatCount, Elimination }
 import ./election { Election }
+import ./outcome { Outcome }
 import ./ranking { Candidate }
-import ./recount { OneSeatRecount }
-import ./seats
+import ./seats { MultiSeatCount }
 import ./ties { Choice }
 
 pub fn heading(
@@ -37,7 +37,17 @@ pub fn heading(
   text
 }
 
-pub fn rounds(names: [Text], count: OneSeatCount) -> Text {
+// Returns all that follows the heading.
+pub fn body(names: [Text], outcome: Outcome) -> Text {
+  match outcome {
+    :one_seat(count, recounts) => one_seat_rounds(names, count)
+      + recounts_table(names, recounts, each => (each.without, as_list(each.last_round.winner())))
+    :multi_seat(count, recounts) => multi_seat_rounds(names, count)
+      + recounts_table(names, recounts, each => (each.without, each.winners))
+  }
+}
+
+fn one_seat_rounds(names: [Text], count: OneSeatCount) -> Text {
   var text = ""
   for at, tally in count.tallies {
     text.add(round_heading(at, tally.active(), count.pile_counts[at], tally.majority()))
@@ -54,7 +64,7 @@ pub fn rounds(names: [Text], count: OneSeatCount) -> Text {
   text + verdict(names, as_list(count.winner()), seat_count: 1)
 }
 
-pub fn seats_rounds(names: [Text], count: seats.MultiSeatCount) -> Text {
+fn multi_seat_rounds(names: [Text], count: MultiSeatCount) -> Text {
   var text = ""
   for at, round in count.rounds {
     tally = count.figures[at]
@@ -89,24 +99,20 @@ pub fn seats_rounds(names: [Text], count: seats.MultiSeatCount) -> Text {
   text + verdict(names, count.winners, count.seats)
 }
 
-pub fn recounts(names: [Text], results: [OneSeatRecount]) -> Text {
-  recounts_table(results.map(recount => {
-    recount_row(names, recount.without, as_list(recount.last_round.winner()))
-  }))
-}
+// `result_of` returns who withdrew from a recount, and who won it.
+fn recounts_table<R>(
+  names: [Text],
+  recounts: List<R>?,
+  result_of: fn(R) -> (Candidate, List<Candidate>),
+) -> Text {
+  all = recounts else return ""
+  var rows: List<(Text, Text)> = [("If withdrawn", "Elected")]
+  for (without, winners) in all.map(result_of) {
+    elected = winners.map(winner => names[winner]).join(" > ")
+    rows.push((names[without], if winners.is_empty() { "(nobody)" } else { elected }))
+  }
 
-pub fn seats_recounts(names: [Text], results: [seats.MultiSeatRecount]) -> Text {
-  recounts_table(results.map(recount => recount_row(names, recount.without, recount.winners)))
-}
-
-fn recounts_table(rows: [(Text, Text)]) -> Text {
-  titles: (Text, Text) = ("If withdrawn", "Elected")
-  "\n" + two_columns([titles] + rows)
-}
-
-fn recount_row(names: [Text], without: Candidate, winners: [Candidate]) -> (Text, Text) {
-  elected = winners.map(winner => names[winner]).join(" > ")
-  (names[without], if winners.is_empty() { "(nobody)" } else { elected })
+  "\n" + two_columns(rows)
 }
 
 fn cast_and_valid(cast: Size, valid: Size) -> Text {
