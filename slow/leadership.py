@@ -9,6 +9,7 @@ import sys
 
 sys.path.append(str(pathlib.Path(__file__).resolve().parent.parent / "test"))
 import by_hand
+import program
 
 BALLOT_COUNT = 8_000_000
 NAMES = ["Ana Li", "Ana Muñoz", "Ana Kowalczyk", "María García", "María Fernández", "María Ruiz",
@@ -48,8 +49,9 @@ def make_lines(valid):
 
 
 ballots = []
-by_hand.write_files(NAMES, make_lines(ballots))
-printed = by_hand.run()
+program.write_election(NAMES)
+program.write_ballots(make_lines(ballots))
+printed = program.timed_report("ballots.txt")
 assert printed.startswith(f"Ballots: {BALLOT_COUNT:,} cast, {len(ballots):,} valid\n")
 by_hand.check_count(NAMES, ballots, printed)
-by_hand.check_recounts(NAMES, ballots, by_hand.run("--each-withdrawn"))
+by_hand.check_recounts(NAMES, ballots, program.timed_report("ballots.txt", "--each-withdrawn"))

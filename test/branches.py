@@ -3,15 +3,12 @@
 
 Each file's figures are compared with what was put in it, and the rounds with those of one file.
 """
-import os
 import random
-import subprocess
-import time
 
-import by_hand
+import program
+import samples
 
-NAMES = [f"{first} {last}" for first in ["Ann", "Bo", "Christopher", "Zoë"]
-         for last in ["Lee", "Diaz", "Okoro", "Fitzgerald", "van der Berg"]]
+NAMES = samples.names(20)
 rng = random.Random(1)
 
 
@@ -41,16 +38,12 @@ def check_split(lines, cuts, rounds, *options):
     files = dict(zip(rng.sample(["-", *(f"branch-{n}" for n in range(1, len(parts)))], len(parts)),
                      parts))
     texts = {name: text_of(part, "--cast" in options).encode() for name, part in files.items()}
-    piped = texts.pop("-")
+    piped = texts.pop("-").decode()
     for name, text in texts.items():
         with open(name, "wb") as file:
             file.write(text)
 
-    start = time.monotonic()
-    command = [os.environ["PROGRAM"], "election.txt", *files, *options]
-    printed = subprocess.check_output(command, input=piped).decode()
-    print(f"{time.monotonic() - start:.2f} s for {len(files)} files", *options)
-
+    printed = program.timed_report(*files, *options, piped=piped)
     first = next(f"{part.index('') + 1} of {name}" for name, part in files.items() if "" in part)
     assert printed.splitlines() == [
         f"Ballots: {figures(lines)}",
@@ -61,9 +54,10 @@ def check_split(lines, cuts, rounds, *options):
 
 
 lines = list(make_lines())
+program.write_ballots(lines)
 for seats, options in [(1, []), (5, ["--cast", "800000", "-w", "Bo Lee", "--each-withdrawn"])]:
-    by_hand.write_files(NAMES, lines, f"seats: {seats}\nties: lot\nlot: {' > '.join(NAMES)}\n")
-    rounds = by_hand.run(*options).splitlines()[2:]
+    program.write_election(NAMES, seats, "lot")
+    rounds = program.timed_report("ballots.txt", *options).splitlines()[2:]
     check_split(lines, range(4000, len(lines), 4000), rounds, *options)
 
     # These are of every size: empty, read on one core, read as a stream and read in stretches.

@@ -1,16 +1,5 @@
 """For the scripts that compare the built program, $PROGRAM, with a count done by hand."""
-import os
 import re
-import subprocess
-import time
-
-
-def write_files(names, lines, rules=None):
-    with open("election.txt", "w", encoding="utf-8") as file:
-        file.writelines(f"candidate: {name}\n" for name in names)
-        file.write(rules or f"ties: backwards\nlot: {' > '.join(names)}\n")
-    with open("ballots.txt", "w", encoding="utf-8") as file:
-        file.writelines(line + "\n" for line in lines)
 
 
 def count(names, ballots, withdrawn):
@@ -41,14 +30,6 @@ def count(names, ballots, withdrawn):
         moves = [(f"to {name}", len(pile) - votes[name]) for name, pile in held.items()]
         moves.append(("(exhausted)", votes[loser] - sum(n for _, n in moves)))
         lines += [("Eliminated", loser), *(move for move in moves if move[1] > 0)]
-
-
-def run(*options, piped=None):
-    start = time.monotonic()
-    command = [os.environ["PROGRAM"], "election.txt", "-" if piped else "ballots.txt", *options]
-    printed = subprocess.check_output(command, input=piped, encoding="utf-8")
-    print(f"{time.monotonic() - start:.2f} s", *options)
-    return printed
 
 
 def figures_in(printed):

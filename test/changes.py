@@ -6,6 +6,8 @@ import shutil
 import subprocess
 import time
 
+import program
+
 BALLOTS = {"north": "Ann\nAnn\nBob\n", "south": "Bob\nBob\nBob\n"}
 
 
@@ -25,23 +27,13 @@ def each_opening(name):
                 yield file
 
 
-def start(arguments, stdin):
-    return subprocess.Popen([os.environ["PROGRAM"], "e", *arguments.split()], stdin=stdin,
-                            stdout=subprocess.PIPE, stderr=subprocess.PIPE, encoding="utf-8")
-
-
-def finish(count):
-    printed, message = count.communicate()
-    return count.returncode, printed, message
-
-
 def run(arguments, meanwhile=None, stdin=subprocess.DEVNULL):
     """Calls `meanwhile` when the count has come to the named pipe "pause", which has no ballots."""
-    count = start(arguments, stdin)
+    count = program.start(*arguments.split(), stdin=stdin)
     if meanwhile:
         with open("pause", "w"):
             meanwhile()
-    return finish(count)
+    return program.finish(count)
 
 
 def changed(name):
@@ -70,12 +62,12 @@ def check_replaced_mistake():
     """A file that's replaced while it's read is still read whole, so its mistake is reported."""
     for name in ["typo", "other"]:
         pathlib.Path(name).write_text("Ann\n" * 10_000_000 + "Sy\n")
-    count = start("typo", subprocess.DEVNULL)
+    count = program.start("typo")
     while count.poll() is None:
         os.link("typo", "kept")
         os.replace("other", "typo")
         os.replace("kept", "other")
-    assert finish(count) == (1, "", "pilecount: typo:10000001: \"Sy\" isn't a candidate\n")
+    assert program.finish(count) == (1, "", "pilecount: typo:10000001: \"Sy\" isn't a candidate\n")
 
 
 def check_every_change():
@@ -97,8 +89,7 @@ def check_every_opening():
     """However it's open, a file is counted from where it stands, as a pipe is, but never twice."""
     for stdin in each_opening("north"):
         rest = BALLOTS["north"][stdin.tell():]
-        piped = subprocess.check_output([os.environ["PROGRAM"], "e", "-", "south"], input=rest,
-                                        encoding="utf-8")
+        piped = program.report("-", "south", piped=rest)
         assert run("- south", stdin=stdin) == (0, piped, ""), stdin.mode
     for earlier, later in [("north", "-"), ("-", "north"), ("link", "-")]:
         for stdin in each_opening("north"):
@@ -127,19 +118,19 @@ def check_writable_input():
     for size in [40_000_000, 40_000_002]:
         pathlib.Path("big").write_text("Ann\n" * 10_000_000 + "Bob\n" * 10_000_001)
         with open("big", "r+") as stdin:
-            count = start("- pause", stdin)
+            count = program.start("-", "pause", stdin=stdin)
             while os.lseek(stdin.fileno(), 0, os.SEEK_CUR) == 0 and count.poll() is None:
                 time.sleep(0.001)
             stdin.truncate(size)
 
             # The pipe holds up a count that was too quick for the cut. Others never open it.
             with subprocess.Popen(["sh", "-c", ": > pause"]) as writer:
-                result = finish(count)
+                result = program.finish(count)
                 writer.kill()
             assert result == changed("standard input")
 
 
-pathlib.Path("e").write_text("candidate: Ann\ncandidate: Bob\nties: lot\nlot: Ann > Bob\n")
+program.write_election(["Ann", "Bob"], ties="lot")
 os.mkfifo("pause")
 os.symlink("north", "link")
 check_replaced_files()

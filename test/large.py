@@ -5,13 +5,13 @@ Everything that it prints is compared with a count that moves one ballot at a ti
 """
 import os
 import random
-import subprocess
 
 import by_hand
+import program
+import samples
 
 BALLOT_COUNT = 500_000
-NAMES = [f"{first} {last}" for first in ["Ann", "Bo", "Christopher", "Zoë"]
-         for last in ["Lee", "Diaz", "Okoro", "Nowak", "Fitzgerald", "van der Berg"]]
+NAMES = samples.names(24)
 
 
 def make_ballots():
@@ -31,24 +31,25 @@ def make_ballots():
 
 
 ballots = list(make_ballots())
-by_hand.write_files(NAMES, map(" > ".join, ballots))
-printed = by_hand.run()
+program.write_election(NAMES)
+program.write_ballots(map(" > ".join, ballots))
+printed = program.timed_report("ballots.txt")
 winner = by_hand.check_count(NAMES, ballots, printed)
-assert by_hand.run(piped="\ufeff" + "\r\n".join(map(">".join, ballots))) == printed
+from_windows = "\ufeff" + "\r\n".join(map(">".join, ballots))
+assert program.timed_report("-", piped=from_windows) == printed
 recount = by_hand.count(NAMES, ballots, [winner])
-assert by_hand.figures_in(by_hand.run("--withdraw", winner)) == recount
-by_hand.check_recounts(NAMES, ballots, by_hand.run("--each-withdrawn"))
+assert by_hand.figures_in(program.timed_report("ballots.txt", "--withdraw", winner)) == recount
+by_hand.check_recounts(NAMES, ballots, program.timed_report("ballots.txt", "--each-withdrawn"))
 
 # With --cast the report is the same, and ballots that have lost their end are refused.
 cast = ["--cast", str(BALLOT_COUNT)]
 with open("ballots.txt", "rb") as file:
     whole = file.read()
-assert by_hand.run(*cast) == printed
-assert by_hand.run(*cast, piped=whole.decode()) == printed
-for size, message in [(len(whole) - 1, b"cut short"),
-                      (whole.rindex(b"\n", 0, -1) + 1, b"expected 500000, found 499999")]:
+assert program.timed_report("ballots.txt", *cast) == printed
+assert program.timed_report("-", *cast, piped=whole.decode()) == printed
+for size, expected in [(len(whole) - 1, "cut short"),
+                       (whole.rindex(b"\n", 0, -1) + 1, "expected 500000, found 499999")]:
     os.truncate("ballots.txt", size)
-    for source, piped in [("ballots.txt", None), ("-", whole[:size])]:
-        command = [os.environ["PROGRAM"], "election.txt", source, *cast]
-        done = subprocess.run(command, input=piped, capture_output=True)
-        assert (done.returncode, done.stdout) == (1, b"") and message in done.stderr, done.stderr
+    for source, piped in [("ballots.txt", ""), ("-", whole[:size].decode())]:
+        code, printed, message = program.finish(program.start(source, *cast), piped)
+        assert (code, printed) == (1, "") and expected in message, message

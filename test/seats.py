@@ -3,12 +3,11 @@
 
 Everything that it prints is compared with a count that moves one ballot at a time.
 """
-import os
 import random
 import re
-import subprocess
 
-import by_hand
+import program
+import samples
 
 ONE = 100_000  # a whole vote, in units of the fifth decimal
 
@@ -111,13 +110,17 @@ def count(names, ballots, seats, method, lot, withdrawn):
 
 
 def write_files(names, ballots, seats, method, lot):
-    rules = f"seats: {seats}\nties: {method}\nlot: {' > '.join(lot)}\n"
-    by_hand.write_files(names, map(" > ".join, ballots), rules)
+    program.write_election(names, seats, method, lot)
+    program.write_ballots(map(" > ".join, ballots))
 
 
 def lines_in(printed):
     lines = printed[printed.index("Round 1:"):].splitlines()
     return [" ".join(line.split()) for line in lines if line]
+
+
+def winners_in(printed):
+    return re.findall("^Elected: (.+)", printed, re.M)
 
 
 def recount_lines(winners_without):
@@ -139,8 +142,7 @@ def check_close_elections():
         withdrawn = rng.sample(names, rng.choice([0, 0, 1, 2]))
         write_files(*election)
         options = ["--each-withdrawn", *(f"--withdraw={name}" for name in withdrawn)]
-        command = [os.environ["PROGRAM"], "election.txt", "ballots.txt", *options]
-        printed = subprocess.check_output(command, encoding="utf-8")
+        printed = program.report("ballots.txt", *options)
         recounts = {name: count(*election, withdrawn + [name])[1]
                     for name in names if name not in withdrawn}
         expected = count(*election, withdrawn)[0] + recount_lines(recounts)
@@ -155,8 +157,7 @@ def check_close_elections():
 def check_large_election():
     """Half of the 800,000 voters follow one of four slates, and the rest go their own way."""
     rng = random.Random(1)
-    names = [f"{first} {last}" for first in ["Ann", "Bo", "Christopher", "Zoë"]
-             for last in ["Lee", "Diaz", "Okoro", "Fitzgerald", "van der Berg"]]
+    names = samples.names(20)
     slates = rng.choices([rng.sample(names, len(names)) for _ in range(4)], [9, 5, 3, 1], k=400_000)
     lengths = [1, 2, 3, 3, 4, 5, 8, 13, 20]
     ballots = [tuple(slate[:rng.choice(lengths)]) for slate in slates]
@@ -165,12 +166,13 @@ def check_large_election():
     election = (names, ballots, 5, "backwards", names)
     write_files(*election)
     expected = count(*election, [])[0]
-    assert lines_in(by_hand.run("--cast", "800000")) == expected
+    assert lines_in(program.timed_report("ballots.txt", "--cast", "800000")) == expected
 
     # Twenty more counts by hand would take minutes, so the recounts are compared with --withdraw.
-    recounts = {name: re.findall("^Elected: (.+)", by_hand.run("--withdraw", name), re.M)
+    recounts = {name: winners_in(program.report("ballots.txt", "--withdraw", name))
                 for name in names}
-    assert lines_in(by_hand.run("--each-withdrawn")) == expected + recount_lines(recounts)
+    printed = program.timed_report("ballots.txt", "--each-withdrawn")
+    assert lines_in(printed) == expected + recount_lines(recounts)
 
 
 check_close_elections()

@@ -1,12 +1,10 @@
 #!/usr/bin/env python3
 """Times the built program, $PROGRAM, on voters who agree, against as many who rank at random."""
-import os
 import random
 import resource
 import string
-import subprocess
 
-import by_hand
+import program
 
 # Slates take up to about twice as long, since all of their ballots move at each surplus.
 MOST_TIMES_SLOWER = 4
@@ -28,16 +26,15 @@ def make_lines(count, names, slate, further):
 def seconds(file, options):
     """It's the processor's time, which other work on the machine affects least."""
     before = resource.getrusage(resource.RUSAGE_CHILDREN)
-    subprocess.check_output([os.environ["PROGRAM"], "election.txt", file, *options])
+    program.report(file, *options)
     after = resource.getrusage(resource.RUSAGE_CHILDREN)
     return after.ru_utime + after.ru_stime - before.ru_utime - before.ru_stime
 
 
 def check_speed(names, lines, seats, *options):
-    rules = f"seats: {seats}\nties: lot\nlot: {' > '.join(names)}\n"
-    by_hand.write_files(names, make_lines(len(lines), names, "", lines[0].count(">") + 1), rules)
-    os.replace("ballots.txt", "random.txt")
-    by_hand.write_files(names, lines, rules)
+    program.write_election(names, seats, "lot")
+    program.write_ballots(make_lines(len(lines), names, "", lines[0].count(">") + 1), "random.txt")
+    program.write_ballots(lines)
     runs = [(seconds("ballots.txt", options), seconds("random.txt", options)) for _ in range(3)]
     taken, usual = map(min, zip(*runs))
     print(f"{taken:.2f} s against {usual:.2f} s for {len(lines):,} such as {lines[0]},",

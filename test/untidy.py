@@ -7,6 +7,7 @@ reach each way of reading and packing. Everything is compared with a count done 
 import random
 
 import by_hand
+import program
 
 FILE_BYTES = 9 << 20
 FLAWS = ["blank", "with a candidate ranked twice", "with candidates ranked equally"]
@@ -37,14 +38,15 @@ for candidate_count in [7, 15, 40, 127, 130]:
     names = [f"Candidate {number} for the leadership" for number in range(candidate_count)]
     ballots, rejected = [], {flaw: [] for flaw in FLAWS}
     lines = make_lines(names, ballots, rejected)
-    by_hand.write_files(names, lines)
-    printed = by_hand.run()
+    program.write_election(names)
+    program.write_ballots(lines)
+    printed = program.timed_report("ballots.txt")
     assert printed.splitlines()[:4] == [
         f"Ballots: {len(lines):,} cast, {len(ballots):,} valid",
         *(f"Rejected: {len(at):,} {flaw} (first on line {at[0]})" for flaw, at in rejected.items()),
     ]
     by_hand.check_count(names, ballots, printed)
-    assert by_hand.run(piped="\n".join(lines) + "\n") == printed
-    recounted = by_hand.run("--each-withdrawn")
+    assert program.timed_report("-", piped="\n".join(lines) + "\n") == printed
+    recounted = program.timed_report("ballots.txt", "--each-withdrawn")
     assert recounted.startswith(printed)
     by_hand.check_recounts(names, ballots, recounted)
