@@ -8,7 +8,7 @@ import random
 import sys
 
 sys.path.append(str(pathlib.Path(__file__).resolve().parent.parent / "test"))
-import by_hand
+import one_seat
 import program
 
 BALLOT_COUNT = 8_000_000
@@ -53,5 +53,5 @@ program.write_election(NAMES)
 program.write_ballots(make_lines(ballots))
 printed = program.timed_report("ballots.txt")
 assert printed.startswith(f"Ballots: {BALLOT_COUNT:,} cast, {len(ballots):,} valid\n")
-by_hand.check_count(NAMES, ballots, printed)
-by_hand.check_recounts(NAMES, ballots, program.timed_report("ballots.txt", "--each-withdrawn"))
+one_seat.check_count(NAMES, ballots, printed)
+one_seat.check_recounts(NAMES, ballots, program.timed_report("ballots.txt", "--each-withdrawn"))

@@ -7,6 +7,7 @@ import os
 import random
 
 import by_hand
+import one_seat
 import program
 import samples
 
@@ -34,12 +35,12 @@ ballots = list(make_ballots())
 program.write_election(NAMES)
 program.write_ballots(map(" > ".join, ballots))
 printed = program.timed_report("ballots.txt")
-winner = by_hand.check_count(NAMES, ballots, printed)
+winner = one_seat.check_count(NAMES, ballots, printed)
 from_windows = "\ufeff" + "\r\n".join(map(">".join, ballots))
 assert program.timed_report("-", piped=from_windows) == printed
-recount = by_hand.count(NAMES, ballots, [winner])
-assert by_hand.figures_in(program.timed_report("ballots.txt", "--withdraw", winner)) == recount
-by_hand.check_recounts(NAMES, ballots, program.timed_report("ballots.txt", "--each-withdrawn"))
+recount = by_hand.count_one_seat(NAMES, ballots, [winner])
+assert one_seat.figures_in(program.timed_report("ballots.txt", "--withdraw", winner)) == recount
+one_seat.check_recounts(NAMES, ballots, program.timed_report("ballots.txt", "--each-withdrawn"))
 
 # With --cast the report is the same, and ballots that have lost their end are refused.
 cast = ["--cast", str(BALLOT_COUNT)]

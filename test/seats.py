@@ -6,107 +6,9 @@ Everything that it prints is compared with a count that moves one ballot at a ti
 import random
 import re
 
+import by_hand
 import program
 import samples
-
-ONE = 100_000  # a whole vote, in units of the fifth decimal
-
-
-def shown(units):
-    return f"{units // ONE:,}.{units % ONE:05}"
-
-
-def counted(n, noun):
-    return f"{n:,} {noun}" + "s" * (n != 1)
-
-
-def count(names, ballots, seats, method, lot, withdrawn):
-    """Returns the report's lines from the first round on, with no padding, and the winners."""
-    standing = [name for name in names if name not in withdrawn]
-    held = {name: [] for name in standing}
-    kept, winners, history, lines = {}, [], [], []
-    lost = {"(exhausted)": 0, "(rounding)": 0}
-
-    def deal(valued_ballots):
-        moves = {**{f"to {name}": 0 for name in standing}, "(exhausted)": 0}
-        for ballot, value in valued_ballots:
-            to = next((name for name in ballot if name in standing), None)
-            if to:
-                held[to].append((ballot, value))
-            moves[f"to {to}" if to else "(exhausted)"] += value
-        lost["(exhausted)"] += moves["(exhausted)"]
-        return moves
-
-    def looked_at():
-        earlier = list(range(len(history) - 1))
-        return [len(earlier)] + {"backwards": earlier[::-1], "forwards": earlier, "lot": []}[method]
-
-    def strongest_first(some):
-        return sorted(some, key=lambda name: (
-            [-history[at][name] for at in looked_at()], lot.index(name)))
-
-    def tie_lines(chosen, among):
-        tied = [name for name in lot if name in among and votes[name] == votes[chosen]]
-        if len(tied) == 1:
-            return []
-        left, how = tied, "the lot"
-        for at in looked_at():
-            left = [name for name in left if history[at][name] == history[at][chosen]]
-            if len(left) == 1:
-                how = f"round {at + 1}"
-                break
-        return [f"Tied: {' = '.join(tied)}, settled by {how}"]
-
-    deal((ballot, ONE) for ballot in ballots)
-    quota = (sum(map(len, held.values())) // (seats + 1) + 1) * ONE
-    while True:
-        votes = {name: kept.get(name) or sum(value for _, value in held[name])
-                 for name in names if name in standing or name in winners}
-        history.append(votes)
-        assert sum(votes.values()) + sum(lost.values()) == len(ballots) * ONE
-        active, stands = sum(map(len, held.values())), set(standing).__contains__
-        piles = sum(len({(value, *filter(stands, ballot)) for ballot, value in set(its_ballots)})
-                    for its_ballots in held.values())
-        lines.append(f"Round {len(history)}: {counted(active, 'active ballot')}"
-                     f" in {counted(piles, 'pile')}, {quota // ONE:,} to win")
-        rows = {**votes, **lost, "(valid)": len(ballots) * ONE}
-        lines += [f"{label} {shown(units)}" for label, units in rows.items()]
-        if len(history) == 1 and active == 0:
-            return lines + ["No winner: no ballot ranks a candidate who is standing"], []
-
-        for name in strongest_first(name for name in standing if votes[name] >= quota):
-            lines.append(f"Reached the quota: {name}")
-            winners.append(name)
-            standing.remove(name)
-            if votes[name] == quota:
-                kept[name] = quota
-                del held[name]
-        if len(winners) == seats:
-            break
-        if len(standing) <= seats - len(winners):
-            for name in strongest_first(standing):
-                lines.append(f"Elected without the quota: {name}")
-                winners.append(name)
-            break
-
-        if over := [name for name in winners if votes[name] > quota]:
-            name = strongest_first(over)[0]
-            surplus, kept[name] = votes[name] - quota, quota
-            lines += tie_lines(name, over)
-            lines.append(f"Surplus: {name}, {shown(surplus)} of {shown(votes[name])}")
-            moves = deal((ballot, value * surplus // votes[name])
-                         for ballot, value in held.pop(name))
-            moves["(rounding)"] = surplus - sum(moves.values())
-            lost["(rounding)"] += moves["(rounding)"]
-        else:
-            name = strongest_first(standing)[-1]
-            lines += [*tie_lines(name, standing), f"Eliminated: {name}"]
-            standing.remove(name)
-            moves = deal(held.pop(name))
-        lines += [f"{label} {shown(units)}" for label, units in moves.items() if units > 0]
-
-    lines += [f"Elected: {name}" for name in winners]
-    return lines + [f"Unfilled seats: {seats - len(winners)}"] * (len(winners) < seats), winners
 
 
 def write_files(names, ballots, seats, method, lot):
@@ -143,9 +45,9 @@ def check_close_elections():
         write_files(*election)
         options = ["--each-withdrawn", *(f"--withdraw={name}" for name in withdrawn)]
         printed = program.report("ballots.txt", *options)
-        recounts = {name: count(*election, withdrawn + [name])[1]
+        recounts = {name: by_hand.count_several_seats(*election, withdrawn + [name])[1]
                     for name in names if name not in withdrawn}
-        expected = count(*election, withdrawn)[0] + recount_lines(recounts)
+        expected = by_hand.count_several_seats(*election, withdrawn)[0] + recount_lines(recounts)
         assert lines_in(printed) == expected, (election, withdrawn)
         seen += printed
 
@@ -165,7 +67,7 @@ def check_large_election():
     rng.shuffle(ballots)
     election = (names, ballots, 5, "backwards", names)
     write_files(*election)
-    expected = count(*election, [])[0]
+    expected = by_hand.count_several_seats(*election, [])[0]
     assert lines_in(program.timed_report("ballots.txt", "--cast", "800000")) == expected
 
     # Twenty more counts by hand would take minutes, so the recounts are compared with --withdraw.

@@ -6,7 +6,7 @@ reach each way of reading and packing. Everything is compared with a count done 
 """
 import random
 
-import by_hand
+import one_seat
 import program
 
 FILE_BYTES = 9 << 20
@@ -45,8 +45,8 @@ for candidate_count in [7, 15, 40, 127, 130]:
         f"Ballots: {len(lines):,} cast, {len(ballots):,} valid",
         *(f"Rejected: {len(at):,} {flaw} (first on line {at[0]})" for flaw, at in rejected.items()),
     ]
-    by_hand.check_count(names, ballots, printed)
+    one_seat.check_count(names, ballots, printed)
     assert program.timed_report("-", piped="\n".join(lines) + "\n") == printed
     recounted = program.timed_report("ballots.txt", "--each-withdrawn")
     assert recounted.startswith(printed)
-    by_hand.check_recounts(names, ballots, recounted)
+    one_seat.check_recounts(names, ballots, recounted)
