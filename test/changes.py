@@ -1,5 +1,5 @@
 #!/usr/bin/env python3
-"""Changes real files while the built program, $PROGRAM, is counting them."""
+"""Changes real files while the built program, $PROGRAM, is counting them, and names them twice."""
 import os
 import pathlib
 import shutil
@@ -86,15 +86,23 @@ def check_every_change():
 
 
 def check_every_opening():
-    """However it's open, a file is counted from where it stands, as a pipe is, but never twice."""
+    """However it's open, a file is counted from where it stands, as a pipe is."""
     for stdin in each_opening("north"):
         rest = BALLOTS["north"][stdin.tell():]
         piped = program.report("-", "south", piped=rest)
         assert run("- south", stdin=stdin) == (0, piped, ""), stdin.mode
-    for earlier, later in [("north", "-"), ("-", "north"), ("link", "-")]:
+
+
+def check_named_twice():
+    """No link, and no way of opening it on standard input, gets a file counted twice."""
+    write_files()
+    os.link("north", "hard")
+    for earlier, later in [("north", "hard"), ("north", "link"), ("north", "-"), ("-", "north"),
+                           ("link", "-")]:
         for stdin in each_opening("north"):
             result = run(f"{earlier} south {later}", stdin=stdin)
             assert result == same_file(later, earlier), (stdin.mode, result)
+    os.remove("hard")
 
 
 def check_harmless_changes():
@@ -110,10 +118,6 @@ def check_harmless_changes():
 
 def check_writable_input():
     """Mode r+ is a shell's <>."""
-    write_files()
-    with open("north", "r+") as stdin:
-        assert run("north south -", stdin=stdin) == same_file("-", "north")
-
     # It's cut once the count has begun to read it: after a ballot, or within a name.
     for size in [40_000_000, 40_000_002]:
         pathlib.Path("big").write_text("Ann\n" * 10_000_000 + "Bob\n" * 10_000_001)
@@ -137,5 +141,6 @@ check_replaced_files()
 check_replaced_mistake()
 check_every_change()
 check_every_opening()
+check_named_twice()
 check_harmless_changes()
 check_writable_input()
