@@ -1,5 +1,4 @@
 // Names that have hidden or wide characters, or that look alike.
-import arrays
 import random
 import system
 import server/scenarios { run_command, write_file }
@@ -168,11 +167,12 @@ test "a hidden character in a declared name is kept in the report, and shown in 
 
     // These reports have the name in each kind of table.
     for seats in 1..=2 {
-      [printed, plain] = arrays.map([name, "Ax"], first => {
+      reports = [name, "Ax"].map(first => {
         ballots = ballots_of([(3, first), (4, "Bob"), (2, "Cy > {first}")])
         run_count(election_of([first, "Bob", "Cy"], seats), ballots, "--each-withdrawn").stdout
       })
 
+      (printed, plain) = (reports[0], reports[1])
       expect printed.contains("  to {name}  ") and plain.contains("  to Ax  ")
       expect printed.replace(" ", "") == plain.replace("Ax", name).replace(" ", "")
       if c is '\u{200e}' | '\u{200f}' | '\u{61c}' { expect printed == plain.replace("Ax", name) }
