@@ -161,7 +161,7 @@ Most counts take less than a second. These were timed on one four-core machine w
 | Five seats: 800,000 that rank all of 20 candidates, all different (254 MB) | 0.14 s, in 46 MB | 1.4 s, in 181 MB |
 
 Some elections take longer:
-- **`--each-withdrawn` is slow for a large council,** since each recount for several seats is a whole count. On 300,000 varied ballots it took 11 s for 30 seats and 60 candidates, 45 s for 60 and 100, and 74 s for 100 and 200, though each plain count took under a second. With rankings of up to 200 names, the last took about five minutes.
+- **`--each-withdrawn` is slow for a large council,** since each recount for several seats is a whole count. On 300,000 ballots it took 5 s for 100 candidates. On as many varied ones it took 11 s for 30 seats and 60 candidates, 45 s for 60 and 100, and 74 s for 100 and 200, though each plain count took under a second. With rankings of up to 200 names, the last took about five minutes.
 - **It's also slow for one seat with hundreds of candidates.** On 300,000 ballots it took 2 s for 100 candidates, 11 s for 200 and 50 s for 400.
 - **A plain count of 2,000 candidates takes over a second,** since every round visits every pile.
 - **Slates take up to about twice as long as random rankings,** since all of a slate's ballots move at each of its surpluses. Five seats on 8,000,000 that rank all of 15 candidates took 1.7 s and 280 MB with one slate first, against 1.5 s and 150 MB with none.
@@ -170,10 +170,10 @@ Some elections take longer:
 ## For programmers
 Identical rankings are merged into piles in a flat hash table, which has a section for each first preference. When a candidate drops out, the piles that had that name are rehashed, and merge further. A *short* ranking, which fits in 63 bits, is kept in its hash slot. That's any ranking of up to 15 candidates, or 12 preferences among up to 31. Longer ones go in a side array.
 
-Start at [src/main.stet](src/main.stet). It calls `election` and `intake` to read the files, `outcome` to count them, and `report` to word the result. The tests in [src/end_to_end](src/end_to_end) run the whole command on a simulated machine, and the scripts in [test](test) run the built program. To check a change, run `stet prove --thorough` and `stet test --thorough --scripts`. Those leave out the scripts in [slow](slow), which take minutes on 8,000,000 ballots.
+Start at [src/main.stet](src/main.stet). It calls `election` and `intake` to read the files, `outcome` to count them, and `report` to word the result. The tests in [src/end_to_end](src/end_to_end) run the whole command on a simulated machine, and the scripts in [test](test) run the built program. To check a change, run `stet prove --thorough` and `stet test --thorough --scripts`. Those leave out the scripts in [slow](slow), which take minutes on 8,000,000 ballots. For the table of times, [slow/leadership.py](slow/leadership.py) makes the first row's file, [test/branches.py](test/branches.py) files like the third's, and [test/seats.py](test/seats.py) the fifth's.
 
 ### Proved
-- **The rounds** that are given to the report, and those of every recount, keep the rules of [counting](#how-the-votes-are-counted) and of ties, given their figures. The transfers are exactly the difference between one round and the next. The withdrawn are in no round, everyone else is in the first, and a list of recounts has one for each of those.
+- **The rounds** that are given to the report, and those of every recount, make just the decisions that the [rules](#how-the-votes-are-counted) and the tie rule call for, given their figures. The transfers are exactly the difference between one round and the next. The withdrawn are in no round, everyone else is in the first, and a list of recounts has one for each of those.
 - **The winners** of several seats are all different, and never outnumber the seats. A seat is left unfilled only if everyone who stood is elected, or the first round has no votes.
 - **The formula for a ballot's new value** gives the exact share, cut to five decimals, and never more than the old value.
 - **The files' figures** add up to the totals, and reading a later file never changes an earlier one's. The ballots are counted only if the check for changed files passes after the last has been read.
@@ -194,7 +194,7 @@ Each proof about rankings covers one step, given well-formed rankings. So it isn
 - Slow models check that every declared candidate's votes and transfers, the ballots' values, the rounding and the number of piles are right, with or without withdrawals. That covers the joins between the proved steps, the storing and merging of long rankings, and the recounts' copy.
 - Tests check that the result doesn't depend on the order of the ballots, the table or the files, or on how the ballots are split among files.
 - A slate wins a seat for each quota that it has, in small elections where the rounding never comes to a whole vote. Slates take less than four times the processor time of random rankings.
-- The rest of reading is only tested. That includes which ballots are rejected, that the quick reader agrees with the plain parser, that a small file or a pipe is read to its end, and that `--cast`'s check is shown the files' own bytes.
+- The rest of reading is only tested. That includes which ballots are rejected, each file's number of valid ones, that the quick reader agrees with the plain parser, that a small file or a pipe is read to its end, and that `--cast`'s check is shown the files' own bytes.
 - So are noticing a file that has changed or is named twice, refusing names that look alike, and which failure is reported first.
 - So are the election file and the options, including that `seats:` picks the right kind of count and `--withdraw` the right candidates.
 - So is the wording of the report and the messages, including files' names, line numbers, who is said to be tied and which round is said to have settled it.
